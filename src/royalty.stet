@@ -1,0 +1,63 @@
+// Royalty rates that rise with sales.
+import json { Json }
+import ./amounts { Copies, Parts, Percent, parts_per_copy }
+
+// The copies after the first `above` earn this percentage of the list price, until the next tier.
+pub data Tier is Json { above: Copies, percent: Percent }
+
+pub type Scale = List<Tier>
+  where is_scale(it),
+    "must have 1 to 10 tiers, start above 0 copies, and rise in copies and percent"
+
+fn is_scale(tiers: [Tier]) -> Bool {
+  1 <= tiers.size <= 10 and tiers[0].above == 0 and every i in 1..tiers.size {
+    tiers[i - 1].above < tiers[i].above and tiers[i - 1].percent < tiers[i].percent
+  }
+}
+
+// The rate of the copy that's sold after `sold` others, in hundredths of a percent.
+pub spec fn rate_after(tiers: [Tier], sold: Int) -> Int {
+  last = tiers.last() else return 0
+  if last.above <= sold { last.percent.units } else { rate_after(tiers[..tiers.size - 1], sold) }
+}
+
+// Adds up the rate of each part of a copy that's sold, in hundredths of a percent.
+pub fn rates_earned(tiers: [Tier], sold: Parts) -> Int {
+  claim result == earned_by_tier(tiers, sold)
+  claim 0 <= result <= sold * 10_000
+
+  var total = 0, left = sold
+  for at, tier in reverse tiers {
+    invariant total + earned_by_tier(tiers[..at], left) == earned_by_tier(tiers, sold)
+    invariant left <= sold and 0 <= total <= (sold - left) * 10_000
+
+    start = tier.above * parts_per_copy
+    if left > start {
+      total += (left - start) * tier.percent.units
+      left = start
+    }
+  }
+
+  total
+}
+
+pub spec fn earned_by_tier(tiers: [Tier], sold: Int) -> Int {
+  last = tiers.last() else return 0
+  (start, lower) = (last.above * parts_per_copy, tiers[..tiers.size - 1])
+  if sold <= start { return earned_by_tier(lower, sold) }
+  earned_by_tier(lower, start) + (sold - start) * last.percent.units
+}
+
+// Selling any part of one more copy adds that copy's rate, and changes nothing that the earlier
+// copies earned. So a higher rate never reaches back, and no copy is skipped or counted twice.
+pub proof fn each_copy_earns_one_rate(tiers: [Tier], sold: Int, parts: Int) {
+  require 0 <= sold, 0 <= parts <= parts_per_copy
+  claim earned_by_tier(tiers, 0) == 0
+  claim earned_by_tier(tiers, sold * parts_per_copy + parts)
+    == earned_by_tier(tiers, sold * parts_per_copy) + parts * rate_after(tiers, sold)
+}
+
+pub proof fn more_sales_never_earn_less(tiers: [Tier], fewer: Int, more: Int) {
+  require 0 <= fewer <= more
+  claim earned_by_tier(tiers, fewer) <= earned_by_tier(tiers, more)
+}
