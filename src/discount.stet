@@ -1,0 +1,37 @@
+// What money that's paid later is worth at closing.
+import ./amounts { Percent }
+
+// What's paid on the closing day is worth all of its amount, which is this many parts.
+pub const full_worth = 1_000_000_000
+pub type Worth = Int where 0 <= it <= full_worth
+
+pub type Days = Int where 0 <= it <= 36_525  // a hundred years
+
+// Interest compounds every 365 days, and is simple in between.
+pub fn worth_after(rate: Percent, days: Days) -> Worth {
+  claim result == discounted(full_worth, rate.units, days)
+
+  var worth = full_worth, left = days
+  while left > 365 {
+    invariant discounted(worth, rate.units, left) == discounted(full_worth, rate.units, days)
+
+    worth = worth * 10_000 / (10_000 + rate.units)
+    left -= 365
+  }
+
+  worth * 3_650_000 / (3_650_000 + rate.units * left)
+}
+
+pub spec fn discounted(amount: Int, rate: Int, days: Int) -> Int {
+  require amount >= 0, rate >= 0, days >= 0
+  claim 0 <= result <= amount
+
+  if days <= 365 { return amount * 3_650_000 / (3_650_000 + rate * days) }
+  discounted(amount * 10_000 / (10_000 + rate), rate, days - 365)
+}
+
+// No publisher can improve an offer by putting off an installment.
+pub proof fn later_is_never_worth_more(amount: Int, rate: Int, sooner: Int, later: Int) {
+  require amount >= 0, rate >= 0, 0 <= sooner <= later
+  claim discounted(amount, rate, later) <= discounted(amount, rate, sooner)
+}
