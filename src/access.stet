@@ -2,6 +2,6 @@
 // themselves.
 part of state
 
-pub fn State.add_auction(edit self, tx: Tx, id: Str, title: auction.Name) {
+pub fn State.add_auction(edit self, tx: Tx, id: Str, title: Name) {
   @auctions.insert(id, Auction { agent_id: tx.user_id, title })
 }

@@ -3,7 +3,7 @@ import codec
 import json { Json }
 import server/http { Created, Reply, Request, Response, SignedIn }
 import server/verbs { Verbs }
-import ./auction { Name }
+import ./terms { Name }
 import ./state { database }
 
 pub fn add_routes(edit router: http.Router<Text>) { router.write("POST /auctions", create) }

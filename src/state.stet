@@ -5,6 +5,7 @@ part access
 import server/saved_state { Tx }
 import server/store
 import ./auction { Auction }
+import ./terms { Name }
 
 const max_auctions_per_agent = 10_000
 

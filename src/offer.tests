@@ -1,0 +1,20 @@
+import ./samples { cautious_json, read_offer, sample_terms }
+
+test "an offer has to pay its whole advance, and name each territory once" {
+  (good, bad) =
+    each(("50000", "50000.01"), ("50000", "49999.99"), (`["US"]`, `[]`), (`["US"]`, `["US", "US"]`))
+
+  expect json.try_decode<Offer>(cautious_json.replace(good, bad)) is none
+}
+
+fn misfit_with(good: Str, changed: Str) -> Misfit? {
+  read_offer(cautious_json.replace(good, changed)).misfit(sample_terms())
+}
+
+test "an offer has to fit the terms" {
+  expect misfit_with("US", "UK") is none
+  expect misfit_with("US", "us") == :unknown_territory
+  expect misfit_with("2027-03-02", "2027-03-01") == :installment_out_of_range
+  expect misfit_with("2028-03-01", "2127-03-03") is none
+  expect misfit_with("2028-03-01", "2127-03-04") == :installment_out_of_range
+}

@@ -1,0 +1,57 @@
+// Terms and offers that several modules' tests share. The numbers are round, so that the expected
+// values can be worked out by hand.
+import json
+import ./offer { Offer }
+import ./terms { Terms }
+
+// The first statement is 365 days after closing, and is worth 80%. The second is worth 64%.
+pub const terms_json = """
+  \{
+    "title": "Tides",
+    "closes_at": "2027-03-02T12:00:00Z",
+    "currency": "USD",
+    "list_price": 20,
+    "discount_percent": 25,
+    "territories": [
+      \{"name": "US", "sales_percent": 75, "unsold_value": 0},
+      \{"name": "UK", "sales_percent": 25, "unsold_value": 8000}
+    ],
+    "statements": [
+      \{"date": "2028-03-01", "sales_percent": 60},
+      \{"date": "2029-03-01", "sales_percent": 40}
+    ],
+    "scenarios": [
+      \{"name": "quiet", "copies": 10000, "chance_percent": 70},
+      \{"name": "hit", "copies": 100000, "chance_percent": 30}
+    ]
+  }
+  """
+
+// A large advance in two halves, for the US alone, with a flat rate.
+pub const cautious_json = """
+  \{
+    "advance": 50000,
+    "installments": [
+      \{"date": "2027-03-02", "amount": 25000},
+      \{"date": "2028-03-01", "amount": 25000}
+    ],
+    "territories": ["US"],
+    "royalties": [\{"above": 0, "percent": 10}]
+  }
+  """
+
+// A small advance at once, for the world, with a rate that rises.
+pub const hopeful_json = """
+  \{
+    "advance": 30000,
+    "installments": [\{"date": "2027-03-02", "amount": 30000}],
+    "territories": ["US", "UK"],
+    "royalties": [\{"above": 0, "percent": 10}, \{"above": 20000, "percent": 15}]
+  }
+  """
+
+pub fn sample_terms() -> Terms {
+  json.try_decode<Terms>(terms_json) else panic("they're valid")
+}
+
+pub fn read_offer(text: Str) -> Offer { json.try_decode<Offer>(text) else panic("it's valid") }
