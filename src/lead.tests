@@ -1,0 +1,72 @@
+import ./amounts { Money, Percent }
+import ./offer { Installment, Offer }
+import ./royalty { Tier }
+import ./samples { cautious_json, hopeful_json, read_offer, sample_terms }
+
+fn project(offer_json: Str) -> Projection { Projection(sample_terms(), read_offer(offer_json)) }
+
+test "the lead changes at the exact copy" {
+  // At n copies, the hopeful offer is worth 30,000 + 0.8 (1.2n - 30,000) + 0.64 (1.8n - 20,000),
+  // once its first statement pays. Until 25,000 it's 30,000 + 0.64 (3n - 50,000), which is only
+  // 46,000 there. The first of those passes the cautious offer's 53,000 at 28,314.4.
+  expect stretches([project(cautious_json), project(hopeful_json)], amounts.max_copies) == [
+    Stretch { from: 0, through: 28_314, leader: 0 },
+    Stretch { from: 28_315, through: amounts.max_copies, leader: 1 },
+  ]
+}
+
+test "the earlier of two equal offers leads throughout, and nobody leads without offers" {
+  hopeful = project(hopeful_json)
+  most = each(0, 1, amounts.max_copies)
+  expect stretches([hopeful, hopeful], most) == [Stretch { from: 0, through: most, leader: 0 }]
+  expect stretches([], most) == []
+}
+
+// With so few values, offers often tie and often cross within a few hundred copies.
+type Few = Int where 0 <= it <= 5
+data Sketch { advance: Few, rate: Few, tier_start: Few, rise: Few, takes_uk: Bool }
+
+fn Sketch.offer(self) -> Offer {
+  advance = Money(@advance * 60)
+  Offer {
+    advance,
+    installments: [Installment { date: sample_terms().statements[0].date, amount: advance }],
+    territories: if @takes_uk { ["US", "UK"] } else { ["US"] },
+    royalties: [
+      Tier { above: 0, percent: Percent(@rate * 3) },
+      Tier { above: 1 + @tier_start * 37, percent: Percent(@rate * 3 + 1 + @rise * 4) },
+    ],
+  }
+}
+
+test "the stretches agree with trying every number of copies" (
+  first: Sketch,
+  second: Sketch,
+  others: List<Sketch>,
+  uk_value: Few,
+  discount: Percent,
+) {
+  var terms = sample_terms()
+  terms.territories[1].unsold_value = Money(uk_value * 24)
+  terms.discount_percent = discount
+  var offers = [first, second].map(sketch => Projection(terms, sketch.offer()))
+  for sketch in others.first_items(4) { offers.push(Projection(terms, sketch.offer())) }
+
+  var expected = List<Stretch>()
+  for copies in 0..=400 {
+    var leader = 0
+    for at, offer in offers {
+      if offer.discounted_value(copies) > offers[leader].discounted_value(copies) { leader = at }
+    }
+
+    var from = copies
+    if expected.last() is some(last) and last.leader == leader {
+      from = last.from
+      _ = expected.pop()
+    }
+
+    expected.push(Stretch { from, through: copies, leader })
+  }
+
+  expect stretches(offers, 400) == expected
+}
