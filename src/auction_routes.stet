@@ -1,21 +1,71 @@
-// The routes by which an agent sets up an auction.
+// The routes that set up an auction, and show it.
 import codec
+import error
 import json { Json }
 import server/http { Created, Reply, Request, Response, SignedIn }
+import server/saved_state { Tx }
 import server/verbs { Verbs }
-import ./terms { Name }
+import ./amounts { Percent }
+import ./auction { Hours, Party, Setup, ToppingRight }
 import ./state { database }
+import ./terms { Name, Terms }
+import ./views { AuctionView, Summary }
 
-pub fn add_routes(edit router: http.Router<Text>) { router.write("POST /auctions", create) }
+pub fn add_routes(edit router: http.Router<Text>) {
+  router.read("GET /auctions", list)
+  router.write("POST /auctions", create)
+  router.read("GET /auctions/:id", show)
+}
 
-data Draft is Json { title: Name }
-data AuctionView is Json { id: Text, title: Text }
+type PageSize = Int where 1 <= it <= 200
+data Wanted is http.Query { from: Text = "", limit: PageSize = 50 }
+data Listing is Json { auctions: List<Summary>, next: Text? }
+
+fn list(caller: SignedIn<Text>, request: Request, wanted: Wanted) -> Listing {
+  database.read(request, state => {
+    page = state.list_auctions(caller.id, wanted.from, wanted.limit)
+    Listing { auctions: page.items, next: page.next }
+  })
+}
+
+fn show(caller: SignedIn<Text>, request: Request, id: Str) -> AuctionView {
+  database.read(request, state => state.auction_view(caller.id, id))
+}
+
+// A Setup as the agent writes it, with the names of accounts.
+data Draft is Json { terms: Terms, publishers: Invited, topping: DraftRight? }
+data DraftRight { publisher: Name, margin_percent: Percent, hours: Hours }
+type Invited = List<Name> where 1 <= it.size <= 50, "must be 1 to 50 names"
+
+fn Draft.setup(self, tx: Tx) -> Setup {
+  var publishers = List<Party>(), topping: ToppingRight? = none
+  for name in @publishers {
+    _ = publishers.push_unique(find_publisher(tx, name, "publishers"))
+  }
+
+  if @topping is some(right) {
+    holder = find_publisher(tx, right.publisher, "topping.publisher")
+    topping = ToppingRight { holder, margin_percent: right.margin_percent, hours: right.hours }
+  }
+
+  Setup { terms: @terms, publishers, topping }
+}
+
+fn find_publisher(tx: Tx, name: Str, field: Str) -> Party {
+  member = error.check_field(field, tx.members.by_name(name), "must name an account that exists")
+  error.check(
+    member.id != tx.user_id,
+    "An agent can't bid in their own auction.",
+    code: "own_auction",
+  )
+  Party { id: member.id, name: member.name }
+}
 
 fn create(caller: SignedIn<Text>, request: Request, draft: Draft) -> Response {
   // An id from `tx.new_id()` holds a counter, which would show how busy the server has been.
   id = codec.hex(Random.bytes(16))
   database.write(request, caller, (state, tx) => {
-    state.add_auction(tx, id, draft.title)
-    Created(AuctionView { id, title: draft.title }).respond()
+    state.add_draft(tx, id, draft.setup(tx))
+    Created(state.auction_view(tx.user_id, id)).respond()
   })
 }

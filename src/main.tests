@@ -1,40 +1,30 @@
-// These tests run the real server on a simulated network, disk and clock.
+// Tests of the whole server, which find each route by themselves.
 import server/access_test { Customer }
 import server/request_search
-import server/scenarios { TestClient, anonymous, as_user, kill, start, stored_rows }
-
-fn with_server(scenario: fn()) { scenarios.run(main, scenario) }
-
-fn sign_up(name: Str) -> TestClient {
-  as_user(name).with_login(anonymous().post("/join", "name={name}&password={name}+password", :form))
-}
+import server/scenarios { TestClient, anonymous, as_user }
+import ./scenes { draft_json, sign_up_cast, with_server }
 
 fn log_in(name: Str) -> TestClient {
   as_user(name)
     .with_login(anonymous().post("/login", "name={name}&password={name}+password", :form))
 }
 
-test "an auction is saved once for each idempotency key, and survives a crash" with scenarios {
-  with_server(() => {
-    agent = sign_up("agent").with_header("idempotency-key", "k")
-    for _ in 0..2 {
-      expect agent.post("/auctions", `{"title":"Tides"}`).status() == 201
-    }
-
-    kill()
-    start([])
-    expect stored_rows("auctions").size == 1
-  })
-}
-
+// A customer is an agent, together with the publishers that they deal with.
 fn set_up_customer(name: Str) -> Customer {
-  (agent, spare) = (sign_up(name), log_in(name))
-  Customer { people: [agent], leavers: [(spare, spare.new_request("POST", "/logout", ""))] }
+  cast = sign_up_cast(name)
+  _ = cast.draft(draft_json(name))
+  spare = log_in("{name}agent")
+  Customer {
+    people: [cast.agent, cast.ash, cast.prior],
+    leavers: [(spare, spare.new_request("POST", "/logout", ""))],
+  }
 }
 
 test "each route keeps customers apart" with scenarios {
   set_time_limit(5m)
-  access_test.run(with_server, set_up_customer)
+
+  // Any agent may invite any account, by its name.
+  access_test.run(with_server, set_up_customer, [:shared("POST /auctions")])
 }
 
 // This sends thousands of generated requests, and fails if one breaks a rule in state.stet, causes

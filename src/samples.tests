@@ -1,6 +1,7 @@
 // Terms and offers that several modules' tests share. The numbers are round, so that the expected
 // values can be worked out by hand.
 import json
+import ./auction { Auction, Party, Setup, ToppingRight }
 import ./offer { Offer }
 import ./terms { Terms }
 
@@ -55,3 +56,12 @@ pub fn sample_terms() -> Terms {
 }
 
 pub fn read_offer(text: Str) -> Offer { json.try_decode<Offer>(text) else panic("it's valid") }
+
+pub fn party(name: Str) -> Party { Party { id: name, name } }
+
+// Ash and Birch are invited, and Prior may top.
+pub fn sample_auction() -> Auction {
+  topping = ToppingRight { holder: party("prior"), margin_percent: 10, hours: 48 }
+  setup = Setup { terms: sample_terms(), publishers: [party("ash"), party("birch")], topping }
+  Auction { agent: party("agent"), setup }
+}

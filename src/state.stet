@@ -1,18 +1,25 @@
 // The stored data, and the rules that every change has to follow. The tables are private, so routes
-// reach them only through access.stet.
-part access
+// reach them only through access.stet and changes.stet.
+part access, changes
 
+import error
 import server/saved_state { Tx }
 import server/store
-import ./auction { Auction }
-import ./terms { Name }
+import ./auction { Auction, Party, Setup }
+import ./views { AuctionView, RightView, Summary }
 
 const max_auctions_per_agent = 10_000
 
-pub data AuctionIndexes { agent: store.Index<Text> }
+pub data AuctionIndexes {
+  agent: store.Index<Text>,
+  viewer: store.Index<(Text, Moment)>,  // each user who can see it, and when it closes
+}
 
 pub AuctionIndexes is store.Indexes<Text, Auction> {
-  fn add_keys(edit self, _id: Text, auction: Auction) { @agent.add(auction.agent_id) }
+  fn add_keys(edit self, _id: Text, auction: Auction) {
+    @agent.add(auction.agent.id)
+    @viewer.add((auction.agent.id, auction.setup.terms.closes_at))
+  }
 }
 
 pub type State {
@@ -30,7 +37,7 @@ pub State is saved_state.Stored {
   fn rules(before: State, after: State, edit tx: Tx) {
     State { auctions } = after  // A new table won't compile until it's listed here.
 
-    is_own = auctions.all_new_values(before.auctions, row => row.agent_id, id => id == tx.user_id)
+    is_own = auctions.all_new_values(before.auctions, row => row.agent.id, id => id == tx.user_id)
     kept_own = tx.keeps_rule("an auction belongs to the agent who made it", is_own)
     proved require kept_own
 

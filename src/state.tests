@@ -1,5 +1,8 @@
 // These tests break each rule in `State.rules` on purpose. The routes never do, so nothing else
 // would notice if a rule were weakened or removed.
+import ./samples { sample_auction }
+
+const sample = sample_auction()
 
 fn is_allowed(user_id: Str, make_edit: fn(edit State)) -> Bool {
   before = State {}
@@ -9,9 +12,7 @@ fn is_allowed(user_id: Str, make_edit: fn(edit State)) -> Bool {
   tx.broken_rule is none
 }
 
-fn add(edit state: State, number: Int) {
-  state.auctions.put("{number}", Auction { agent_id: "agent", title: "Tides" })
-}
+fn add(edit state: State, number: Int) { state.auctions.put("{number}", sample) }
 
 test "an auction belongs to the agent who made it" {
   expect is_allowed("agent", state => add(edit state, 0))

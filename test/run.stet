@@ -6,7 +6,7 @@ import web
 
 data Login is Json { name: Text, password: Text }
 data Joined is Json { token: Text }
-data Auction is Json { title: Text }
+data Listing is Json { auctions: List<json.RawJson> }
 
 // Starts the server, and waits until it says that it's ready.
 fn start() -> exec.Child {
@@ -24,7 +24,6 @@ fn main() {
   login = Login { name: "ann", password: "a long password" }
   token = api.post_json<Joined>("/join", json.encode(login)).token
   api.auth = web.bearer_from_secret(copy token, url)
-  auction = Auction { title: "Tides" }
-  if api.post_json<Auction>("/auctions", json.encode(auction)) != auction { panic("wrong title") }
+  if api.get_json<Listing>("/auctions").auctions.size != 0 { panic("nothing was saved yet") }
   if exec.stop(server, :term, 10s) is not :exited(0) { panic("the server didn't stop cleanly") }
 }

@@ -1,0 +1,57 @@
+import server/scenarios { kill, start }
+import ./scenes { Cast, draft_json, sign_up_cast, with_server }
+
+with scenarios
+
+test "a draft is saved once for each idempotency key, and survives a crash" {
+  with_server(() => {
+    agent = sign_up_cast().agent.with_header("idempotency-key", "k")
+    for _ in 0..2 { expect agent.post("/auctions", draft_json()).status() == 201 }
+
+    kill()
+    start([])
+    listing = agent.get("/auctions")
+    expect listing.int_at("auctions.size") == 1
+    draft = agent.get("/auctions/{listing.text_at("auctions.0.id")}")
+    expect draft.text_at("terms.scenarios.1.name") == "hit"
+    expect draft.json_at("publishers") == `["ash","birch"]`
+    expect draft.text_at("topping.publisher") == "prior"
+  })
+}
+
+test "only its agent sees a draft" {
+  with_server(() => {
+    cast = sign_up_cast()
+    path = cast.draft()
+    for client in [cast.ash, cast.prior] {
+      expect client.get(path).status() == 404
+      expect client.get("/auctions").int_at("auctions.size") == 0
+    }
+  })
+}
+
+test "a draft names other people's accounts, and each counts once" {
+  with_server(() => {
+    agent = sign_up_cast().agent
+    for name in ["birch", "prior"] {
+      expect agent.post("/auctions", draft_json().replace(name, "nobody")).status() == 400
+      expect agent.post("/auctions", draft_json().replace(name, "agent")).text_at("error")
+        == "own_auction"
+    }
+
+    expect agent.post("/auctions", draft_json().replace("birch", "ASH")).json_at("publishers")
+      == `["ash"]`
+  })
+}
+
+test "auctions are listed in pages, with the latest closing first" {
+  with_server(() => {
+    cast = sign_up_cast()
+    for day in ["03", "05", "04"] { _ = cast.draft(draft_json().replace("03-02T", "03-{day}T")) }
+    first = cast.agent.get("/auctions?limit=2")
+    second = cast.agent.get("/auctions?limit=2&from={first.text_at("next")}")
+    expect first.text_at("auctions.0.closes_at").starts_with("2027-03-05")
+    expect second.int_at("auctions.size") == 1
+    expect second.text_at("auctions.0.closes_at").starts_with("2027-03-03")
+  })
+}

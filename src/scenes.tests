@@ -1,0 +1,37 @@
+// Helpers for the tests that run the real server, on a simulated network, disk and clock.
+import server/scenarios { TestClient, anonymous, as_user }
+import ./main
+import ./samples { terms_json }
+
+pub fn with_server(scene: fn()) { scenarios.run(main.main, scene) }
+
+pub fn sign_up(name: Str) -> TestClient {
+  as_user(name).with_login(anonymous().post("/join", "name={name}&password={name}+password", :form))
+}
+
+// Ash and Birch are invited, and Prior may top. Every name begins with `prefix`.
+pub fn draft_json(prefix: Str = "") -> Text {
+  """
+    \{
+      "terms": {terms_json.replace("Tides", "{prefix}Tides")},
+      "publishers": ["{prefix}ash", "{prefix}birch"],
+      "topping": \{"publisher": "{prefix}prior", "margin_percent": 10, "hours": 48}
+    }
+    """
+}
+
+pub data Cast { agent: TestClient, ash: TestClient, birch: TestClient, prior: TestClient }
+
+pub fn sign_up_cast(prefix: Str = "") -> Cast {
+  Cast {
+    agent: sign_up("{prefix}agent"),
+    ash: sign_up("{prefix}ash"),
+    birch: sign_up("{prefix}birch"),
+    prior: sign_up("{prefix}prior"),
+  }
+}
+
+// Returns the new auction's path.
+pub fn Cast.draft(self, body: Str = draft_json()) -> Text {
+  "/auctions/{@agent.post("/auctions", body).text_at("id")}"
+}
