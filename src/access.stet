@@ -2,22 +2,44 @@
 // themselves.
 part of state
 
+// A draft is its agent's alone. Once it's open, the publishers that it names can see it too.
+fn viewer_ids(auction: Auction) -> List<Text> {
+  var ids: List<Text> = [auction.agent.id]
+  if auction.stage is :draft { return ids }
+  for publisher in auction.setup.publishers { ids.push(publisher.id) }
+  if auction.setup.topping is some(right) { _ = ids.push_unique(right.holder.id) }
+  ids
+}
+
 // An auction that's none of the user's business gets 404, as if it didn't exist.
 fn State.visible_to(self, user_id: Str, id: Str) -> Auction {
   auction = error.found(@auctions.get(id))
-  if auction.agent.id != user_id { fail error.not_found() }
+  if not viewer_ids(auction).has(user_id) { fail error.not_found() }
   auction
 }
 
+fn State.run_by(self, user_id: Str, id: Str) -> Auction {
+  auction = @visible_to(user_id, id)
+  if auction.agent.id != user_id {
+    fail error.forbidden("Only the auction's agent can do that.", code: "not_agent")
+  }
+
+  auction
+}
+
+// Publishers see all of the terms, but not each other's names.
 pub fn State.auction_view(self, user_id: Str, id: Str) -> AuctionView {
-  Auction { agent, setup } = @visible_to(user_id, id)
+  auction = @visible_to(user_id, id)
+  is_agent = auction.agent.id == user_id
+  publishers = auction.setup.publishers.filter(publisher => is_agent or publisher.id == user_id)
   AuctionView {
     id,
-    agent: agent.name,
-    terms: setup.terms,
-    publishers: setup.publishers.map(publisher => publisher.name),
-    topping: setup.topping.map(right => RightView {
-      publisher: right.holder.name,
+    agent: auction.agent.name,
+    stage: views.stage_of(auction),
+    terms: auction.setup.terms,
+    publishers: publishers.map(publisher => publisher.name),
+    topping: auction.setup.topping.map(right => RightView {
+      publisher: if is_agent or right.holder.id == user_id { right.holder.name } else { none },
       margin_percent: right.margin_percent,
       hours: right.hours,
     }),
@@ -30,6 +52,7 @@ pub fn State.list_auctions(self, user_id: Str, cursor: Str, limit: Int) -> store
   rows.page(cursor, limit, (id, auction) => Summary {
     id,
     agent: auction.agent.name,
+    stage: views.stage_of(auction),
     title: auction.setup.terms.title,
     closes_at: auction.setup.terms.closes_at,
   })

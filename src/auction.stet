@@ -1,4 +1,4 @@
-// One book's auction: who takes part, and on what terms.
+// One book's auction: who takes part, on what terms, and how far it has got.
 import ./amounts { Percent }
 import ./terms { Terms }
 
@@ -13,4 +13,14 @@ pub data ToppingRight { holder: Party, margin_percent: Percent, hours: Hours }
 // All that the agent decides.
 pub data Setup { terms: Terms, publishers: List<Party>, topping: ToppingRight? }
 
-pub data Auction { agent: Party, setup: Setup }
+pub type Stage = draft | open
+
+pub data Auction { agent: Party, setup: Setup, stage: Stage = :draft }
+
+pub fn Auction.invitee(self, user_id: Str) -> Party? {
+  @setup.publishers.first_where(publisher => publisher.id == user_id)
+}
+
+pub fn Auction.is_right_holder(self, user_id: Str) -> Bool {
+  @setup.topping is some(right) and right.holder.id == user_id
+}

@@ -15,6 +15,9 @@ pub fn add_routes(edit router: http.Router<Text>) {
   router.read("GET /auctions", list)
   router.write("POST /auctions", create)
   router.read("GET /auctions/:id", show)
+  router.write("PUT /auctions/:id", replace_draft)
+  router.write("DELETE /auctions/:id", remove_draft)
+  router.write("POST /auctions/:id/open", open)
 }
 
 type PageSize = Int where 1 <= it <= 200
@@ -67,5 +70,26 @@ fn create(caller: SignedIn<Text>, request: Request, draft: Draft) -> Response {
   database.write(request, caller, (state, tx) => {
     state.add_draft(tx, id, draft.setup(tx))
     Created(state.auction_view(tx.user_id, id)).respond()
+  })
+}
+
+fn replace_draft(caller: SignedIn<Text>, request: Request, id: Str, draft: Draft) -> Response {
+  database.write(request, caller, (state, tx) => {
+    state.replace_draft(tx, id, draft.setup(tx))
+    http.json_of(200, state.auction_view(tx.user_id, id))
+  })
+}
+
+fn remove_draft(caller: SignedIn<Text>, request: Request, id: Str) -> Response {
+  database.write(request, caller, (state, tx) => {
+    state.remove_draft(tx, id)
+    http.empty(204)
+  })
+}
+
+fn open(caller: SignedIn<Text>, request: Request, id: Str) -> Response {
+  database.write(request, caller, (state, tx) => {
+    state.open(tx, id)
+    http.json_of(200, state.auction_view(tx.user_id, id))
   })
 }

@@ -1,5 +1,5 @@
-import server/scenarios { kill, start }
-import ./scenes { Cast, draft_json, sign_up_cast, with_server }
+import server/scenarios { kill, start, wait }
+import ./scenes { Cast, draft_json, sign_up, sign_up_cast, with_server }
 
 with scenarios
 
@@ -19,11 +19,13 @@ test "a draft is saved once for each idempotency key, and survives a crash" {
   })
 }
 
-test "only its agent sees a draft" {
+test "only its agent can see or change a draft" {
   with_server(() => {
     cast = sign_up_cast()
     path = cast.draft()
-    for client in [cast.ash, cast.prior] {
+    for client in [cast.ash, cast.prior, sign_up("stranger")] {
+      expect client.put(path, draft_json().replace(client.name, "birch")).status() == 404
+      expect client.delete(path).status() == 404 and client.post("{path}/open", "").status() == 404
       expect client.get(path).status() == 404
       expect client.get("/auctions").int_at("auctions.size") == 0
     }
@@ -53,5 +55,46 @@ test "auctions are listed in pages, with the latest closing first" {
     expect first.text_at("auctions.0.closes_at").starts_with("2027-03-05")
     expect second.int_at("auctions.size") == 1
     expect second.text_at("auctions.0.closes_at").starts_with("2027-03-03")
+  })
+}
+
+test "a draft can be replaced or removed until it opens, and is then frozen" {
+  with_server(() => {
+    cast = sign_up_cast()
+    (path, spare) = (cast.draft(), cast.draft())
+    expect cast.agent.delete(spare).status() == 204 and cast.agent.get(spare).status() == 404
+    expect cast.agent.put(path, draft_json().replace("hit", "smash")).status() == 200
+    expect cast.agent.post("{path}/open", "").text_at("stage") == "open"
+
+    expect cast.agent.put(path, draft_json()).text_at("error") == "frozen"
+    expect cast.agent.delete(path).text_at("error") == "frozen"
+    expect cast.agent.post("{path}/open", "").text_at("error") == "frozen"
+    expect cast.ash.delete(path).status() == 403
+    expect cast.ash.get(path).text_at("terms.scenarios.1.name") == "smash"
+  })
+}
+
+test "publishers see an open auction, but not each other" {
+  with_server(() => {
+    cast = sign_up_cast()
+    path = cast.open()
+    expect cast.ash.get(path).json_at("publishers") == `["ash"]`
+    expect cast.ash.get(path).json_at("topping") == `{"margin_percent":10.00,"hours":48}`
+    expect cast.prior.get(path).json_at("publishers") == "[]"
+    expect cast.prior.get(path).text_at("topping.publisher") == "prior"
+    for client in [cast.agent, cast.ash, cast.prior] {
+      expect client.get("/auctions").text_at("auctions.0.stage") == "open"
+    }
+
+    expect sign_up("stranger").get(path).status() == 404
+  })
+}
+
+test "a draft can't open after its closing time" {
+  with_server(() => {
+    cast = sign_up_cast()
+    path = cast.draft()
+    wait(27h)
+    expect cast.agent.post("{path}/open", "").text_at("error") == "too_late"
   })
 }

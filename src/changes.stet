@@ -5,3 +5,30 @@ pub fn State.add_draft(edit self, tx: Tx, id: Str, take setup: Setup) {
   member = tx.members.get(tx.user_id) else panic("a signed-in caller has an account")
   @auctions.insert(id, Auction { agent: Party { id: tx.user_id, name: member.name }, setup })
 }
+
+fn State.own_draft(self, tx: Tx, id: Str) -> Auction {
+  auction = @run_by(tx.user_id, id)
+  if auction.stage is not :draft {
+    fail error.conflict("An auction is frozen once it has opened.", code: "frozen")
+  }
+
+  auction
+}
+
+pub fn State.replace_draft(edit self, tx: Tx, id: Str, take setup: Setup) {
+  @auctions.put(id, Auction { ..@own_draft(tx, id), setup })
+}
+
+pub fn State.remove_draft(edit self, tx: Tx, id: Str) {
+  _ = @own_draft(tx, id)
+  @auctions.remove(id)
+}
+
+pub fn State.open(edit self, tx: Tx, id: Str) {
+  draft = @own_draft(tx, id)
+  if tx.now >= draft.setup.terms.closes_at {
+    fail error.conflict("Its closing time has already passed.", code: "too_late")
+  }
+
+  @auctions.put(id, Auction { ..draft, stage: :open })
+}

@@ -12,7 +12,8 @@ fn log_in(name: Str) -> TestClient {
 // A customer is an agent, together with the publishers that they deal with.
 fn set_up_customer(name: Str) -> Customer {
   cast = sign_up_cast(name)
-  _ = cast.draft(draft_json(name))
+  _ = cast.agent.put(cast.draft(draft_json(name)), draft_json(name).replace("hit", "smash"))
+  _ = cast.open(draft_json(name))
   spare = log_in("{name}agent")
   Customer {
     people: [cast.agent, cast.ash, cast.prior],
@@ -23,8 +24,11 @@ fn set_up_customer(name: Str) -> Customer {
 test "each route keeps customers apart" with scenarios {
   set_time_limit(5m)
 
-  // Any agent may invite any account, by its name.
-  access_test.run(with_server, set_up_customer, [:shared("POST /auctions")])
+  // Any agent may invite any account, by its name. auction_routes.tests tries a stranger's PUT.
+  access_test.run(with_server, set_up_customer, [
+    :shared("POST /auctions"),
+    :shared("PUT /auctions/:id"),
+  ])
 }
 
 // This sends thousands of generated requests, and fails if one breaks a rule in state.stet, causes

@@ -35,3 +35,9 @@ pub fn sign_up_cast(prefix: Str = "") -> Cast {
 pub fn Cast.draft(self, body: Str = draft_json()) -> Text {
   "/auctions/{@agent.post("/auctions", body).text_at("id")}"
 }
+
+pub fn Cast.open(self, body: Str = draft_json()) -> Text {
+  path = @draft(body)
+  expect @agent.post("{path}/open", "").status() == 200
+  path
+}

@@ -18,7 +18,7 @@ pub data AuctionIndexes {
 pub AuctionIndexes is store.Indexes<Text, Auction> {
   fn add_keys(edit self, _id: Text, auction: Auction) {
     @agent.add(auction.agent.id)
-    @viewer.add((auction.agent.id, auction.setup.terms.closes_at))
+    for id in viewer_ids(auction) { @viewer.add((id, auction.setup.terms.closes_at)) }
   }
 }
 
@@ -37,9 +37,26 @@ pub State is saved_state.Stored {
   fn rules(before: State, after: State, edit tx: Tx) {
     State { auctions } = after  // A new table won't compile until it's listed here.
 
-    is_own = auctions.all_new_values(before.auctions, row => row.agent.id, id => id == tx.user_id)
-    kept_own = tx.keeps_rule("an auction belongs to the agent who made it", is_own)
-    proved require kept_own
+    only_agent_drafts = auctions.all_changes(before.auctions, (_, was, now) => {
+      if was is some(earlier) and earlier.stage is not :draft { return true }
+      (was is none or was?.agent.id == tx.user_id)
+        and (now is none or (now?.agent.id == tx.user_id and now?.stage is some(:draft | :open)))
+    })
+
+    kept_drafts = tx.keeps_rule("only its agent can write or open a draft", only_agent_drafts)
+    proved require kept_drafts
+
+    is_frozen = auctions.all_changes(before.auctions, (_, was, now) => {
+      earlier = was else return true
+      earlier.stage is :draft
+        or (now is some(later)
+          and later.stage is not :draft
+          and later.agent == earlier.agent
+          and later.setup == earlier.setup)
+    })
+
+    kept_frozen = tx.keeps_rule("the terms never change once offers are open", is_frozen)
+    proved require kept_frozen
 
     tx.guard_rule(
       "an agent has at most 10,000 auctions",

@@ -1,25 +1,49 @@
 // These tests break each rule in `State.rules` on purpose. The routes never do, so nothing else
 // would notice if a rule were weakened or removed.
-import ./samples { sample_auction }
+import ./auction { Stage }
+import ./samples { party, sample_auction }
 
-const sample = sample_auction()
+const draft = sample_auction()
+const closing = draft.setup.terms.closes_at
 
-fn is_allowed(user_id: Str, make_edit: fn(edit State)) -> Bool {
-  before = State {}
-  var after = copy before, tx = saved_state.fake_tx(user_id, Moment.epoch())
+fn at_stage(stage: Stage) -> Auction { Auction { ..draft, stage } }
+
+// Starts from a State in which `auction` has the id "a".
+fn is_allowed(auction: Auction, user_id: Str, now: Moment, make_edit: fn(edit State)) -> Bool {
+  var before = State {}
+  before.auctions.put("a", auction)
+  var after = copy before, tx = saved_state.fake_tx(user_id, now)
   make_edit(edit after)
   saved_state.run_rules(before, after, edit tx)
   tx.broken_rule is none
 }
 
-fn add(edit state: State, number: Int) { state.auctions.put("{number}", sample) }
+fn may_become(was: Auction, user_id: Str, now: Moment, changed: Auction) -> Bool {
+  is_allowed(was, user_id, now, state => state.auctions.put("a", changed))
+}
 
-test "an auction belongs to the agent who made it" {
-  expect is_allowed("agent", state => add(edit state, 0))
-  expect not is_allowed("other", state => add(edit state, 0))
+test "only its agent can write or open a draft" {
+  user = each("agent", "ash", "")
+  now = closing - 1h
+  expect is_allowed(draft, user, now, state => state.auctions.put("b", draft)) == (user == "agent")
+  expect is_allowed(draft, user, now, state => state.auctions.remove("a")) == (user == "agent")
+  expect may_become(draft, user, now, at_stage(:open)) == (user == "agent")
+  expect not may_become(draft, user, now, Auction { ..draft, agent: party("ash") })
+}
+
+test "the terms never change once offers are open" {
+  (open, now) = (at_stage(:open), closing - 1h)
+  var changed = copy open
+  changed.setup.terms.scenarios[0].copies += 1
+  expect may_become(draft, "agent", now, changed)
+  expect not may_become(open, "agent", now, changed)
+  expect not may_become(open, "agent", now, draft)
+  expect not is_allowed(open, "agent", now, state => state.auctions.remove("a"))
 }
 
 test "an agent has at most 10,000 auctions" {
-  expect is_allowed("agent", state => for i in 0..10_000 { add(edit state, i) })
-  expect not is_allowed("agent", state => for i in 0..10_001 { add(edit state, i) })
+  more = each(9999, 10_000)
+  expect (more == 9999) == is_allowed(draft, "agent", closing, state => {
+    for i in 0..more { state.auctions.put("{i}", draft) }
+  })
 }

@@ -2,15 +2,26 @@
 // those isn't sent by accident.
 import json { Json }
 import ./amounts { Percent }
+import ./auction { Auction }
 import ./terms { Terms }
 
-pub data Summary is Json { id: Text, agent: Text, title: Text, closes_at: Moment }
+pub type StageView = draft | open
 
-pub data RightView { publisher: Text, margin_percent: Percent, hours: Int }
+pub fn stage_of(auction: Auction) -> StageView {
+  match auction.stage {
+    :draft => :draft
+    :open => :open
+  }
+}
+
+pub data Summary is Json { id: Text, agent: Text, stage: StageView, title: Text, closes_at: Moment }
+
+pub data RightView { publisher: Text?, margin_percent: Percent, hours: Int }
 
 pub data AuctionView is Json {
   id: Text,
   agent: Text,
+  stage: StageView,
   terms: Terms,
   publishers: List<Text>,
   topping: RightView?,
