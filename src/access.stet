@@ -27,6 +27,24 @@ fn State.run_by(self, user_id: Str, id: Str) -> Auction {
   auction
 }
 
+fn State.invited_to(self, user_id: Str, id: Str) -> Auction {
+  auction = @visible_to(user_id, id)
+  if auction.invitee(user_id) is none {
+    fail error.forbidden("Only an invited publisher has a sealed offer.", code: "not_invited")
+  }
+
+  auction
+}
+
+pub fn State.terms(self, user_id: Str, id: Str) -> Terms { @visible_to(user_id, id).setup.terms }
+
+pub fn State.own_offer(self, user_id: Str, id: Str) -> Offer {
+  claim if succeeds { @offers.row((id, user_id))?.offer == result }
+
+  _ = @invited_to(user_id, id)
+  error.found(@offers.get((id, user_id))).offer
+}
+
 // Publishers see all of the terms, but not each other's names.
 pub fn State.auction_view(self, user_id: Str, id: Str) -> AuctionView {
   auction = @visible_to(user_id, id)

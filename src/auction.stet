@@ -24,3 +24,7 @@ pub fn Auction.invitee(self, user_id: Str) -> Party? {
 pub fn Auction.is_right_holder(self, user_id: Str) -> Bool {
   @setup.topping is some(right) and right.holder.id == user_id
 }
+
+pub fn Auction.takes_offers(self, now: Moment) -> Bool {
+  @stage is :open and now < @setup.terms.closes_at
+}

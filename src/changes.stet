@@ -32,3 +32,21 @@ pub fn State.open(edit self, tx: Tx, id: Str) {
 
   @auctions.put(id, Auction { ..draft, stage: :open })
 }
+
+fn State.taking_offers(self, tx: Tx, id: Str) -> Auction {
+  auction = @invited_to(tx.user_id, id)
+  if not auction.takes_offers(tx.now) { fail error.conflict("Offers have closed.", code: "closed") }
+  auction
+}
+
+// A second offer replaces the first, and loses its place in a tie.
+pub fn State.seal_offer(edit self, edit tx: Tx, id: Str, take offer: Offer) {
+  offer.check_fits(@taking_offers(tx, id).setup.terms)
+  @offers.put((id, tx.user_id), Sealed { offer, sequence: tx.new_id() })
+}
+
+pub fn State.withdraw_offer(edit self, tx: Tx, id: Str) {
+  _ = @taking_offers(tx, id)
+  _ = @own_offer(tx.user_id, id)
+  @offers.remove((id, tx.user_id))
+}

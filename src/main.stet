@@ -11,11 +11,13 @@ import server/members
 import server/saved_state
 import ./accounts
 import ./auction_routes
+import ./offer_routes
 import ./state { database }
 
 fn add_routes(edit router: http.Router<Text>) {
   accounts.add_routes(edit router)
   auction_routes.add_routes(edit router)
+  offer_routes.add_routes(edit router)
   router.health("/healthz", () => true)
 }
 

@@ -2,7 +2,8 @@
 import server/access_test { Customer }
 import server/request_search
 import server/scenarios { TestClient, anonymous, as_user }
-import ./scenes { draft_json, sign_up_cast, with_server }
+import ./samples { cautious_json, hopeful_json }
+import ./scenes { draft_json, marked, sign_up_cast, with_server }
 
 fn log_in(name: Str) -> TestClient {
   as_user(name)
@@ -13,7 +14,9 @@ fn log_in(name: Str) -> TestClient {
 fn set_up_customer(name: Str) -> Customer {
   cast = sign_up_cast(name)
   _ = cast.agent.put(cast.draft(draft_json(name)), draft_json(name).replace("hit", "smash"))
-  _ = cast.open(draft_json(name))
+  open = cast.open(draft_json(name))
+  _ = cast.ash.put("{open}/offer", marked(hopeful_json, name))
+  _ = cast.ash.post("{open}/appraisal", cautious_json)
   spare = log_in("{name}agent")
   Customer {
     people: [cast.agent, cast.ash, cast.prior],

@@ -1,4 +1,5 @@
 // What a publisher offers.
+import error
 import json { Json }
 import time { Date }
 import ./amounts { Amount }
@@ -21,17 +22,17 @@ pub data Offer is Json {
   where installments.sum(installment => installment.amount) == advance,
     "installments must add up to the advance"
 
-pub type Misfit = unknown_territory | installment_out_of_range
+// Fails with 400 unless this offer can be valued under these terms.
+pub fn Offer.check_fits(self, terms: Terms) {
+  error.check(
+    @territories.all(name => terms.territories.any(territory => territory.name == name)),
+    "Each territory has to be one of the auction's.",
+    code: "unknown_territory",
+  )
 
-// Says why this offer can't be valued under these terms, or returns none if it can.
-pub fn Offer.misfit(self, terms: Terms) -> Misfit? {
-  if not @territories.all(name => terms.territories.any(territory => territory.name == name)) {
-    return :unknown_territory
-  }
-
-  if @installments.any(installment => days_after(terms.closes_at, installment.date) is none) {
-    return :installment_out_of_range
-  }
-
-  none
+  error.check(
+    @installments.all(installment => days_after(terms.closes_at, installment.date) is not none),
+    "Installments have to fall on the closing day, or in the 100 years after it.",
+    code: "installment_out_of_range",
+  )
 }

@@ -7,14 +7,17 @@ test "an offer has to pay its whole advance, and name each territory once" {
   expect json.try_decode<Offer>(cautious_json.replace(good, bad)) is none
 }
 
-fn misfit_with(good: Str, changed: Str) -> Misfit? {
-  read_offer(cautious_json.replace(good, changed)).misfit(sample_terms())
+// The code that the changed offer is refused with.
+fn misfit_with(good: Str, changed: Str) -> Text? {
+  offer = read_offer(cautious_json.replace(good, changed))
+  offer.check_fits(sample_terms()) catch e { return e.code }
+  none
 }
 
 test "an offer has to fit the terms" {
   expect misfit_with("US", "UK") is none
-  expect misfit_with("US", "us") == :unknown_territory
-  expect misfit_with("2027-03-02", "2027-03-01") == :installment_out_of_range
+  expect misfit_with("US", "us") == "unknown_territory"
+  expect misfit_with("2027-03-02", "2027-03-01") == "installment_out_of_range"
   expect misfit_with("2028-03-01", "2127-03-03") is none
-  expect misfit_with("2028-03-01", "2127-03-04") == :installment_out_of_range
+  expect misfit_with("2028-03-01", "2127-03-04") == "installment_out_of_range"
 }

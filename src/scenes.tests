@@ -9,11 +9,20 @@ pub fn sign_up(name: Str) -> TestClient {
   as_user(name).with_login(anonymous().post("/join", "name={name}&password={name}+password", :form))
 }
 
+// Puts `prefix` before the title and a territory's and a scenario's names, so that a leak is
+// noticed.
+pub fn marked(body: Str, prefix: Str) -> Text {
+  body
+    .replace("Tides", "{prefix}Tides")
+    .replace("UK", "{prefix}UK")
+    .replace("quiet", "{prefix}quiet")
+}
+
 // Ash and Birch are invited, and Prior may top. Every name begins with `prefix`.
 pub fn draft_json(prefix: Str = "") -> Text {
   """
     \{
-      "terms": {terms_json.replace("Tides", "{prefix}Tides")},
+      "terms": {marked(terms_json, prefix)},
       "publishers": ["{prefix}ash", "{prefix}birch"],
       "topping": \{"publisher": "{prefix}prior", "margin_percent": 10, "hours": 48}
     }

@@ -6,6 +6,8 @@ import error
 import server/saved_state { Tx }
 import server/store
 import ./auction { Auction, Party, Setup }
+import ./offer { Offer }
+import ./terms { Terms }
 import ./views { AuctionView, RightView, Summary }
 
 const max_auctions_per_agent = 10_000
@@ -22,8 +24,13 @@ pub AuctionIndexes is store.Indexes<Text, Auction> {
   }
 }
 
+// `sequence` puts offers in the order that they came in, even within a millisecond. It's never
+// shown, since its gaps would count other people's offers.
+pub data Sealed { offer: Offer, sequence: Text }
+
 pub type State {
   auctions: store.Table<Text, Auction, store.InMemory, AuctionIndexes> = store.Table(),
+  offers: store.Table<(Text, Text), Sealed> = store.Table(),  // by auction and publisher
 }
 
 pub State is store.Tables
@@ -35,7 +42,7 @@ pub State is saved_state.Stored {
 
   // This runs after every change. If a rule is broken, nothing is saved.
   fn rules(before: State, after: State, edit tx: Tx) {
-    State { auctions } = after  // A new table won't compile until it's listed here.
+    State { auctions, offers } = after  // A new table won't compile until it's listed here.
 
     only_agent_drafts = auctions.all_changes(before.auctions, (_, was, now) => {
       if was is some(earlier) and earlier.stage is not :draft { return true }
@@ -57,6 +64,20 @@ pub State is saved_state.Stored {
 
     kept_frozen = tx.keeps_rule("the terms never change once offers are open", is_frozen)
     proved require kept_frozen
+
+    only_own_offers = offers.all_changes(before.offers, ((id, publisher_id), _, _) => {
+      publisher_id == tx.user_id
+        and before.auctions.get(id) is some(auction)
+        and auction.setup.publishers.any(publisher => publisher.id == publisher_id)
+        and auction.stage is :open
+        and tx.now < auction.setup.terms.closes_at
+    })
+
+    kept_offers = tx.keeps_rule(
+      "only its invited publisher can change an offer, and only before closing",
+      only_own_offers,
+    )
+    proved require kept_offers
 
     tx.guard_rule(
       "an agent has at most 10,000 auctions",

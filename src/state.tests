@@ -1,7 +1,7 @@
 // These tests break each rule in `State.rules` on purpose. The routes never do, so nothing else
 // would notice if a rule were weakened or removed.
 import ./auction { Stage }
-import ./samples { party, sample_auction }
+import ./samples { cautious_json, party, read_offer, sample_auction }
 
 const draft = sample_auction()
 const closing = draft.setup.terms.closes_at
@@ -39,6 +39,14 @@ test "the terms never change once offers are open" {
   expect not may_become(open, "agent", now, changed)
   expect not may_become(open, "agent", now, draft)
   expect not is_allowed(open, "agent", now, state => state.auctions.remove("a"))
+}
+
+test "only its invited publisher can change an offer, and only before closing" {
+  sealed = Sealed { offer: read_offer(cautious_json), sequence: "1" }
+  (user, owner) = (each("ash", "birch", "agent", "prior"), each("ash", "prior"))
+  (stage, now) = (each(Stage.draft, Stage.open), each(closing - 1ms, closing))
+  expect is_allowed(at_stage(stage), user, now, state => state.offers.put(("a", owner), sealed))
+    == (user == "ash" and owner == "ash" and stage is :open and now < closing)
 }
 
 test "an agent has at most 10,000 auctions" {

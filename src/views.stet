@@ -3,7 +3,9 @@
 import json { Json }
 import ./amounts { Percent }
 import ./auction { Auction }
+import ./offer { Offer }
 import ./terms { Terms }
+import ./valuation { Appraisal }
 
 pub type StageView = draft | open
 
@@ -25,4 +27,10 @@ pub data AuctionView is Json {
   terms: Terms,
   publishers: List<Text>,
   topping: RightView?,
+}
+
+pub data OfferView is Json { offer: Offer, appraisal: Appraisal }
+
+pub fn OfferView.new(terms: Terms, offer: Offer) -> OfferView {
+  OfferView { offer, appraisal: valuation.appraise(terms, offer) }
 }
