@@ -45,6 +45,16 @@ pub fn State.own_offer(self, user_id: Str, id: Str) -> Offer {
   error.found(@offers.get((id, user_id))).offer
 }
 
+// Every sealed offer, in the order that they came in.
+fn State.bids(self, id: Str, auction: Auction) -> List<Bid> {
+  received = auction.setup.publishers.filter_map(publisher => {
+    sealed = try @offers.get((id, publisher.id))
+    (sealed.sequence, Bid { publisher, offer: sealed.offer })
+  })
+
+  received.sorted_by(((sequence, _)) => sequence[..]).map(((_, bid)) => bid)
+}
+
 // Publishers see all of the terms, but not each other's names.
 pub fn State.auction_view(self, user_id: Str, id: Str) -> AuctionView {
   auction = @visible_to(user_id, id)
@@ -61,6 +71,11 @@ pub fn State.auction_view(self, user_id: Str, id: Str) -> AuctionView {
       margin_percent: right.margin_percent,
       hours: right.hours,
     }),
+    winner: if auction.winner() is some(winner) and (is_agent or winner.id == user_id) {
+      winner.name
+    } else {
+      none
+    },
   }
 }
 

@@ -50,3 +50,14 @@ pub fn State.withdraw_offer(edit self, tx: Tx, id: Str) {
   _ = @own_offer(tx.user_id, id)
   @offers.remove((id, tx.user_id))
 }
+
+pub fn State.deadlines(self) -> store.Times<Text> { @auctions.times(it => it.deadline) }
+
+// The server makes this change by itself, for no user.
+pub fn State.pass_deadline(edit self, edit tx: Tx, id: Str) {
+  var auction = @auctions.get(id) else panic("a row that's due is there")
+  deadline = auction.deadline() else panic("a row that's due has a deadline")
+  if tx.now < deadline { return }  // The clock was set back, so this will be tried again.
+  auction.close(@bids(id, auction))
+  @auctions.put(id, auction)
+}

@@ -7,17 +7,19 @@ import system
 import server/auth
 import server/config
 import server/http
+import server/jobs
 import server/members
 import server/saved_state
 import ./accounts
 import ./auction_routes
 import ./offer_routes
-import ./state { database }
+import ./state { State, database }
 
 fn add_routes(edit router: http.Router<Text>) {
   accounts.add_routes(edit router)
   auction_routes.add_routes(edit router)
   offer_routes.add_routes(edit router)
+  router.background(() => jobs.when_due(database, state => state.deadlines(), State.pass_deadline))
   router.health("/healthz", () => true)
 }
 

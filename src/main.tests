@@ -2,7 +2,7 @@
 import server/access_test { Customer }
 import server/request_search
 import server/scenarios { TestClient, anonymous, as_user }
-import ./samples { cautious_json, hopeful_json }
+import ./samples { hopeful_json }
 import ./scenes { draft_json, marked, sign_up_cast, with_server }
 
 fn log_in(name: Str) -> TestClient {
@@ -16,7 +16,7 @@ fn set_up_customer(name: Str) -> Customer {
   _ = cast.agent.put(cast.draft(draft_json(name)), draft_json(name).replace("hit", "smash"))
   open = cast.open(draft_json(name))
   _ = cast.ash.put("{open}/offer", marked(hopeful_json, name))
-  _ = cast.ash.post("{open}/appraisal", cautious_json)
+  _ = cast.ash.post("{open}/appraisal", marked(hopeful_json, name))
   spare = log_in("{name}agent")
   Customer {
     people: [cast.agent, cast.ash, cast.prior],

@@ -1,7 +1,7 @@
 // Helpers for the tests that run the real server, on a simulated network, disk and clock.
-import server/scenarios { TestClient, anonymous, as_user }
+import server/scenarios { TestClient, anonymous, as_user, checkpoint, move_clock, wait }
 import ./main
-import ./samples { terms_json }
+import ./samples { cautious_json, hopeful_json, sample_terms, terms_json }
 
 pub fn with_server(scene: fn()) { scenarios.run(main.main, scene) }
 
@@ -49,4 +49,18 @@ pub fn Cast.open(self, body: Str = draft_json()) -> Text {
   path = @draft(body)
   expect @agent.post("{path}/open", "").status() == 200
   path
+}
+
+// Ash makes the cautious offer, and Birch the hopeful one, which leads.
+pub fn Cast.open_with_offers(self, body: Str = draft_json()) -> Text {
+  path = @open(body)
+  expect @ash.put("{path}/offer", cautious_json).status() == 200
+  expect @birch.put("{path}/offer", hopeful_json).status() == 200
+  path
+}
+
+// Sets the clock to `after` the sample's closing time, and lets the server notice.
+pub fn go_to_closing(after: Duration = 0s) {
+  move_clock(sample_terms().closes_at + after - Moment.from_ms(checkpoint().at))
+  wait(3s)
 }

@@ -5,9 +5,10 @@ part access, changes
 import error
 import server/saved_state { Tx }
 import server/store
-import ./auction { Auction, Party, Setup }
+import ./auction { Auction, Bid, Party, Setup }
 import ./offer { Offer }
 import ./terms { Terms }
+import ./valuation { value_of }
 import ./views { AuctionView, RightView, Summary }
 
 const max_auctions_per_agent = 10_000
@@ -15,11 +16,13 @@ const max_auctions_per_agent = 10_000
 pub data AuctionIndexes {
   agent: store.Index<Text>,
   viewer: store.Index<(Text, Moment)>,  // each user who can see it, and when it closes
+  deadline: store.Due,
 }
 
 pub AuctionIndexes is store.Indexes<Text, Auction> {
   fn add_keys(edit self, _id: Text, auction: Auction) {
     @agent.add(auction.agent.id)
+    @deadline.add(auction.deadline())
     for id in viewer_ids(auction) { @viewer.add((id, auction.setup.terms.closes_at)) }
   }
 }
@@ -79,10 +82,36 @@ pub State is saved_state.Stored {
     )
     proved require kept_offers
 
+    closes_fairly = auctions.all_changes(before.auctions, (id, was, now) => {
+      if was?.stage is not some(:open) { return true }
+      later = now else return false
+      later.stage is :open
+        or (tx.now >= later.setup.terms.closes_at and after.is_led_by_best(id, later))
+    })
+
+    kept_closing = tx.keeps_rule("offers are opened on time, and the best one leads", closes_fairly)
+    proved require kept_closing
+
+    is_final = auctions.all_changes(before.auctions, (_, was, now) => {
+      was?.stage is not some(:unsold | :sold(_)) or now == was
+    })
+
+    kept_final = tx.keeps_rule("a result is final", is_final)
+    proved require kept_final
+
     tx.guard_rule(
       "an agent has at most 10,000 auctions",
       auctions.count_by(it => it.agent, tx.user_id) <= max_auctions_per_agent,
       message: "You have too many auctions.",
     )
   }
+}
+
+fn State.is_led_by_best(self, id: Str, auction: Auction) -> Bool {
+  Setup { terms, publishers, .. } = auction.setup
+  leader = auction.leader() else return publishers.all(each => not @offers.has((id, each.id)))
+  @offers.get((id, leader.publisher.id))?.offer == leader.offer and publishers.all(rival => {
+    sealed = @offers.get((id, rival.id)) else return true
+    value_of(terms, sealed.offer) <= value_of(terms, leader.offer)
+  })
 }

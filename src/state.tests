@@ -1,17 +1,24 @@
 // These tests break each rule in `State.rules` on purpose. The routes never do, so nothing else
 // would notice if a rule were weakened or removed.
 import ./auction { Stage }
-import ./samples { cautious_json, party, read_offer, sample_auction }
+import ./samples { cautious_json, hopeful_json, party, read_offer, sample_auction }
 
 const draft = sample_auction()
 const closing = draft.setup.terms.closes_at
 
 fn at_stage(stage: Stage) -> Auction { Auction { ..draft, stage } }
 
-// Starts from a State in which `auction` has the id "a".
+const cautious = Bid { publisher: party("ash"), offer: read_offer(cautious_json) }
+const hopeful = Bid { publisher: party("birch"), offer: read_offer(hopeful_json) }
+
+// Starts from a State in which `auction` has the id "a", and those two offers.
 fn is_allowed(auction: Auction, user_id: Str, now: Moment, make_edit: fn(edit State)) -> Bool {
   var before = State {}
   before.auctions.put("a", auction)
+  for bid in [cautious, hopeful] {
+    before.offers.put(("a", bid.publisher.id), Sealed { offer: bid.offer, sequence: "0" })
+  }
+
   var after = copy before, tx = saved_state.fake_tx(user_id, now)
   make_edit(edit after)
   saved_state.run_rules(before, after, edit tx)
@@ -47,6 +54,24 @@ test "only its invited publisher can change an offer, and only before closing" {
   (stage, now) = (each(Stage.draft, Stage.open), each(closing - 1ms, closing))
   expect is_allowed(at_stage(stage), user, now, state => state.offers.put(("a", owner), sealed))
     == (user == "ash" and owner == "ash" and stage is :open and now < closing)
+}
+
+test "offers are opened on time, and the best one leads" {
+  open = at_stage(:open)
+  expect may_become(open, "", closing, at_stage(:sold(hopeful)))
+  expect not may_become(open, "agent", closing - 1ms, at_stage(:sold(hopeful)))
+  expect not may_become(open, "", closing, at_stage(:sold(cautious)))
+  expect not may_become(open, "", closing, at_stage(:sold(Bid {
+    ..hopeful,
+    publisher: party("ash"),
+  })))
+
+  expect not may_become(open, "", closing, at_stage(:unsold))
+}
+
+test "a result is final" {
+  ended = at_stage(each(Stage.unsold, Stage.sold(cautious)))
+  expect not may_become(ended, "agent", closing, at_stage(each(Stage.open, Stage.sold(hopeful))))
 }
 
 test "an agent has at most 10,000 auctions" {

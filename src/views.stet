@@ -7,12 +7,14 @@ import ./offer { Offer }
 import ./terms { Terms }
 import ./valuation { Appraisal }
 
-pub type StageView = draft | open
+pub type StageView = draft | open | unsold | sold
 
 pub fn stage_of(auction: Auction) -> StageView {
   match auction.stage {
     :draft => :draft
     :open => :open
+    :unsold => :unsold
+    :sold(_) => :sold
   }
 }
 
@@ -27,6 +29,7 @@ pub data AuctionView is Json {
   terms: Terms,
   publishers: List<Text>,
   topping: RightView?,
+  winner: Text?,
 }
 
 pub data OfferView is Json { offer: Offer, appraisal: Appraisal }

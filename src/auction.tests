@@ -1,0 +1,70 @@
+// An auction's course, from closing to its result, on the running server.
+import tasks
+import server/scenarios { kill, move_clock, start, wait }
+import ./samples { cautious_json, hopeful_json }
+import ./scenes { draft_json, go_to_closing, sign_up_cast, with_server }
+
+with scenarios
+
+fn without_topping() -> Text {
+  draft_json().replace(`{"publisher": "prior", "margin_percent": 10, "hours": 48}`, "null")
+}
+
+test "the best offer wins at closing, and only its publisher and the agent are told whose it is" {
+  with_server(() => {
+    cast = sign_up_cast()
+    path = cast.open_with_offers(without_topping())
+    go_to_closing(-10s)
+    expect cast.agent.get(path).text_at("stage") == "open"
+
+    wait(10s)
+    for client in [cast.agent, cast.birch] { expect client.get(path).text_at("winner") == "birch" }
+    expect cast.ash.get(path).text_at("stage") == "sold"
+    expect not cast.ash.get(path).contains("birch")
+  })
+}
+
+test "a book with no offers is unsold" {
+  with_server(() => {
+    cast = sign_up_cast()
+    path = cast.open()
+    go_to_closing()
+    expect cast.agent.get(path).text_at("stage") == "unsold"
+  })
+}
+
+test "a tie goes to the offer that has stood longest" {
+  with_server(() => {
+    cast = sign_up_cast()
+    path = cast.open(without_topping())
+    for client in [cast.ash, cast.birch, cast.ash] { _ = client.put("{path}/offer", hopeful_json) }
+    go_to_closing()
+    expect cast.agent.get(path).text_at("winner") == "birch"
+  })
+}
+
+test "a server that was down at closing catches up, and setting its clock back reopens nothing" {
+  with_server(() => {
+    cast = sign_up_cast()
+    path = cast.open_with_offers(without_topping())
+    kill()
+    wait(30h)
+    start([])
+    wait(3s)
+    move_clock(-20h)
+    expect cast.ash.put("{path}/offer", hopeful_json).text_at("error") == "closed"
+    expect cast.agent.get(path).text_at("winner") == "birch"
+  })
+}
+
+test "an offer that races with closing either counts or is refused" {
+  with_server(() => {
+    cast = sign_up_cast()
+    path = cast.open(without_topping())
+    _ = cast.ash.put("{path}/offer", cautious_json)
+    go_to_closing(each(-3010ms, -3002ms, -3s))
+    status = simulate(only: [], () => cast.birch.put("{path}/offer", hopeful_json).status())
+    wait(3s)
+    expect (status, cast.agent.get(path).text_at("winner")) is (200, "birch") | (409, "ash")
+  })
+}
