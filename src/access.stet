@@ -55,6 +55,21 @@ fn State.bids(self, id: Str, auction: Auction) -> List<Bid> {
   received.sorted_by(((sequence, _)) => sequence[..]).map(((_, bid)) => bid)
 }
 
+// This goes by the saved stage and not by the clock, which could be set back to let offers change.
+pub fn State.opened_bids(self, user_id: Str, id: Str) -> List<Bid> {
+  claim succeeds
+    == (@auctions.row(id) is some(row)
+      and row.agent.id == user_id
+      and row.stage is not (:draft | :open))
+
+  auction = @run_by(user_id, id)
+  if not auction.has_closed() {
+    fail error.conflict("Offers are sealed until closing.", code: "sealed")
+  }
+
+  @bids(id, auction)
+}
+
 // Publishers see all of the terms, but not each other's names.
 pub fn State.auction_view(self, user_id: Str, id: Str) -> AuctionView {
   auction = @visible_to(user_id, id)

@@ -12,13 +12,18 @@ import server/members
 import server/saved_state
 import ./accounts
 import ./auction_routes
+import ./comparison
 import ./offer_routes
 import ./state { State, database }
+
+// Other people's offers are gathered only to name the leader, and for the agent after closing.
+claim never uses State.bids except [State.opened_bids, State.pass_deadline]
 
 fn add_routes(edit router: http.Router<Text>) {
   accounts.add_routes(edit router)
   auction_routes.add_routes(edit router)
   offer_routes.add_routes(edit router)
+  comparison.add_routes(edit router)
   router.background(() => jobs.when_due(database, state => state.deadlines(), State.pass_deadline))
   router.health("/healthz", () => true)
 }

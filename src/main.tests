@@ -1,7 +1,8 @@
 // Tests of the whole server, which find each route by themselves.
+import time
 import server/access_test { Customer }
 import server/request_search
-import server/scenarios { TestClient, anonymous, as_user }
+import server/scenarios { TestClient, anonymous, as_user, checkpoint, wait }
 import ./samples { hopeful_json }
 import ./scenes { draft_json, marked, sign_up_cast, with_server }
 
@@ -17,6 +18,13 @@ fn set_up_customer(name: Str) -> Customer {
   open = cast.open(draft_json(name))
   _ = cast.ash.put("{open}/offer", marked(hopeful_json, name))
   _ = cast.ash.post("{open}/appraisal", marked(hopeful_json, name))
+
+  // This one closes within the set-up.
+  closes_at = time.format(Moment.from_ms(checkpoint().at) + 5s)
+  closed = cast.open(draft_json(name).replace("2027-03-02T12:00:00Z", closes_at))
+  _ = cast.ash.put("{closed}/offer", marked(hopeful_json, name))
+  wait(8s)
+
   spare = log_in("{name}agent")
   Customer {
     people: [cast.agent, cast.ash, cast.prior],

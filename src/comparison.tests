@@ -1,0 +1,52 @@
+import server/scenarios
+import ./samples { hopeful_json }
+import ./scenes { go_to_closing, sign_up, sign_up_cast, with_server }
+
+with scenarios
+
+test "the comparison ranks the offers, and shows where the lead changes" {
+  with_server(() => {
+    cast = sign_up_cast()
+    path = cast.open_with_offers()
+    go_to_closing()
+    comparison = cast.agent.get("{path}/comparison")
+    expect comparison.text_at("offers.0.publisher") == "birch"
+    expect comparison.json_at("offers.0.appraisal.value") == "84240.00"
+    expect comparison.json_at("offers.1.appraisal.scenarios.1.income") == "150000.00"
+    expect comparison.json_at("lead_by_scenario") == json.encode([
+      ScenarioLead { scenario: "quiet", copies: 10_000, publisher: "ash" },
+      ScenarioLead { scenario: "hit", copies: 100_000, publisher: "birch" },
+    ])
+
+    expect comparison.json_at("lead_by_sales") == json.encode([
+      SalesLead { from_copies: 0, through_copies: 28_314, publisher: "ash" },
+      SalesLead { from_copies: 28_315, through_copies: 100_000, publisher: "birch" },
+    ])
+  })
+}
+
+test "only the agent sees the comparison, and only after closing" {
+  with_server(() => {
+    cast = sign_up_cast()
+    path = "{cast.open_with_offers()}/comparison"
+    expect cast.agent.get(path).text_at("error") == "sealed"
+
+    go_to_closing()
+    for client in [cast.ash, cast.birch, cast.prior] { expect client.get(path).status() == 403 }
+    expect sign_up("stranger").get(path).status() == 404
+  })
+}
+
+test "a tie is shown for the earlier offer, and an auction without offers has no leads" {
+  with_server(() => {
+    cast = sign_up_cast()
+    (tied, empty) = (cast.open(), cast.open())
+    for client in [cast.birch, cast.ash] { _ = client.put("{tied}/offer", hopeful_json) }
+    go_to_closing()
+    comparison = cast.agent.get("{tied}/comparison")
+    for list in ["offers", "lead_by_scenario", "lead_by_sales"] {
+      expect comparison.text_at("{list}.0.publisher") == "birch"
+      expect cast.agent.get("{empty}/comparison").json_at(list) == "[]"
+    }
+  })
+}
