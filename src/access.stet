@@ -36,6 +36,15 @@ fn State.invited_to(self, user_id: Str, id: Str) -> Auction {
   auction
 }
 
+fn State.held_by(self, user_id: Str, id: Str) -> Auction {
+  auction = @visible_to(user_id, id)
+  if not auction.is_right_holder(user_id) {
+    fail error.forbidden("Only the previous publisher has the right to top.", code: "no_right")
+  }
+
+  auction
+}
+
 pub fn State.terms(self, user_id: Str, id: Str) -> Terms { @visible_to(user_id, id).setup.terms }
 
 pub fn State.own_offer(self, user_id: Str, id: Str) -> Offer {
@@ -68,6 +77,19 @@ pub fn State.opened_bids(self, user_id: Str, id: Str) -> List<Bid> {
   }
 
   @bids(id, auction)
+}
+
+// The previous publisher sees the leading offer, but not whose it is.
+pub fn State.round_view(self, user_id: Str, id: Str) -> RoundView {
+  claim if succeeds {
+    @auctions.row(id) is some(row)
+      and row.stage is :topping(_)
+      and (row.agent.id == user_id or row.setup.topping?.holder.id == user_id)
+  }
+
+  auction = @visible_to(user_id, id)
+  if auction.agent.id != user_id { _ = @held_by(user_id, id) }
+  RoundView(auction.setup.terms, auction.round())
 }
 
 // Publishers see all of the terms, but not each other's names.

@@ -1,7 +1,9 @@
 // One book's auction: who takes part, on what terms, and how far it has got.
+import error
 import ./amounts { Percent }
 import ./offer { Offer }
 import ./terms { Terms }
+import ./topping { Round }
 import ./valuation
 
 // An account. Its name never changes.
@@ -17,7 +19,8 @@ pub data Setup { terms: Terms, publishers: List<Party>, topping: ToppingRight? }
 
 pub data Bid { publisher: Party, offer: Offer }
 
-pub type Stage = draft | open | unsold | sold(Bid)
+// An auction that goes to a topping round stays at that stage, and the round records how it ended.
+pub type Stage = draft | open | unsold | sold(Bid) | topping(Round)
 
 pub data Auction { agent: Party, setup: Setup, stage: Stage = :draft }
 
@@ -40,18 +43,41 @@ pub fn Auction.leader(self) -> Bid? {
   match @stage {
     :draft | :open | :unsold => none
     :sold(bid) => bid
+    :topping(round) => round.leader
   }
 }
 
-pub fn Auction.winner(self) -> Party? { @leader()?.publisher }
+pub fn Auction.winner(self) -> Party? {
+  claim if @stage is :topping(round) and round.answer is not :succeeded(_) {
+    result == if round.answer is :waiting { none } else { some(round.leader.publisher) }
+  }
+
+  if @stage is :topping(round) { round.winner() } else { @leader()?.publisher }
+}
+
+pub fn Auction.round(self) -> Round {
+  :topping(round) =
+    @stage else fail error.conflict("There's no offer to top.", code: "nothing_to_top")
+  round
+}
 
 // When the auction moves on by itself.
 pub fn Auction.deadline(self) -> Moment? {
-  if @stage is :open { @setup.terms.closes_at } else { none }
+  match @stage {
+    :open => @setup.terms.closes_at
+    :topping(round) if round.answer is :waiting => round.until
+    :draft | :unsold | :sold(_) | :topping(_) => none
+  }
 }
 
-// The bids are in the order that they came in.
-pub fn Auction.close(edit self, bids: [Bid]) {
-  leader = valuation.find_leader(@setup.terms, bids.map(bid => bid.offer))
-  @stage = if leader is some(at) { :sold(bids[at]) } else { :unsold }
+// The bids are in the order that they came in. The time to top starts now, and not at the planned
+// closing, so a server that was down then doesn't shorten it.
+pub fn Auction.close(edit self, bids: [Bid], now: Moment) {
+  found = valuation.find_leader(@setup.terms, bids.map(bid => bid.offer))
+  @stage = match (found, @setup.topping) {
+    (none, _) => :unsold
+    (some(at), some(right)) if right.holder.id != bids[at].publisher.id =>
+      :topping(Round { right, leader: bids[at], until: now + 1h * right.hours })
+    (some(at), _) => :sold(bids[at])
+  }
 }

@@ -51,6 +51,20 @@ pub fn State.withdraw_offer(edit self, tx: Tx, id: Str) {
   @offers.remove((id, tx.user_id))
 }
 
+pub fn State.top(edit self, tx: Tx, id: Str, take offer: Offer) {
+  auction = @held_by(tx.user_id, id)
+  var round = auction.round()
+  round.top(auction.setup.terms, offer, tx.now)
+  @auctions.put(id, Auction { ..auction, stage: :topping(round) })
+}
+
+pub fn State.decline_to_top(edit self, tx: Tx, id: Str) {
+  auction = @held_by(tx.user_id, id)
+  var round = auction.round()
+  round.decline(tx.now)
+  @auctions.put(id, Auction { ..auction, stage: :topping(round) })
+}
+
 pub fn State.deadlines(self) -> store.Times<Text> { @auctions.times(it => it.deadline) }
 
 // The server makes this change by itself, for no user.
@@ -58,6 +72,11 @@ pub fn State.pass_deadline(edit self, edit tx: Tx, id: Str) {
   var auction = @auctions.get(id) else panic("a row that's due is there")
   deadline = auction.deadline() else panic("a row that's due has a deadline")
   if tx.now < deadline { return }  // The clock was set back, so this will be tried again.
-  auction.close(@bids(id, auction))
+  if auction.stage is :topping(round) {
+    auction.stage = :topping(Round { ..round, answer: :lapsed })
+  } else {
+    auction.close(@bids(id, auction), tx.now)
+  }
+
   @auctions.put(id, auction)
 }

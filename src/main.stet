@@ -15,6 +15,7 @@ import ./auction_routes
 import ./comparison
 import ./offer_routes
 import ./state { State, database }
+import ./topping_routes
 
 // Other people's offers are gathered only to name the leader, and for the agent after closing.
 claim never uses State.bids except [State.opened_bids, State.pass_deadline]
@@ -24,6 +25,7 @@ fn add_routes(edit router: http.Router<Text>) {
   auction_routes.add_routes(edit router)
   offer_routes.add_routes(edit router)
   comparison.add_routes(edit router)
+  topping_routes.add_routes(edit router)
   router.background(() => jobs.when_due(database, state => state.deadlines(), State.pass_deadline))
   router.health("/healthz", () => true)
 }

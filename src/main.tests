@@ -19,11 +19,14 @@ fn set_up_customer(name: Str) -> Customer {
   _ = cast.ash.put("{open}/offer", marked(hopeful_json, name))
   _ = cast.ash.post("{open}/appraisal", marked(hopeful_json, name))
 
-  // This one closes within the set-up.
+  // These close within the set-up, which answers two of their topping rounds.
   closes_at = time.format(Moment.from_ms(checkpoint().at) + 5s)
-  closed = cast.open(draft_json(name).replace("2027-03-02T12:00:00Z", closes_at))
-  _ = cast.ash.put("{closed}/offer", marked(hopeful_json, name))
+  closed =
+    List.filled_by(3, _ => cast.open(draft_json(name).replace("2027-03-02T12:00:00Z", closes_at)))
+  for path in closed { _ = cast.ash.put("{path}/offer", marked(hopeful_json, name)) }
   wait(8s)
+  _ = cast.prior.post("{closed[0]}/topping", marked(hopeful_json, name))
+  _ = cast.prior.post("{closed[1]}/topping/decline", "")
 
   spare = log_in("{name}agent")
   Customer {
@@ -45,5 +48,6 @@ test "each route keeps customers apart" with scenarios {
 // This sends thousands of generated requests, and fails if one breaks a rule in state.stet, causes
 // a panic or gets a 500.
 test "no sequence of requests breaks a rule" (seed: request_search.Seed) with scenarios {
+  set_time_limit(2m)
   request_search.run(with_server, seed, set_up_customer)
 }

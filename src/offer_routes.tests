@@ -2,7 +2,7 @@ import tasks
 import server/scenarios { anonymous, wait }
 import server/two_worlds
 import ./samples { cautious_json, hopeful_json }
-import ./scenes { draft_json, sign_up, sign_up_cast, with_server }
+import ./scenes { draft_json, go_to_closing, sign_up, sign_up_cast, with_server }
 
 with scenarios
 
@@ -50,21 +50,35 @@ test "an appraisal values an offer without making it" {
   })
 }
 
-test "before closing, nobody else can even tell that an offer was made" {
+// Of these two auctions, the first has closed when the secret is looked for, and the second hasn't.
+// With the draft, they give every route something to work on.
+fn keep_offer_secret(closed: Bool) {
   two_worlds.run(with_server, worlds => {
     cast = sign_up_cast()
-    auction = cast.open()
-    path = "{auction}/offer"
+    (early, late) = (cast.open_with_offers(), cast.open(draft_json().replace("T12", "T18")))
+    _ = cast.birch.put("{late}/offer", hopeful_json)
+    _ = cast.agent.put(cast.draft(), draft_json())
     _ = worlds.secretly(
       owner: cast.ash,
-      outsiders: [cast.agent, cast.birch, cast.prior, anonymous()],
-      () => cast.ash.put(path, hopeful_json),
+      outsiders: [cast.birch, cast.prior, anonymous()] + if closed { [] } else { [cast.agent] },
+      () => cast.ash.put(
+        "{if closed { early } else { late }}/offer",
+        cautious_json.replace("10}", "9}"),
+      ),
     )
 
-    _ = cast.birch.put(path, cautious_json)
-    _ = cast.agent.put(auction, draft_json())
-    _ = cast.agent.put(cast.draft(), draft_json())
+    go_to_closing()
   })
+}
+
+test "before closing, nobody else can even tell that an offer was made" {
+  set_time_limit(3m)
+  keep_offer_secret(closed: false)
+}
+
+test "after closing, no other publisher learns what a losing offer was" {
+  set_time_limit(3m)
+  keep_offer_secret(closed: true)
 }
 
 test "whatever fails, an acknowledged offer is kept" {

@@ -8,8 +8,9 @@ import server/store
 import ./auction { Auction, Bid, Party, Setup }
 import ./offer { Offer }
 import ./terms { Terms }
+import ./topping { Round }
 import ./valuation { value_of }
-import ./views { AuctionView, RightView, Summary }
+import ./views { AuctionView, RightView, RoundView, Summary }
 
 const max_auctions_per_agent = 10_000
 
@@ -92,8 +93,31 @@ pub State is saved_state.Stored {
     kept_closing = tx.keeps_rule("offers are opened on time, and the best one leads", closes_fairly)
     proved require kept_closing
 
+    right_is_honored = auctions.all_changes(before.auctions, (_, was, now) => {
+      was?.stage is not some(:open) or (now is some(later) and honors_right(later, tx.now))
+    })
+
+    kept_right = tx.keeps_rule("the previous publisher gets their chance to top", right_is_honored)
+    proved require kept_right
+
+    tops_fairly = auctions.all_changes(before.auctions, (_, was, now) => {
+      earlier = was else return true
+      :topping(round) = earlier.stage else return true
+      some(:topping(later)) = now?.stage else return false
+      later == Round { ..round, answer: later.answer }
+        and (later == round or is_fair_answer(earlier.setup, later, tx))
+    })
+
+    kept_topping =
+      tx.keeps_rule("a topping offer wins only in time, and by the margin", tops_fairly)
+    proved require kept_topping
+
     is_final = auctions.all_changes(before.auctions, (_, was, now) => {
-      was?.stage is not some(:unsold | :sold(_)) or now == was
+      match was?.stage {
+        some(:unsold | :sold(_)) => now == was
+        some(:topping(round)) => round.answer is :waiting or now == was
+        some(:draft | :open) | none => true
+      }
     })
 
     kept_final = tx.keeps_rule("a result is final", is_final)
@@ -114,4 +138,34 @@ fn State.is_led_by_best(self, id: Str, auction: Auction) -> Bool {
     sealed = @offers.get((id, rival.id)) else return true
     value_of(terms, sealed.offer) <= value_of(terms, leader.offer)
   })
+}
+
+// Whether an auction that has just closed has the topping round that its terms call for.
+fn honors_right(auction: Auction, now: Moment) -> Bool {
+  right = auction.setup.topping
+  match auction.stage {
+    :sold(bid) => right is none or right?.holder.id == bid.publisher.id
+    :topping(round) => right == round.right
+      and round.answer is :waiting
+      and round.until == now + 1h * round.right.hours
+    :draft | :open | :unsold => true
+  }
+}
+
+fn is_fair_answer(setup: Setup, round: Round, tx: Tx) -> Bool {
+  may_answer = setup.topping?.holder.id == tx.user_id and tx.now < round.until
+  match round.answer {
+    :waiting => false
+    :lapsed => tx.now >= round.until
+    :declined => may_answer
+    :failed(offer) => may_answer and not beats_leader(setup.terms, round, offer)
+    :succeeded(offer) => may_answer and beats_leader(setup.terms, round, offer)
+  }
+}
+
+// This says it in the spec's words, and mustn't share the arithmetic of `topping.value_needed`.
+fn beats_leader(terms: Terms, round: Round, offer: Offer) -> Bool {
+  leading = i128(value_of(terms, round.leader.offer).units)
+  topping = i128(value_of(terms, offer).units)
+  topping > leading and topping * 10_000 >= leading * (10_000 + round.right.margin_percent.units)
 }

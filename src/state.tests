@@ -1,6 +1,7 @@
 // These tests break each rule in `State.rules` on purpose. The routes never do, so nothing else
 // would notice if a rule were weakened or removed.
 import ./auction { Stage }
+import ./topping { Answer }
 import ./samples { cautious_json, hopeful_json, party, read_offer, sample_auction }
 
 const draft = sample_auction()
@@ -56,22 +57,69 @@ test "only its invited publisher can change an offer, and only before closing" {
     == (user == "ash" and owner == "ash" and stage is :open and now < closing)
 }
 
+const until = closing + 48h
+
+fn round_led_by(leader: Bid) -> Round {
+  Round { right: draft.setup.topping else panic("the sample has one"), leader, until }
+}
+
+fn led_by(leader: Bid, answer: Answer = :waiting) -> Auction {
+  at_stage(:topping(Round { ..round_led_by(leader), answer }))
+}
+
 test "offers are opened on time, and the best one leads" {
   open = at_stage(:open)
-  expect may_become(open, "", closing, at_stage(:sold(hopeful)))
-  expect not may_become(open, "agent", closing - 1ms, at_stage(:sold(hopeful)))
-  expect not may_become(open, "", closing, at_stage(:sold(cautious)))
-  expect not may_become(open, "", closing, at_stage(:sold(Bid {
-    ..hopeful,
-    publisher: party("ash"),
+  expect may_become(open, "", closing, led_by(hopeful))
+  expect not may_become(open, "agent", closing - 1ms, at_stage(:topping(Round {
+    ..round_led_by(hopeful),
+    until: until - 1ms,
   })))
 
+  expect not may_become(open, "", closing, led_by(cautious))
+  expect not may_become(open, "", closing, led_by(Bid { ..hopeful, publisher: party("ash") }))
   expect not may_become(open, "", closing, at_stage(:unsold))
+}
+
+test "the previous publisher gets their chance to top" {
+  var harder = round_led_by(hopeful)
+  harder.right.margin_percent = 11
+  closed = each(
+    Stage.sold(hopeful),
+    Stage.topping(harder),
+    Stage.topping(Round { ..round_led_by(hopeful), until: until - 1ms }),
+    Stage.topping(Round { ..round_led_by(hopeful), answer: :declined }),
+  )
+
+  expect not may_become(at_stage(:open), "", closing, at_stage(closed))
+}
+
+test "a topping offer wins only in time, and by the margin" {
+  // These are worth 13.7% more than the cautious offer, and 3.5% more.
+  (enough, too_little) = (hopeful.offer, read_offer(cautious_json.replace("10}", "10.8}")))
+  (user, now) = (each("prior", "ash", "agent", ""), each(until - 1ms, until))
+  may_answer = user == "prior" and now < until
+  (answer, is_fair) = each(
+    (Answer.succeeded(enough), may_answer),
+    (Answer.failed(too_little), may_answer),
+    (Answer.declined, may_answer),
+    (Answer.lapsed, now == until),
+    (Answer.succeeded(too_little), false),
+    (Answer.failed(enough), false),
+  )
+
+  expect may_become(led_by(cautious), user, now, led_by(cautious, answer)) == is_fair
+  expect not may_become(led_by(hopeful), user, now, led_by(cautious, answer))
 }
 
 test "a result is final" {
   ended = at_stage(each(Stage.unsold, Stage.sold(cautious)))
   expect not may_become(ended, "agent", closing, at_stage(each(Stage.open, Stage.sold(hopeful))))
+  expect not may_become(
+    led_by(cautious, :declined),
+    "prior",
+    closing,
+    led_by(cautious, :succeeded(hopeful.offer)),
+  )
 }
 
 test "an agent has at most 10,000 auctions" {

@@ -1,13 +1,14 @@
 // What replies show. They're apart from the stored types, so that a field that's added to one of
 // those isn't sent by accident.
 import json { Json }
-import ./amounts { Percent }
+import ./amounts { Money, Percent }
 import ./auction { Auction }
 import ./offer { Offer }
 import ./terms { Terms }
+import ./topping { Round }
 import ./valuation { Appraisal }
 
-pub type StageView = draft | open | unsold | sold
+pub type StageView = draft | open | topping | unsold | sold
 
 pub fn stage_of(auction: Auction) -> StageView {
   match auction.stage {
@@ -15,6 +16,7 @@ pub fn stage_of(auction: Auction) -> StageView {
     :open => :open
     :unsold => :unsold
     :sold(_) => :sold
+    :topping(round) => if round.answer is :waiting { :topping } else { :sold }
   }
 }
 
@@ -36,4 +38,34 @@ pub data OfferView is Json { offer: Offer, appraisal: Appraisal }
 
 pub fn OfferView.new(terms: Terms, offer: Offer) -> OfferView {
   OfferView { offer, appraisal: valuation.appraise(terms, offer) }
+}
+
+pub type AnswerView = waiting | declined | lapsed | failed | succeeded
+
+pub data RoundView is Json {
+  answer: AnswerView,
+  until: Moment,
+  value_needed: Money,
+  leading: OfferView,
+  topping: OfferView?,
+}
+
+pub fn RoundView.new(terms: Terms, round: Round) -> RoundView {
+  RoundView {
+    answer: match round.answer {
+      :waiting => :waiting
+      :declined => :declined
+      :lapsed => :lapsed
+      :failed(_) => :failed
+      :succeeded(_) => :succeeded
+    },
+    until: round.until,
+    value_needed: round.value_needed(terms),
+    leading: OfferView(terms, round.leader.offer),
+    topping: if round.answer is :failed(offer) | :succeeded(offer) {
+      OfferView(terms, offer)
+    } else {
+      none
+    },
+  }
 }

@@ -1,0 +1,112 @@
+import tasks
+import server/scenarios { becomes_true, kill, move_clock, start, wait }
+import ./samples { cautious_json, hopeful_json }
+import ./scenes { draft_json, go_to_closing, sign_up_cast, with_server }
+
+with scenarios
+
+// The leader is worth 84,240, and this is worth 92,664, which is just 10% more. Each extra dollar
+// of advance adds 70 cents in the quiet scenario, and 6 in the hit, where it's earned back.
+fn enough() -> Text { hopeful_json.replace("30000", "41084.22") }
+fn too_little() -> Text { hopeful_json.replace("30000", "41084.21") }
+
+test "the previous publisher sees what to beat, and wins by meeting the margin" {
+  with_server(() => {
+    cast = sign_up_cast()
+    path = cast.open_with_offers()
+    expect cast.prior.get("{path}/topping").text_at("error") == "nothing_to_top"
+    expect cast.prior.post("{path}/topping", enough()).text_at("error") == "nothing_to_top"
+
+    go_to_closing()
+    round = cast.prior.get("{path}/topping")
+    expect round.json_at("value_needed") == "92664.00"
+    expect round.json_at("leading.offer.advance") == "30000.00" and not round.contains("birch")
+    expect cast.agent.get(path).text_at("stage") == "topping"
+    expect not cast.agent.get(path).contains("winner")
+
+    expect cast.prior.post("{path}/topping", enough()).text_at("answer") == "succeeded"
+    expect cast.agent.get("{path}/topping").json_at("topping.appraisal.value") == "92664.00"
+    for client in [cast.agent, cast.prior] { expect client.get(path).text_at("winner") == "prior" }
+    expect cast.birch.get(path).text_at("stage") == "sold"
+    expect not cast.birch.get(path).contains("winner")
+  })
+}
+
+test "the leader wins if the top falls short, is declined or never comes, and that's final" {
+  ending = each("failed", "declined", "lapsed")
+  with_server(() => {
+    cast = sign_up_cast()
+    path = cast.open_with_offers()
+    go_to_closing()
+    match ending {
+      "failed" => _ = cast.prior.post("{path}/topping", too_little())
+      "declined" => _ = cast.prior.post("{path}/topping/decline", "")
+      else => go_to_closing(48h + 3s)
+    }
+
+    expect cast.agent.get("{path}/topping").text_at("answer") == ending
+    kill()
+    start([])
+    go_to_closing(1h)
+    expect cast.prior.post("{path}/topping", enough()).status() == 409
+    expect cast.birch.get(path).text_at("winner") == "birch"
+  })
+}
+
+test "nobody else can top or decline, and an offer that can't be valued doesn't use the chance" {
+  with_server(() => {
+    cast = sign_up_cast()
+    path = "{cast.open_with_offers()}/topping"
+    go_to_closing(47h)
+    for client in [cast.agent, cast.ash, cast.birch] {
+      expect client.post(path, enough()).status() == 403
+      expect client.post("{path}/decline", "").status() == 403
+    }
+
+    expect cast.ash.get(path).status() == 403 and cast.birch.get(path).status() == 403
+    expect cast.prior.post(path, enough().replace("UK", "Mars")).status() == 400
+    expect cast.prior.post(path, enough()).text_at("answer") == "succeeded"
+  })
+}
+
+test "a previous publisher who already leads wins at once, and one who doesn't may still top" {
+  with_server(() => {
+    cast = sign_up_cast()
+    led = cast.open_with_offers(draft_json().replace("prior", "birch"))
+    trailed = cast.open_with_offers(draft_json().replace("prior", "ash"))
+    go_to_closing()
+    expect cast.birch.get(led).text_at("winner") == "birch"
+    expect cast.birch.get("{led}/topping").text_at("error") == "nothing_to_top"
+    expect cast.ash.post("{trailed}/topping", enough()).text_at("answer") == "succeeded"
+  })
+}
+
+test "of several answers at the same time, only one counts" {
+  with_server(() => {
+    cast = sign_up_cast()
+    path = "{cast.open_with_offers()}/topping"
+    go_to_closing()
+    calls = [(path, enough()), (path, too_little()), ("{path}/decline", "")]
+    replies =
+      simulate(only: [], () => tasks.map_index(3, i => cast.prior.post(calls[i].0, calls[i].1)))
+    expect replies.map(reply => reply.status()).sorted() == [200, 409, 409]
+    expect replies.any(reply => reply.body == cast.agent.get(path).body)
+  })
+}
+
+test "whatever fails, an auction closes, and a retried top gets its answer" {
+  with_server(() => {
+    cast = sign_up_cast()
+    path = cast.open_with_offers()
+    prior = cast.prior.with_header("idempotency-key", "k")
+    go_to_closing(-4s)
+    simulate(() => {
+      wait(2s)
+      _ = prior.post("{path}/topping", enough())
+    })
+
+    expect becomes_true(2m, () => cast.agent.get(path).text_at("stage") != "open")
+    expect prior.post("{path}/topping", enough()).text_at("answer") == "succeeded"
+    expect cast.agent.get(path).text_at("winner") == "prior"
+  })
+}
