@@ -48,8 +48,14 @@ pub fn Auction.leader(self) -> Bid? {
 }
 
 pub fn Auction.winner(self) -> Party? {
-  claim if @stage is :topping(round) and round.answer is not :succeeded(_) {
-    result == if round.answer is :waiting { none } else { some(round.leader.publisher) }
+  claim match @stage {
+    :draft | :open | :unsold => result is none
+    :sold(bid) => result == bid.publisher
+    :topping(round) => match round.answer {
+      :waiting => result is none
+      :succeeded(_) => result == round.right.holder
+      :declined | :lapsed | :failed(_) => result == round.leader.publisher
+    }
   }
 
   if @stage is :topping(round) { round.winner() } else { @leader()?.publisher }

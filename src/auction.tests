@@ -1,6 +1,6 @@
 // An auction's course, from closing to its result, on the running server.
 import tasks
-import server/scenarios { kill, move_clock, start, wait }
+import server/scenarios { checkpoint, kill, move_clock, start, wait }
 import ./samples { cautious_json, hopeful_json }
 import ./scenes { draft_json, go_to_closing, sign_up_cast, with_server }
 
@@ -66,5 +66,30 @@ test "an offer that races with closing either counts or is refused" {
     status = simulate(only: [], () => cast.birch.put("{path}/offer", hopeful_json).status())
     wait(3s)
     expect (status, cast.agent.get(path).text_at("winner")) is (200, "birch") | (409, "ash")
+  })
+}
+
+test "an auction closes promptly at a time that isn't a whole millisecond" {
+  with_server(() => {
+    cast = sign_up_cast()
+    path = cast.open(draft_json().replace("12:00:00Z", "12:00:00.0005Z"))
+    go_to_closing(-2900ms)
+    expect cast.agent.get(path).text_at("stage") == "unsold"
+  })
+}
+
+test "a closing time at the end of the calendar survives a restart" {
+  closes_at = each("9999-12-31T23:59:59Z", "9999-12-31T23:59:59-23:00")
+  with_server(() => {
+    cast = sign_up_cast()
+    body = draft_json()
+      .replace("2027-03-02T12:00:00Z", closes_at)
+      .replace("2028-03-01", "9999-12-31")
+      .replace(`"sales_percent": 60},`, `"sales_percent": 100}`)
+      .replace(`{"date": "2029-03-01", "sales_percent": 40}`, "")
+    path = cast.open(body)
+    kill()
+    start([])
+    expect cast.ash.get(path).text_at("stage") == "open"
   })
 }

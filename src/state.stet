@@ -48,19 +48,20 @@ pub State is saved_state.Stored {
   fn rules(before: State, after: State, edit tx: Tx) {
     State { auctions, offers } = after  // A new table won't compile until it's listed here.
 
-    only_agent_drafts = auctions.all_changes(before.auctions, (_, was, now) => {
+    only_agent_drafts = auctions.all_changes(before.auctions, (_, was, became) => {
       if was is some(earlier) and earlier.stage is not :draft { return true }
       (was is none or was?.agent.id == tx.user_id)
-        and (now is none or (now?.agent.id == tx.user_id and now?.stage is some(:draft | :open)))
+        and (became is none
+          or (became?.agent.id == tx.user_id and became?.stage is some(:draft | :open)))
     })
 
     kept_drafts = tx.keeps_rule("only its agent can write or open a draft", only_agent_drafts)
     proved require kept_drafts
 
-    is_frozen = auctions.all_changes(before.auctions, (_, was, now) => {
+    is_frozen = auctions.all_changes(before.auctions, (_, was, became) => {
       earlier = was else return true
       earlier.stage is :draft
-        or (now is some(later)
+        or (became is some(later)
           and later.stage is not :draft
           and later.agent == earlier.agent
           and later.setup == earlier.setup)
@@ -83,9 +84,9 @@ pub State is saved_state.Stored {
     )
     proved require kept_offers
 
-    closes_fairly = auctions.all_changes(before.auctions, (id, was, now) => {
+    closes_fairly = auctions.all_changes(before.auctions, (id, was, became) => {
       if was?.stage is not some(:open) { return true }
-      later = now else return false
+      later = became else return false
       later.stage is :open
         or (tx.now >= later.setup.terms.closes_at and after.is_led_by_best(id, later))
     })
@@ -93,17 +94,17 @@ pub State is saved_state.Stored {
     kept_closing = tx.keeps_rule("offers are opened on time, and the best one leads", closes_fairly)
     proved require kept_closing
 
-    right_is_honored = auctions.all_changes(before.auctions, (_, was, now) => {
-      was?.stage is not some(:open) or (now is some(later) and honors_right(later, tx.now))
+    right_is_honored = auctions.all_changes(before.auctions, (_, was, became) => {
+      was?.stage is not some(:open) or (became is some(later) and honors_right(later, tx.now))
     })
 
     kept_right = tx.keeps_rule("the previous publisher gets their chance to top", right_is_honored)
     proved require kept_right
 
-    tops_fairly = auctions.all_changes(before.auctions, (_, was, now) => {
+    tops_fairly = auctions.all_changes(before.auctions, (_, was, became) => {
       earlier = was else return true
       :topping(round) = earlier.stage else return true
-      some(:topping(later)) = now?.stage else return false
+      some(:topping(later)) = became?.stage else return false
       later == Round { ..round, answer: later.answer }
         and (later == round or is_fair_answer(earlier.setup, later, tx))
     })
@@ -112,10 +113,10 @@ pub State is saved_state.Stored {
       tx.keeps_rule("a topping offer wins only in time, and by the margin", tops_fairly)
     proved require kept_topping
 
-    is_final = auctions.all_changes(before.auctions, (_, was, now) => {
+    is_final = auctions.all_changes(before.auctions, (_, was, became) => {
       match was?.stage {
-        some(:unsold | :sold(_)) => now == was
-        some(:topping(round)) => round.answer is :waiting or now == was
+        some(:unsold | :sold(_)) => became == was
+        some(:topping(round)) => round.answer is :waiting or became == was
         some(:draft | :open) | none => true
       }
     })
