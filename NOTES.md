@@ -16,3 +16,23 @@
 5. No offer is worth more than the one that's named the leader.
 6. A topping offer wins only if it beats the leader by the agreed margin, under the same valuation.
 7. Only the previous publisher may top, only once and only in time, and a result is final.
+
+## Other rules
+- A publisher can replace or withdraw an offer until `closes_at`. At that instant it's too late, and the same goes for the deadline to top.
+- Offers with the same value are ranked by which came in first, and replacing one counts as coming in again.
+- An offer's value is rounded down to a hundredth of the currency, once, and ranking and topping use that. Projections keep fractions of a copy and of a cent, and so does the lead at a given level of sales.
+- The lead is shown from no sales up to the highest scenario's.
+- A publisher's copies count toward one scale, across its territories and over all the statements. Each tier has a higher rate than the last, and the first starts with the first copy.
+- Installments add up to the advance. Royalties pay off all of it, even an installment that's still to come.
+- Installments and statements fall on the closing day in UTC, or in the 100 years after it. A topping offer is discounted to that same day.
+- Discounting compounds every 365 days, and is simple in between.
+- The percentages of the territories, of the statements and of the scenarios are whole numbers, and each set adds up to 100. Territories are matched by their exact names.
+- There's no reserve: the leader wins even if keeping every territory would be worth more. With no offers the book is unsold, and there's nothing to top.
+- The hours to top run from when the server actually closed the auction, which is later than `closes_at` if it was down. They don't pause for a later outage.
+- A topping offer that falls short uses up the chance, but one that's refused as invalid doesn't. If it fails, is declined or never comes, the leader wins.
+- Publishers never see each other's names. The previous publisher sees the leading offer after closing, and no other. Only the agent and the winner are told who won.
+- Publishers need an account before they're invited, and the agent can't be one of them. Anyone can take any free name, so the agent should confirm each name with its publisher.
+- The service sends no notices, so people look at the auction to see how it stands.
+- An open auction can't be canceled, and an account can't be deleted or renamed.
+- An agent may have 10,000 auctions. Each may have 50 invited publishers, 100 territories, 40 statements and 20 scenarios, and up to 8,760 hours to top. An offer may have 24 installments and 10 tiers.
+- A name may have 200 bytes, a scenario 100,000,000 copies, a list price 1,000,000 and any other amount 10,000,000,000.

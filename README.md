@@ -2,5 +2,98 @@
 
 An HTTP service that compares publishers' sealed offers for a book across possible sales, and runs the previous publisher's right to top the winner.
 
+An agent drafts the terms and opens the auction, which freezes them. Invited publishers seal their offers. At the closing time the service names the leader, and shows the agent the number of copies at which the lead changes. The previous publisher then has one chance to beat the leader by the margin.
+
     stet build
     tmp/main    # serves http://127.0.0.1:8080, and keeps its data in data/
+
+Set `HOST`, `PORT` or `DATA` to change those, and `HOSTS` to the server's public names.
+
+## A whole auction
+With the server running, this takes ten seconds. It needs bash, curl, jq and GNU date.
+
+```sh
+api=127.0.0.1:8080
+join() { curl -s $api/join --json '{"name": "'$1'", "password": "a long password"}' | jq -r .token; }
+as() { curl -s -H "Authorization: Bearer $1" -X $2 $api$3 ${4:+--json "$4"}; }
+agent=$(join agent) ash=$(join ash) birch=$(join birch) prior=$(join prior)
+day() { date -u -d "+10 seconds +$1 days" +%F; }
+
+auction=/auctions/$(as $agent POST /auctions '{
+  "terms": {
+    "title": "Tides", "closes_at": "'$(date -u -d '+10 seconds' +%FT%TZ)'",
+    "currency": "USD", "list_price": 20, "discount_percent": 5,
+    "territories": [{"name": "US", "sales_percent": 75, "unsold_value": 20000},
+                    {"name": "UK", "sales_percent": 25, "unsold_value": 8000}],
+    "statements": [{"date": "'$(day 365)'", "sales_percent": 60},
+                   {"date": "'$(day 730)'", "sales_percent": 40}],
+    "scenarios": [{"name": "quiet", "copies": 10000, "chance_percent": 70},
+                  {"name": "hit", "copies": 100000, "chance_percent": 30}]
+  },
+  "publishers": ["ash", "birch"],
+  "topping": {"publisher": "prior", "margin_percent": 10, "hours": 48}
+}' | jq -r .id)
+as $agent POST $auction/open | jq .stage
+
+offer() {  # an advance in one installment, territories, and the rate above 20,000 copies
+  echo '{"advance": '$1', "installments": [{"date": "'$(day 0)'", "amount": '$1'}], "territories": '$2',
+    "royalties": [{"above": 0, "percent": 10}, {"above": 20000, "percent": '$3'}]}'
+}
+as $ash PUT $auction/offer "$(offer 50000 '["US"]' 11)" | jq .appraisal.value
+as $birch PUT $auction/offer "$(offer 30000 '["US", "UK"]' 15)" | jq .appraisal.value
+
+sleep 11
+as $agent GET $auction/comparison | jq -c '.lead_by_sales[]'
+as $prior GET $auction/topping | jq .value_needed
+as $prior POST $auction/topping "$(offer 45000 '["US", "UK"]' 15)" | jq .answer
+as $agent GET $auction | jq .winner
+```
+
+## How an offer is valued
+- A scenario's `copies` are the book's sales everywhere. The publisher sells the share of them that's in its territories, spread over the royalty `statements`.
+- Each copy earns its own tier's `percent` of the list price. A tier `above` 20,000 starts with copy 20,001.
+- Royalties first pay off the whole advance. Each statement then pays the author what's new beyond it.
+- Installments and royalties are discounted to the closing day, at `discount_percent` a year.
+- The `unsold_value` of each territory that the offer leaves out is added.
+- The offer's `value` is the average of that over the scenarios, weighted by `chance_percent`.
+
+## Routes
+`POST /join` and `POST /login` take a `name` and a `password`, and return the bearer token that the routes below need. `POST /logout` ends it. A write that repeats an `idempotency-key` header gets the first reply. An error has a code in `error`, and a `message`.
+
+| Route | Who | What it does |
+|-|-|-|
+| `POST /auctions` | anyone, who becomes its agent | Saves a draft. `topping` is optional |
+| `GET /auctions?limit=&from=` | anyone | Lists their auctions. Pass a page's `next` as `from` |
+| `GET /auctions/:id` | all who take part | Shows the terms, the `winner` and the `stage`: draft, open, topping, sold or unsold |
+| `PUT`, `DELETE /auctions/:id` | the agent | Replaces or removes a draft |
+| `POST /auctions/:id/open` | the agent | Freezes the terms, and lets the publishers in |
+| `POST /auctions/:id/appraisal` | all who take part | Values an offer without making it |
+| `PUT`, `GET`, `DELETE /auctions/:id/offer` | an invited publisher | Seals, shows or withdraws their own offer |
+| `GET /auctions/:id/comparison` | the agent, after closing | Ranks the sealed offers, and shows who leads in each scenario and at each level of sales |
+| `GET /auctions/:id/topping` | the agent or the previous publisher | Shows the leading offer, the `value_needed`, the deadline and the `answer` |
+| `POST /auctions/:id/topping` | the previous publisher | Makes their one topping offer |
+| `POST /auctions/:id/topping/decline` | the previous publisher | Gives up the chance |
+
+## What's proved
+These are proved of every change that the server can save, and are also checked at each one (src/state.stet):
+- Only its invited publisher can change an offer, and only before closing.
+- The terms, the invitations and the right to top never change once offers are open.
+- An auction never closes early. Its leader is one of the sealed offers, and none of them has a higher value.
+- If someone else leads, the previous publisher gets a round, with the agreed margin and hours. Only they can answer, once, and in time.
+- A topping offer succeeds exactly when its value beats the leader's by the margin, under the same valuation.
+- A result never changes.
+
+These are proved of the functions that work them out:
+- Each further copy earns exactly its own tier's rate, and changes nothing that earlier copies earned.
+- By each statement, the author has been paid just what's been earned beyond the whole advance, and no payment is negative.
+- A later day's discount never makes money worth more.
+- The function that gives the agent the sealed offers refuses anyone else, and refuses before closing. The one that gives a publisher an offer gives only their own.
+
+## What's only tested
+- That an offer's value is put together correctly from its territories, discounts and chances. It's compared with hand-worked cases, and with a model that sells one copy at a time.
+- Where the lead changes, which is compared with trying every number of copies.
+- That no reply gives away a sealed offer. Two worlds that differ in one offer have to look the same to everyone who mustn't know.
+- That good requests are accepted, deadlines are acted on, ties go to the earlier offer, and replies show what's stored.
+- That what's acknowledged survives crashes and disk faults, and that the largest auction works on the built server.
+
+Overflow is checked at run time, and the limits in NOTES.md keep amounts well short of it. Sealing doesn't hide offers from whoever can read the server's data folder.

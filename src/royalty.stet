@@ -7,7 +7,7 @@ pub data Tier is Json { above: Copies, percent: Percent }
 
 pub type Scale = List<Tier>
   where is_scale(it),
-    "must have 1 to 10 tiers, start above 0 copies, and rise in copies and percent"
+    "must have 1 to 10 tiers, with `above` starting at 0, and both it and `percent` rising"
 
 fn is_scale(tiers: [Tier]) -> Bool {
   1 <= tiers.size <= 10 and tiers[0].above == 0 and every i in 1..tiers.size {
