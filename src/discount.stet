@@ -35,3 +35,8 @@ pub proof fn later_is_never_worth_more(amount: Int, rate: Int, sooner: Int, late
   require amount >= 0, rate >= 0, 0 <= sooner <= later
   claim discounted(amount, rate, later) <= discounted(amount, rate, sooner)
 }
+
+pub proof fn zero_rate_keeps_worth(amount: Int, days: Int) {
+  require amount >= 0, days >= 0
+  claim discounted(amount, 0, days) == amount
+}

@@ -3,6 +3,7 @@
 import time { Date }
 import ./amounts { Amount, Copies, Money, Parts, Price, Share, parts_per_copy }
 import ./discount { Worth, full_worth }
+import ./formula
 import ./offer { Offer }
 import ./royalty { Scale }
 import ./terms { Statements, Terms, days_after }
@@ -23,12 +24,22 @@ pub type Projection {
   royalties: Scale,
   statements: Statements,
   worths: List<Worth>,  // one for each statement
+  pub readonly terms: ProofOnly<Terms>,
+  pub readonly offer: ProofOnly<Offer>,
 }
+  claim @advance == @offer.advance and @royalties == @offer.royalties
+  claim @list_price == @terms.list_price and @statements == @terms.statements
+  claim @market_percent == formula.market_percent(@terms, @offer)
+  claim @unsold_value.units == formula.unsold_cents(@terms, @offer)
+  claim @discounted_advance == formula.installments(@terms, @offer)
+  claim @worths.size == @statements.size
+    and every at, worth in @worths { worth == formula.worth_on(@terms, @statements[at].date) }
 
 // The offer has to fit the terms.
 pub fn Projection.new(terms: Terms, offer: Offer) -> Projection {
   claim result.advance == offer.advance and result.royalties == offer.royalties
   claim result.list_price == terms.list_price and result.statements == terms.statements
+  claim result.terms == terms and result.offer == offer
 
   sold = terms.territories.filter(territory => offer.territories.has(territory.name))
   unsold = terms.territories.filter(territory => not offer.territories.has(territory.name))
@@ -43,10 +54,14 @@ pub fn Projection.new(terms: Terms, offer: Offer) -> Projection {
     royalties: offer.royalties,
     statements: terms.statements,
     worths: terms.statements.map(statement => worth_on(terms, statement.date)),
+    terms: proof_only(terms),
+    offer: proof_only(offer),
   }
 }
 
 fn worth_on(terms: Terms, date: Date) -> Worth {
+  claim result == formula.worth_on(terms, date)
+
   days = days_after(terms.closes_at, date) else panic("dates are checked as they come in")
   discount.worth_after(terms.discount_percent, days)
 }
@@ -108,9 +123,27 @@ pub spec fn Projection.earned_beyond_advance(self, copies: Int, statements_done:
   max(@earned_by(copies, sales_percent) - @advance.units * grains_per_cent, 0)
 }
 
+pub proof fn Projection.owes_what_is_due(self, copies: Int, done: Int) {
+  require 0 <= done <= @terms.statements.size
+  claim @earned_beyond_advance(copies, done) == formula.due(@terms, @offer, copies, done)
+}
+
 // The author's income and the unsold territories together, as of closing.
 pub fn Projection.discounted_value(self, copies: Copies) -> i128 {
+  claim result == formula.value_at(@terms, @offer, copies)
+
   var value = @discounted_advance + grains(@unsold_value) * full_worth
-  for at, payment in @payments(copies) { value += payment * @worths[at] }
+  for at, payment in @payments(copies) {
+    invariant value
+      == @discounted_advance
+        + @unsold_value.units * discounted_per_cent
+        + formula.royalties(@terms, @offer, copies, at)
+
+    prove @earned_beyond_advance(copies, at) == formula.due(@terms, @offer, copies, at)
+    prove @earned_beyond_advance(copies, at + 1) == formula.due(@terms, @offer, copies, at + 1)
+    prove payment == @earned_beyond_advance(copies, at + 1) - @earned_beyond_advance(copies, at)
+    value += payment * @worths[at]
+  }
+
   value
 }

@@ -3,12 +3,15 @@ import json { Json }
 import time { Date }
 import ./amounts { Money }
 import ./discount { full_worth }
+import ./formula
 import ./offer { Offer }
 import ./projection { Projection, discounted_per_cent, grains_per_cent }
 import ./terms { Scenario, Terms }
 
 // The average of the offer's values in the scenarios, weighted by their chances, and rounded down.
 pub fn value_of(terms: Terms, offer: Offer) -> Money {
+  claim result.units == formula.value(terms, offer)
+
   projection = Projection(terms, offer)
   weighted = terms.scenarios.sum(
     scenario => projection.discounted_value(scenario.copies) * scenario.chance_percent
@@ -48,6 +51,10 @@ pub data Appraisal is Json { value: Money, unsold_value: Money, scenarios: List<
 
 pub fn appraise(terms: Terms, offer: Offer) -> Appraisal {
   claim result.value == value_of(terms, offer)
+  claim result.unsold_value.units == formula.unsold_cents(terms, offer)
+  claim result.scenarios.size == terms.scenarios.size and every at, outcome in result.scenarios {
+    is_outcome(outcome, terms, offer, terms.scenarios[at])
+  }
 
   projection = Projection(terms, offer)
   Appraisal {
@@ -57,8 +64,35 @@ pub fn appraise(terms: Terms, offer: Offer) -> Appraisal {
   }
 }
 
+spec fn is_outcome(outcome: Outcome, terms: Terms, offer: Offer, scenario: Scenario) -> Bool {
+  earned = formula.earned(terms, offer, scenario.copies, 100) / 100_000_000
+  outcome.scenario == scenario.name
+    and outcome.royalties_earned.units == earned
+    and outcome.income.units == max(offer.advance.units, earned)
+    and outcome.value.units
+      == formula.value_at(terms, offer, scenario.copies) / (100_000_000 * 1_000_000_000)
+    and outcome.income_at_closing.units == outcome.value.units - formula.unsold_cents(terms, offer)
+    and formula.earns_out_on(terms, offer, scenario.copies, outcome.first_royalty_on)
+}
+
 fn outcome_in(terms: Terms, projection: Projection, scenario: Scenario) -> Outcome {
+  proved require projection.terms == terms
+  claim is_outcome(result, terms, projection.offer, scenario)
+
   payments = projection.payments(scenario.copies)
+  prove every done in 0..=payments.size {
+    payments[..done].sum() == formula.due(terms, projection.offer, scenario.copies, done)
+  } by {
+    projection.owes_what_is_due(scenario.copies, done)
+  }
+
+  prove payments.sum() == formula.due(terms, projection.offer, scenario.copies, payments.size)
+  prove payments.sum() == max(
+    formula.earned(terms, projection.offer, scenario.copies, 100)
+      - projection.offer.advance.units * 100_000_000,
+    0,
+  )
+
   value = whole_cents(projection.discounted_value(scenario.copies), discounted_per_cent)
   Outcome {
     scenario: scenario.name,

@@ -1,0 +1,106 @@
+// What an offer is worth, as README.md describes it, in exact arithmetic on the terms and the offer
+// alone. None of this runs. The valuation is proved to agree with it, so it mustn't share that
+// code's helpers or its units.
+part proofs/formula
+
+import time { Date }
+import ./discount
+import ./offer { Offer }
+import ./royalty
+import ./terms { Terms }
+
+// The value in cents: the average over the scenarios, by their chances, rounded down just here.
+pub spec fn value(terms: Terms, offer: Offer) -> Int {
+  weighted = terms.scenarios.sum(
+    scenario => value_at(terms, offer, scenario.copies) * scenario.chance_percent
+  )
+  weighted / (100 * 100_000_000 * 1_000_000_000)
+}
+
+// The value if the book sells this many copies, in billionths of a grain. A cent has 100,000,000
+// grains.
+pub spec fn value_at(terms: Terms, offer: Offer, copies: Int) -> Int {
+  installments(terms, offer)
+    + unsold_cents(terms, offer) * 100_000_000 * 1_000_000_000
+    + royalties(terms, offer, copies, terms.statements.size)
+}
+
+pub spec fn installments(terms: Terms, offer: Offer) -> Int {
+  offer.installments.sum(part => part.amount.units * 100_000_000 * worth_on(terms, part.date))
+}
+
+pub spec fn unsold_cents(terms: Terms, offer: Offer) -> Int {
+  terms.territories.sum(territory => if offer.territories.has(territory.name) {
+    0
+  } else {
+    territory.unsold_value.units
+  })
+}
+
+pub spec fn market_percent(terms: Terms, offer: Offer) -> Int {
+  terms.territories.sum(territory => if offer.territories.has(territory.name) {
+    territory.sales_percent
+  } else {
+    0
+  })
+}
+
+// What the first `done` statements pay, as of closing. Each pays what has newly come due.
+pub spec fn royalties(terms: Terms, offer: Offer, copies: Int, done: Int) -> Int {
+  require 0 <= done <= terms.statements.size
+
+  if done == 0 { return 0 }
+  payment = due(terms, offer, copies, done) - due(terms, offer, copies, done - 1)
+  royalties(terms, offer, copies, done - 1)
+    + payment * worth_on(terms, terms.statements[done - 1].date)
+}
+
+// The grains that have been earned beyond the whole advance, by the first `done` statements.
+pub spec fn due(terms: Terms, offer: Offer, copies: Int, done: Int) -> Int {
+  require 0 <= done <= terms.statements.size
+
+  sales_percent = terms.statements[..done].sum(statement => statement.sales_percent)
+  max(earned(terms, offer, copies, sales_percent) - offer.advance.units * 100_000_000, 0)
+}
+
+// Whether this is the date of the first statement that pays anything, or none if none does.
+pub spec fn earns_out_on(terms: Terms, offer: Offer, copies: Int, date: Date?) -> Bool {
+  if date is none { return due(terms, offer, copies, terms.statements.size) == 0 }
+  any at, statement in terms.statements {
+    date == statement.date
+      and due(terms, offer, copies, at) == 0
+      and 0 < due(terms, offer, copies, at + 1)
+  }
+}
+
+// The grains of royalty that are earned by this share of the sales.
+pub spec fn earned(terms: Terms, offer: Offer, copies: Int, sales_percent: Int) -> Int {
+  sold = copies * market_percent(terms, offer) * sales_percent  // in ten-thousandths of a copy
+  royalty.earned_by_tier(offer.royalties, sold) * terms.list_price.units
+}
+
+// The billionths of its amount that a payment on this date is worth at closing. An earlier date is
+// refused as it comes in.
+pub spec fn worth_on(terms: Terms, date: Date) -> Int {
+  claim 0 <= result <= 1_000_000_000
+
+  days = time.epoch_day(date) - time.epoch_day(time.date(terms.closes_at))
+  discount.discounted(1_000_000_000, terms.discount_percent.units, max(days, 0))
+}
+
+// No money is counted twice or made up. The author gets the greater of the advance and the
+// royalties, and waiting for it can only lower its worth.
+pub proof fn never_worth_more_than_is_paid(terms: Terms, offer: Offer, copies: Int) {
+  require copies >= 0
+
+  spec income = max(offer.advance.units * 100_000_000, earned(terms, offer, copies, 100))
+  spec in_full = (income + unsold_cents(terms, offer) * 100_000_000) * 1_000_000_000
+  claim 0 <= value_at(terms, offer, copies) <= in_full
+  claim if terms.discount_percent == 0 { value_at(terms, offer, copies) == in_full }
+
+  installments_are_within_advance(terms, offer)
+  royalties_are_within_due(terms, offer, copies, terms.statements.size)
+  prove unsold_cents(terms, offer) >= 0
+  prove due(terms, offer, copies, terms.statements.size)
+    == income - offer.advance.units * 100_000_000
+}
