@@ -25,7 +25,7 @@
 - A publisher's copies count toward one scale, across its territories and over all the statements. Each tier has a higher rate than the last, and the first starts with the first copy.
 - Installments add up to the advance. Royalties pay off all of it, even an installment that's still to come.
 - Installments and statements fall on the closing day in UTC, or in the 100 years after it. A topping offer is discounted to that same day.
-- Discounting compounds every 365 days, and is simple in between.
+- Discounting compounds every 365 days, and is simple in between. The factor is cut to nine decimal places for each year begun, which is the only rounding before the value's own. So 10,500 in a year at 5% is worth 9,999.99.
 - The percentages of the territories, of the statements and of the scenarios are whole numbers, and each set adds up to 100. Territories are matched by their exact names.
 - There's no reserve: the leader wins even if keeping every territory would be worth more. With no offers the book is unsold, and there's nothing to top.
 - The hours to top run from when the server actually closed the auction, which is later than `closes_at` if it was down. They don't pause for a later outage.

@@ -1,4 +1,7 @@
+import big { Nat }
+import random
 import ./amounts { Amount, Percent, Price }
+import ./drawn { day, draw_offer, draw_terms }
 import ./offer { Installment }
 import ./royalty { Tier }
 import ./samples { cautious_json, hopeful_json, read_offer, sample_terms }
@@ -47,6 +50,100 @@ test "the largest amounts don't overflow" {
 
   offer = Offer { ..read_offer(hopeful_json), royalties: [Tier { above: 0, percent: 100 }] }
   expect appraise(terms, offer).value == 100_000_000_000_000
+}
+
+test "a value is rounded down once, and not for each scenario, statement or copy" {
+  // The publisher sells three quarters of each copy, so it earns 0.675 of a cent.
+  var terms = Terms { ..sample_terms(), list_price: 0.09, discount_percent: 0 }
+  offer = Offer { ..read_offer(cautious_json), advance: 0, installments: [] }
+  terms.scenarios[0].copies = 1
+
+  // 70% of 0.675, and 30% of 1.35 or of 2.025, come to 0.8775 or to 1.08.
+  (copies, value) = each((2, Money(8000)), (3, Money(8000.01)))
+  terms.scenarios[1].copies = copies
+  expect value_of(terms, offer) == value
+}
+
+test "a discount's ninth place can cost a cent" {
+  // 10,500 in a year would be worth just 10,000 at 5%, but it's multiplied by 0.952380952.
+  terms = Terms { ..sample_terms(), list_price: 0.01, discount_percent: 5 }
+  installments = [Installment { date: day(365), amount: 10_500 }]
+  offer = Offer { ..read_offer(hopeful_json), advance: 10_500, installments }
+  expect value_of(terms, offer) == 9999.99
+}
+
+// ## An exact model, which keeps the publisher's account in units of 10^-30 of a cent
+
+const one = Nat.from_u64(10).pow(30)
+
+fn times(amount: Nat, factor: Int) -> Nat { amount.mul(Nat.from_u64(u64(factor))) }
+
+// Panics if anything would be rounded.
+fn share(amount: Nat, numerator: Int, denominator: Int) -> Nat {
+  division = times(amount, numerator).div_rem(Nat.from_u64(u64(denominator)))
+  if division is some(exact) and exact.remainder.is_zero() { return exact.quotient }
+  panic("the model has too few places")
+}
+
+fn excess(amount: Nat, over: Nat) -> Nat { amount.checked_sub(over) else Nat.zero() }
+
+// discount.tests checks the discounts themselves.
+fn at_closing(terms: Terms, amount: Nat, date: Date) -> Nat {
+  days = time.days_between(time.date(terms.closes_at), date)
+  share(amount, discount.worth_after(terms.discount_percent, days), 1_000_000_000)
+}
+
+fn exact_value_at(terms: Terms, offer: Offer, copies: Int) -> Nat {
+  var value = Nat.zero(), market = Nat.zero(), sold = Nat.zero()
+  var unearned = times(one, offer.advance.units)
+  for part in offer.installments {
+    value = value.add(at_closing(terms, times(one, part.amount.units), part.date))
+  }
+
+  for territory in terms.territories {
+    if offer.territories.has(territory.name) {
+      market = market.add(share(times(one, copies), territory.sales_percent, 100))
+    } else {
+      value = value.add(times(one, territory.unsold_value.units))
+    }
+  }
+
+  for statement in terms.statements {
+    var unpriced = share(market, statement.sales_percent, 100), royalty = Nat.zero()
+    for at, tier in offer.royalties {
+      room = offer.royalties.get(at + 1).map(next => excess(times(one, next.above), sold))
+      left = if room is some(limit) { excess(unpriced, limit) } else { Nat.zero() }
+      in_tier = excess(unpriced, left)
+      royalty = royalty.add(share(in_tier, terms.list_price.units * tier.percent.units, 10_000))
+      sold = sold.add(in_tier)
+      unpriced = left
+    }
+
+    value = value.add(at_closing(terms, excess(royalty, unearned), statement.date))
+    unearned = excess(unearned, royalty)
+  }
+
+  value
+}
+
+fn cents_down(amount: Nat) -> Money {
+  Money.units(Int(amount.div_rem(one)?.quotient.to_u64() else panic("the limits keep it small")))
+}
+
+test "a value is the exact one, rounded down to a cent, at every size" (seed: u64) {
+  var rng = random.new(seed)
+  terms = draw_terms(edit rng)
+  offer = draw_offer(edit rng, terms)
+  appraisal = appraise(terms, offer)
+
+  var average = Nat.zero()
+  for at, scenario in terms.scenarios {
+    exact = exact_value_at(terms, offer, scenario.copies)
+    expect appraisal.scenarios[at].value == cents_down(exact)
+    average = average.add(share(exact, scenario.chance_percent, 100))
+  }
+
+  expect value_of(terms, offer) == cents_down(average)
 }
 
 // ## A model, which sells one copy at a time and keeps the publisher's account in floats
@@ -99,10 +196,6 @@ data Deal {
   price_cents: Small,
   discount: Percent,
   takes_uk: Bool,
-}
-
-fn day(days_after_closing: Int) -> Date {
-  time.date(sample_terms().closes_at).plus_days(days_after_closing) else panic("it's soon")
 }
 
 test "a value agrees with selling one copy at a time" (deal: Deal) {
@@ -159,6 +252,6 @@ test "a value agrees with selling one copy at a time" (deal: Deal) {
   }
 
   // The value is rounded down to a cent. Its discounts have nine places, which is worth up to a
-  // fifth of a cent at these sizes.
+  // fifth of a cent at these sizes. The exact model above allows no error.
   expect -0.0001 < expected - F64(value_of(terms, offer)) < 0.012
 }
