@@ -104,3 +104,20 @@ pub proof fn never_worth_more_than_is_paid(terms: Terms, offer: Offer, copies: I
   prove due(terms, offer, copies, terms.statements.size)
     == income - offer.advance.units * 100_000_000
 }
+
+// What the next copy adds to the value.
+pub spec fn gain_at(terms: Terms, offer: Offer, copies: Int) -> Int {
+  value_at(terms, offer, copies + 1) - value_at(terms, offer, copies)
+}
+
+// Each copy adds at least as much as the one before it did.
+pub proof fn gain_never_falls(terms: Terms, offer: Offer, sooner: Int, later: Int) {
+  require 0 <= sooner <= later
+  claim gain_at(terms, offer, sooner) <= gain_at(terms, offer, later)
+  decreases later
+
+  if sooner < later {
+    gain_never_falls(terms, offer, sooner, later - 1)
+    royalties_bend_up(terms, offer, later - 1, terms.statements.size)
+  }
+}

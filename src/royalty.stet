@@ -1,4 +1,6 @@
 // Royalty rates that rise with sales.
+part proofs/royalty
+
 import json { Json }
 import ./amounts { Copies, Parts, Percent, parts_per_copy }
 
@@ -60,4 +62,23 @@ pub proof fn each_copy_earns_one_rate(tiers: [Tier], sold: Int, parts: Int) {
 pub proof fn more_sales_never_earn_less(tiers: [Tier], fewer: Int, more: Int) {
   require 0 <= fewer <= more
   claim earned_by_tier(tiers, fewer) <= earned_by_tier(tiers, more)
+}
+
+// Rates only rise, so the same number of further sales earns at least as much later as sooner.
+pub proof fn later_sales_never_earn_less(tiers: Scale, sooner: Int, later: Int, more: Int) {
+  require 0 <= sooner <= later, more >= 0
+  claim earned_by_tier(tiers, sooner + more) - earned_by_tier(tiers, sooner)
+    <= earned_by_tier(tiers, later + more) - earned_by_tier(tiers, later)
+  decreases more
+
+  if more > 0 {
+    later_sales_never_earn_less(tiers, sooner, later, more - 1)
+    next_part_earns_its_rate(tiers, sooner + more - 1)
+    next_part_earns_its_rate(tiers, later + more - 1)
+    rate_never_falls(
+      tiers,
+      (sooner + more - 1) / parts_per_copy,
+      (later + more - 1) / parts_per_copy,
+    )
+  }
 }

@@ -67,3 +67,67 @@ proof fn royalties_are_within_due(terms: Terms, offer: Offer, copies: Int, done:
     is_undiscounted(terms, terms.statements[done - 1].date)
   }
 }
+
+// How much more the second of the next two copies adds to what's due than the first does.
+spec fn due_bend(terms: Terms, offer: Offer, copies: Int, done: Int) -> Int {
+  require 0 <= done <= terms.statements.size
+
+  due(terms, offer, copies + 2, done)
+    - 2 * due(terms, offer, copies + 1, done)
+    + due(terms, offer, copies, done)
+}
+
+proof fn due_bends_up(terms: Terms, offer: Offer, copies: Int, done: Int) {
+  require copies >= 0, 0 <= done <= terms.statements.size
+  claim due_bend(terms, offer, copies, done) >= 0
+
+  spec percent = terms.statements[..done].sum(statement => statement.sales_percent)
+  spec step = market_percent(terms, offer) * percent
+  prove step >= 0
+  royalty.later_sales_never_earn_less(offer.royalties, copies * step, (copies + 1) * step, step)
+  prove earned(terms, offer, copies + 2, percent) + earned(terms, offer, copies, percent)
+    >= 2 * earned(terms, offer, copies + 1, percent)
+}
+
+proof fn later_statement_is_worth_no_more(terms: Terms, at: Int) {
+  require 0 < at < terms.statements.size
+
+  spec sooner = terms.statements[at - 1].date
+  spec later = terms.statements[at].date
+  claim worth_on(terms, later) <= worth_on(terms, sooner)
+
+  spec closing = time.epoch_day(time.date(terms.closes_at))
+  time.epoch_day_is_monotonic(sooner, later)
+  discount.later_is_never_worth_more(
+    1_000_000_000,
+    terms.discount_percent.units,
+    max(time.epoch_day(sooner) - closing, 0),
+    max(time.epoch_day(later) - closing, 0),
+  )
+}
+
+// One statement's payment can bend down, as sales move it to the statement before. But that one is
+// worth at least as much, so the total bends up.
+proof fn royalties_bend_up(terms: Terms, offer: Offer, copies: Int, done: Int) {
+  require copies >= 0, 0 <= done <= terms.statements.size
+
+  spec bend = royalties(terms, offer, copies + 2, done)
+    - 2 * royalties(terms, offer, copies + 1, done)
+    + royalties(terms, offer, copies, done)
+  claim if done > 0 {
+    bend >= due_bend(terms, offer, copies, done) * worth_on(terms, terms.statements[done - 1].date)
+  }
+
+  claim bend >= 0
+
+  if done > 0 {
+    royalties_bend_up(terms, offer, copies, done - 1)
+    due_bends_up(terms, offer, copies, done - 1)
+    due_bends_up(terms, offer, copies, done)
+    if done > 1 {
+      later_statement_is_worth_no_more(terms, done - 1)
+    } else {
+      prove due_bend(terms, offer, copies, 0) == 0
+    }
+  }
+}
