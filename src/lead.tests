@@ -1,4 +1,6 @@
+import random
 import ./amounts { Money, Percent }
+import ./drawn { draw_number, draw_offer, draw_terms }
 import ./offer { Installment, Offer }
 import ./royalty { Tier }
 import ./samples { cautious_json, hopeful_json, read_offer, sample_terms }
@@ -69,4 +71,24 @@ test "the stretches agree with trying every number of copies" (
   }
 
   expect stretches(offers, 400) == expected
+}
+
+test "the right offer leads at both ends of each stretch and inside it, at every size" (seed: u64) {
+  var rng = random.new(seed)
+  terms = draw_terms(edit rng)
+  offers =
+    List.filled_by(draw_number(edit rng, 2, 8), _ => Projection(terms, draw_offer(edit rng, terms)))
+
+  var next = 0
+  for stretch in stretches(offers, amounts.max_copies) {
+    expect stretch.from == next
+    next = stretch.through + 1
+    inside = List.filled_by(5, _ => draw_number(edit rng, stretch.from, stretch.through))
+    for copies in [stretch.from, stretch.through] + inside {
+      values = offers.map(offer => offer.discounted_value(copies))
+      expect values.find_where(each => each == values.max()) == stretch.leader
+    }
+  }
+
+  expect next == amounts.max_copies + 1
 }
