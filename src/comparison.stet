@@ -3,6 +3,7 @@ import json { Json }
 import server/http { Request, SignedIn }
 import server/verbs { Verbs }
 import ./auction { Bid }
+import ./formula
 import ./lead
 import ./offer { Offer }
 import ./projection { Projection }
@@ -31,30 +32,93 @@ fn show(caller: SignedIn<Text>, request: Request, id: Str) -> Comparison {
   })
 }
 
-// The bids are in the order that they came in, and the sort keeps that order in a tie.
+// The bids are in the order that they came in.
 fn compare(terms: Terms, bids: [Bid]) -> Comparison {
-  var offers = bids.map(bid => Ranked {
+  lead_by_sales = leads_by_sales(terms, bids)
+  lead_by_scenario = leads_by_scenario(terms, bids, lead_by_sales)
+  Comparison { offers: rank(terms, bids), lead_by_scenario, lead_by_sales }
+}
+
+fn Ranked.new(terms: Terms, bid: Bid) -> Ranked {
+  claim result.publisher == bid.publisher.name and result.offer == bid.offer
+  claim result.appraisal.value.units == formula.value(terms, bid.offer)
+  claim result.appraisal.value >= 0
+
+  proof formula.value_is_never_negative(terms, bid.offer)
+  Ranked {
     publisher: bid.publisher.name,
     offer: bid.offer,
     appraisal: valuation.appraise(terms, bid.offer),
-  })
+  }
+}
 
+// The best comes first, and a tie keeps the order of the bids.
+fn rank(terms: Terms, bids: [Bid]) -> List<Ranked> {
+  claim every i in 1..result.size { result[i - 1].appraisal.value >= result[i].appraisal.value }
+  claim keeps_ties(
+    result,
+    bids.map(bid => Ranked(terms, bid)),
+    (a, b) => a.appraisal.value > b.appraisal.value,
+  )
+
+  var offers = bids.map(bid => Ranked(terms, bid))
+  prove every ranked in offers { ranked.appraisal.value >= 0 }
   offers.sort_by_int(ranked => -ranked.appraisal.value.units)
+  offers
+}
+
+// At these sales, no bid is worth more than this publisher's, and no earlier one is worth as much.
+spec fn leads_at(terms: Terms, bids: [Bid], publisher: Str, copies: Int) -> Bool {
+  any leader, bid in bids {
+    bid.publisher.name == publisher and every at, rival in bids {
+      formula.value_at(terms, rival.offer, copies) + (if at < leader { 1 } else { 0 })
+        <= formula.value_at(terms, bid.offer, copies)
+    }
+  }
+}
+
+// Whether these give the leader for all sales, from none up to the highest scenario's.
+spec fn are_leads(terms: Terms, bids: [Bid], leads: [SalesLead]) -> Bool {
+  last = leads.last() else return bids.is_empty()
+  leads[0].from_copies == 0
+    and (every i in 1..leads.size { leads[i].from_copies == leads[i - 1].through_copies + 1 })
+    and (every scenario in terms.scenarios { scenario.copies <= last.through_copies })
+    and (any scenario in terms.scenarios { scenario.copies == last.through_copies })
+    and every each in leads {
+      each.from_copies <= each.through_copies
+        and every copies in each.from_copies..=each.through_copies {
+          leads_at(terms, bids, each.publisher, copies)
+        }
+    }
+}
+
+fn leads_by_sales(terms: Terms, bids: [Bid]) -> List<SalesLead> {
+  claim are_leads(terms, bids, result)
 
   most =
     terms.scenarios.map(scenario => scenario.copies).max() else panic("their chances add up to 100")
   stretches = lead.stretches(bids.map(bid => Projection(terms, bid.offer)), most)
-  lead_by_sales = stretches.map(stretch => SalesLead {
+  stretches.map(stretch => SalesLead {
     from_copies: stretch.from,
     through_copies: stretch.through,
     publisher: bids[stretch.leader].publisher.name,
   })
+}
 
-  // Nobody leads if there are no offers.
-  lead_by_scenario = terms.scenarios.filter_map(scenario => {
-    leading = try lead_by_sales.first_where(each => scenario.copies <= each.through_copies)
+// Nobody leads if there are no offers.
+fn leads_by_scenario(terms: Terms, bids: [Bid], by_sales: [SalesLead]) -> List<ScenarioLead> {
+  proved require are_leads(terms, bids, by_sales)
+  claim result.size == if bids.is_empty() { 0 } else { terms.scenarios.size }
+  claim every at, each in result {
+    each.scenario == terms.scenarios[at].name
+      and each.copies == terms.scenarios[at].copies
+      and leads_at(terms, bids, each.publisher, each.copies)
+  }
+
+  if bids.is_empty() { return [] }
+  terms.scenarios.map(scenario => {
+    leading = by_sales.first_where(each => scenario.copies <= each.through_copies)
+      else panic("they reach the highest scenario")
     ScenarioLead { scenario: scenario.name, copies: scenario.copies, publisher: leading.publisher }
   })
-
-  Comparison { offers, lead_by_scenario, lead_by_sales }
 }

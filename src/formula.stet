@@ -121,3 +121,13 @@ pub proof fn gain_never_falls(terms: Terms, offer: Offer, sooner: Int, later: In
     royalties_bend_up(terms, offer, later - 1, terms.statements.size)
   }
 }
+
+pub proof fn value_is_never_negative(terms: Terms, offer: Offer) {
+  claim value(terms, offer) >= 0
+
+  prove every scenario in terms.scenarios {
+    value_at(terms, offer, scenario.copies) * scenario.chance_percent >= 0
+  } by {
+    never_worth_more_than_is_paid(terms, offer, scenario.copies)
+  }
+}
