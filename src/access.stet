@@ -56,6 +56,8 @@ pub fn State.own_offer(self, user_id: Str, id: Str) -> Offer {
 
 // Every sealed offer, in the order that they came in.
 fn State.bids(self, id: Str, auction: Auction) -> List<Bid> {
+  claim @are_all_bids(id, auction.setup.publishers, result)
+
   received = auction.setup.publishers.filter_map(publisher => {
     sealed = try @offers.get((id, publisher.id))
     (sealed.sequence, Bid { publisher, offer: sealed.offer })
@@ -64,12 +66,33 @@ fn State.bids(self, id: Str, auction: Auction) -> List<Bid> {
   received.sorted_by(((sequence, _)) => sequence[..]).map(((_, bid)) => bid)
 }
 
+spec fn State.are_all_bids(self, id: Str, publishers: [Party], bids: [Bid]) -> Bool {
+  (every publisher in publishers {
+    if @offers.row((id, publisher.id)) is not none {
+      any bid in bids { bid.publisher == publisher }
+    }
+  })
+    and (every bid in bids {
+      publishers.has(bid.publisher) and @offers.row((id, bid.publisher.id))?.offer == bid.offer
+    })
+    and every j in 0..bids.size {
+      every i in 0..j {
+        @offers.row((id, bids[i].publisher.id)) is some(earlier)
+          and @offers.row((id, bids[j].publisher.id)) is some(later)
+          and not (later.sequence < earlier.sequence)
+      }
+    }
+}
+
 // This goes by the saved stage and not by the clock, which could be set back to let offers change.
 pub fn State.opened_bids(self, user_id: Str, id: Str) -> List<Bid> {
   claim succeeds
     == (@auctions.row(id) is some(row)
       and row.agent.id == user_id
       and row.stage is not (:draft | :open))
+  claim if succeeds {
+    @auctions.row(id) is some(row) and @are_all_bids(id, row.setup.publishers, result)
+  }
 
   auction = @run_by(user_id, id)
   if not auction.has_closed() {

@@ -43,6 +43,23 @@ test "a tie goes to the offer that has stood longest" {
   })
 }
 
+test "a tie goes to the earlier offer, even if the server restarts with its clock set back" {
+  ash_is_first = each(true, false)
+  with_server(() => {
+    cast = sign_up_cast()
+    path = cast.open(without_topping())
+    (first, second) = if ash_is_first { (cast.ash, cast.birch) } else { (cast.birch, cast.ash) }
+    expect first.put("{path}/offer", hopeful_json).status() == 200
+    kill()
+    move_clock(-1h)
+    start([])
+    expect second.put("{path}/offer", hopeful_json).status() == 200
+    go_to_closing()
+    expect cast.agent.get(path).text_at("winner") == first.name
+    expect cast.agent.get("{path}/comparison").text_at("offers.0.publisher") == first.name
+  })
+}
+
 test "a server that was down at closing catches up, and setting its clock back reopens nothing" {
   with_server(() => {
     cast = sign_up_cast()

@@ -41,6 +41,15 @@ fn State.taking_offers(self, tx: Tx, id: Str) -> Auction {
 
 // A second offer replaces the first, and loses its place in a tie.
 pub fn State.seal_offer(edit self, edit tx: Tx, id: Str, take offer: Offer) {
+  // The store's later ids sort after its earlier ones, even if the clock is set back.
+  claim if succeeds {
+    any saved_state.Tx.new_id(_) returned newest {
+      @offers.row((id, tx.user_id)) is some(sealed)
+        and sealed.offer == old offer
+        and sealed.sequence == newest
+    }
+  }
+
   offer.check_fits(@taking_offers(tx, id).setup.terms)
   @offers.put((id, tx.user_id), Sealed { offer, sequence: tx.new_id() })
 }

@@ -132,12 +132,16 @@ pub State is saved_state.Stored {
   }
 }
 
+// The leader is an invited publisher's sealed offer. No other is worth more, and none that came in
+// earlier is worth as much.
 fn State.is_led_by_best(self, id: Str, auction: Auction) -> Bool {
   Setup { terms, publishers, .. } = auction.setup
   leader = auction.leader() else return publishers.all(each => not @offers.has((id, each.id)))
-  @offers.get((id, leader.publisher.id))?.offer == leader.offer and publishers.all(rival => {
+  best = @offers.get((id, leader.publisher.id)) else return false
+  publishers.has(leader.publisher) and best.offer == leader.offer and publishers.all(rival => {
     sealed = @offers.get((id, rival.id)) else return true
-    value_of(terms, sealed.offer) <= value_of(terms, leader.offer)
+    (value, leading) = (value_of(terms, sealed.offer), value_of(terms, leader.offer))
+    if sealed.sequence < best.sequence { value < leading } else { value <= leading }
   })
 }
 

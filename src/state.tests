@@ -20,6 +20,10 @@ fn is_allowed(auction: Auction, user_id: Str, now: Moment, make_edit: fn(edit St
     before.offers.put(("a", bid.publisher.id), Sealed { offer: bid.offer, sequence: "0" })
   }
 
+  keeps_rules(before, user_id, now, make_edit)
+}
+
+fn keeps_rules(before: State, user_id: Str, now: Moment, make_edit: fn(edit State)) -> Bool {
   var after = copy before, tx = saved_state.fake_tx(user_id, now)
   make_edit(edit after)
   saved_state.run_rules(before, after, edit tx)
@@ -78,6 +82,22 @@ test "offers are opened on time, and the best one leads" {
   expect not may_become(open, "", closing, led_by(cautious))
   expect not may_become(open, "", closing, led_by(Bid { ..hopeful, publisher: party("ash") }))
   expect not may_become(open, "", closing, at_stage(:unsold))
+
+  renamed = Bid { ..hopeful, publisher: Party { id: "birch", name: "ash" } }
+  expect not may_become(open, "", closing, led_by(renamed))
+}
+
+test "of two offers with the same value, the earlier one leads" {
+  (earlier, later) = each(("ash", "birch"), ("birch", "ash"))
+  var before = State {}
+  before.auctions.put("a", at_stage(:open))
+  before.offers.put(("a", earlier), Sealed { offer: hopeful.offer, sequence: "1" })
+  before.offers.put(("a", later), Sealed { offer: hopeful.offer, sequence: "2" })
+
+  leader = each(earlier, later)
+  closed = led_by(Bid { ..hopeful, publisher: party(leader) })
+  expect keeps_rules(before, "", closing, state => state.auctions.put("a", closed))
+    == (leader == earlier)
 }
 
 test "the previous publisher gets their chance to top" {
