@@ -2,13 +2,9 @@
 import tasks
 import server/scenarios { checkpoint, kill, move_clock, start, wait }
 import ./samples { cautious_json, hopeful_json }
-import ./scenes { draft_json, go_to_closing, sign_up_cast, with_server }
+import ./scenes { draft_json, go_to_closing, sign_up_cast, with_server, without_topping }
 
 with scenarios
-
-fn without_topping() -> Text {
-  draft_json().replace(`{"publisher": "prior", "margin_percent": 10, "hours": 48}`, "null")
-}
 
 test "the best offer wins at closing, and only its publisher and the agent are told whose it is" {
   with_server(() => {

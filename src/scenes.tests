@@ -29,6 +29,10 @@ pub fn draft_json(prefix: Str = "") -> Text {
     """
 }
 
+pub fn without_topping() -> Text {
+  draft_json().replace(`{"publisher": "prior", "margin_percent": 10, "hours": 48}`, "null")
+}
+
 pub data Cast { agent: TestClient, ash: TestClient, birch: TestClient, prior: TestClient }
 
 pub fn sign_up_cast(prefix: Str = "") -> Cast {
@@ -63,4 +67,21 @@ pub fn Cast.open_with_offers(self, body: Str = draft_json()) -> Text {
 pub fn go_to_closing(after: Duration = 0s) {
   move_clock(sample_terms().closes_at + after - Moment.from_ms(checkpoint().at))
   wait(3s)
+}
+
+// Has each client try every route on this auction, so that `two_worlds` compares the replies at
+// this stage too, and not only when the scene ends. An invited publisher is left with the cautious
+// offer.
+pub fn pry(clients: [TestClient], path: Str) {
+  for client in clients {
+    _ = client.get("/auctions")
+    for tail in ["", "/offer", "/comparison", "/topping"] { _ = client.get("{path}{tail}") }
+    for tail in ["", "/offer"] { _ = client.delete("{path}{tail}") }
+    for tail in ["/appraisal", "/topping"] { _ = client.post("{path}{tail}", cautious_json) }
+    for tail in ["/open", "/topping/decline"] { _ = client.post("{path}{tail}", "") }
+
+    // Nobody may invite themselves.
+    _ = client.put(path, draft_json().replace(client.name, "agent"))
+    _ = client.put("{path}/offer", cautious_json)
+  }
 }

@@ -1,0 +1,117 @@
+// Each test plays two worlds that differ in one secret, which have to look the same to everyone who
+// mustn't know it. offer_routes.tests does this for a sealed offer.
+import server/scenarios { Reply, TestClient, anonymous }
+import server/two_worlds
+import ./samples { cautious_json, hopeful_json }
+import ./scenes {
+  Cast, draft_json, go_to_closing, pry, sign_up, sign_up_cast, with_server, without_topping,
+}
+
+with scenarios
+
+// The draft shows `two_worlds` how one is replaced, so that the outsiders can try it.
+fn new_cast() -> Cast {
+  cast = sign_up_cast()
+  _ = cast.agent.put(cast.draft(), draft_json())
+  cast
+}
+
+// The sample's leader is topped by an advance of 41,084.22.
+fn top(cast: Cast, path: Str, advance: Str) -> Reply {
+  reply = cast.prior.post("{path}/topping", hopeful_json.replace("30000", advance))
+  expect reply.status() == 200
+  reply
+}
+
+test "no other publisher learns what a topping offer was, whether it wins or fails" {
+  set_time_limit(5m)
+  (first, second) = each(("50000", "60000"), ("31000", "32000"))
+  two_worlds.run(with_server, worlds => {
+    cast = new_cast()
+    (path, outsiders) = (cast.open_with_offers(), [cast.ash, cast.birch, anonymous()])
+    go_to_closing()
+    _ = worlds.secretly_either(
+      owner: cast.prior,
+      outsiders,
+      () => top(cast, path, first),
+      () => top(cast, path, second),
+    )
+    pry(outsiders, path)
+  })
+}
+
+test "no other publisher can tell a topping offer that failed from a refusal to make one" {
+  set_time_limit(5m)
+  two_worlds.run(with_server, worlds => {
+    cast = new_cast()
+    (path, outsiders) = (cast.open_with_offers(), [cast.ash, cast.birch])
+    go_to_closing()
+    _ = worlds.secretly_either(
+      owner: cast.prior,
+      outsiders,
+      () => top(cast, path, "31000"),
+      () => cast.prior.post("{path}/topping/decline", ""),
+    )
+
+    pry(outsiders, path)
+  })
+}
+
+test "a publisher who lost can't tell whether the leader was topped" {
+  set_time_limit(5m)
+  two_worlds.run(with_server, worlds => {
+    cast = new_cast()
+    (path, outsiders) = (cast.open_with_offers(), [cast.ash, sign_up("stranger")])
+    go_to_closing()
+    _ = worlds.secretly_either(
+      owner: cast.agent,
+      outsiders,
+      () => top(cast, path, "50000"),
+      () => top(cast, path, "31000"),
+    )
+    pry(outsiders, path)
+  })
+}
+
+test "neither a loser nor the previous publisher can tell whose offer led, or who won" {
+  set_time_limit(5m)
+  body = each(draft_json(), without_topping()).replace(`"birch"`, `"birch", "cedar"`)
+  two_worlds.run(with_server, worlds => {
+    (cast, cedar) = (new_cast(), sign_up("cedar"))
+    (path, outsiders) = (cast.open(body), [cast.ash, cast.prior])
+    _ = worlds.secretly_either(
+      owner: cast.agent,
+      outsiders,
+      () => cast.birch.put("{path}/offer", hopeful_json),
+      () => cedar.put("{path}/offer", hopeful_json),
+    )
+
+    pry(outsiders, path)
+    go_to_closing()
+    pry(outsiders, path)  // Prior's top falls short.
+  })
+}
+
+test "a publisher can't tell who else is invited, how many are, or who may top" {
+  set_time_limit(5m)
+  others = draft_json().replace(`"ash", "birch"`, `"cedar", "elm", "ash"`)
+  (is_prior, other_draft) = each((true, others), (false, others.replace("prior", "birch")))
+  two_worlds.run(with_server, worlds => {
+    cast = new_cast()
+    for name in ["cedar", "elm"] { _ = sign_up(name) }
+    (path, outsiders) = (cast.draft(), [if is_prior { cast.prior } else { cast.ash }])
+    _ = worlds.secretly_either(
+      owner: cast.agent,
+      outsiders,
+      () => cast.agent.put(path, draft_json()),
+      () => cast.agent.put(path, other_draft),
+    )
+
+    pry(outsiders, path)
+    expect cast.agent.post("{path}/open", "").status() == 200
+    pry(outsiders, path)
+    expect cast.ash.put("{path}/offer", cautious_json).status() == 200
+    go_to_closing()
+    pry(outsiders, path)
+  })
+}
