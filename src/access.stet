@@ -4,6 +4,14 @@ part of state
 
 // A draft is its agent's alone. Once it's open, the publishers that it names can see it too.
 fn viewer_ids(auction: Auction) -> List<Text> {
+  claim every id: Text {
+    result.has(id)
+      == (id == auction.agent.id
+        or (auction.stage is not :draft
+          and (auction.setup.publishers.any(publisher => publisher.id == id)
+            or auction.setup.topping?.holder.id == id)))
+  }
+
   var ids: List<Text> = [auction.agent.id]
   if auction.stage is :draft { return ids }
   for publisher in auction.setup.publishers { ids.push(publisher.id) }
@@ -13,6 +21,12 @@ fn viewer_ids(auction: Auction) -> List<Text> {
 
 // An auction that's none of the user's business gets 404, as if it didn't exist.
 fn State.visible_to(self, user_id: Str, id: Str) -> Auction {
+  claim succeeds
+    == (@auctions.row(id) is some(row)
+      and (row.agent.id == user_id
+        or (row.stage is not :draft
+          and (row.invitee(user_id) is not none or row.is_right_holder(user_id)))))
+
   auction = error.found(@auctions.get(id))
   if not viewer_ids(auction).has(user_id) { fail error.not_found() }
   auction

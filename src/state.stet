@@ -1,6 +1,6 @@
 // The stored data, and the rules that every change has to follow. The tables are private, so routes
 // reach them only through access.stet and changes.stet.
-part access, changes
+part access, changes, secrecy
 
 import error
 import server/saved_state { Tx }

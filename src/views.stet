@@ -11,6 +11,10 @@ import ./valuation { Appraisal }
 pub type StageView = draft | open | topping | unsold | sold
 
 pub fn stage_of(auction: Auction) -> StageView {
+  // Everyone who takes part sees this, so it mustn't say how a round ended.
+  claim (result is :sold) == (auction.winner() is not none)
+  claim (result is :draft) == (auction.stage is :draft)
+
   match auction.stage {
     :draft => :draft
     :open => :open
