@@ -1,5 +1,5 @@
 // Each test plays two worlds that differ in one secret, which have to look the same to everyone who
-// mustn't know it. offer_routes.tests does this for a sealed offer.
+// mustn't know it. offer_routes.tests does this for one sealed offer among others.
 import server/scenarios { Reply, TestClient, anonymous }
 import server/two_worlds
 import ./samples { cautious_json, hopeful_json }
@@ -21,6 +21,20 @@ fn top(cast: Cast, path: Str, advance: Str) -> Reply {
   reply = cast.prior.post("{path}/topping", hopeful_json.replace("30000", advance))
   expect reply.status() == 200
   reply
+}
+
+test "before closing, nobody can tell that the first offer has come in" {
+  set_time_limit(5m)
+  two_worlds.run(with_server, worlds => {
+    cast = new_cast()
+    (path, outsiders) = (cast.open(), [cast.agent, cast.prior, cast.birch])
+    _ = worlds.secretly(
+      owner: cast.ash,
+      outsiders,
+      () => cast.ash.put("{path}/offer", hopeful_json),
+    )
+    pry(outsiders, path)
+  })
 }
 
 test "no other publisher learns what a topping offer was, whether it wins or fails" {
