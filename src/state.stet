@@ -151,6 +151,7 @@ fn honors_right(auction: Auction, now: Moment) -> Bool {
   match auction.stage {
     :sold(bid) => right is none or right?.holder.id == bid.publisher.id
     :topping(round) => right == round.right
+      and round.right.holder.id != round.leader.publisher.id
       and round.answer is :waiting
       and round.until == now + 1h * round.right.hours
     :draft | :open | :unsold => true

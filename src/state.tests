@@ -113,6 +113,14 @@ test "the previous publisher gets their chance to top" {
   expect not may_become(at_stage(:open), "", closing, at_stage(closed))
 }
 
+test "a previous publisher who leads has nothing to top" {
+  var open = at_stage(:open), round = round_led_by(hopeful)
+  round.right.holder = hopeful.publisher
+  open.setup.topping = round.right
+  expect may_become(open, "", closing, Auction { ..open, stage: :sold(hopeful) })
+  expect not may_become(open, "", closing, Auction { ..open, stage: :topping(round) })
+}
+
 test "a topping offer wins only in time, and by the margin" {
   // These are worth 13.7% more than the cautious offer, and 3.5% more.
   (enough, too_little) = (hopeful.offer, read_offer(cautious_json.replace("10}", "10.8}")))
