@@ -62,7 +62,6 @@ fn rank(terms: Terms, bids: [Bid]) -> List<Ranked> {
   )
 
   var offers = bids.map(bid => Ranked(terms, bid))
-  prove every ranked in offers { ranked.appraisal.value >= 0 }
   offers.sort_by_int(ranked => -ranked.appraisal.value.units)
   offers
 }

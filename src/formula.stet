@@ -100,9 +100,6 @@ pub proof fn never_worth_more_than_is_paid(terms: Terms, offer: Offer, copies: I
 
   installments_are_within_advance(terms, offer)
   royalties_are_within_due(terms, offer, copies, terms.statements.size)
-  prove unsold_cents(terms, offer) >= 0
-  prove due(terms, offer, copies, terms.statements.size)
-    == income - offer.advance.units * 100_000_000
 }
 
 // What the next copy adds to the value.

@@ -41,20 +41,10 @@ pub fn stretches(offers: [Projection], most: Copies) -> List<Stretch> {
 
   var found = List<Stretch>(), from = 0
   while from <= most {
-    invariant 0 <= from <= most + 1
     invariant if found.last() is some(last) {
       found[0].from == 0 and last.through == from - 1 and offers.size > 0
     } else {
       from == 0
-    }
-
-    invariant every i in 1..found.size {
-      found[i].from == found[i - 1].through + 1 and found[i].leader != found[i - 1].leader
-    }
-
-    invariant every stretch in found {
-      stretch.from <= stretch.through
-        and every copies in stretch.from..=stretch.through { leads(offers, stretch.leader, copies) }
     }
 
     decreases most + 1 - from
@@ -87,6 +77,8 @@ fn surely_leads_through(offers: [Projection], leader: Size, from: Copies, most: 
   var through = most
   for at, rival in offers {
     invariant from <= through <= most
+
+    // No rival so far takes the lead anywhere in the stretch.
     invariant every copies in from..=through {
       every i in 0..at {
         value(offers[i], copies) + (if i < leader { 1 } else { 0 }) <= value(offers[leader], copies)

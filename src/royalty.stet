@@ -74,7 +74,7 @@ pub proof fn later_sales_never_earn_less(tiers: Scale, sooner: Int, later: Int, 
   if more > 0 {
     later_sales_never_earn_less(tiers, sooner, later, more - 1)
     next_part_earns_its_rate(tiers, sooner + more - 1)
-    next_part_earns_its_rate(tiers, later + more - 1)
+    next_part_earns_its_rate(tiers, later + more - 1)  // The two rates are compared next.
     rate_never_falls(
       tiers,
       (sooner + more - 1) / parts_per_copy,

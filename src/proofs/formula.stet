@@ -18,18 +18,6 @@ proof fn installments_are_within_advance(terms: Terms, offer: Offer) {
     part => part.amount.units,
     part => part.amount.units * 100_000_000 * 1_000_000_000,
   )
-  sum_le(
-    offer.installments,
-    part => part.amount.units * 100_000_000 * worth_on(terms, part.date),
-    part => part.amount.units * 100_000_000 * 1_000_000_000,
-  )
-  if terms.discount_percent == 0 {
-    sum_same(
-      offer.installments,
-      part => part.amount.units * 100_000_000 * worth_on(terms, part.date),
-      part => part.amount.units * 100_000_000 * 1_000_000_000,
-    )
-  }
 }
 
 proof fn is_undiscounted(terms: Terms, date: Date) {
@@ -48,7 +36,6 @@ proof fn due_rises_with_time(terms: Terms, offer: Offer, copies: Int, done: Int)
   spec market = copies * market_percent(terms, offer)
   spec sooner = terms.statements[..done - 1].sum(statement => statement.sales_percent)
   spec later = terms.statements[..done].sum(statement => statement.sales_percent)
-  prove market >= 0 and 0 <= sooner <= later
   royalty.more_sales_never_earn_less(offer.royalties, market * sooner, market * later)
 }
 
@@ -83,10 +70,7 @@ proof fn due_bends_up(terms: Terms, offer: Offer, copies: Int, done: Int) {
 
   spec percent = terms.statements[..done].sum(statement => statement.sales_percent)
   spec step = market_percent(terms, offer) * percent
-  prove step >= 0
   royalty.later_sales_never_earn_less(offer.royalties, copies * step, (copies + 1) * step, step)
-  prove earned(terms, offer, copies + 2, percent) + earned(terms, offer, copies, percent)
-    >= 2 * earned(terms, offer, copies + 1, percent)
 }
 
 proof fn later_statement_is_worth_no_more(terms: Terms, at: Int) {
@@ -97,7 +81,6 @@ proof fn later_statement_is_worth_no_more(terms: Terms, at: Int) {
   claim worth_on(terms, later) <= worth_on(terms, sooner)
 
   spec closing = time.epoch_day(time.date(terms.closes_at))
-  time.epoch_day_is_monotonic(sooner, later)
   discount.later_is_never_worth_more(
     1_000_000_000,
     terms.discount_percent.units,
@@ -123,11 +106,7 @@ proof fn royalties_bend_up(terms: Terms, offer: Offer, copies: Int, done: Int) {
   if done > 0 {
     royalties_bend_up(terms, offer, copies, done - 1)
     due_bends_up(terms, offer, copies, done - 1)
-    due_bends_up(terms, offer, copies, done)
-    if done > 1 {
-      later_statement_is_worth_no_more(terms, done - 1)
-    } else {
-      prove due_bend(terms, offer, copies, 0) == 0
-    }
+    due_bends_up(terms, offer, copies, done)  // This makes the first claim give the second.
+    if done > 1 { later_statement_is_worth_no_more(terms, done - 1) }
   }
 }

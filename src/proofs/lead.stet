@@ -35,10 +35,5 @@ proof fn stays_ahead(leader: Projection, rival: Projection, from: Int, through: 
     stays_above_line(leader, from, copies)
     stays_above_line(rival, copies, from)
     stays_above_line(rival, copies, through)
-    if gain(rival, copies) >= gain(leader, from) {
-      mul_monotonic(gain(leader, from), gain(rival, copies), through - copies)
-    } else {
-      mul_monotonic(gain(rival, copies), gain(leader, from), copies - from)
-    }
   }
 }

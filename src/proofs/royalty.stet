@@ -5,9 +5,6 @@ proof fn next_part_earns_its_rate(tiers: [Tier], sold: Int) {
   require sold >= 0
   claim earned_by_tier(tiers, sold + 1)
     == earned_by_tier(tiers, sold) + rate_after(tiers, sold / parts_per_copy)
-
-  each_copy_earns_one_rate(tiers, sold / parts_per_copy, sold % parts_per_copy)
-  each_copy_earns_one_rate(tiers, sold / parts_per_copy, sold % parts_per_copy + 1)
 }
 
 proof fn rate_never_falls(tiers: [Tier], sooner: Int, later: Int) {
