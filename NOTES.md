@@ -1,6 +1,7 @@
 # Notes
 
 ## Open questions about the spec
+- **May a losing publisher see the stage?** Yes, and it can hint at who won, though never by name. An auction with a right to top that's `sold` straight after closing was won by the previous publisher's sealed offer. A round that runs to its deadline was probably won by the leader, and a leader who doesn't win was topped. Hiding the first two would mean keeping losers waiting until the hours to top had run out.
 - **How do installment dates count?** Later money is worth less, at a yearly discount rate that the agent freezes with the scenarios. At 0% the dates make no difference.
 - **Who leads, when the scenarios disagree?** The agent gives each scenario a chance, and the leader has the highest average value, weighted by those chances.
 - **What is the margin a share of?** It's a percentage of the leader's whole value, unsold territories included. Meeting it exactly is enough, but a tie never is, even at 0%.
@@ -13,9 +14,10 @@
 2. The scenarios, and the rest of the terms, never change once offers are open.
 3. Each copy earns exactly one rate.
 4. Royalties pay off the advance before the author gets any more, and the author never pays any of it back.
-5. No offer is worth more than the one that's named the leader.
+5. No offer is worth more than the one that's named the leader, and no earlier one is worth as much.
 6. A topping offer wins only if it beats the leader by the agreed margin, under the same valuation.
 7. Only the previous publisher may top, only once and only in time, and a result is final.
+8. Publishers never see each other's names, or a topping offer that isn't theirs. Only the agent and the winner are told who won.
 
 ## Other rules
 - A publisher can replace or withdraw an offer until `closes_at`. At that instant it's too late, and the same goes for the deadline to top.
@@ -30,7 +32,7 @@
 - There's no reserve: the leader wins even if keeping every territory would be worth more. With no offers the book is unsold, and there's nothing to top.
 - The hours to top run from when the server actually closed the auction, which is later than `closes_at` if it was down. They don't pause for a later outage.
 - A topping offer that falls short uses up the chance, but one that's refused as invalid doesn't. If it fails, is declined or never comes, the leader wins.
-- Publishers never see each other's names. The previous publisher sees the leading offer after closing, and no other. Only the agent and the winner are told who won.
+- The previous publisher sees the leading offer after closing, and no other.
 - Publishers need an account before they're invited, and the agent can't be one of them. Anyone can take any free name, so the agent should confirm each name with its publisher.
 - The service sends no notices, so people look at the auction to see how it stands.
 - An open auction can't be canceled, and an account can't be deleted or renamed.
