@@ -34,7 +34,8 @@
 - A topping offer that falls short uses up the chance, but one that's refused as invalid doesn't. If it fails, is declined or never comes, the leader wins.
 - The previous publisher sees the leading offer after closing, and no other.
 - Publishers need an account before they're invited, and the agent can't be one of them. Anyone can take any free name, so the agent should confirm each name with its publisher.
+- An account's name may have 64 bytes. It can't be an email address, or have an @ after its first character, since the service can't tell whose address it is. An older account with such a name can log in and be an agent, but can't be invited.
 - The service sends no notices, so people look at the auction to see how it stands.
 - An open auction can't be canceled, and an account can't be deleted or renamed.
 - An agent may have 10,000 auctions. Each may have 50 invited publishers, 100 territories, 40 statements and 20 scenarios, and up to 8,760 hours to top. An offer may have 24 installments and 10 tiers.
-- A name may have 200 bytes, a scenario 100,000,000 copies, a list price 1,000,000 and any other amount 10,000,000,000.
+- A title, or a territory's or a scenario's name, may have 200 bytes. A scenario may have 100,000,000 copies, a list price may be 1,000,000 and any other amount 10,000,000,000.

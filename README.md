@@ -107,6 +107,7 @@ The proofs stop at those functions, and are about calls that return. They take t
 - That the list of auctions and the replies to writes keep the secrets too. Two worlds that differ in a sealed offer, a topping offer, the other publishers or the winner have to look the same to everyone who mustn't know.
 - That a later offer has a later stamp. It's proved that saving an offer stamps it with a new id from the store, whose order is tested across a restart with the clock set back.
 - That the formula means what the spec does. Values are compared with hand-worked cases, to the cent with an exact model at every size that the limits allow, and to about a cent with one that sells a copy at a time. A discount factor is compared with the true fraction.
+- That every new account can be invited by its name.
 - That good requests are accepted, and deadlines are acted on.
 - That what's acknowledged survives crashes and disk faults, and that the largest auction works on the built server.
 

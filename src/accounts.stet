@@ -1,5 +1,6 @@
 // Signing up and logging in. An account can't be deleted, since others rely on its auctions and
 // offers, and on its name staying with the same person.
+import error
 import server/http { Anyone, NoLimit, Request, Response, SignedIn }
 import server/members
 import server/verbs { Verbs }
@@ -17,7 +18,18 @@ pub fn add_routes(edit router: http.Router<Text>) {
 
 // server/members limits the rate of these two itself.
 fn join(_: Anyone<NoLimit>, request: Request) -> Response {
-  members.sign_up_by_name(request, database)
+  login = members.login_in(request, "name")
+  members.sign_up_and_log_in(request, login, database, (_, member) => {
+    // Nobody can be invited by an unconfirmed address, and this service sends no mail to confirm
+    // one.
+    error.check(
+      not member.unconfirmed,
+      "A name can't be an email address, or have an @ after its first character.",
+      code: "bad_name",
+    )
+
+    member.to_member().to_response()
+  })
 }
 
 fn log_in(_: Anyone<NoLimit>, request: Request) -> Response {

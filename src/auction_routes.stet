@@ -55,7 +55,11 @@ fn Draft.setup(self, tx: Tx) -> Setup {
 }
 
 fn find_publisher(tx: Tx, name: Str, field: Str) -> Party {
-  member = error.check_field(field, tx.members.by_name(name), "must name an account that exists")
+  member = error.check_field(
+    field,
+    tx.members.by_name(name),
+    "must name an account that exists, and not be an email address",
+  )
   error.check(
     member.id != tx.user_id,
     "An agent can't bid in their own auction.",
