@@ -97,6 +97,7 @@ These are proved of the functions behind the comparison:
 - The publisher that's named for a scenario, or for a stretch of sales, leads at every number of copies in it, and a tie goes to the earlier offer. The stretches run without a gap from no sales to the highest scenario's.
 
 These are proved of the functions that read an auction, its terms, an offer, the sealed offers and the topping round for a user, refusals included (src/secrecy.stet):
+- An auction makes no difference to them for someone who takes no part in it, or who asks about another. Only its agent takes part in a draft.
 - A sealed offer, and whether there is one, makes no difference to them, except for its publisher and for the agent after closing. At closing the leading offer is copied into the auction, where the next line covers it.
 - For anyone but the agent, they depend only on the user's own offer, the agent, the terms, the stage, the margin and hours, and whether that user is invited, may top or has won. For the previous publisher they also depend on the round, but not on whose offer leads. So they don't give away the other publishers' names, a topping offer or the winner, beyond what the stage shows (see the first question in NOTES.md).
 

@@ -128,3 +128,26 @@ pub fn rest_of_auction_is_hidden(
   prove if question is :round { identical(before, after) }
   proof_only(identical(before, after))
 }
+
+// An auction might as well not exist, for a user who takes no part in it or asks about another.
+// Only its agent takes part in a draft.
+pub fn auction_is_hidden_from_outsiders(
+  edit state: State,
+  user_id: Str,
+  question: Question,
+  asked_id: Str,
+  id: Str,
+) -> ProofOnly<Bool> fails nothing {
+  claim result
+
+  auction = state.auctions.get(id) else return proof_only(true)
+  is_named = auction.setup.publishers.any(publisher => publisher.id == user_id)
+    or auction.setup.topping?.holder.id == user_id
+  takes_part = auction.agent.id == user_id or (is_named and auction.stage is not :draft)
+  if takes_part and asked_id == id { return proof_only(true) }
+
+  before = state.reply_to(user_id, asked_id, question)
+  state.auctions.remove(id)
+  after = state.reply_to(user_id, asked_id, question)
+  proof_only(identical(before, after))
+}

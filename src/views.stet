@@ -14,6 +14,8 @@ pub fn stage_of(auction: Auction) -> StageView {
   // Everyone who takes part sees this, so it mustn't say how a round ended.
   claim (result is :sold) == (auction.winner() is not none)
   claim (result is :draft) == (auction.stage is :draft)
+  claim (result is :open) == (auction.stage is :open)
+  claim (result is :unsold) == (auction.stage is :unsold)
 
   match auction.stage {
     :draft => :draft
