@@ -101,6 +101,10 @@ These are proved of the functions that read an auction, its terms, an offer, the
 - A sealed offer, and whether there is one, makes no difference to them, except for its publisher and for the agent after closing. At closing the leading offer is copied into the auction, where the next line covers it.
 - For anyone but the agent, they depend only on the user's own offer, the agent, the terms, the stage, the margin and hours, and whether that user is invited, may top or has won. For the previous publisher they also depend on the round, but not on whose offer leads. So they don't give away the other publishers' names, a topping offer or the winner, beyond what the stage shows (see the first question in NOTES.md).
 
+These are proved of how those functions show a result:
+- The agent and the winner are given the winner's name.
+- A round shows the leading offer, the deadline, and whether it's waiting or the top succeeded. Its `value_needed` is the least value that would succeed.
+
 The proofs stop at those functions, and are about calls that return. They take the store's word for what it saves, and say nothing of how long a reply takes. Sealing doesn't hide offers from whoever can read the server's data folder.
 
 ## What's only tested

@@ -120,7 +120,8 @@ pub fn State.opened_bids(self, user_id: Str, id: Str) -> List<Bid> {
 pub fn State.round_view(self, user_id: Str, id: Str) -> RoundView {
   claim if succeeds {
     @auctions.row(id) is some(row)
-      and row.stage is :topping(_)
+      and row.stage is :topping(round)
+      and result == RoundView(row.setup.terms, round)
       and (row.agent.id == user_id or row.setup.topping?.holder.id == user_id)
   }
 
@@ -131,6 +132,14 @@ pub fn State.round_view(self, user_id: Str, id: Str) -> RoundView {
 
 // Publishers see all of the terms, but not each other's names.
 pub fn State.auction_view(self, user_id: Str, id: Str) -> AuctionView {
+  // The agent and the winner are told who won.
+  claim if succeeds {
+    @auctions.row(id) is some(row)
+      and if row.agent.id == user_id or row.winner()?.id == user_id {
+        result.winner == row.winner()?.name
+      }
+  }
+
   auction = @visible_to(user_id, id)
   is_agent = auction.agent.id == user_id
   publishers = auction.setup.publishers.filter(publisher => is_agent or publisher.id == user_id)

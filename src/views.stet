@@ -3,6 +3,7 @@
 import json { Json }
 import ./amounts { Money, Percent }
 import ./auction { Auction }
+import ./formula
 import ./offer { Offer }
 import ./terms { Terms }
 import ./topping { Round }
@@ -57,6 +58,18 @@ pub data RoundView is Json {
 }
 
 pub fn RoundView.new(terms: Terms, round: Round) -> RoundView {
+  // The previous publisher stakes their one chance on this figure.
+  spec leading = formula.value(terms, round.leader.offer)
+  claim every value: Money {
+    (value >= result.value_needed)
+      == (value.units > leading
+        and value.units * 10_000 >= leading * (10_000 + round.right.margin_percent.units))
+  }
+
+  claim result.until == round.until and result.leading.offer == round.leader.offer
+  claim (result.answer is :waiting) == (round.answer is :waiting)
+  claim (result.answer is :succeeded) == (round.answer is :succeeded(_))
+
   RoundView {
     answer: match round.answer {
       :waiting => :waiting
