@@ -1,6 +1,10 @@
 # Notes
 
 ## Open questions about the spec
+- **May anyone join, and act as an agent?** Yes, so a stranger can get in the way of a real auction. One account's drafts can take 340 MB, and once memory is full a first sealed offer gets 507 while auctions still close on time. A stranger can also invite a publisher to 10,000 auctions, which then come before the real ones in that publisher's list. One address may open 600 accounts at once, so a smaller quota wouldn't stop either. Approving agents would. Until then, serve only people whom you trust.
+- **Should an outage extend the time to offer or to top?** It doesn't. If the server is down for the rest of a round, the previous publisher loses their chance and the leader wins. Extending it would move a deadline that was agreed.
+- **Is a value that's a few cents short good enough?** Discount factors are cut to nine places (see Other rules), and that can decide a result. At 5%, a later offer of 10,000 now beats an earlier one of 10,500 in a year, though they should tie. A top of 11,550 in a year misses a 10% margin over it by a cent. An appraisal shows the value beforehand. Exact fractions would cure this, but would revalue auctions that are under way.
+- **May the agent turn down the leader?** No. Unsold territories count toward an offer, so one of nothing for a tiny territory wins if the agent values the rest above every other offer.
 - **May a losing publisher see the stage?** Yes, and it can hint at who won, though never by name. An auction with a right to top that's `sold` straight after closing was won by the previous publisher's sealed offer. A round that runs to its deadline was probably won by the leader, and a leader who doesn't win was topped. Hiding the first two would mean keeping losers waiting until the hours to top had run out.
 - **How do installment dates count?** Later money is worth less, at a yearly discount rate that the agent freezes with the scenarios. At 0% the dates make no difference.
 - **Who leads, when the scenarios disagree?** The agent gives each scenario a chance, and the leader has the highest average value, weighted by those chances.
@@ -22,7 +26,7 @@
 ## Other rules
 - A publisher can replace or withdraw an offer until `closes_at`. At that instant it's too late, and the same goes for the deadline to top.
 - Offers with the same value are ranked by which came in first, and replacing one counts as coming in again.
-- An offer's value is rounded down to a hundredth of the currency, once, and ranking and topping use that. Projections keep fractions of a copy and of a cent, and so does the lead at a given level of sales.
+- An offer's value is rounded down to a hundredth of the currency, once, and ranking and topping use that. Projections keep fractions of a copy and of a cent, and so does the lead at a given level of sales. So of two offers that are under a cent apart, the earlier can win though the later leads in every scenario.
 - The lead is shown from no sales up to the highest scenario's.
 - A publisher's copies count toward one scale, across its territories and over all the statements. Each tier has a higher rate than the last, and the first starts with the first copy.
 - Installments add up to the advance. Royalties pay off all of it, even an installment that's still to come.

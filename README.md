@@ -58,7 +58,7 @@ as $agent GET $auction | jq .winner
 - The offer's `value` is the average of that over the scenarios, weighted by `chance_percent`.
 
 ## Routes
-`POST /join` and `POST /login` take a `name` and a `password`, and return the bearer token that the routes below need. `POST /logout` ends it. A write that repeats an `idempotency-key` header gets the first reply. An error has a code in `error`, and a `message`.
+`POST /join` and `POST /login` take a `name` and a `password`, and return the bearer token that the routes below need. `POST /logout` ends it. A write to an auction that repeats an `idempotency-key` header within a day gets the first reply. An error has a code in `error`, and a `message`.
 
 | Route | Who | What it does |
 |-|-|-|
