@@ -1,6 +1,8 @@
 import server/scenarios
 import ./samples { hopeful_json }
-import ./scenes { go_to_closing, sign_up, sign_up_cast, with_server }
+import ./scenes {
+  go_to_closing, paying, sign_up, sign_up_cast, with_plain_terms, with_server, without_topping,
+}
 
 with scenarios
 
@@ -48,5 +50,26 @@ test "a tie is shown for the earlier offer, and an auction without offers has no
       expect comparison.text_at("{list}.0.publisher") == "birch"
       expect cast.agent.get("{empty}/comparison").json_at(list) == "[]"
     }
+  })
+}
+
+test "of two offers that are worth the same on different days, the earlier leads" {
+  ash_is_first = each(true, false)
+  with_server(() => {
+    cast = sign_up_cast()
+    path = cast.open(with_plain_terms(without_topping()))
+    var bids = [(cast.ash, paying(105_000, on_day: 365)), (cast.birch, paying(100_000, on_day: 0))]
+    if not ash_is_first { bids.reverse() }
+    for (client, offer) in bids {
+      expect client.put("{path}/offer", offer).json_at("appraisal.value") == "100000.00"
+    }
+
+    go_to_closing()
+    (first, comparison) = (bids[0].0.name, cast.agent.get("{path}/comparison"))
+    expect cast.agent.get(path).text_at("winner") == first
+    expect comparison.text_at("offers.0.publisher") == first
+    expect comparison.text_at("lead_by_scenario.0.publisher") == first
+    expect comparison.json_at("lead_by_sales")
+      == json.encode([SalesLead { from_copies: 0, through_copies: 1000, publisher: first }])
   })
 }

@@ -1,11 +1,10 @@
 // Terms and offers that are drawn from all that the limits allow. Generated values would seldom
 // have percentages that add up, or a list at its full size.
 import random { Rng }
-import time { Date }
 import ./amounts { Money, Percent, max_copies }
 import ./offer { Installment, Offer }
 import ./royalty { Tier }
-import ./samples { sample_terms }
+import ./samples { day, sample_terms }
 import ./terms { Scenario, Statement, Terms, Territory }
 
 const max_cents = 1_000_000_000_000
@@ -31,10 +30,6 @@ fn rising(edit rng: Rng, count: Int, low: Int, high: Int) -> List<Int> {
   top = draw_number(edit rng, low, high - count + 1)
   numbers = List.filled_by(count, _ => low + rng.below(top - low + 1)).sorted()
   List.filled_by(count, i => numbers[i] + i)
-}
-
-pub fn day(days_after_closing: Int) -> Date {
-  time.date(sample_terms().closes_at).plus_days(days_after_closing) else panic("it's soon")
 }
 
 pub fn draw_terms(edit rng: Rng) -> Terms {

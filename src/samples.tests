@@ -1,9 +1,12 @@
 // Terms and offers that several modules' tests share. The numbers are round, so that the expected
 // values can be worked out by hand.
 import json
+import time { Date }
+import ./amounts { Money, Percent }
 import ./auction { Auction, Party, Setup, ToppingRight }
-import ./offer { Offer }
-import ./terms { Terms }
+import ./offer { Installment, Offer }
+import ./royalty { Tier }
+import ./terms { Scenario, Statement, Terms, Territory }
 
 // The first statement is 365 days after closing, and is worth 80%. The second is worth 64%.
 pub const terms_json = """
@@ -56,6 +59,31 @@ pub fn sample_terms() -> Terms {
 }
 
 pub fn read_offer(text: Str) -> Offer { json.try_decode<Offer>(text) else panic("it's valid") }
+
+// Few of the discounts at 5% are round numbers. The one statement is 365 days after closing.
+pub fn plain_terms() -> Terms {
+  Terms {
+    ..sample_terms(),
+    discount_percent: 5,
+    territories: [Territory { name: "World", sales_percent: 100, unsold_value: 0 }],
+    statements: [Statement { date: day(365), sales_percent: 100 }],
+    scenarios: [Scenario { name: "only", copies: 1000, chance_percent: 100 }],
+  }
+}
+
+// An offer under the plain terms, at a flat rate. Each installment is an amount and its day.
+pub fn plain_offer(installments: [(Money, Int)], percent: Percent = 10) -> Offer {
+  Offer {
+    advance: installments.sum(((amount, _)) => amount),
+    installments: installments.map(((amount, days)) => Installment { date: day(days), amount }),
+    territories: ["World"],
+    royalties: [Tier { above: 0, percent }],
+  }
+}
+
+pub fn day(days_after_closing: Int) -> Date {
+  time.date(sample_terms().closes_at).plus_days(days_after_closing) else panic("it's soon")
+}
 
 pub fn party(name: Str) -> Party { Party { id: name, name } }
 

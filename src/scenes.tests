@@ -1,7 +1,9 @@
 // Helpers for the tests that run the real server, on a simulated network, disk and clock.
+import json
 import server/scenarios { TestClient, anonymous, as_user, checkpoint, move_clock, wait }
+import ./amounts { Money }
 import ./main
-import ./samples { cautious_json, hopeful_json, sample_terms, terms_json }
+import ./samples { cautious_json, hopeful_json, plain_offer, plain_terms, sample_terms, terms_json }
 
 pub fn with_server(scene: fn()) { scenarios.run(main.main, scene) }
 
@@ -32,6 +34,13 @@ pub fn draft_json(prefix: Str = "") -> Text {
 pub fn without_topping() -> Text {
   draft_json().replace(`{"publisher": "prior", "margin_percent": 10, "hours": 48}`, "null")
 }
+
+pub fn with_plain_terms(draft: Str = draft_json()) -> Text {
+  draft.replace(terms_json, json.encode(plain_terms()))
+}
+
+// An offer under the plain terms, whose whole advance is paid on one day.
+pub fn paying(advance: Money, on_day: Int) -> Text { json.encode(plain_offer([(advance, on_day)])) }
 
 pub data Cast { agent: TestClient, ash: TestClient, birch: TestClient, prior: TestClient }
 

@@ -1,7 +1,8 @@
 import tasks
 import server/scenarios { becomes_true, kill, move_clock, start, wait }
+import ./amounts { Money }
 import ./samples { cautious_json, hopeful_json }
-import ./scenes { draft_json, go_to_closing, sign_up_cast, with_server }
+import ./scenes { draft_json, go_to_closing, paying, sign_up_cast, with_plain_terms, with_server }
 
 with scenarios
 
@@ -29,6 +30,21 @@ test "the previous publisher sees what to beat, and wins by meeting the margin" 
     for client in [cast.agent, cast.prior] { expect client.get(path).text_at("winner") == "prior" }
     expect cast.birch.get(path).text_at("stage") == "sold"
     expect not cast.birch.get(path).contains("winner")
+  })
+}
+
+test "a top that's paid later succeeds if it meets the margin exactly, and not a cent below" {
+  (advance, value, answer) =
+    each((Money(115_500), "110000.00", "succeeded"), (Money(115_499.99), "109999.99", "failed"))
+
+  with_server(() => {
+    cast = sign_up_cast()
+    path = cast.open(with_plain_terms())
+    expect cast.ash.put("{path}/offer", paying(100_000, on_day: 0)).status() == 200
+    go_to_closing()
+    expect cast.prior.get("{path}/topping").json_at("value_needed") == "110000.00"
+    round = cast.prior.post("{path}/topping", paying(advance, on_day: 365))
+    expect (round.json_at("topping.appraisal.value"), round.text_at("answer")) == (value, answer)
   })
 }
 

@@ -1,10 +1,12 @@
 import big { Nat }
 import random
 import ./amounts { Amount, Percent, Price }
-import ./drawn { day, draw_offer, draw_terms }
+import ./drawn { draw_offer, draw_terms }
 import ./offer { Installment }
 import ./royalty { Tier }
-import ./samples { cautious_json, hopeful_json, read_offer, sample_terms }
+import ./samples {
+  cautious_json, day, hopeful_json, plain_offer, plain_terms, read_offer, sample_terms,
+}
 import ./terms { Statement, Territory }
 
 test "an appraisal shows the income in each scenario" {
@@ -62,6 +64,25 @@ test "a value is rounded down once, and not for each scenario, statement or copy
   (copies, value) = each((2, Money(8000)), (3, Money(8000.01)))
   terms.scenarios[1].copies = copies
   expect value_of(terms, offer) == value
+}
+
+test "an advance is worth just what a calculator says" {
+  (offer, value) = each(
+    (plain_offer([(105_000, 365)]), Money(100_000)),
+    (plain_offer([(110_250, 730)]), Money(100_000)),
+    (plain_offer([(101_000, 73)]), Money(100_000)),
+    (plain_offer([(50_000, 365), (57_750, 730)]), Money(100_000)),
+    (plain_offer([(10_000_000_000, 3650)]), Money(6_139_132_535.40)),
+  )
+
+  expect appraise(plain_terms(), offer).value == value
+}
+
+test "royalties are worth just what a calculator says" {
+  appraisal = appraise(plain_terms(), plain_offer([], percent: 10.5))
+  expect appraisal.scenarios[0]
+    is Outcome { income: 2100, income_at_closing: 2000, value: 2000, .. }
+  expect appraisal.value == 2000
 }
 
 test "a discount's ninth place can cost a cent" {
