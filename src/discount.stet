@@ -11,6 +11,9 @@ pub type Days = Int where 0 <= it <= 36_525  // a hundred years
 pub fn worth_after(rate: Percent, days: Days) -> Worth {
   claim result == discounted(full_worth, rate.units, days)
 
+  // Nothing is lost: with its interest, the worth comes back to the whole amount.
+  claim result * grown(rate.units, days) == full_worth * grown(0, days)
+
   var worth = full_worth, left = days
   while left > 365 {
     invariant discounted(worth, rate.units, left) == discounted(full_worth, rate.units, days)
@@ -20,6 +23,15 @@ pub fn worth_after(rate: Percent, days: Days) -> Worth {
   }
 
   worth * 3_650_000 / (3_650_000 + rate.units * left)
+}
+
+// With interest, `grown(0, days)` comes to this much. The rate is in hundredths of a percent.
+pub spec fn grown(rate: Int, days: Int) -> Int {
+  require rate >= 0, days >= 0
+  claim result > 0
+
+  if days <= 365 { return 3_650_000 + rate * days }
+  (10_000 + rate) * grown(rate, days - 365)
 }
 
 pub spec fn discounted(amount: Int, rate: Int, days: Int) -> Int {

@@ -1,7 +1,7 @@
 import big { Nat }
 import random
 import ./amounts { Amount, Percent, Price }
-import ./drawn { draw_offer, draw_terms }
+import ./drawn { draw_number, draw_offer, draw_terms }
 import ./offer { Installment }
 import ./royalty { Tier }
 import ./samples {
@@ -93,28 +93,62 @@ test "a discount's ninth place can cost a cent" {
   expect value_of(terms, offer) == 9999.99
 }
 
-// ## An exact model, which keeps the publisher's account in units of 10^-30 of a cent
+// A value that's a whole number of cents is where the smallest error shows, and drawn offers seldom
+// have one.
+test "putting off a payment, with its interest, leaves its value just as it was" (
+  rate: Percent,
+  seed: u64,
+) {
+  var rng = random.new(seed)
+  (years, days) = (rng.below(2), rng.below(365))
+  (base, grown) = (Int(10_000).pow(years), (10_000 + rate.units).pow(years))
+  lots = draw_number(edit rng, 1, 60_000 / base)
+  now = Money.units(lots * base * 3_650_000)
+  later = Money.units(lots * grown * (3_650_000 + rate.units * days))
 
-const one = Nat.from_u64(10).pow(30)
+  terms = Terms { ..plain_terms(), discount_percent: rate }
+  expect value_of(terms, plain_offer([(later, years * 365 + days)])) == now
+}
 
-fn times(amount: Nat, factor: Int) -> Nat { amount.mul(Nat.from_u64(u64(factor))) }
+// ## An exact model, which keeps the publisher's account in parts of a cent, and never rounds
+
+fn nat(number: Int) -> Nat { Nat.from_u64(u64(number)) }
+fn times(amount: Nat, factor: Int) -> Nat { amount.mul(nat(factor)) }
 
 // Panics if anything would be rounded.
+fn divided(amount: Nat, divisor: Nat) -> Nat {
+  if amount.div_rem(divisor) is some(exact) and exact.remainder.is_zero() { return exact.quotient }
+  panic("the model has too few parts")
+}
+
 fn share(amount: Nat, numerator: Int, denominator: Int) -> Nat {
-  division = times(amount, numerator).div_rem(Nat.from_u64(u64(denominator)))
-  if division is some(exact) and exact.remainder.is_zero() { return exact.quotient }
-  panic("the model has too few places")
+  divided(times(amount, numerator), nat(denominator))
 }
 
 fn excess(amount: Nat, over: Nat) -> Nat { amount.checked_sub(over) else Nat.zero() }
 
-// discount.tests checks the discounts themselves.
-fn at_closing(terms: Terms, amount: Nat, date: Date) -> Nat {
-  days = time.days_between(time.date(terms.closes_at), date)
-  share(amount, discount.worth_after(terms.discount_percent, days), 1_000_000_000)
+fn days_until(terms: Terms, date: Date) -> Int {
+  time.days_between(time.date(terms.closes_at), date)
 }
 
-fn exact_value_at(terms: Terms, offer: Offer, copies: Int) -> Nat {
+// Enough parts to the cent for every share and every discount of this offer.
+fn one_cent(terms: Terms, offer: Offer) -> Nat {
+  rate = terms.discount_percent.units
+  var parts = nat(10).pow(30).mul(nat(10_000 + rate).pow(100))
+  for date in terms.statements.map(each => each.date) + offer.installments.map(each => each.date) {
+    parts = times(parts, 3_650_000 + rate * (days_until(terms, date) % 365))
+  }
+
+  parts
+}
+
+fn at_closing(terms: Terms, amount: Nat, date: Date) -> Nat {
+  (days, rate) = (days_until(terms, date), terms.discount_percent.units)
+  compounded = divided(amount.mul(nat(10_000).pow(days / 365)), nat(10_000 + rate).pow(days / 365))
+  share(compounded, 3_650_000, 3_650_000 + rate * (days % 365))
+}
+
+fn exact_value_at(terms: Terms, offer: Offer, copies: Int, one: Nat) -> Nat {
   var value = Nat.zero(), market = Nat.zero(), sold = Nat.zero()
   var unearned = times(one, offer.advance.units)
   for part in offer.installments {
@@ -147,7 +181,7 @@ fn exact_value_at(terms: Terms, offer: Offer, copies: Int) -> Nat {
   value
 }
 
-fn cents_down(amount: Nat) -> Money {
+fn cents_down(amount: Nat, one: Nat) -> Money {
   Money.units(Int(amount.div_rem(one)?.quotient.to_u64() else panic("the limits keep it small")))
 }
 
@@ -155,22 +189,22 @@ test "a value is the exact one, rounded down to a cent, at every size" (seed: u6
   var rng = random.new(seed)
   terms = draw_terms(edit rng)
   offer = draw_offer(edit rng, terms)
-  appraisal = appraise(terms, offer)
+  (appraisal, one) = (appraise(terms, offer), one_cent(terms, offer))
 
   var average = Nat.zero()
   for at, scenario in terms.scenarios {
-    exact = exact_value_at(terms, offer, scenario.copies)
-    expect appraisal.scenarios[at].value == cents_down(exact)
+    exact = exact_value_at(terms, offer, scenario.copies, one)
+    expect appraisal.scenarios[at].value == cents_down(exact, one)
     average = average.add(share(exact, scenario.chance_percent, 100))
   }
 
-  expect value_of(terms, offer) == cents_down(average)
+  expect value_of(terms, offer) == cents_down(average, one)
 }
 
 // ## A model, which sells one copy at a time and keeps the publisher's account in floats
 
 fn model_worth(terms: Terms, date: Date) -> F64 {
-  days = time.days_between(time.date(terms.closes_at), date)
+  days = days_until(terms, date)
   rate = F64(terms.discount_percent) / 100.0
   1.0 / (1.0 + rate).powi(days / 365) / (1.0 + rate * F64(days % 365) / 365.0)
 }
