@@ -1,5 +1,6 @@
 // One book's auction: who takes part, on what terms, and how far it has got.
 import error
+import server/store
 import ./amounts { Percent }
 import ./offer { Offer }
 import ./terms { Terms }
@@ -23,6 +24,24 @@ pub data Bid { publisher: Party, offer: Offer }
 pub type Stage = draft | open | unsold | sold(Bid) | topping(Round)
 
 pub data Auction { agent: Party, setup: Setup, stage: Stage = :draft }
+  where stage is not :draft or setup.terms.discounting is :exact
+
+pub Auction is store.Row {
+  version = 2
+  fn upgrade(take old: AuctionV1) -> Auction {
+    AuctionV1 { agent, setup, stage } = take old
+    terms = Terms {
+      ..setup.terms,
+      discounting: if stage is :draft { :exact } else { :nine_places },
+    }
+
+    Auction { agent, setup: Setup { ..setup, terms }, stage }
+  }
+}
+
+// An auction as it was saved while every discount was cut to nine places.
+data AuctionV1 { agent: Party, setup: Setup, stage: Stage = :draft }
+pub AuctionV1 is store.Row
 
 pub fn Auction.invitee(self, user_id: Str) -> Party? {
   @setup.publishers.first_where(publisher => publisher.id == user_id)

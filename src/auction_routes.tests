@@ -46,6 +46,15 @@ test "a draft names other people's accounts, and each counts once" {
   })
 }
 
+test "an agent can't choose the discounting, and it isn't shown" {
+  with_server(() => {
+    cast = sign_up_cast()
+    chosen = draft_json().replace(`"title"`, `"discounting": "nine_places", "title"`)
+    expect cast.agent.post("/auctions", chosen).status() == 400
+    expect not cast.agent.get(cast.open()).contains("discounting")
+  })
+}
+
 test "auctions are listed in pages, with the latest closing first" {
   with_server(() => {
     cast = sign_up_cast()

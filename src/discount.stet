@@ -7,6 +7,10 @@ pub type Worth = Int where 0 <= it <= full_worth
 
 pub type Days = Int where 0 <= it <= 36_525  // a hundred years
 
+// Auctions that opened while each discount was cut to nine places keep that valuation for good,
+// since their publishers bid on its figures.
+pub type Discounting = exact | nine_places
+
 // Interest compounds every 365 days, and is simple in between.
 pub fn worth_after(rate: Percent, days: Days) -> Worth {
   claim result == discounted(full_worth, rate.units, days)

@@ -2,14 +2,9 @@
 import time
 import server/access_test { Customer }
 import server/request_search
-import server/scenarios { TestClient, anonymous, as_user, checkpoint, wait }
+import server/scenarios { checkpoint, wait }
 import ./samples { hopeful_json }
-import ./scenes { draft_json, marked, sign_up_cast, with_server }
-
-fn log_in(name: Str) -> TestClient {
-  as_user(name)
-    .with_login(anonymous().post("/login", "name={name}&password={name}+password", :form))
-}
+import ./scenes { draft_json, log_in, marked, sign_up_cast, with_server }
 
 // A customer is an agent, together with the publishers that they deal with.
 fn set_up_customer(name: Str) -> Customer {

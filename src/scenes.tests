@@ -11,6 +11,11 @@ pub fn sign_up(name: Str) -> TestClient {
   as_user(name).with_login(anonymous().post("/join", "name={name}&password={name}+password", :form))
 }
 
+pub fn log_in(name: Str) -> TestClient {
+  as_user(name)
+    .with_login(anonymous().post("/login", "name={name}&password={name}+password", :form))
+}
+
 // Puts `prefix` before the title and a territory's and a scenario's names, so that a leak is
 // noticed.
 pub fn marked(body: Str, prefix: Str) -> Text {

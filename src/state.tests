@@ -53,6 +53,14 @@ test "the terms never change once offers are open" {
   expect not is_allowed(open, "agent", now, state => state.auctions.remove("a"))
 }
 
+test "an auction's discounting never changes once it has opened" {
+  exact = at_stage(:open)
+  var cut_short = copy exact
+  cut_short.setup.terms.discounting = :nine_places
+  (was, changed) = each((exact, cut_short), (cut_short, exact))
+  expect not may_become(was, "agent", closing - 1h, changed)
+}
+
 test "only its invited publisher can change an offer, and only before closing" {
   sealed = Sealed { offer: read_offer(cautious_json), sequence: "1" }
   (user, owner) = (each("ash", "birch", "agent", "prior"), each("ash", "prior"))

@@ -1,8 +1,9 @@
 // The agent's terms: when offers close, and the forecast under which all of them are valued.
 import json { Json }
 import time { Date }
+import server/store
 import ./amounts { Amount, Copies, Percent, Price, Share }
-import ./discount { Days }
+import ./discount { Days, Discounting }
 
 pub type Name = Text where not it.is_blank() and it.size <= 200, "must have 1 to 200 bytes"
 
@@ -36,7 +37,7 @@ pub type Scenarios = List<Scenario>
       and are_distinct(it.map(scenario => scenario.name)),
     "must be at most 20, with different names and chance_percent that adds up to 100"
 
-pub data Terms is Json {
+pub data Terms {
   title: Name,
   closes_at: Moment,
   currency: Currency,
@@ -45,9 +46,14 @@ pub data Terms is Json {
   territories: Territories,
   statements: Statements,
   scenarios: Scenarios,
+  discounting: Discounting = :exact,
 }
   where statements.all(statement => days_after(closes_at, statement.date) is not none),
     "statements must fall on the closing day or in the 100 years after it"
+
+// The discounting is saved, but an agent can't choose it.
+pub Terms is Json { skip discounting }
+pub Terms is store.Row
 
 // Returns none if `date` is before the closing day in UTC, or too long after it.
 pub fn days_after(closes_at: Moment, date: Date) -> Days? {

@@ -1,0 +1,56 @@
+// Starts the server on data that was saved while every discount was cut to nine places. That build
+// wrote test/nine_place_data in a scene, under the plain terms, and stopped five hours before their
+// closing time.
+import server/scenarios { move_clock, start, write_file }
+import ./main
+import ./scenes { Cast, go_to_closing, log_in, paying }
+
+with scenarios
+
+const old_files = embed "../test/nine_place_data/"
+
+// Ash has sealed 105,000 on day 365, and then Birch 100,000 on day 0. Nobody may top.
+const open = "/auctions/3cf46ed008dce87a116cb5bee7b2d88d"
+
+// Ash leads with 100,000 on day 0, and Prior has yet to answer.
+const topping = "/auctions/07223884cc9d947adcaecdf8665c35ac"
+
+// The server starts an hour before the open auction's closing time, and then an hour after it.
+fn with_old_data(scene: fn(Cast)) {
+  start_after = each(26h, 28h)
+  scenarios.run(main.main, autostart: false, () => {
+    for (name, bytes) in old_files { write_file("data/{name}", bytes) }
+    move_clock(start_after)
+    start([])
+    scene(Cast {
+      agent: log_in("agent"),
+      ash: log_in("ash"),
+      birch: log_in("birch"),
+      prior: log_in("prior"),
+    })
+  })
+}
+
+test "an auction that was already open keeps its valuation, through closing and restarts" {
+  with_old_data(cast => {
+    expect cast.ash.get("{open}/offer").json_at("appraisal.value") == "99999.99"
+    go_to_closing(1h)
+    start([])
+    expect cast.ash.post("{open}/appraisal", paying(105_000, on_day: 365)).json_at("value")
+      == "99999.99"
+    expect cast.agent.get(open).text_at("winner") == "birch"
+    comparison = cast.agent.get("{open}/comparison")
+    expect comparison.json_at("offers.1.appraisal.value") == "99999.99"
+    for list in ["offers", "lead_by_scenario", "lead_by_sales"] {
+      expect comparison.text_at("{list}.0.publisher") == "birch"
+    }
+  })
+}
+
+test "a topping round that was under way keeps its valuation" {
+  with_old_data(cast => {
+    round = cast.prior.post("{topping}/topping", paying(115_500, on_day: 365))
+    expect round.json_at("topping.appraisal.value") == "109999.99"
+    expect round.text_at("answer") == "failed"
+  })
+}

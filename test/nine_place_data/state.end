@@ -1,0 +1,2 @@
+
+2004152609 9958 18 2 4222
