@@ -1,5 +1,5 @@
 // The kinds of number that terms and offers are written in. Their limits are far beyond any real
-// book, and keep every projection within an i128.
+// book, and keep every payment within an i128.
 
 pub type Money = Decimal(2)
 pub type Amount = Money where 0 <= it <= 10_000_000_000

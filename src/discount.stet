@@ -1,9 +1,7 @@
-// What money that's paid later is worth at closing.
+// What money that's paid later is worth at closing. Interest compounds every 365 days, and is
+// simple in between. A rate in a claim is in hundredths of a percent.
+import big { Integer }
 import ./amounts { Percent }
-
-// What's paid on the closing day is worth all of its amount, which is this many parts.
-pub const full_worth = 1_000_000_000
-pub type Worth = Int where 0 <= it <= full_worth
 
 pub type Days = Int where 0 <= it <= 36_525  // a hundred years
 
@@ -11,16 +9,74 @@ pub type Days = Int where 0 <= it <= 36_525  // a hundred years
 // since their publishers bid on its figures.
 pub type Discounting = exact | nine_places
 
-// Interest compounds every 365 days, and is simple in between.
-pub fn worth_after(rate: Percent, days: Days) -> Worth {
-  claim result == discounted(full_worth, rate.units, days)
+// One auction's discounts. What's paid on the closing day is worth `full_worth` parts, and later
+// money is worth fewer.
+pub type Discounts {
+  pub readonly discounting: Discounting,
+  pub readonly rate: Percent,
+  pub readonly full_worth: Integer,
+}
+  claim @full_worth.value() == full_worth(@discounting, @rate.units)
+
+pub fn Discounts.new(discounting: Discounting, rate: Percent) -> Discounts {
+  claim result.discounting == discounting and result.rate == rate
+
+  full_worth = match discounting {
+    :exact => common_denominator(rate)
+    :nine_places => Integer.from_int(1_000_000_000)
+  }
+
+  Discounts { discounting, rate, full_worth }
+}
+
+pub fn Discounts.worth_after(self, days: Days) -> Integer {
+  claim result.value() == discounted(@full_worth.value(), @rate.units, days)
 
   // Nothing is lost: with its interest, the worth comes back to the whole amount.
-  claim result * grown(rate.units, days) == full_worth * grown(0, days)
+  claim if @discounting is :exact {
+    result.value() * grown(@rate.units, days) == @full_worth.value() * grown(0, days)
+  }
 
-  var worth = full_worth, left = days
+  match @discounting {
+    :exact => divide(@full_worth, growth(@rate, days)).mul(growth(0, days))
+    :nine_places => Integer.from_int(billionths_after(@rate, days))
+  }
+}
+
+// A number that every day's growth divides, so that no discount needs rounding. It has up to 9,600
+// bits.
+fn common_denominator(rate: Percent) -> Integer {
+  claim result.value() == full_worth(:exact, rate.units)
+
+  var product = Integer.from_int(10_000 + rate.units).pow(100)
+  for days in 0..366 { product = product.mul_int(3_650_000 + rate.units * days) }
+  product
+}
+
+fn growth(rate: Percent, days: Days) -> Integer {
+  claim result.value() == grown(rate.units, days)
+
+  years = max(days - 1, 0) / 365
+  Integer.from_int(10_000 + rate.units)
+    .pow(years)
+    .mul_int(3_650_000 + rate.units * (days - years * 365))
+}
+
+// Rounds down.
+pub fn divide(amount: Integer, divisor: Integer) -> Integer {
+  proved require amount.value() >= 0 and divisor.value() > 0
+  claim result.value() == amount.value() / divisor.value()
+
+  division = amount.div_rem_floor(divisor) else panic("the divisor isn't 0")
+  division.quotient
+}
+
+fn billionths_after(rate: Percent, days: Days) -> Int {
+  claim result == discounted(1_000_000_000, rate.units, days)
+
+  var worth = 1_000_000_000, left = days
   while left > 365 {
-    invariant discounted(worth, rate.units, left) == discounted(full_worth, rate.units, days)
+    invariant discounted(worth, rate.units, left) == discounted(1_000_000_000, rate.units, days)
 
     worth = worth * 10_000 / (10_000 + rate.units)
     left -= 365
@@ -29,7 +85,29 @@ pub fn worth_after(rate: Percent, days: Days) -> Worth {
   worth * 3_650_000 / (3_650_000 + rate.units * left)
 }
 
-// With interest, `grown(0, days)` comes to this much. The rate is in hundredths of a percent.
+pub spec fn full_worth(discounting: Discounting, rate: Int) -> Int {
+  require rate >= 0
+  claim result > 0
+
+  match discounting {
+    :exact => big.power(10_000 + rate, 100) * simple_growths(rate, 366)
+    :nine_places => 1_000_000_000
+  }
+}
+
+// The product of the growths on the first `count` days of a year.
+spec fn simple_growths(rate: Int, count: Int) -> Int {
+  require rate >= 0
+  claim result > 0
+
+  if count <= 0 {
+    1
+  } else {
+    simple_growths(rate, count - 1) * (3_650_000 + rate * (count - 1))
+  }
+}
+
+// With interest, `grown(0, days)` comes to this much.
 pub spec fn grown(rate: Int, days: Int) -> Int {
   require rate >= 0, days >= 0
   claim result > 0

@@ -56,6 +56,7 @@ pub fn draw_terms(edit rng: Rng) -> Terms {
       copies: draw_number(edit rng, 0, max_copies),
       chance_percent: chances[i],
     }),
+    discounting: if rng.below(4) == 0 { :nine_places } else { :exact },
   }
 }
 

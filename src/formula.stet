@@ -14,14 +14,14 @@ pub spec fn value(terms: Terms, offer: Offer) -> Int {
   weighted = terms.scenarios.sum(
     scenario => value_at(terms, offer, scenario.copies) * scenario.chance_percent
   )
-  weighted / (100 * 100_000_000 * 1_000_000_000)
+  weighted / (100 * 100_000_000 * full_worth(terms))
 }
 
-// The value if the book sells this many copies, in billionths of a grain. A cent has 100,000,000
-// grains.
+// The value if the book sells this many copies, in parts of a grain. A cent has 100,000,000 grains,
+// and a grain has `full_worth` parts.
 pub spec fn value_at(terms: Terms, offer: Offer, copies: Int) -> Int {
   installments(terms, offer)
-    + unsold_cents(terms, offer) * 100_000_000 * 1_000_000_000
+    + unsold_cents(terms, offer) * 100_000_000 * full_worth(terms)
     + royalties(terms, offer, copies, terms.statements.size)
 }
 
@@ -79,13 +79,20 @@ pub spec fn earned(terms: Terms, offer: Offer, copies: Int, sales_percent: Int) 
   royalty.earned_by_tier(offer.royalties, sold) * terms.list_price.units
 }
 
-// The billionths of its amount that a payment on this date is worth at closing. An earlier date is
-// refused as it comes in.
+// What's paid on the closing day is worth this many parts.
+pub spec fn full_worth(terms: Terms) -> Int {
+  claim result > 0
+
+  discount.full_worth(terms.discounting, terms.discount_percent.units)
+}
+
+// The parts that a payment on this date is worth at closing. An earlier date is refused as it comes
+// in.
 pub spec fn worth_on(terms: Terms, date: Date) -> Int {
-  claim 0 <= result <= 1_000_000_000
+  claim 0 <= result <= full_worth(terms)
 
   days = time.epoch_day(date) - time.epoch_day(time.date(terms.closes_at))
-  discount.discounted(1_000_000_000, terms.discount_percent.units, max(days, 0))
+  discount.discounted(full_worth(terms), terms.discount_percent.units, max(days, 0))
 }
 
 // No money is counted twice or made up. The author gets the greater of the advance and the
@@ -94,7 +101,7 @@ pub proof fn never_worth_more_than_is_paid(terms: Terms, offer: Offer, copies: I
   require copies >= 0
 
   spec income = max(offer.advance.units * 100_000_000, earned(terms, offer, copies, 100))
-  spec in_full = (income + unsold_cents(terms, offer) * 100_000_000) * 1_000_000_000
+  spec in_full = (income + unsold_cents(terms, offer) * 100_000_000) * full_worth(terms)
   claim 0 <= value_at(terms, offer, copies) <= in_full
   claim if terms.discount_percent == 0 { value_at(terms, offer, copies) == in_full }
 

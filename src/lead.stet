@@ -49,7 +49,7 @@ pub fn stretches(offers: [Projection], most: Copies) -> List<Stretch> {
 
     decreases most + 1 - from
 
-    leader = offers.find_max_by(offer => offer.discounted_value(from)) else return []
+    leader = leader_at(offers, from) else return []
     through = surely_leads_through(offers, leader, from, most)
     if found.last()?.leader == leader {
       found[found.size - 1].through = through
@@ -63,6 +63,19 @@ pub fn stretches(offers: [Projection], most: Copies) -> List<Stretch> {
   found
 }
 
+fn leader_at(offers: [Projection], copies: Copies) -> Size? {
+  claim if result is some(leader) { leads(offers, leader, copies) } else { offers.is_empty() }
+
+  values = offers.map(offer => offer.discounted_value(copies))
+  if values.is_empty() { return none }
+  var leader = 0
+  for at, value in values {
+    if value.compare(values[leader]) > 0 { leader = at }
+  }
+
+  leader
+}
+
 // How far the offer that leads at `from` would keep the lead, if its value went on in a straight
 // line.
 fn surely_leads_through(offers: [Projection], leader: Size, from: Copies, most: Copies) -> Copies {
@@ -72,7 +85,7 @@ fn surely_leads_through(offers: [Projection], leader: Size, from: Copies, most: 
 
   if from == most { return most }
   start = offers[leader].discounted_value(from)
-  slope = offers[leader].discounted_value(from + 1) - start
+  slope = offers[leader].discounted_value(from + 1).sub(start)
 
   var through = most
   for at, rival in offers {
@@ -87,7 +100,7 @@ fn surely_leads_through(offers: [Projection], leader: Size, from: Copies, most: 
 
     if at == leader { continue }
     through = last_where(from, through, copies => {
-      gap = start + slope * (copies - from) - rival.discounted_value(copies)
+      gap = start.add(slope.mul_int(copies - from)).compare(rival.discounted_value(copies))
       gap > 0 or (gap == 0 and leader < at)
     })
 

@@ -1,5 +1,6 @@
 import random
 import ./amounts { Money, Percent }
+import ./discount { Discounting }
 import ./drawn { draw_number, draw_offer, draw_terms }
 import ./offer { Installment, Offer }
 import ./royalty { Tier }
@@ -22,6 +23,12 @@ test "the earlier of two equal offers leads throughout, and nobody leads without
   most = each(0, 1, amounts.max_copies)
   expect stretches([hopeful, hopeful], most) == [Stretch { from: 0, through: most, leader: 0 }]
   expect stretches([], most) == []
+}
+
+// The first of the offers that are worth the most.
+fn best_at(offers: [Projection], copies: Copies) -> Size {
+  values = offers.map(offer => offer.discounted_value(copies))
+  values.find_where(value => values.all(other => value.compare(other) >= 0)) else panic("one is")
 }
 
 // With so few values, offers often tie and often cross within a few hundred copies.
@@ -47,20 +54,18 @@ test "the stretches agree with trying every number of copies" (
   others: List<Sketch>,
   uk_value: Few,
   discount: Percent,
+  discounting: Discounting,
 ) {
   var terms = sample_terms()
   terms.territories[1].unsold_value = Money(uk_value * 24)
   terms.discount_percent = discount
+  terms.discounting = discounting
   var offers = [first, second].map(sketch => Projection(terms, sketch.offer()))
   for sketch in others.first_items(4) { offers.push(Projection(terms, sketch.offer())) }
 
   var expected = List<Stretch>()
   for copies in 0..=400 {
-    var leader = 0
-    for at, offer in offers {
-      if offer.discounted_value(copies) > offers[leader].discounted_value(copies) { leader = at }
-    }
-
+    leader = best_at(offers, copies)
     var from = copies
     if expected.last() is some(last) and last.leader == leader {
       from = last.from
@@ -85,8 +90,7 @@ test "the right offer leads at both ends of each stretch and inside it, at every
     next = stretch.through + 1
     inside = List.filled_by(5, _ => draw_number(edit rng, stretch.from, stretch.through))
     for copies in [stretch.from, stretch.through] + inside {
-      values = offers.map(offer => offer.discounted_value(copies))
-      expect values.find_where(each => each == values.max()) == stretch.leader
+      expect best_at(offers, copies) == stretch.leader
     }
   }
 

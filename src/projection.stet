@@ -1,8 +1,9 @@
 // The author's income from one offer, at any level of sales. Amounts here are fractions of a cent,
-// so that only the discount is ever rounded.
+// so that nothing is rounded.
+import big { Integer }
 import time { Date }
 import ./amounts { Amount, Copies, Money, Parts, Price, Share, parts_per_copy }
-import ./discount { Worth, full_worth }
+import ./discount { Discounts }
 import ./formula
 import ./offer { Offer }
 import ./royalty { Scale }
@@ -11,19 +12,18 @@ import ./terms { Statements, Terms, days_after }
 // A part of a copy, at a hundredth of a percent, earns one grain for each cent of the price.
 pub const grains_per_cent = parts_per_copy * 10_000
 
-// Money as of closing is counted in grains times their Worth.
-pub const discounted_per_cent = grains_per_cent * full_worth
-
 // An offer laid against the terms, with all that doesn't depend on sales worked out.
 pub type Projection {
   pub readonly advance: Amount,
   pub readonly market_percent: Share,  // of the book's sales, in the territories that it takes
   pub readonly unsold_value: Money,    // of the other territories
-  discounted_advance: i128,
+  // Money as of closing is counted in this many parts of a grain.
+  pub readonly full_worth: Integer,
+  fixed_value: Integer,  // of the installments and the unsold territories, as of closing
   list_price: Price,
   royalties: Scale,
   statements: Statements,
-  worths: List<Worth>,  // one for each statement
+  worths: List<Integer>,  // one for each statement
   pub readonly terms: ProofOnly<Terms>,
   pub readonly offer: ProofOnly<Offer>,
 }
@@ -31,9 +31,13 @@ pub type Projection {
   claim @list_price == @terms.list_price and @statements == @terms.statements
   claim @market_percent == formula.market_percent(@terms, @offer)
   claim @unsold_value.units == formula.unsold_cents(@terms, @offer)
-  claim @discounted_advance == formula.installments(@terms, @offer)
-  claim @worths.size == @statements.size
-    and every at, worth in @worths { worth == formula.worth_on(@terms, @statements[at].date) }
+  claim @full_worth.value() == formula.full_worth(@terms)
+  claim @fixed_value.value()
+    == formula.installments(@terms, @offer)
+      + @unsold_value.units * grains_per_cent * @full_worth.value()
+  claim @worths.size == @statements.size and every at, worth in @worths {
+    worth.value() == formula.worth_on(@terms, @statements[at].date)
+  }
 
 // The offer has to fit the terms.
 pub fn Projection.new(terms: Terms, offer: Offer) -> Projection {
@@ -43,27 +47,37 @@ pub fn Projection.new(terms: Terms, offer: Offer) -> Projection {
 
   sold = terms.territories.filter(territory => offer.territories.has(territory.name))
   unsold = terms.territories.filter(territory => not offer.territories.has(territory.name))
+  unsold_value = unsold.sum(territory => territory.unsold_value)
+  discounts = Discounts(terms.discounting, terms.discount_percent)
+
+  var fixed_value = discounts.full_worth.mul(Integer.from_i128(grains(unsold_value)))
+  for part in offer.installments {
+    worth = worth_on(terms, discounts, part.date)
+    fixed_value = fixed_value.add(worth.mul(Integer.from_i128(grains(part.amount))))
+  }
+
   Projection {
     advance: offer.advance,
     market_percent: sold.sum(territory => territory.sales_percent),
-    unsold_value: unsold.sum(territory => territory.unsold_value),
-    discounted_advance: offer.installments.sum(
-      part => grains(part.amount) * worth_on(terms, part.date)
-    ),
+    unsold_value,
+    full_worth: discounts.full_worth,
+    fixed_value,
     list_price: terms.list_price,
     royalties: offer.royalties,
     statements: terms.statements,
-    worths: terms.statements.map(statement => worth_on(terms, statement.date)),
+    worths: terms.statements.map(statement => worth_on(terms, discounts, statement.date)),
     terms: proof_only(terms),
     offer: proof_only(offer),
   }
 }
 
-fn worth_on(terms: Terms, date: Date) -> Worth {
-  claim result == formula.worth_on(terms, date)
+fn worth_on(terms: Terms, discounts: Discounts, date: Date) -> Integer {
+  proved require discounts.discounting == terms.discounting
+    and discounts.rate == terms.discount_percent
+  claim result.value() == formula.worth_on(terms, date)
 
   days = days_after(terms.closes_at, date) else panic("dates are checked as they come in")
-  discount.worth_after(terms.discount_percent, days)
+  discounts.worth_after(days)
 }
 
 fn grains(amount: Money) -> i128 { i128(amount.units) * grains_per_cent }
@@ -129,20 +143,17 @@ pub proof fn Projection.owes_what_is_due(self, copies: Int, done: Int) {
 }
 
 // The author's income and the unsold territories together, as of closing.
-pub fn Projection.discounted_value(self, copies: Copies) -> i128 {
-  claim result == formula.value_at(@terms, @offer, copies)
+pub fn Projection.discounted_value(self, copies: Copies) -> Integer {
+  claim result.value() == formula.value_at(@terms, @offer, copies)
 
-  var value = @discounted_advance + grains(@unsold_value) * full_worth
+  var value = copy @fixed_value
   for at, payment in @payments(copies) {
-    invariant value
-      == @discounted_advance
-        + @unsold_value.units * discounted_per_cent
-        + formula.royalties(@terms, @offer, copies, at)
+    invariant value.value() == @fixed_value.value() + formula.royalties(@terms, @offer, copies, at)
 
     prove @earned_beyond_advance(copies, at) == formula.due(@terms, @offer, copies, at)
     prove @earned_beyond_advance(copies, at + 1) == formula.due(@terms, @offer, copies, at + 1)
     prove payment == @earned_beyond_advance(copies, at + 1) - @earned_beyond_advance(copies, at)
-    value += payment * @worths[at]
+    value = value.add(@worths[at].mul(Integer.from_i128(payment)))
   }
 
   value

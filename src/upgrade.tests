@@ -12,6 +12,9 @@ const old_files = embed "../test/nine_place_data/"
 // Ash has sealed 105,000 on day 365, and then Birch 100,000 on day 0. Nobody may top.
 const open = "/auctions/3cf46ed008dce87a116cb5bee7b2d88d"
 
+// It closes six hours later.
+const draft = "/auctions/df82a246813d24acf7a982ce08e43328"
+
 // Ash leads with 100,000 on day 0, and Prior has yet to answer.
 const topping = "/auctions/07223884cc9d947adcaecdf8665c35ac"
 
@@ -52,5 +55,15 @@ test "a topping round that was under way keeps its valuation" {
     round = cast.prior.post("{topping}/topping", paying(115_500, on_day: 365))
     expect round.json_at("topping.appraisal.value") == "109999.99"
     expect round.text_at("answer") == "failed"
+  })
+}
+
+test "an old draft is valued exactly, before and after it's opened" {
+  with_old_data(cast => {
+    offer = paying(105_000, on_day: 365)
+    expect cast.agent.post("{draft}/appraisal", offer).json_at("value") == "100000.00"
+    expect cast.agent.post("{draft}/open", "").status() == 200
+    start([])
+    expect cast.ash.post("{draft}/appraisal", offer).json_at("value") == "100000.00"
   })
 }

@@ -1,11 +1,12 @@
 // The one valuation by which offers are ranked and topped.
+import big { Integer }
 import json { Json }
 import time { Date }
 import ./amounts { Money }
-import ./discount { full_worth }
+import ./discount
 import ./formula
 import ./offer { Offer }
-import ./projection { Projection, discounted_per_cent, grains_per_cent }
+import ./projection { Projection, grains_per_cent }
 import ./terms { Scenario, Terms }
 
 // The average of the offer's values in the scenarios, weighted by their chances, and rounded down.
@@ -13,13 +14,23 @@ pub fn value_of(terms: Terms, offer: Offer) -> Money {
   claim result.units == formula.value(terms, offer)
 
   projection = Projection(terms, offer)
-  weighted = terms.scenarios.sum(
-    scenario => projection.discounted_value(scenario.copies) * scenario.chance_percent
-  )
-  whole_cents(weighted, per_cent: discounted_per_cent * 100)
+  var weighted = Integer.from_int(0)
+  for scenario in terms.scenarios {
+    value = projection.discounted_value(scenario.copies)
+    weighted = weighted.add(value.mul_int(scenario.chance_percent))
+  }
+
+  whole_cents(weighted, per_cent: projection.full_worth.mul_int(100 * grains_per_cent))
 }
 
-fn whole_cents(amount: i128, per_cent: i128) -> Money { Money.units(Int(amount / per_cent)) }
+fn whole_cents(amount: Integer, per_cent: Integer) -> Money {
+  proved require amount.value() >= 0 and per_cent.value() > 0
+  claim result.units == amount.value() / per_cent.value()
+
+  Money.units(discount.divide(amount, per_cent).to_int() else panic("the limits keep it small"))
+}
+
+fn grains_to_cents(grains: i128) -> Money { Money.units(Int(grains / grains_per_cent)) }
 
 // The position of the leading offer. The offers are in the order that they came in.
 pub fn find_leader(terms: Terms, offers: [Offer]) -> Size? {
@@ -70,7 +81,7 @@ spec fn is_outcome(outcome: Outcome, terms: Terms, offer: Offer, scenario: Scena
     and outcome.royalties_earned.units == earned
     and outcome.income.units == max(offer.advance.units, earned)
     and outcome.value.units
-      == formula.value_at(terms, offer, scenario.copies) / (100_000_000 * 1_000_000_000)
+      == formula.value_at(terms, offer, scenario.copies) / (100_000_000 * formula.full_worth(terms))
     and outcome.income_at_closing.units == outcome.value.units - formula.unsold_cents(terms, offer)
     and formula.earns_out_on(terms, offer, scenario.copies, outcome.first_royalty_on)
 }
@@ -93,14 +104,17 @@ fn outcome_in(terms: Terms, projection: Projection, scenario: Scenario) -> Outco
     0,
   )
 
-  value = whole_cents(projection.discounted_value(scenario.copies), discounted_per_cent)
+  value = whole_cents(
+    projection.discounted_value(scenario.copies),
+    per_cent: projection.full_worth.mul_int(grains_per_cent),
+  )
   Outcome {
     scenario: scenario.name,
-    royalties_earned: whole_cents(projection.earned(scenario.copies, 100), grains_per_cent),
+    royalties_earned: grains_to_cents(projection.earned(scenario.copies, 100)),
     first_royalty_on: payments
       .find_where(payment => payment > 0)
       .map(at => terms.statements[at].date),
-    income: projection.advance + whole_cents(payments.sum(), grains_per_cent),
+    income: projection.advance + grains_to_cents(payments.sum()),
     income_at_closing: value - projection.unsold_value,
     value,
   }

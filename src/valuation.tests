@@ -85,9 +85,15 @@ test "royalties are worth just what a calculator says" {
   expect appraisal.value == 2000
 }
 
-test "a discount's ninth place can cost a cent" {
+test "in an older auction, a discount's ninth place can still cost a cent" {
   // 10,500 in a year would be worth just 10,000 at 5%, but it's multiplied by 0.952380952.
-  terms = Terms { ..sample_terms(), list_price: 0.01, discount_percent: 5 }
+  terms = Terms {
+    ..sample_terms(),
+    list_price: 0.01,
+    discount_percent: 5,
+    discounting: :nine_places,
+  }
+
   installments = [Installment { date: day(365), amount: 10_500 }]
   offer = Offer { ..read_offer(hopeful_json), advance: 10_500, installments }
   expect value_of(terms, offer) == 9999.99
@@ -144,6 +150,12 @@ fn one_cent(terms: Terms, offer: Offer) -> Nat {
 
 fn at_closing(terms: Terms, amount: Nat, date: Date) -> Nat {
   (days, rate) = (days_until(terms, date), terms.discount_percent.units)
+  if terms.discounting is :nine_places {
+    // discount.tests checks these discounts themselves.
+    billionths = discount.Discounts(:nine_places, terms.discount_percent).worth_after(days).to_int()
+    return share(amount, billionths else panic("it's at most a billion"), 1_000_000_000)
+  }
+
   compounded = divided(amount.mul(nat(10_000).pow(days / 365)), nat(10_000 + rate).pow(days / 365))
   share(compounded, 3_650_000, 3_650_000 + rate * (days % 365))
 }
@@ -306,7 +318,7 @@ test "a value agrees with selling one copy at a time" (deal: Deal) {
     expected += model_value(terms, offer, scenario.copies) * F64(scenario.chance_percent) / 100.0
   }
 
-  // The value is rounded down to a cent. Its discounts have nine places, which is worth up to a
-  // fifth of a cent at these sizes. The exact model above allows no error.
-  expect -0.0001 < expected - F64(value_of(terms, offer)) < 0.012
+  // The value is rounded down to a cent. Floats may be a little off, and the exact model above
+  // allows no error.
+  expect -0.0001 < expected - F64(value_of(terms, offer)) < 0.0101
 }

@@ -2,29 +2,29 @@
 part of formula
 
 proof fn installments_are_within_advance(terms: Terms, offer: Offer) {
-  spec in_full = offer.advance.units * 100_000_000 * 1_000_000_000
+  spec in_full = offer.advance.units * 100_000_000 * full_worth(terms)
   claim 0 <= installments(terms, offer) <= in_full
   claim if terms.discount_percent == 0 { installments(terms, offer) == in_full }
 
   prove every part in offer.installments {
-    if terms.discount_percent == 0 { worth_on(terms, part.date) == 1_000_000_000 }
+    if terms.discount_percent == 0 { worth_on(terms, part.date) == full_worth(terms) }
   } by {
     is_undiscounted(terms, part.date)
   }
 
   sum_scaled(
     offer.installments,
-    100_000_000 * 1_000_000_000,
+    100_000_000 * full_worth(terms),
     part => part.amount.units,
-    part => part.amount.units * 100_000_000 * 1_000_000_000,
+    part => part.amount.units * 100_000_000 * full_worth(terms),
   )
 }
 
 proof fn is_undiscounted(terms: Terms, date: Date) {
-  claim if terms.discount_percent == 0 { worth_on(terms, date) == 1_000_000_000 }
+  claim if terms.discount_percent == 0 { worth_on(terms, date) == full_worth(terms) }
 
   discount.zero_rate_keeps_worth(
-    1_000_000_000,
+    full_worth(terms),
     max(time.epoch_day(date) - time.epoch_day(time.date(terms.closes_at)), 0),
   )
 }
@@ -42,7 +42,7 @@ proof fn due_rises_with_time(terms: Terms, offer: Offer, copies: Int, done: Int)
 proof fn royalties_are_within_due(terms: Terms, offer: Offer, copies: Int, done: Int) {
   require copies >= 0, 0 <= done <= terms.statements.size
 
-  spec in_full = due(terms, offer, copies, done) * 1_000_000_000
+  spec in_full = due(terms, offer, copies, done) * full_worth(terms)
   claim 0 <= royalties(terms, offer, copies, done) <= in_full
   claim if terms.discount_percent == 0 { royalties(terms, offer, copies, done) == in_full }
 
@@ -82,7 +82,7 @@ proof fn later_statement_is_worth_no_more(terms: Terms, at: Int) {
 
   spec closing = time.epoch_day(time.date(terms.closes_at))
   discount.later_is_never_worth_more(
-    1_000_000_000,
+    full_worth(terms),
     terms.discount_percent.units,
     max(time.epoch_day(sooner) - closing, 0),
     max(time.epoch_day(later) - closing, 0),
