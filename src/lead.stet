@@ -66,14 +66,28 @@ pub fn stretches(offers: [Projection], most: Copies) -> List<Stretch> {
 fn leader_at(offers: [Projection], copies: Copies) -> Size? {
   claim if result is some(leader) { leads(offers, leader, copies) } else { offers.is_empty() }
 
-  values = offers.map(offer => offer.discounted_value(copies))
-  if values.is_empty() { return none }
-  var leader = 0
-  for at, value in values {
-    if value.compare(values[leader]) > 0 { leader = at }
+  first = offers.first() else return none
+  var leader = 0, leading = first.payments(copies)
+  for at in 1..offers.size {
+    if not is_ahead(offers, leader, leading, at, copies) {
+      leader = at
+      leading = offers[at].payments(copies)
+    }
   }
 
   leader
+}
+
+// Whether the leader would beat the rival at these sales, if its own statements paid `payments`.
+fn is_ahead(
+  offers: [Projection],
+  leader: Size,
+  payments: [i128],
+  rival: Size,
+  copies: Copies,
+) -> Bool {
+  gap = offers[leader].compare(payments, offers[rival], offers[rival].payments(copies))
+  gap > 0 or (gap == 0 and leader < rival)
 }
 
 // How far the offer that leads at `from` would keep the lead, if its value went on in a straight
@@ -84,11 +98,10 @@ fn surely_leads_through(offers: [Projection], leader: Size, from: Copies, most: 
   claim every copies in from..=result { leads(offers, leader, copies) }
 
   if from == most { return most }
-  start = offers[leader].discounted_value(from)
-  slope = offers[leader].discounted_value(from + 1).sub(start)
+  line = Line(offers[leader], from)
 
   var through = most
-  for at, rival in offers {
+  for at in 0..offers.size {
     invariant from <= through <= most
 
     // No rival so far takes the lead anywhere in the stretch.
@@ -99,15 +112,26 @@ fn surely_leads_through(offers: [Projection], leader: Size, from: Copies, most: 
     }
 
     if at == leader { continue }
-    through = last_where(from, through, copies => {
-      gap = start.add(slope.mul_int(copies - from)).compare(rival.discounted_value(copies))
-      gap > 0 or (gap == 0 and leader < at)
-    })
-
-    proof stays_ahead(offers[leader], rival, from, through, if at < leader { 1 } else { 0 })
+    through = last_where(
+      from,
+      through,
+      copies => is_ahead(offers, leader, line.payments(copies), at, copies),
+    )
+    proof stays_ahead(offers[leader], offers[at], from, through, if at < leader { 1 } else { 0 })
   }
 
   through
+}
+
+// An offer's payments, if they went on as they do from one copy to the next.
+type Line { from: Copies, start: List<i128>, next: List<i128> }
+
+fn Line.new(offer: Projection, from: Copies) -> Line {
+  Line { from, start: offer.payments(from), next: offer.payments(from + 1) }
+}
+
+fn Line.payments(self, copies: Copies) -> List<i128> {
+  List.filled_by(@start.size, at => @start[at] + (@next[at] - @start[at]) * (copies - @from))
 }
 
 // `holds` has to be true of `from`, and stay false once it's false.

@@ -8,6 +8,7 @@ import ./formula
 import ./offer { Offer }
 import ./royalty { Scale }
 import ./terms { Statements, Terms, days_after }
+import ./worths { Worths }
 
 // A part of a copy, at a hundredth of a percent, earns one grain for each cent of the price.
 pub const grains_per_cent = parts_per_copy * 10_000
@@ -23,7 +24,7 @@ pub type Projection {
   list_price: Price,
   royalties: Scale,
   statements: Statements,
-  worths: List<Integer>,  // one for each statement
+  worths: Worths,  // one for each statement
   pub readonly terms: ProofOnly<Terms>,
   pub readonly offer: ProofOnly<Offer>,
 }
@@ -35,7 +36,7 @@ pub type Projection {
   claim @fixed_value.value()
     == formula.installments(@terms, @offer)
       + @unsold_value.units * grains_per_cent * @full_worth.value()
-  claim @worths.size == @statements.size and every at, worth in @worths {
+  claim @worths.exact.size == @statements.size and every at, worth in @worths.exact {
     worth.value() == formula.worth_on(@terms, @statements[at].date)
   }
 
@@ -65,7 +66,10 @@ pub fn Projection.new(terms: Terms, offer: Offer) -> Projection {
     list_price: terms.list_price,
     royalties: offer.royalties,
     statements: terms.statements,
-    worths: terms.statements.map(statement => worth_on(terms, discounts, statement.date)),
+    worths: Worths(
+      terms.statements.map(statement => worth_on(terms, discounts, statement.date)),
+      discounts.full_worth,
+    ),
     terms: proof_only(terms),
     offer: proof_only(offer),
   }
@@ -146,15 +150,28 @@ pub proof fn Projection.owes_what_is_due(self, copies: Int, done: Int) {
 pub fn Projection.discounted_value(self, copies: Copies) -> Integer {
   claim result.value() == formula.value_at(@terms, @offer, copies)
 
-  var value = copy @fixed_value
-  for at, payment in @payments(copies) {
-    invariant value.value() == @fixed_value.value() + formula.royalties(@terms, @offer, copies, at)
+  @worths.total(@fixed_value, @payments(copies))
+}
 
-    prove @earned_beyond_advance(copies, at) == formula.due(@terms, @offer, copies, at)
-    prove @earned_beyond_advance(copies, at + 1) == formula.due(@terms, @offer, copies, at + 1)
-    prove payment == @earned_beyond_advance(copies, at + 1) - @earned_beyond_advance(copies, at)
-    value = value.add(@worths[at].mul(Integer.from_i128(payment)))
-  }
+// What the offer would be worth if its statements paid these.
+pub spec fn Projection.value_with(self, payments: [i128]) -> Int {
+  require payments.size == @terms.statements.size
 
-  value
+  @fixed_value.value() + worths.weighed(@worths.exact, payments, payments.size)
+}
+
+// Returns -1, 0 or 1, as this offer is worth less than its rival, the same or more, when their
+// statements pay these. It's exact, and far quicker than working out the two values.
+pub fn Projection.compare(
+  self,
+  payments: [i128],
+  rival: Projection,
+  rival_payments: [i128],
+) -> Int {
+  proved require rival.terms == @terms
+  proved require payments.size == @terms.statements.size and rival_payments.size == payments.size
+  claim result == (@value_with(payments) - rival.value_with(rival_payments)).sign()
+
+  gaps = List.filled_by(payments.size, at => payments[at] - rival_payments[at])
+  @worths.sign_of_total(@fixed_value.sub(rival.fixed_value), gaps)
 }
