@@ -19,14 +19,25 @@ pub spec fn value(projection: Projection, copies: Int) -> Int {
 
 // No offer is worth more at these sales, and no earlier one is worth as much.
 pub spec fn leads(offers: [Projection], leader: Int, copies: Int) -> Bool {
-  0 <= leader < offers.size and every at, rival in offers {
-    value(rival, copies) + (if at < leader { 1 } else { 0 }) <= value(offers[leader], copies)
-  }
+  0 <= leader < offers.size
+    and every rival in 0..offers.size { beats(offers, leader, rival, copies) }
+}
+
+pub spec fn beats(offers: [Projection], leader: Int, rival: Int, copies: Int) -> Bool {
+  0 <= leader < offers.size
+    and 0 <= rival < offers.size
+    and value(offers[rival], copies) + (if rival < leader { 1 } else { 0 })
+      <= value(offers[leader], copies)
+}
+
+pub spec fn share_terms(offers: [Projection]) -> Bool {
+  every offer in offers { offer.terms == offers[0].terms }
 }
 
 // Divides all sales from 0 to `most` among the offers that lead there. A tie goes to the earlier
 // offer.
 pub fn stretches(offers: [Projection], most: Copies) -> List<Stretch> {
+  proved require share_terms(offers)
   claim terminates
   claim result.is_empty() == offers.is_empty()
   claim if result.last() is some(last) { result[0].from == 0 and last.through == most }
@@ -50,7 +61,9 @@ pub fn stretches(offers: [Projection], most: Copies) -> List<Stretch> {
     decreases most + 1 - from
 
     leader = leader_at(offers, from) else return []
-    through = surely_leads_through(offers, leader, from, most)
+
+    // Few rivals can catch up over a short way, and only those have to be watched along it.
+    through = leads_through(offers, leader, from, horizon: min(from + from / 8 + 1000, most))
     if found.last()?.leader == leader {
       found[found.size - 1].through = through
     } else {
@@ -64,6 +77,7 @@ pub fn stretches(offers: [Projection], most: Copies) -> List<Stretch> {
 }
 
 fn leader_at(offers: [Projection], copies: Copies) -> Size? {
+  proved require share_terms(offers)
   claim if result is some(leader) { leads(offers, leader, copies) } else { offers.is_empty() }
 
   first = offers.first() else return none
@@ -90,34 +104,68 @@ fn is_ahead(
   gap > 0 or (gap == 0 and leader < rival)
 }
 
-// How far the offer that leads at `from` would keep the lead, if its value went on in a straight
-// line.
-fn surely_leads_through(offers: [Projection], leader: Size, from: Copies, most: Copies) -> Copies {
-  proved require from <= most and leads(offers, leader, from)
-  claim from <= result <= most
+// How far the offer that leads at `from` keeps the lead, up to `horizon`.
+fn leads_through(offers: [Projection], leader: Size, from: Copies, horizon: Copies) -> Copies {
+  proved require share_terms(offers) and from <= horizon and leads(offers, leader, from)
+  claim from <= result <= horizon
   claim every copies in from..=result { leads(offers, leader, copies) }
+
+  if from == horizon { return horizon }
+  line = Line(offers[leader], from).payments(horizon)
+  var threats = List<Size>()
+  for rival in 0..offers.size {
+    if rival != leader and not is_ahead(offers, leader, line, rival, horizon) {
+      threats.push(rival)
+    }
+  }
+
+  // With the closest first, the others seldom need a search of their own.
+  threats.sort_with((a, b) => is_ahead(offers, a, offers[a].payments(horizon), b, horizon))
+
+  var through = surely_ahead_through(offers, leader, threats, from, horizon)
+  while through < horizon {
+    decreases horizon - through
+
+    payments = offers[leader].payments(through + 1)
+    if not threats.all(rival => is_ahead(offers, leader, payments, rival, through + 1)) { break }
+    through = surely_ahead_through(offers, leader, threats, through + 1, horizon)
+  }
+
+  through
+}
+
+// How far the leader would stay ahead of these rivals, if its value went on in a straight line.
+fn surely_ahead_through(
+  offers: [Projection],
+  leader: Size,
+  rivals: [Size],
+  from: Copies,
+  most: Copies,
+) -> Copies {
+  proved require share_terms(offers) and from <= most
+  proved require every rival in rivals { beats(offers, leader, rival, from) }
+  claim from <= result <= most
+  claim every copies in from..=result {
+    every rival in rivals { beats(offers, leader, rival, copies) }
+  }
 
   if from == most { return most }
   line = Line(offers[leader], from)
-
   var through = most
-  for at in 0..offers.size {
-    invariant from <= through <= most
-
-    // No rival so far takes the lead anywhere in the stretch.
-    invariant every copies in from..=through {
-      every i in 0..at {
-        value(offers[i], copies) + (if i < leader { 1 } else { 0 }) <= value(offers[leader], copies)
-      }
-    }
-
-    if at == leader { continue }
+  for rival in rivals {
     through = last_where(
       from,
       through,
-      copies => is_ahead(offers, leader, line.payments(copies), at, copies),
+      copies => is_ahead(offers, leader, line.payments(copies), rival, copies),
     )
-    proof stays_ahead(offers[leader], offers[at], from, through, if at < leader { 1 } else { 0 })
+
+    proof stays_ahead(
+      offers[leader],
+      offers[rival],
+      from,
+      through,
+      if rival < leader { 1 } else { 0 },
+    )
   }
 
   through

@@ -138,9 +138,10 @@ fn State.is_led_by_best(self, id: Str, auction: Auction) -> Bool {
   Setup { terms, publishers, .. } = auction.setup
   leader = auction.leader() else return publishers.all(each => not @offers.has((id, each.id)))
   best = @offers.get((id, leader.publisher.id)) else return false
+  leading = value_of(terms, leader.offer)
   publishers.has(leader.publisher) and best.offer == leader.offer and publishers.all(rival => {
     sealed = @offers.get((id, rival.id)) else return true
-    (value, leading) = (value_of(terms, sealed.offer), value_of(terms, leader.offer))
+    value = value_of(terms, sealed.offer)
     if sealed.sequence < best.sequence { value < leading } else { value <= leading }
   })
 }

@@ -9,11 +9,17 @@ import ./offer { Offer }
 import ./projection { Projection, grains_per_cent }
 import ./terms { Scenario, Terms }
 
-// The average of the offer's values in the scenarios, weighted by their chances, and rounded down.
 pub fn value_of(terms: Terms, offer: Offer) -> Money {
   claim result.units == formula.value(terms, offer)
 
-  projection = Projection(terms, offer)
+  average_value(terms, Projection(terms, offer))
+}
+
+// The average of the offer's values in the scenarios, weighted by their chances, and rounded down.
+fn average_value(terms: Terms, projection: Projection) -> Money {
+  proved require projection.terms == terms
+  claim result.units == formula.value(terms, projection.offer)
+
   var weighted = Integer.from_int(0)
   for scenario in terms.scenarios {
     value = projection.discounted_value(scenario.copies)
@@ -61,7 +67,7 @@ pub Outcome is Json { writes_null = true }
 pub data Appraisal is Json { value: Money, unsold_value: Money, scenarios: List<Outcome> }
 
 pub fn appraise(terms: Terms, offer: Offer) -> Appraisal {
-  claim result.value == value_of(terms, offer)
+  claim result.value.units == formula.value(terms, offer)
   claim result.unsold_value.units == formula.unsold_cents(terms, offer)
   claim result.scenarios.size == terms.scenarios.size and every at, outcome in result.scenarios {
     is_outcome(outcome, terms, offer, terms.scenarios[at])
@@ -69,7 +75,7 @@ pub fn appraise(terms: Terms, offer: Offer) -> Appraisal {
 
   projection = Projection(terms, offer)
   Appraisal {
-    value: value_of(terms, offer),
+    value: average_value(terms, projection),
     unsold_value: projection.unsold_value,
     scenarios: terms.scenarios.map(scenario => outcome_in(terms, projection, scenario)),
   }

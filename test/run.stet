@@ -45,9 +45,7 @@ fn largest_terms(closes_at: Moment) -> Terms {
   }
 }
 
-// Each offer has a smaller advance and higher rates than the one before, so the lead often changes.
-fn largest_offer(closes_at: Moment, number: Int) -> Offer {
-  part = Money(400_000_000 - number * 1_000_000)
+fn largest_offer(closes_at: Moment, part: Money, tier_size: Int, lowest_rate: Int) -> Offer {
   Offer {
     advance: part * 24,
     installments: List.filled_by(24, i => Installment {
@@ -56,10 +54,22 @@ fn largest_offer(closes_at: Moment, number: Int) -> Offer {
     }),
     territories: List.filled_by(100, i => long_name(i)),
     royalties: List.filled_by(10, i => Tier {
-      above: i * (1_000_000 + number * number * 800),
-      percent: Percent.units(1000 + i * 500 + number * 60),
+      above: i * tier_size,
+      percent: Percent.units(lowest_rate + i * 500),
     }),
   }
+}
+
+// Each has a smaller advance and higher rates than the one before, so the lead often changes.
+fn varied_offer(closes_at: Moment, number: Int) -> Offer {
+  part = Money(400_000_000 - number * 1_000_000)
+  largest_offer(closes_at, part, 1_000_000 + number * number * 800, 1000 + number * 60)
+}
+
+// The first has the largest advance, and leads until that's earned out. From there each is just
+// ahead of the one before, since its royalties come sooner. That's the slowest kind to compare.
+fn close_offer(closes_at: Moment, number: Int) -> Offer {
+  largest_offer(closes_at, Money(4_000_000 - number * 1000), 1_000_003, 1000)
 }
 
 // Starts the server, and waits until it says that it's ready.
@@ -87,6 +97,17 @@ fn join(url: Url, name: Str) -> web.Client {
   web.Client { ..guest, auth: web.bearer_from_secret(joined.at("token").text(), url) }
 }
 
+// Returns how many stretches of sales the comparison has.
+fn compare_in_time(agent: web.Client, id: Str) -> Int {
+  asked_at = Clock.monotonic()
+  comparison = call(agent, "GET", "/auctions/{id}/comparison")
+  (taken, leads) = (Clock.monotonic() - asked_at, comparison.at("lead_by_sales").items().count())
+  Log.line("compared the offers in {taken}, and found {leads} leads")
+  if comparison.at("offers").items().count() != 50 { panic("an offer is lost") }
+  if taken > 2s { panic("the comparison took over two seconds") }
+  leads
+}
+
 fn main() {
   url = settings.url("URL") else panic("URL isn't set")
   var server = start()
@@ -97,35 +118,49 @@ fn main() {
   closes_at = Clock.now() + 15s
   topping = Right { publisher: "prior", margin_percent: 1, hours: 1 }
   draft = json.encode(Draft { terms: largest_terms(closes_at), publishers: names, topping })
-  id = call(agent, "POST", "/auctions", draft).at("id").text()
-  _ = call(agent, "PUT", "/auctions/{id}", draft)
-  _ = call(agent, "POST", "/auctions/{id}/open")
+  ids = List.filled_by(2, _ => call(agent, "POST", "/auctions", draft).at("id").text())
+  for id in ids {
+    _ = call(agent, "PUT", "/auctions/{id}", draft)
+    _ = call(agent, "POST", "/auctions/{id}/open")
+  }
+
+  (varied, close) = (ids[0], ids[1])
   _ = tasks.map_index(50, i => {
-    _ = call(publishers[i], "PUT", "/auctions/{id}/offer", json.encode(largest_offer(closes_at, i)))
+    _ = call(
+      publishers[i],
+      "PUT",
+      "/auctions/{varied}/offer",
+      json.encode(varied_offer(closes_at, i)),
+    )
+    _ = call(
+      publishers[i],
+      "PUT",
+      "/auctions/{close}/offer",
+      json.encode(close_offer(closes_at, i)),
+    )
   })
 
   // The offers are really on the disk.
   _ = exec.stop(server, :kill, 0s)
   server = start()
-  while call(agent, "GET", "/auctions/{id}").at("stage").text() == "open" {
-    if Clock.now() > closes_at + 30s { panic("the auction didn't close") }
+  while ids.any(id => call(agent, "GET", "/auctions/{id}").at("stage").text() == "open") {
+    if Clock.now() > closes_at + 30s { panic("an auction didn't close") }
     _ = tasks.sleep(200ms)
   }
 
-  asked_at = Clock.monotonic()
-  comparison = call(agent, "GET", "/auctions/{id}/comparison")
-  leads = comparison.at("lead_by_sales").items().count()
-  Log.line("compared the offers in {Clock.monotonic() - asked_at}, and found {leads} leads")
-  if comparison.at("offers").items().count() != 50 { panic("an offer is lost") }
-  if leads < 2 { panic("the lead should change") }
+  if compare_in_time(agent, varied) < 2 { panic("the lead should change") }
+  if compare_in_time(agent, close) != 2 { panic("the lead should change once") }
 
   best = json.encode(Offer {
-    ..largest_offer(closes_at, 0),
+    ..varied_offer(closes_at, 0),
     royalties: [Tier { above: 0, percent: 100 }],
   })
 
-  _ = call(prior, "POST", "/auctions/{id}/appraisal", best)
-  _ = call(prior, "POST", "/auctions/{id}/topping", best)
-  if call(agent, "GET", "/auctions/{id}").at("winner").text() != "prior" { panic("the top failed") }
+  _ = call(prior, "POST", "/auctions/{varied}/appraisal", best)
+  _ = call(prior, "POST", "/auctions/{varied}/topping", best)
+  if call(agent, "GET", "/auctions/{varied}").at("winner").text() != "prior" {
+    panic("the top failed")
+  }
+
   if exec.stop(server, :term, 10s) is not :exited(0) { panic("the server didn't stop cleanly") }
 }
