@@ -96,7 +96,15 @@ fn leads_by_sales(terms: Terms, bids: [Bid]) -> List<SalesLead> {
 
   most =
     terms.scenarios.map(scenario => scenario.copies).max() else panic("their chances add up to 100")
-  stretches = lead.stretches(bids.map(bid => Projection(terms, bid.offer)), most)
+  offers = bids.map(bid => Projection(terms, bid.offer))
+  prove every at, each in offers { each.terms == terms and each.offer == bids[at].offer }
+  stretches = lead.stretches(offers, most)
+  prove every stretch in stretches {
+    every copies in stretch.from..=stretch.through {
+      leads_at(terms, bids, bids[stretch.leader].publisher.name, copies)
+    }
+  }
+
   stretches.map(stretch => SalesLead {
     from_copies: stretch.from,
     through_copies: stretch.through,

@@ -1,5 +1,7 @@
 // What money that's paid later is worth at closing. Interest compounds every 365 days, and is
 // simple in between. A rate in a claim is in hundredths of a percent.
+part proofs/discount
+
 import big { Integer }
 import ./amounts { Percent }
 
@@ -38,7 +40,12 @@ pub fn Discounts.worth_after(self, days: Days) -> Integer {
   }
 
   match @discounting {
-    :exact => divide(@full_worth, growth(@rate, days)).mul(growth(0, days))
+    :exact => {
+      multiple = divide(@full_worth, growth(@rate, days))
+      proof growth_divides_full_worth(@rate.units, days)
+      proof multiple_of_growth_loses_nothing(multiple.value(), @rate.units, days)
+      multiple.mul(growth(0, days))
+    }
     :nine_places => Integer.from_int(billionths_after(@rate, days))
   }
 }
@@ -56,6 +63,7 @@ fn common_denominator(rate: Percent) -> Integer {
 fn growth(rate: Percent, days: Days) -> Integer {
   claim result.value() == grown(rate.units, days)
 
+  proof grows_by_years(rate.units, days)
   years = max(days - 1, 0) / 365
   Integer.from_int(10_000 + rate.units)
     .pow(years)

@@ -6,7 +6,7 @@
 // it, so halving finds the place. `formula.gain_never_falls` proves the fact that both rest on.
 part proofs/lead
 
-import ./amounts { Copies }
+import ./amounts { Copies, max_copies }
 import ./formula
 import ./projection { Projection }
 
@@ -26,8 +26,12 @@ pub spec fn leads(offers: [Projection], leader: Int, copies: Int) -> Bool {
 pub spec fn beats(offers: [Projection], leader: Int, rival: Int, copies: Int) -> Bool {
   0 <= leader < offers.size
     and 0 <= rival < offers.size
-    and value(offers[rival], copies) + (if rival < leader { 1 } else { 0 })
-      <= value(offers[leader], copies)
+    and value(offers[rival], copies) + margin(leader, rival) <= value(offers[leader], copies)
+}
+
+// An earlier offer has to be beaten outright.
+pub spec fn margin(leader: Int, rival: Int) -> Int {
+  if rival < leader { 1 } else { 0 }
 }
 
 pub spec fn share_terms(offers: [Projection]) -> Bool {
@@ -83,6 +87,9 @@ fn leader_at(offers: [Projection], copies: Copies) -> Size? {
   first = offers.first() else return none
   var leader = 0, leading = first.payments(copies)
   for at in 1..offers.size {
+    invariant 0 <= leader < at and pays(offers[leader], leading, value(offers[leader], copies))
+    invariant every rival in 0..at { beats(offers, leader, rival, copies) }
+
     if not is_ahead(offers, leader, leading, at, copies) {
       leader = at
       leading = offers[at].payments(copies)
@@ -100,8 +107,13 @@ fn is_ahead(
   rival: Size,
   copies: Copies,
 ) -> Bool {
+  proved require share_terms(offers) and leader < offers.size and rival < offers.size
+  proved require payments.size == offers[leader].terms.statements.size
+  claim result
+    == (value(offers[rival], copies) + margin(leader, rival) <= offers[leader].value_with(payments))
+
   gap = offers[leader].compare(payments, offers[rival], offers[rival].payments(copies))
-  gap > 0 or (gap == 0 and leader < rival)
+  gap > 0 or (gap == 0 and leader <= rival)
 }
 
 // How far the offer that leads at `from` keeps the lead, up to `horizon`.
@@ -111,19 +123,14 @@ fn leads_through(offers: [Projection], leader: Size, from: Copies, horizon: Copi
   claim every copies in from..=result { leads(offers, leader, copies) }
 
   if from == horizon { return horizon }
-  line = Line(offers[leader], from).payments(horizon)
-  var threats = List<Size>()
-  for rival in 0..offers.size {
-    if rival != leader and not is_ahead(offers, leader, line, rival, horizon) {
-      threats.push(rival)
-    }
-  }
-
-  // With the closest first, the others seldom need a search of their own.
-  threats.sort_with((a, b) => is_ahead(offers, a, offers[a].payments(horizon), b, horizon))
-
+  threats = find_threats(offers, leader, from, horizon)
   var through = surely_ahead_through(offers, leader, threats, from, horizon)
   while through < horizon {
+    invariant from <= through <= horizon
+    invariant every copies in from..=through {
+      every rival in threats { beats(offers, leader, rival, copies) }
+    }
+
     decreases horizon - through
 
     payments = offers[leader].payments(through + 1)
@@ -134,6 +141,37 @@ fn leads_through(offers: [Projection], leader: Size, from: Copies, horizon: Copi
   through
 }
 
+// The rivals that have passed the leader's straight line by `horizon`. The strongest comes first,
+// so that the others seldom need a search of their own.
+fn find_threats(offers: [Projection], leader: Size, from: Copies, horizon: Copies) -> List<Size> {
+  proved require share_terms(offers) and from < horizon and leads(offers, leader, from)
+  claim every threat in result { threat < offers.size }
+  claim every rival in 0..offers.size {
+    result.has(rival) or every copies in from..=horizon { beats(offers, leader, rival, copies) }
+  }
+
+  line = Line(offers[leader], from).payments(horizon)
+  var threats = List<Size>()
+  for rival in 0..offers.size {
+    invariant every threat in threats { threat < offers.size }
+    invariant every other in 0..rival {
+      threats.has(other) or every copies in from..=horizon { beats(offers, leader, other, copies) }
+    }
+
+    if rival == leader { continue }
+    if is_ahead(offers, leader, line, rival, horizon) {
+      proof stays_ahead(offers[leader], offers[rival], from, horizon, margin(leader, rival))
+    } else if threats.first() is some(first)
+        and is_ahead(offers, first, offers[first].payments(horizon), rival, horizon) {
+      threats.push(rival)
+    } else {
+      threats.insert(0, rival)
+    }
+  }
+
+  threats
+}
+
 // How far the leader would stay ahead of these rivals, if its value went on in a straight line.
 fn surely_ahead_through(
   offers: [Projection],
@@ -142,7 +180,7 @@ fn surely_ahead_through(
   from: Copies,
   most: Copies,
 ) -> Copies {
-  proved require share_terms(offers) and from <= most
+  proved require share_terms(offers) and leader < offers.size and from <= most
   proved require every rival in rivals { beats(offers, leader, rival, from) }
   claim from <= result <= most
   claim every copies in from..=result {
@@ -152,47 +190,68 @@ fn surely_ahead_through(
   if from == most { return most }
   line = Line(offers[leader], from)
   var through = most
-  for rival in rivals {
-    through = last_where(
-      from,
-      through,
-      copies => is_ahead(offers, leader, line.payments(copies), rival, copies),
-    )
+  for at, rival in rivals {
+    invariant from <= through <= most
 
-    proof stays_ahead(
-      offers[leader],
-      offers[rival],
-      from,
-      through,
-      if rival < leader { 1 } else { 0 },
-    )
+    // No rival so far takes the lead anywhere in the stretch.
+    invariant every copies in from..=through {
+      every i in 0..at { beats(offers, leader, rivals[i], copies) }
+    }
+
+    through = last_ahead(offers, leader, line, rival, through)
+    proof stays_ahead(offers[leader], offers[rival], from, through, margin(leader, rival))
   }
 
   through
 }
 
-// An offer's payments, if they went on as they do from one copy to the next.
-type Line { from: Copies, start: List<i128>, next: List<i128> }
+// The last sales, up to `most`, at which the leader's line is ahead of this rival.
+fn last_ahead(offers: [Projection], leader: Size, line: Line, rival: Size, most: Copies) -> Copies {
+  proved require share_terms(offers) and beats(offers, leader, rival, line.from)
+  proved require line.offer == offers[leader] and line.from <= most
+  claim line.from <= result <= most
+  claim value(offers[rival], result) + margin(leader, rival) <= line.value(result)
 
-fn Line.new(offer: Projection, from: Copies) -> Line {
-  Line { from, start: offer.payments(from), next: offer.payments(from + 1) }
-}
-
-fn Line.payments(self, copies: Copies) -> List<i128> {
-  List.filled_by(@start.size, at => @start[at] + (@next[at] - @start[at]) * (copies - @from))
-}
-
-// `holds` has to be true of `from`, and stay false once it's false.
-fn last_where(from: Copies, through: Copies, holds: fn(Copies) -> Bool) -> Copies {
-  proved require from <= through
-  claim from <= result <= through and (result == from or holds(result))
-
-  if holds(through) { return through }
-  var low = from, high = through
+  if is_ahead(offers, leader, line.payments(most), rival, most) { return most }
+  var low = line.from, high = most
   while high - low > 1 {
+    invariant value(offers[rival], low) + margin(leader, rival) <= line.value(low)
+
     middle = (low + high) / 2
-    if holds(middle) { low = middle } else { high = middle }
+    if is_ahead(offers, leader, line.payments(middle), rival, middle) {
+      low = middle
+    } else {
+      high = middle
+    }
   }
 
   low
+}
+
+// An offer's payments, if they went on as they do from one copy to the next.
+type Line { from: Copies, start: List<i128>, next: List<i128>, offer: ProofOnly<Projection> }
+  claim pays(@offer, @start, value(@offer, @from)) and pays(@offer, @next, value(@offer, @from + 1))
+
+fn Line.new(offer: Projection, from: Copies) -> Line {
+  require from < max_copies
+  claim result.from == from and result.offer == offer
+
+  Line {
+    from,
+    start: offer.payments(from),
+    next: offer.payments(from + 1),
+    offer: proof_only(offer),
+  }
+}
+
+spec fn Line.value(self, copies: Int) -> Int {
+  value(@offer, @from) + gain(@offer, @from) * (copies - @from)
+}
+
+fn Line.payments(self, copies: Copies) -> List<i128> {
+  claim pays(@offer, result, @value(copies))
+
+  line = List.filled_by(@start.size, at => @start[at] + (@next[at] - @start[at]) * (copies - @from))
+  proof @offer.value_follows_line(@start, @next, copies - @from, line)
+  line
 }

@@ -1,5 +1,7 @@
 // The author's income from one offer, at any level of sales. Amounts here are fractions of a cent,
 // so that nothing is rounded.
+part proofs/projection
+
 import big { Integer }
 import time { Date }
 import ./amounts { Amount, Copies, Money, Parts, Price, Share, parts_per_copy }
@@ -111,6 +113,8 @@ pub fn Projection.payments(self, copies: Copies) -> List<i128> {
   // The author never pays anything back.
   claim every payment in result { payment >= 0 }
 
+  claim @value_with(result) == formula.value_at(@terms, @offer, copies)
+
   var payments = List<i128>(), paid: i128 = 0, sales_percent = 0
   for at, statement in @statements {
     invariant payments.size == at and every payment in payments { payment >= 0 }
@@ -131,6 +135,7 @@ pub fn Projection.payments(self, copies: Copies) -> List<i128> {
     paid = due
   }
 
+  proof @payments_are_royalties(copies, payments, payments.size)
   payments
 }
 
@@ -149,7 +154,9 @@ pub proof fn Projection.owes_what_is_due(self, copies: Int, done: Int) {
 // The author's income and the unsold territories together, as of closing.
 pub fn Projection.discounted_value(self, copies: Copies) -> Integer {
   claim result.value() == formula.value_at(@terms, @offer, copies)
+  claim result.value() >= 0
 
+  proof formula.never_worth_more_than_is_paid(@terms, @offer, copies)
   @worths.total(@fixed_value, @payments(copies))
 }
 
@@ -158,6 +165,21 @@ pub spec fn Projection.value_with(self, payments: [i128]) -> Int {
   require payments.size == @terms.statements.size
 
   @fixed_value.value() + worths.weighed(@worths.exact, payments, payments.size)
+}
+
+// If each payment goes on in a straight line, so does the value.
+pub proof fn Projection.value_follows_line(
+  self,
+  start: [i128],
+  next: [i128],
+  steps: Int,
+  line: [i128],
+) {
+  require start.size == @terms.statements.size, next.size == start.size, line.size == start.size
+  require every at, payment in line { payment == start[at] + (next[at] - start[at]) * steps }
+  claim @value_with(line) == @value_with(start) + (@value_with(next) - @value_with(start)) * steps
+
+  line_weighs_in_step(@worths.exact, start, next, steps, line, line.size)
 }
 
 // Returns -1, 0 or 1, as this offer is worth less than its rival, the same or more, when their
@@ -173,5 +195,6 @@ pub fn Projection.compare(
   claim result == (@value_with(payments) - rival.value_with(rival_payments)).sign()
 
   gaps = List.filled_by(payments.size, at => payments[at] - rival_payments[at])
+  proof @gaps_weigh_the_difference(payments, rival, rival_payments, gaps, gaps.size)
   @worths.sign_of_total(@fixed_value.sub(rival.fixed_value), gaps)
 }

@@ -2,7 +2,7 @@
 import big { Integer }
 import json { Json }
 import time { Date }
-import ./amounts { Money }
+import ./amounts { Copies, Money }
 import ./discount
 import ./formula
 import ./offer { Offer }
@@ -21,7 +21,13 @@ fn average_value(terms: Terms, projection: Projection) -> Money {
   claim result.units == formula.value(terms, projection.offer)
 
   var weighted = Integer.from_int(0)
-  for scenario in terms.scenarios {
+  for at, scenario in terms.scenarios {
+    invariant weighted.value() == terms.scenarios[..at].sum(
+      each => formula.value_at(terms, projection.offer, each.copies) * each.chance_percent
+    )
+
+    invariant weighted.value() >= 0
+
     value = projection.discounted_value(scenario.copies)
     weighted = weighted.add(value.mul_int(scenario.chance_percent))
   }
@@ -97,12 +103,7 @@ fn outcome_in(terms: Terms, projection: Projection, scenario: Scenario) -> Outco
   claim is_outcome(result, terms, projection.offer, scenario)
 
   payments = projection.payments(scenario.copies)
-  prove every done in 0..=payments.size {
-    payments[..done].sum() == formula.due(terms, projection.offer, scenario.copies, done)
-  } by {
-    projection.owes_what_is_due(scenario.copies, done)
-  }
-
+  proof projection.owes_what_is_due(scenario.copies, payments.size)
   prove payments.sum() == formula.due(terms, projection.offer, scenario.copies, payments.size)
   prove payments.sum() == max(
     formula.earned(terms, projection.offer, scenario.copies, 100)
@@ -117,11 +118,23 @@ fn outcome_in(terms: Terms, projection: Projection, scenario: Scenario) -> Outco
   Outcome {
     scenario: scenario.name,
     royalties_earned: grains_to_cents(projection.earned(scenario.copies, 100)),
-    first_royalty_on: payments
-      .find_where(payment => payment > 0)
-      .map(at => terms.statements[at].date),
+    first_royalty_on: first_royalty_on(terms, projection, scenario.copies),
     income: projection.advance + grains_to_cents(payments.sum()),
     income_at_closing: value - projection.unsold_value,
     value,
   }
+}
+
+fn first_royalty_on(terms: Terms, projection: Projection, copies: Copies) -> Date? {
+  proved require projection.terms == terms
+  claim formula.earns_out_on(terms, projection.offer, copies, result)
+
+  payments = projection.payments(copies)
+  prove every done in 0..=payments.size {
+    payments[..done].sum() == formula.due(terms, projection.offer, copies, done)
+  } by {
+    projection.owes_what_is_due(copies, done)
+  }
+
+  payments.find_where(payment => payment > 0).map(at => terms.statements[at].date)
 }

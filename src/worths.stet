@@ -1,5 +1,7 @@
 // Adds up payments that each have their own worth. An exact worth has thousands of bits, so telling
 // whether a total is positive starts with just their leading ones, which nearly always settle it.
+part proofs/worths
+
 import big { Integer }
 
 // The deepest discount takes up 101 of these.
@@ -41,6 +43,7 @@ pub fn Worths.sign_of_total(self, start: Integer, payments: [i128]) -> Int {
   proved require payments.size == @exact.size
   claim result == (start.value() + weighed(@exact, payments, payments.size)).sign()
 
+  proof @estimate_is_close(payments, payments.size)
   estimate = add_weighed(start.shr(@dropped_bits), @rough, payments)
   most_error = Integer.from_i128(payments.sum(payment => max(payment, -payment)))
   if estimate.abs().compare(most_error) > 0 { return estimate.sign() }
