@@ -77,14 +77,15 @@ as $agent GET $auction | jq .winner
 ## What's proved
 These are proved of every change that the server can save, and are also checked at each one (src/state.stet):
 - Only its invited publisher can change an offer, and only before closing.
-- The terms, the invitations and the right to top never change once offers are open.
+- The terms, the kind of discounting, the invitations and the right to top never change once offers are open.
 - An auction never closes early. Its leader is one of the sealed offers. None of them has a higher value, and none with an earlier stamp has the same value.
 - If someone else leads, the previous publisher gets a round, with the agreed margin and hours. Only they can answer, once, and in time. If they lead, there's no round.
 - A topping offer succeeds exactly when its value beats the leader's by the margin, under the same valuation.
 - A result never changes.
 
 These are proved of the valuation, for all terms and offers:
-- An offer's value is exactly what "How an offer is valued" says, with every installment, statement, unsold territory and chance. It's rounded down to a cent once, and only the discount factors are cut short before that. The same goes for each figure in an appraisal. src/formula.stet is that section as a formula.
+- An offer's value is exactly what "How an offer is valued" says, with every installment, statement, unsold territory and chance. It's rounded down to a cent once. The same goes for each figure in an appraisal. src/formula.stet is that section as a formula.
+- Discounting loses nothing: what a payment is worth at closing, with its interest, comes back to exactly that payment. The exception is an auction that opened before values became exact, whose discount factors are cut to nine places.
 - Each further copy earns exactly its own tier's rate, and changes nothing that earlier copies earned.
 - By each statement, the author has been paid just what's been earned beyond the whole advance, and no payment is negative.
 - At any sales, an offer is worth no more than its unsold territories plus the greater of its advance and its royalties. At a discount of 0% it's worth just that.
@@ -99,7 +100,7 @@ These are proved of the functions behind the comparison:
 These are proved of the functions that read an auction, its terms, an offer, the sealed offers and the topping round for a user, refusals included (src/secrecy.stet):
 - An auction makes no difference to them for someone who takes no part in it, or who asks about another. Only its agent takes part in a draft.
 - A sealed offer, and whether there is one, makes no difference to them, except for its publisher and for the agent after closing. At closing the leading offer is copied into the auction, where the next line covers it.
-- For anyone but the agent, they depend only on the user's own offer, the agent, the terms, the stage, the margin and hours, and whether that user is invited, may top or has won. For the previous publisher they also depend on the round, but not on whose offer leads. So they don't give away the other publishers' names, a topping offer or the winner, beyond what the stage shows (see the first question in NOTES.md).
+- For anyone but the agent, they depend only on the user's own offer, the agent, the terms, the stage, the margin and hours, and whether that user is invited, may top or has won. For the previous publisher they also depend on the round, but not on whose offer leads. So they don't give away the other publishers' names, a topping offer or the winner, beyond what the stage shows (see NOTES.md).
 
 These are proved of how those functions show a result:
 - The agent and the winner are given the winner's name.
@@ -111,12 +112,14 @@ The proofs stop at those functions, and are about calls that return. They take t
 - That each route passes on the real caller and what they sent, and replies with what those functions return.
 - That the list of auctions and the replies to writes keep the secrets too. Two worlds that differ in a sealed offer, a topping offer, the other publishers or the winner have to look the same to everyone who mustn't know.
 - That a later offer has a later stamp. It's proved that saving an offer stamps it with a new id from the store, whose order is tested across a restart with the clock set back.
-- That the formula means what the spec does. Values are compared with hand-worked cases, to the cent with an exact model at every size that the limits allow, and to about a cent with one that sells a copy at a time. A discount factor is compared with the true fraction.
+- That the formula means what the spec does. Values are compared with hand-worked cases, to the cent with an exact model at every size that the limits allow, and to about a cent with one that sells a copy at a time. The exact model works out its own discounts, and a nine-place one is compared with the true fraction.
+- That an auction which opened before values became exact keeps its figures, and that an old draft gets exact ones. The tests start on data that the older build wrote.
 - That every new account can be invited by its name.
 - That good requests are accepted, and deadlines are acted on.
-- That what's acknowledged survives crashes and disk faults, and that the largest auction works on the built server.
+- That what's acknowledged survives crashes and disk faults, and that the largest auction works on the built server, with its comparison in two seconds at most.
 
 ## What's checked at run time
 - An agent's limit of 10,000 auctions, at each change.
 - The other limits in NOTES.md, and that percentages and installments add up, rates rise and an offer fits the terms, as each request comes in. The proofs rely on those checks.
+- That a draft is valued exactly.
 - Overflow, which those limits keep amounts well short of.
