@@ -35,8 +35,10 @@ None.
 - The previous publisher sees the leading offer after closing, and no other.
 - Publishers see all of the terms, including what the agent thinks each territory is worth unsold.
 - A loser sees the stage, which can hint at who won, though never by name. An auction with a right to top that's `sold` straight after closing was won by the previous publisher's sealed offer. A round that runs to its deadline was probably won by the leader, and a leader who doesn't win was topped.
+- An account that isn't approved gets 403 `not_an_agent` for creating, replacing or opening a draft, before any other refusal but two: 400 for a body that can't be read, and 404 for an auction that's hidden from it. A repeat of an earlier write, under its idempotency key, still gets the first reply.
+- An empty `HOSTS` counts as none. Loopback means `localhost`, `::1` or an address from 127.0.0.0 to 127.255.255.255, written in full.
 - Publishers need an account before they're invited, and the agent can't be one of them. Anyone can take any free name, so the agent should confirm each name with its publisher.
-- An account's name may have 64 bytes. It can't be an email address, or have an @ after its first character, since the service can't tell whose address it is. An older account with such a name can log in and be an agent, but can't be invited.
+- An account's name may have 64 bytes. It can't be an email address, or have an @ after its first character, since the service can't tell whose address it is. An older account with such a name can log in and be approved as an agent, but can't be invited.
 - The service sends no notices, so people look at the auction to see how it stands.
 - An open auction can't be canceled, and an account can't be deleted or renamed.
 - An agent may have 10,000 auctions. Each may have 50 invited publishers, 100 territories, 40 statements and 20 scenarios, and up to 8,760 hours to top. An offer may have 24 installments and 10 tiers.

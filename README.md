@@ -9,6 +9,24 @@ An agent drafts the terms and opens the auction, which freezes them. Invited pub
 
 Set `HOST`, `PORT` or `DATA` to change those, and `HOSTS` to the server's public names.
 
+## Approving agents
+Only an approved account may create, replace or open a draft. `AGENTS` lists them by name, as in `AGENTS="Ann Lee, bo"`. Spaces around a name are ignored, and so is case, as at login. A name with a comma can't be listed, so such an agent needs another account. An empty list approves nobody.
+
+Without `AGENTS`, everyone is approved if the server listens on loopback and has no `HOSTS`. On any other server, nobody is. So if a proxy or a tunnel lets others reach a loopback server, set one of the two.
+
+To approve the first agent, or any other:
+1. Start the server without their name in `AGENTS`, since it won't start if a listed name has no account.
+2. Have them join, and confirm with them that the account is theirs. Anyone can take a free name.
+3. Add the name to `AGENTS`, and restart.
+
+Approval is needed for nothing else. An agent who's taken off the list can still read and delete their drafts, and their opened auctions run to the end.
+
+An account that isn't approved can still make the server store:
+- The account itself, and up to 20 sessions. One address may open 600 accounts at once, and 600 more each hour. There's no limit on the total.
+- One sealed offer in each auction that it's invited to, and one answer in each where it may top.
+- For a day, the reply to each of its writes that succeeds and has an `idempotency-key`, up to 100,000 of them. The reply to the largest offer is 30 KB. Once memory is 70% full, an account that has 1,000 keys gets no more.
+- The drafts and auctions that it made while it was approved, or before approval was needed. Only that account can delete its drafts.
+
 ## A whole auction
 With the server running, this takes ten seconds. It needs bash, curl, jq and GNU date.
 
@@ -62,11 +80,11 @@ as $agent GET $auction | jq .winner
 
 | Route | Who | What it does |
 |-|-|-|
-| `POST /auctions` | anyone, who becomes its agent | Saves a draft. `topping` is optional |
+| `POST /auctions` | an approved account, which becomes its agent | Saves a draft. `topping` is optional |
 | `GET /auctions?limit=&from=` | anyone | Lists their auctions. Pass a page's `next` as `from` |
 | `GET /auctions/:id` | all who take part | Shows the terms, the `winner` and the `stage`: draft, open, topping, sold or unsold |
-| `PUT`, `DELETE /auctions/:id` | the agent | Replaces or removes a draft |
-| `POST /auctions/:id/open` | the agent | Freezes the terms, and lets the publishers in |
+| `PUT`, `DELETE /auctions/:id` | the agent, who needs approval to `PUT` | Replaces or removes a draft |
+| `POST /auctions/:id/open` | the agent, if approved | Freezes the terms, and lets the publishers in |
 | `POST /auctions/:id/appraisal` | all who take part | Values an offer without making it |
 | `PUT`, `GET`, `DELETE /auctions/:id/offer` | an invited publisher | Seals, shows or withdraws their own offer |
 | `GET /auctions/:id/comparison` | the agent, after closing | Ranks the sealed offers, and shows who leads in each scenario and at each level of sales |
@@ -76,6 +94,7 @@ as $agent GET $auction | jq .winner
 
 ## What's proved
 These are proved of every change that the server can save, and are also checked at each one (src/state.stet):
+- Only an approved account can create, replace or open a draft. Approval is asked for by no other route, and not when a deadline passes.
 - Only its invited publisher can change an offer, and only before closing.
 - The terms, the kind of discounting, the invitations and the right to top never change once offers are open.
 - An auction never closes early. Its leader is one of the sealed offers. None of them has a higher value, and none with an earlier stamp has the same value.
@@ -114,6 +133,7 @@ The proofs stop at those functions, and are about calls that return. They take t
 - That a later offer has a later stamp. It's proved that saving an offer stamps it with a new id from the store, whose order is tested across a restart with the clock set back.
 - That the formula means what the spec does. Values are compared with hand-worked cases, to the cent with an exact model at every size that the limits allow, and to about a cent with one that sells a copy at a time. The exact model works out its own discounts, and a nine-place one is compared with the true fraction.
 - That an auction which opened before values became exact keeps its figures, and that an old draft gets exact ones. The tests start on data that the older build wrote.
+- Who is approved, given `AGENTS`, `HOST` and `HOSTS`, and that an agent who loses approval keeps their drafts and auctions.
 - That every new account can be invited by its name.
 - That good requests are accepted, and deadlines are acted on.
 - That what's acknowledged survives crashes and disk faults, and that the largest auction works on the built server, with its comparison in two seconds at most.

@@ -41,6 +41,25 @@ fn State.run_by(self, user_id: Str, id: Str) -> Auction {
   auction
 }
 
+fn is_approved(user_id: Str) -> Bool {
+  match settings.Given<Agents>.get() {
+    :everyone => true
+    :only(ids) => ids.has(user_id)
+  }
+}
+
+pub fn check_approved(user_id: Str) {
+  if not is_approved(user_id) {
+    fail error.forbidden("Only an approved agent can do that.", code: "not_an_agent")
+  }
+}
+
+// An auction that's hidden from the user still gets 404.
+pub fn State.check_approved_for(self, user_id: Str, id: Str) {
+  if not is_approved(user_id) { _ = @visible_to(user_id, id) }
+  check_approved(user_id)
+}
+
 fn State.invited_to(self, user_id: Str, id: Str) -> Auction {
   auction = @visible_to(user_id, id)
   if auction.invitee(user_id) is none {

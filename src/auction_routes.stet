@@ -7,7 +7,7 @@ import server/saved_state { Tx }
 import server/verbs { Verbs }
 import ./amounts { Percent }
 import ./auction { Hours, Party, Setup, ToppingRight }
-import ./state { database }
+import ./state { check_approved, database }
 import ./terms { Name, Terms }
 import ./views { AuctionView, Summary }
 
@@ -72,6 +72,7 @@ fn create(caller: SignedIn<Text>, request: Request, draft: Draft) -> Response {
   // An id from `tx.new_id()` holds a counter, which would show how busy the server has been.
   id = codec.hex(Random.bytes(16))
   database.write(request, caller, (state, tx) => {
+    check_approved(tx.user_id)
     state.add_draft(tx, id, draft.setup(tx))
     Created(state.auction_view(tx.user_id, id)).respond()
   })
@@ -79,6 +80,7 @@ fn create(caller: SignedIn<Text>, request: Request, draft: Draft) -> Response {
 
 fn replace_draft(caller: SignedIn<Text>, request: Request, id: Str, draft: Draft) -> Response {
   database.write(request, caller, (state, tx) => {
+    state.check_approved_for(tx.user_id, id)
     state.replace_draft(tx, id, draft.setup(tx))
     http.json_of(200, state.auction_view(tx.user_id, id))
   })
@@ -93,6 +95,7 @@ fn remove_draft(caller: SignedIn<Text>, request: Request, id: Str) -> Response {
 
 fn open(caller: SignedIn<Text>, request: Request, id: Str) -> Response {
   database.write(request, caller, (state, tx) => {
+    state.check_approved_for(tx.user_id, id)
     state.open(tx, id)
     http.json_of(200, state.auction_view(tx.user_id, id))
   })

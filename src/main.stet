@@ -11,6 +11,7 @@ import server/jobs
 import server/members
 import server/saved_state
 import ./accounts
+import ./agents
 import ./auction_routes
 import ./comparison
 import ./offer_routes
@@ -19,6 +20,14 @@ import ./topping_routes
 
 // Other people's offers are gathered only to name the leader, and for the agent after closing.
 claim never uses State.bids except [State.opened_bids, State.pass_deadline]
+
+// Approval is asked for only to create, replace or open a draft, and by the rule on those changes.
+claim never uses state.is_approved except [
+  auction_routes.create,
+  auction_routes.replace_draft,
+  auction_routes.open,
+  State.rules,
+]
 
 fn add_routes(edit router: http.Router<Text>) {
   accounts.add_routes(edit router)
@@ -34,7 +43,8 @@ fn sign_in(request: http.SignInRequest) -> auth.SignIn<Text> {
   members.identify_caller(request, database.members())
 }
 
-// HOSTS lists the names that the server answers to, and DATA is the folder for its data.
+// HOSTS lists the names that the server answers to, AGENTS the accounts that may start an auction,
+// and DATA is the folder for its data.
 pub fn main() {
   system.private_file_modes()  // so that this machine's other users can't read what it saves
   host = settings.host("HOST") else "127.0.0.1"
@@ -44,16 +54,18 @@ pub fn main() {
   // Check the settings first, since opening the data may upgrade it, and that can't be undone.
   http_config.validate(host)
   with saved_state.Store = database.open() {
-    cores.each(config.core_count(port), _ => {
-      http.serve(
-        host,
-        port,
-        http_config,
-        sign_in,
-        http.coded_errors,
-        add_routes,
-        store: database.upkeep(),
-      )
-    })
+    with settings.Given = settings.give(agents.from_settings(host, database.members())) {
+      cores.each(config.core_count(port), _ => {
+        http.serve(
+          host,
+          port,
+          http_config,
+          sign_in,
+          http.coded_errors,
+          add_routes,
+          store: database.upkeep(),
+        )
+      })
+    }
   }
 }

@@ -3,8 +3,10 @@
 part access, changes, secrecy
 
 import error
+import settings
 import server/saved_state { Tx }
 import server/store
+import ./agents { Agents }
 import ./auction { Auction, Bid, Party, Setup }
 import ./offer { Offer }
 import ./terms { Terms }
@@ -57,6 +59,15 @@ pub State is saved_state.Stored {
 
     kept_drafts = tx.keeps_rule("only its agent can write or open a draft", only_agent_drafts)
     proved require kept_drafts
+
+    may_start = is_approved(tx.user_id)
+    only_approved_start = auctions.all_changes(before.auctions, (_, was, became) => {
+      may_start or became is none or (was is some(earlier) and earlier.stage is not :draft)
+    })
+
+    kept_approval =
+      tx.keeps_rule("only an approved agent can write or open a draft", only_approved_start)
+    proved require kept_approval
 
     is_frozen = auctions.all_changes(before.auctions, (_, was, became) => {
       earlier = was else return true

@@ -23,10 +23,16 @@ fn is_allowed(auction: Auction, user_id: Str, now: Moment, make_edit: fn(edit St
   keeps_rules(before, user_id, now, make_edit)
 }
 
-fn keeps_rules(before: State, user_id: Str, now: Moment, make_edit: fn(edit State)) -> Bool {
+fn keeps_rules(
+  before: State,
+  user_id: Str,
+  now: Moment,
+  approved: Agents = :everyone,
+  make_edit: fn(edit State),
+) -> Bool {
   var after = copy before, tx = saved_state.fake_tx(user_id, now)
   make_edit(edit after)
-  saved_state.run_rules(before, after, edit tx)
+  with settings.Given = settings.give(approved) { saved_state.run_rules(before, after, edit tx) }
   tx.broken_rule is none
 }
 
@@ -41,6 +47,20 @@ test "only its agent can write or open a draft" {
   expect is_allowed(draft, user, now, state => state.auctions.remove("a")) == (user == "agent")
   expect may_become(draft, user, now, at_stage(:open)) == (user == "agent")
   expect not may_become(draft, user, now, Auction { ..draft, agent: party("ash") })
+}
+
+test "only an approved agent can write or open a draft, but any agent can remove one" {
+  (listed, now) = (each("agent", "ash"), closing - 1h)
+  approved = Agents.only(Set.of([copy listed]))
+  var before = State {}
+  before.auctions.put("a", draft)
+  var changed = copy draft
+  changed.setup.terms.scenarios[0].copies += 1
+
+  (id, auction) = each(("b", draft), ("b", at_stage(:open)), ("a", changed), ("a", at_stage(:open)))
+  expect keeps_rules(before, "agent", now, approved, state => state.auctions.put(id, auction))
+    == (listed == "agent")
+  expect keeps_rules(before, "agent", now, approved, state => state.auctions.remove("a"))
 }
 
 test "the terms never change once offers are open" {

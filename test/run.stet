@@ -73,9 +73,15 @@ fn close_offer(closes_at: Moment, number: Int) -> Offer {
 }
 
 // Starts the server, and waits until it says that it's ready.
-fn start() -> exec.Child {
+fn start(variables: [exec.EnvVar] = []) -> exec.Child {
   program = settings.program("PROGRAM") else panic("PROGRAM isn't set")
-  options = exec.Start { output: :pipe, error: :inherit, overrides: exec.any_environment() }
+  options = exec.Start {
+    output: :pipe,
+    error: :inherit,
+    settings: variables,
+    overrides: exec.any_environment(),
+  }
+
   :started(server) = exec.start(program, options) else panic("the server didn't start")
   if Exec.stream(server, :output)?.next() is none { panic("the server didn't start") }
   server
@@ -140,9 +146,14 @@ fn main() {
     )
   })
 
-  // The offers are really on the disk.
+  // The offers are really on the disk. An empty list approves nobody, and the auctions go on.
   _ = exec.stop(server, :kill, 0s)
-  server = start()
+  server = start([exec.EnvVar { name: "AGENTS", value: "" }])
+  refusal = agent.send("/auctions", web.Request { method: "POST", body: :json(draft) })
+  if refusal is not :response(web.Response { status: 403, .. }) {
+    panic("an empty list approved the agent")
+  }
+
   while ids.any(id => call(agent, "GET", "/auctions/{id}").at("stage").text() == "open") {
     if Clock.now() > closes_at + 30s { panic("an auction didn't close") }
     _ = tasks.sleep(200ms)

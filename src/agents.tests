@@ -1,0 +1,128 @@
+import json
+import server/scenarios { anonymous, run_command, send_sigterm, start }
+import ./samples { cautious_json, hopeful_json }
+import ./scenes { draft_json, go_to_closing, log_in, sign_up, sign_up_cast, with_server }
+
+with scenarios
+
+fn is_refused(reply: scenarios.Reply) -> Bool {
+  reply.status() == 403 and reply.text_at("error") == "not_an_agent"
+}
+
+test "only the listed accounts can start an auction" {
+  with_server(() => {
+    (cast, mallory) = (sign_up_cast(), sign_up("mallory"))
+    start(["AGENTS= Agent , ash"])
+    _ = cast.open()
+    path =
+      "/auctions/{cast.ash.post("/auctions", draft_json().replace("ash", "agent")).text_at("id")}"
+    expect cast.ash.post("{path}/open", "").status() == 200
+
+    // Whom the draft names makes no difference.
+    draft = cast.draft()
+    for name in ["ash", "mallory", "nobody"] {
+      expect is_refused(mallory.post("/auctions", draft_json().replace("ash", name)))
+      expect mallory.put(draft, draft_json().replace("ash", name)).status() == 404
+    }
+
+    expect mallory.post("{draft}/open", "").status() == 404
+    expect mallory.get("/auctions").int_at("auctions.size") == 0
+  })
+}
+
+test "anyone may join, be invited, offer and top" {
+  with_server(() => {
+    cast = sign_up_cast()
+    start(["AGENTS=agent"])
+    mallory = sign_up("mallory")
+    path = cast.open_with_offers(draft_json().replace("prior", "mallory"))
+    expect is_refused(cast.ash.put(path, draft_json()))
+      and is_refused(cast.ash.post("{path}/open", ""))
+    go_to_closing()
+    expect mallory.post("{path}/topping", hopeful_json.replace("30000", "50000")).text_at("answer")
+      == "succeeded"
+  })
+}
+
+test "an agent who's taken off the list keeps their drafts, and their auctions run to the end" {
+  with_server(() => {
+    cast = sign_up_cast()
+    (draft, open) = (cast.draft(), cast.open())
+    start(["AGENTS=ash"])
+    expect is_refused(cast.agent.post("/auctions", draft_json()))
+    expect is_refused(cast.agent.put(draft, draft_json().replace("hit", "smash")))
+    expect is_refused(cast.agent.post("{draft}/open", ""))
+    expect cast.agent.get("/auctions").int_at("auctions.size") == 2
+    expect cast.agent.get(draft).text_at("stage") == "draft"
+    expect cast.agent.get(draft).text_at("terms.scenarios.1.name") == "hit"
+    expect cast.agent.delete(draft).status() == 204
+
+    expect cast.ash.put("{open}/offer", cautious_json).status() == 200
+    expect cast.birch.put("{open}/offer", hopeful_json).status() == 200
+    go_to_closing()
+    expect cast.agent.get("{open}/comparison").text_at("offers.0.publisher") == "birch"
+    expect cast.prior.post("{open}/topping/decline", "").status() == 200
+    expect cast.agent.get("{open}/topping").text_at("answer") == "declined"
+    expect cast.agent.get(open).text_at("winner") == "birch"
+  })
+}
+
+test "the server doesn't start if a listed name has no account, and loses nothing" {
+  with_server(() => {
+    cast = sign_up_cast()
+    path = cast.open_with_offers()
+    send_sigterm()
+    refusal = run_command("AGENTS=agent,ghost")
+    expect refusal.exit_code == 2 and refusal.stderr.contains("ghost")
+
+    start(["AGENTS=agent"])
+    expect cast.ash.get("{path}/offer").json_at("offer.advance") == "50000.00"
+    expect cast.agent.post("/auctions", draft_json()).status() == 201
+  })
+}
+
+// A scene takes "AGENTS=" to unset it, so test/run.stet tries that one.
+test "without a list, everyone is approved only on loopback with no HOSTS" {
+  (setting, is_approved) = each(
+    ("HOST=127.0.0.1", true),
+    ("HOST=localhost", true),
+    ("HOSTS=books.example", false),
+    ("HOSTS=*", false),
+    ("AGENTS= , ", false),
+  )
+
+  with_server(() => {
+    _ = sign_up_cast()
+    start([setting])
+    reply = log_in("agent").post("/auctions", draft_json())
+    expect if is_approved { reply.status() == 201 } else { is_refused(reply) }
+  })
+}
+
+test "without a list, nobody is approved on an address that other machines can reach" {
+  with_server(() => {
+    _ = sign_up_cast()
+    start(["HOST=0.0.0.0"])
+    expect is_refused(log_in("agent").post("/auctions", draft_json()))
+  })
+}
+
+test "a listed name finds an account just when logging in under it does" {
+  name = each(
+    "Éditions Straße",
+    "éDITIONS sTRAßE",
+    "E\u{301}ditions Straße",
+    "Editions Straße",
+    "Éditions Strasse",
+    "Éditions  Straße",
+    "\u{a0}Éditions Straße",
+  )
+  with_server(() => {
+    login = json.object().put("name", "Éditions Straße").put("password", "a long password").finish()
+    expect anonymous().post("/join", login).status() == 200
+    logs_in = anonymous().post("/login", login.replace("Éditions Straße", name)).status() == 200
+    send_sigterm()
+    server = scenarios.start_command("'AGENTS={name}'")
+    expect (server.wait_for_exit(5s) is none) == logs_in
+  })
+}
