@@ -88,6 +88,8 @@ fn leader_at(offers: [Projection], copies: Copies) -> Size? {
   var leader = 0, leading = first.payments(copies)
   for at in 1..offers.size {
     invariant 0 <= leader < at and pays(offers[leader], leading, value(offers[leader], copies))
+
+    // It's the best of the offers so far.
     invariant every rival in 0..at { beats(offers, leader, rival, copies) }
 
     if not is_ahead(offers, leader, leading, at, copies) {
@@ -126,7 +128,6 @@ fn leads_through(offers: [Projection], leader: Size, from: Copies, horizon: Copi
   threats = find_threats(offers, leader, from, horizon)
   var through = surely_ahead_through(offers, leader, threats, from, horizon)
   while through < horizon {
-    invariant from <= through <= horizon
     invariant every copies in from..=through {
       every rival in threats { beats(offers, leader, rival, copies) }
     }
@@ -153,7 +154,6 @@ fn find_threats(offers: [Projection], leader: Size, from: Copies, horizon: Copie
   line = Line(offers[leader], from).payments(horizon)
   var threats = List<Size>()
   for rival in 0..offers.size {
-    invariant every threat in threats { threat < offers.size }
     invariant every other in 0..rival {
       threats.has(other) or every copies in from..=horizon { beats(offers, leader, other, copies) }
     }
@@ -191,8 +191,6 @@ fn surely_ahead_through(
   line = Line(offers[leader], from)
   var through = most
   for at, rival in rivals {
-    invariant from <= through <= most
-
     // No rival so far takes the lead anywhere in the stretch.
     invariant every copies in from..=through {
       every i in 0..at { beats(offers, leader, rivals[i], copies) }
@@ -215,8 +213,6 @@ fn last_ahead(offers: [Projection], leader: Size, line: Line, rival: Size, most:
   if is_ahead(offers, leader, line.payments(most), rival, most) { return most }
   var low = line.from, high = most
   while high - low > 1 {
-    invariant value(offers[rival], low) + margin(leader, rival) <= line.value(low)
-
     middle = (low + high) / 2
     if is_ahead(offers, leader, line.payments(middle), rival, middle) {
       low = middle

@@ -115,6 +115,8 @@ pub fn Projection.payments(self, copies: Copies) -> List<i128> {
 
   claim @value_with(result) == formula.value_at(@terms, @offer, copies)
 
+  // Nothing is due before the first statement, since nothing has been sold.
+  proof royalty.each_copy_earns_one_rate(@royalties, 0, 0)
   var payments = List<i128>(), paid: i128 = 0, sales_percent = 0
   for at, statement in @statements {
     invariant payments.size == at and every payment in payments { payment >= 0 }

@@ -26,8 +26,6 @@ fn average_value(terms: Terms, projection: Projection) -> Money {
       each => formula.value_at(terms, projection.offer, each.copies) * each.chance_percent
     )
 
-    invariant weighted.value() >= 0
-
     value = projection.discounted_value(scenario.copies)
     weighted = weighted.add(value.mul_int(scenario.chance_percent))
   }
@@ -104,7 +102,6 @@ fn outcome_in(terms: Terms, projection: Projection, scenario: Scenario) -> Outco
 
   payments = projection.payments(scenario.copies)
   proof projection.owes_what_is_due(scenario.copies, payments.size)
-  prove payments.sum() == formula.due(terms, projection.offer, scenario.copies, payments.size)
   prove payments.sum() == max(
     formula.earned(terms, projection.offer, scenario.copies, 100)
       - projection.offer.advance.units * 100_000_000,

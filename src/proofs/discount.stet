@@ -8,10 +8,7 @@ proof fn grows_by_years(rate: Int, days: Int) {
   claim grown(rate, days)
     == big.power(10_000 + rate, years) * (3_650_000 + rate * (days - years * 365))
 
-  if days > 365 {
-    grows_by_years(rate, days - 365)
-    prove max(days - 365 - 1, 0) / 365 == years - 1
-  }
+  if days > 365 { grows_by_years(rate, days - 365) }
 }
 
 // `simple_growths`, with one day's left out.
@@ -32,7 +29,6 @@ proof fn multiple_of_growth_loses_nothing(multiple: Int, rate: Int, days: Int) {
   if days > 365 {
     spec rest = grown(rate, days - 365)
     divides_back(multiple * 10_000 * rest, 10_000 + rate)
-    prove multiple * grown(rate, days) * 10_000 == multiple * 10_000 * rest * (10_000 + rate)
     multiple_of_growth_loses_nothing(multiple * 10_000, rate, days - 365)
   } else {
     divides_back(multiple * 3_650_000, 3_650_000 + rate * days)
@@ -56,5 +52,4 @@ proof fn growth_divides_full_worth(rate: Int, days: Int) {
   grows_by_years(rate, days)
   big.exponents_add(10_000 + rate, years, 100 - years)
   prove full == multiple * grown(rate, days)
-  divides_back(multiple, grown(rate, days))
 }

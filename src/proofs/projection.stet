@@ -14,7 +14,6 @@ proof fn Projection.payments_are_royalties(self, copies: Int, payments: [i128], 
     @payments_are_royalties(copies, payments, done - 1)
     @owes_what_is_due(copies, done - 1)
     @owes_what_is_due(copies, done)
-    prove payments[done - 1] == payments[..done].sum() - payments[..done - 1].sum()
   }
 }
 
