@@ -9,6 +9,8 @@ An agent drafts the terms and opens the auction, which freezes them. Invited pub
 
 Set `HOST`, `PORT` or `DATA` to change those, and `HOSTS` to the server's public names.
 
+This build upgrades the data of one from before values became exact, which can't read it afterwards. So take a backup first, and set `AGENTS`.
+
 ## Approving agents
 Only an approved account may create, replace or open a draft. `AGENTS` lists them by name, as in `AGENTS="Ann Lee, bo"`. Spaces around a name are ignored, and so is case, as at login. A name with a comma can't be listed, so such an agent needs another account. An empty list approves nobody.
 

@@ -22,7 +22,7 @@ import ./topping_routes
 claim never uses State.bids except [State.opened_bids, State.pass_deadline]
 
 // Approval is asked for only to create, replace or open a draft, and by the rule on those changes.
-claim never uses state.is_approved except [
+claim never uses settings.Given except [
   auction_routes.create,
   auction_routes.replace_draft,
   auction_routes.open,
