@@ -1,12 +1,14 @@
-// Starts the server on data that was saved while every discount was cut to nine places. That build
-// wrote test/nine_place_data in a scene, under the plain terms, and stopped five hours before their
-// closing time.
+// Starts the server on data that older builds saved.
 import server/scenarios { move_clock, start, write_file }
 import ./main
 import ./scenes { Cast, go_to_closing, log_in, paying }
 
 with scenarios
 
+// ## From when every discount was cut to nine places
+
+// That build wrote this in a scene, under the plain terms, and stopped five hours before their
+// closing time.
 const old_files = embed "../test/nine_place_data/"
 
 // Ash has sealed 105,000 on day 365, and then Birch 100,000 on day 0. Nobody may top.
@@ -65,5 +67,26 @@ test "an old draft is valued exactly, before and after it's opened" {
     expect cast.agent.post("{draft}/open", "").status() == 200
     start([])
     expect cast.ash.post("{draft}/appraisal", offer).json_at("value") == "100000.00"
+  })
+}
+
+// ## From before formats
+
+// It has a draft, an open auction with two offers, a round that's waiting and a top that failed.
+const one_price_files = embed "../test/one_price_data/"
+
+// Each line has an account, a path and that build's reply.
+const one_price_replies: [u8] = embed "../test/one_price_replies.txt"
+
+test "what was saved before formats gives the same replies, byte for byte" {
+  scenarios.run(main.main, autostart: false, () => {
+    for (name, bytes) in one_price_files { write_file("data/{name}", bytes) }
+    start([])
+    replies = one_price_replies.utf8_lossy()
+    expect replies.lines().size == 8
+    for line in replies.lines() {
+      words = line.split(' ').list()
+      expect log_in(words[0]).get(words[1]).body == words[2]
+    }
   })
 }

@@ -1,0 +1,2 @@
+
+1030993971 13221 25 2 4344
