@@ -1,5 +1,7 @@
+import json
 import server/scenarios { kill, start, wait }
-import ./scenes { Cast, draft_json, sign_up, sign_up_cast, with_server }
+import ./samples { cautious_json, format_terms }
+import ./scenes { Cast, draft_json, sign_up, sign_up_cast, with_server, with_terms }
 
 with scenarios
 
@@ -80,6 +82,23 @@ test "a draft can be replaced or removed until it opens, and is then frozen" {
     expect cast.agent.post("{path}/open", "").text_at("error") == "frozen"
     expect cast.ash.delete(path).status() == 403
     expect cast.ash.get(path).text_at("terms.scenarios.1.name") == "smash"
+  })
+}
+
+test "a draft can be replaced by one of either kind, and its formats are frozen and shown" {
+  with_server(() => {
+    cast = sign_up_cast()
+    (path, with_formats) = (cast.draft(), with_terms(format_terms()))
+    expect not cast.agent.put(path, with_formats).contains(`"USD","list_price"`)
+    expect cast.agent.put(path, draft_json()).json_at("terms.list_price") == "20.00"
+    expect not cast.agent.get(path).contains("formats")
+    expect cast.agent.put(path, with_formats).status() == 200
+    expect cast.agent.post("{path}/open", "").status() == 200
+
+    start([])
+    expect cast.agent.put(path, with_formats.replace("audio", "vinyl")).text_at("error") == "frozen"
+    expect cast.ash.get(path).json_at("terms") == json.encode(format_terms())
+    expect cast.ash.put("{path}/offer", cautious_json).text_at("error") == "formats_required"
   })
 }
 

@@ -76,7 +76,7 @@ pub spec fn earns_out_on(terms: Terms, offer: Offer, copies: Int, date: Date?) -
 // The grains of royalty that are earned by this share of the sales.
 pub spec fn earned(terms: Terms, offer: Offer, copies: Int, sales_percent: Int) -> Int {
   sold = copies * market_percent(terms, offer) * sales_percent  // in ten-thousandths of a copy
-  royalty.earned_by_tier(offer.royalties, sold) * terms.list_price.units
+  royalty.earned_by_tier(offer.royalties, sold) * (terms.list_price?.units else 0)
 }
 
 // What's paid on the closing day is worth this many parts.

@@ -35,4 +35,10 @@ pub fn Offer.check_fits(self, terms: Terms) {
     "Installments have to fall on the closing day, or in the 100 years after it.",
     code: "installment_out_of_range",
   )
+
+  error.check(
+    terms.formats is none,
+    "This auction has formats, so an offer needs `formats` in place of `royalties`.",
+    code: "formats_required",
+  )
 }

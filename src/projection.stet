@@ -65,7 +65,7 @@ pub fn Projection.new(terms: Terms, offer: Offer) -> Projection {
     unsold_value,
     full_worth: discounts.full_worth,
     fixed_value,
-    list_price: terms.list_price,
+    list_price: terms.list_price else panic("offers are checked as they come in"),
     royalties: offer.royalties,
     statements: terms.statements,
     worths: Worths(

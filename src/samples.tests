@@ -2,11 +2,11 @@
 // values can be worked out by hand.
 import json
 import time { Date }
-import ./amounts { Money, Percent }
+import ./amounts { Amount, Money, Percent, Price, Share }
 import ./auction { Auction, Party, Setup, ToppingRight }
 import ./offer { Installment, Offer }
 import ./royalty { Tier }
-import ./terms { Scenario, Statement, Terms, Territory }
+import ./terms { Format, Scenario, Statement, Terms, Territory }
 
 // The first statement is 365 days after closing, and is worth 80%. The second is worth 64%.
 pub const terms_json = """
@@ -79,6 +79,34 @@ pub fn plain_offer(installments: [(Money, Int)], percent: Percent = 10) -> Offer
     territories: ["World"],
     royalties: [Tier { above: 0, percent }],
   }
+}
+
+// The sample terms with four formats, no discount, and a value for the US.
+pub fn format_terms() -> Terms {
+  var terms = Terms {
+    ..sample_terms(),
+    list_price: none,
+    formats: [
+      format("hardcover", 28, net_percent: 50, sales_percent: 40, unsold_value: 10_000),
+      format("paperback", 18, net_percent: 50, sales_percent: 30, unsold_value: 5000),
+      format("ebook", 12, net_percent: 70, sales_percent: 20, unsold_value: 4000),
+      format("audio", 25, net_percent: 40, sales_percent: 10, unsold_value: 12_000),
+    ],
+    discount_percent: 0,
+  }
+
+  terms.territories[0].unsold_value = 20_000
+  terms
+}
+
+pub fn format(
+  name: Str,
+  list_price: Price,
+  net_percent: Percent,
+  sales_percent: Share,
+  unsold_value: Amount,
+) -> Format {
+  Format { name, list_price, net_percent, sales_percent, unsold_value }
 }
 
 pub fn day(days_after_closing: Int) -> Date {

@@ -4,6 +4,7 @@ import server/scenarios { TestClient, anonymous, as_user, checkpoint, move_clock
 import ./amounts { Money }
 import ./main
 import ./samples { cautious_json, hopeful_json, plain_offer, plain_terms, sample_terms, terms_json }
+import ./terms { Terms }
 
 pub fn with_server(scene: fn()) { scenarios.run(main.main, scene) }
 
@@ -40,8 +41,10 @@ pub fn without_topping() -> Text {
   draft_json().replace(`{"publisher": "prior", "margin_percent": 10, "hours": 48}`, "null")
 }
 
-pub fn with_plain_terms(draft: Str = draft_json()) -> Text {
-  draft.replace(terms_json, json.encode(plain_terms()))
+pub fn with_plain_terms(draft: Str = draft_json()) -> Text { with_terms(plain_terms(), draft) }
+
+pub fn with_terms(terms: Terms, draft: Str = draft_json()) -> Text {
+  draft.replace(terms_json, json.encode(terms))
 }
 
 // An offer under the plain terms, whose whole advance is paid on one day.

@@ -13,6 +13,14 @@ pub type Currency = Text
 // `unsold_value` is what the agent expects from selling the territory separately, as of closing.
 pub data Territory { name: Name, sales_percent: Share, unsold_value: Amount }
 
+pub data Format {
+  name: Name,
+  list_price: Price,
+  net_percent: Percent,  // the part of the list price that the publisher receives
+  sales_percent: Share,  // of the copies, in every territory and on every statement
+  unsold_value: Amount,  // from selling the format separately in all territories, as of closing
+}
+
 // A day on which royalties are paid, for the share of all sales that were made since the last one.
 pub data Statement { date: Date, sales_percent: Share }
 
@@ -24,6 +32,12 @@ pub type Territories = List<Territory>
       and it.sum(territory => territory.sales_percent) == 100
       and are_distinct(it.map(territory => territory.name)),
     "must be at most 100, with different names and sales_percent that adds up to 100"
+
+pub type Formats = List<Format>
+  where it.size <= 8
+      and it.sum(format => format.sales_percent) == 100
+      and are_distinct(it.map(format => format.name)),
+    "must be 1 to 8, with different names and sales_percent that adds up to 100"
 
 pub type Statements = List<Statement>
   where it.size <= 40
@@ -41,14 +55,16 @@ pub data Terms {
   title: Name,
   closes_at: Moment,
   currency: Currency,
-  list_price: Price,
+  list_price: Price? = none,
+  formats: Formats? = none,
   discount_percent: Percent,  // a year
   territories: Territories,
   statements: Statements,
   scenarios: Scenarios,
   discounting: Discounting = :exact,
 }
-  where statements.all(statement => days_after(closes_at, statement.date) is not none),
+  where (list_price is none) != (formats is none), "must have either list_price or formats",
+    statements.all(statement => days_after(closes_at, statement.date) is not none),
     "statements must fall on the closing day or in the 100 years after it"
 
 // The discounting is saved, but an agent can't choose it.

@@ -1,4 +1,4 @@
-import ./samples { sample_terms, terms_json }
+import ./samples { format_terms, sample_terms, terms_json }
 
 test "terms that don't add up, repeat a name or are out of order are refused" {
   (good, bad) = each(
@@ -18,4 +18,40 @@ test "terms that don't add up, repeat a name or are out of order are refused" {
 
   expect sample_terms().title == "Tides"
   expect json.try_decode<Terms>(terms_json.replace(good, bad)) is none
+}
+
+test "terms have a list price or formats, and the formats differ and add up" {
+  text = json.encode(format_terms())
+  (good, bad) = each(
+    (`"formats"`, `"list_price":28,"formats"`),
+    ("audio", "ebook"),
+    ("audio", " "),
+    (`"sales_percent":10,`, `"sales_percent":9,`),
+    (`"list_price":12.00`, `"list_price":0`),
+    (`"net_percent":70.00`, `"net_percent":100.01`),
+    (`"net_percent":70.00`, `"net_percent":52.125`),
+    (`"net_percent":70.00,`, ""),
+    (`"unsold_value":4000.00`, `"unsold_value":10000000000.01`),
+  )
+
+  expect json.try_decode<Terms>(text) == format_terms()
+  expect json.try_decode<Terms>(text.replace(good, bad)) is none
+  expect json.try_decode<Terms>(terms_json.replace(`"list_price": 20,`, "")) is none
+}
+
+test "terms have 1 to 8 formats" {
+  count = each(0, 1, 8, 9)
+  formats = List.filled_by(
+    count,
+    i => json.object()
+      .put("name", "format {i}")
+      .put("list_price", 10)
+      .put("net_percent", 50)
+      .put("sales_percent", if i == 0 { 100 } else { 0 })
+      .put("unsold_value", 0)
+      .finish(),
+  )
+
+  text = terms_json.replace(`"list_price": 20`, `"formats": [` + formats.join(",") + "]")
+  expect (json.try_decode<Terms>(text) is not none) == (1 <= count <= 8)
 }

@@ -133,6 +133,8 @@ fn share(amount: Nat, numerator: Int, denominator: Int) -> Nat {
 
 fn excess(amount: Nat, over: Nat) -> Nat { amount.checked_sub(over) else Nat.zero() }
 
+fn price_of(terms: Terms) -> Price { terms.list_price else panic("they have no formats") }
+
 fn days_until(terms: Terms, date: Date) -> Int {
   time.days_between(time.date(terms.closes_at), date)
 }
@@ -181,7 +183,7 @@ fn exact_value_at(terms: Terms, offer: Offer, copies: Int, one: Nat) -> Nat {
       room = offer.royalties.get(at + 1).map(next => excess(times(one, next.above), sold))
       left = if room is some(limit) { excess(unpriced, limit) } else { Nat.zero() }
       in_tier = excess(unpriced, left)
-      royalty = royalty.add(share(in_tier, terms.list_price.units * tier.percent.units, 10_000))
+      royalty = royalty.add(share(in_tier, price_of(terms).units * tier.percent.units, 10_000))
       sold = sold.add(in_tier)
       unpriced = left
     }
@@ -238,7 +240,7 @@ fn model_value(terms: Terms, offer: Offer, copies: Int) -> F64 {
     for _ in 0..market * statement.sales_percent / 100 {
       sold += 1
       tier = offer.royalties.last_where(tier => tier.above < sold) else panic("one starts at 0")
-      royalty = F64(terms.list_price) * F64(tier.percent) / 100.0
+      royalty = F64(price_of(terms)) * F64(tier.percent) / 100.0
       recouped = min(royalty, unearned)
       unearned -= recouped
       value += (royalty - recouped) * worth
