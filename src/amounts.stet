@@ -11,7 +11,7 @@ pub type Share = Int where 0 <= it <= 100  // in whole percent
 pub const max_copies = 100_000_000
 pub type Copies = Int where 0 <= it <= max_copies
 
-// A projection takes a share of a share of the copies, so it counts in parts of a copy, and never
-// has to round.
-pub const parts_per_copy = 10_000
+// A projection takes the territories', the statements' and a format's share of the copies, so it
+// counts in parts of a copy, and never has to round.
+pub const parts_per_copy = 1_000_000
 pub type Parts = Int where 0 <= it <= max_copies * parts_per_copy

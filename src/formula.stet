@@ -5,36 +5,51 @@ part proofs/formula
 
 import time { Date }
 import ./discount
-import ./offer { Offer }
+import ./offer { Basis, Offer, TakenFormat }
 import ./royalty
-import ./terms { Terms }
+import ./terms { Format, Terms }
+
+pub const cent = 100_000_000_000_000  // in grains
 
 // The value in cents: the average over the scenarios, by their chances, rounded down just here.
 pub spec fn value(terms: Terms, offer: Offer) -> Int {
   weighted = terms.scenarios.sum(
     scenario => value_at(terms, offer, scenario.copies) * scenario.chance_percent
   )
-  weighted / (100 * 100_000_000 * full_worth(terms))
+  weighted / (100 * cent * full_worth(terms))
 }
 
-// The value if the book sells this many copies, in parts of a grain. A cent has 100,000,000 grains,
-// and a grain has `full_worth` parts.
+// The value if the book sells this many copies, in parts of a grain. A grain has `full_worth`.
 pub spec fn value_at(terms: Terms, offer: Offer, copies: Int) -> Int {
-  installments(terms, offer)
-    + unsold_cents(terms, offer) * 100_000_000 * full_worth(terms)
-    + royalties(terms, offer, copies, terms.statements.size)
+  income_at(terms, offer, copies) + unsold(terms, offer) * full_worth(terms)
+}
+
+pub spec fn income_at(terms: Terms, offer: Offer, copies: Int) -> Int {
+  installments(terms, offer) + royalties(terms, offer, copies, terms.statements.size)
 }
 
 pub spec fn installments(terms: Terms, offer: Offer) -> Int {
-  offer.installments.sum(part => part.amount.units * 100_000_000 * worth_on(terms, part.date))
+  offer.installments.sum(part => part.amount.units * cent * worth_on(terms, part.date))
 }
 
-pub spec fn unsold_cents(terms: Terms, offer: Offer) -> Int {
+// In grains. A territory that's left out has one value for all of its formats. One that's taken has
+// its share of each format that's left out.
+pub spec fn unsold(terms: Terms, offer: Offer) -> Int {
   terms.territories.sum(territory => if offer.territories.has(territory.name) {
-    0
+    territory.sales_percent * left_out_cents(terms, offer) * (cent / 100)
   } else {
-    territory.unsold_value.units
+    territory.unsold_value.units * cent
   })
+}
+
+pub spec fn left_out_cents(terms: Terms, offer: Offer) -> Int {
+  formats = terms.formats else return 0
+  formats.sum(format => if taken(offer, format) is none { format.unsold_value.units } else { 0 })
+}
+
+pub spec fn taken(offer: Offer, format: Format) -> TakenFormat? {
+  formats = offer.formats else return none
+  formats.first_where(each => each.name == format.name)
 }
 
 pub spec fn market_percent(terms: Terms, offer: Offer) -> Int {
@@ -60,7 +75,7 @@ pub spec fn due(terms: Terms, offer: Offer, copies: Int, done: Int) -> Int {
   require 0 <= done <= terms.statements.size
 
   sales_percent = terms.statements[..done].sum(statement => statement.sales_percent)
-  max(earned(terms, offer, copies, sales_percent) - offer.advance.units * 100_000_000, 0)
+  max(earned(terms, offer, copies, sales_percent) - offer.advance.units * cent, 0)
 }
 
 // Whether this is the date of the first statement that pays anything, or none if none does.
@@ -75,8 +90,33 @@ pub spec fn earns_out_on(terms: Terms, offer: Offer, copies: Int, date: Date?) -
 
 // The grains of royalty that are earned by this share of the sales.
 pub spec fn earned(terms: Terms, offer: Offer, copies: Int, sales_percent: Int) -> Int {
-  sold = copies * market_percent(terms, offer) * sales_percent  // in ten-thousandths of a copy
-  royalty.earned_by_tier(offer.royalties, sold) * (terms.list_price?.units else 0)
+  earned_on(terms, offer, copies * market_percent(terms, offer) * sales_percent)
+}
+
+// What the publisher's sales earn, where `sold` is in ten-thousandths of a copy. An offer of the
+// wrong kind for the terms is refused as it comes in.
+pub spec fn earned_on(terms: Terms, offer: Offer, sold: Int) -> Int {
+  if terms.formats is some(formats) {
+    return formats.sum(format => format_earned(format, offer, sold))
+  }
+
+  list_price = terms.list_price else return 0
+  royalties = offer.royalties else return 0
+  royalty.earned_by_tier(royalties, sold * 100) * (list_price.units * 10_000)
+}
+
+// What one format's share of those sales earns.
+pub spec fn format_earned(format: Format, offer: Offer, sold: Int) -> Int {
+  deal = taken(offer, format) else return 0
+  royalty.earned_by_tier(deal.royalties, sold * format.sales_percent) * price_on(deal.basis, format)
+}
+
+// What a rate is a percentage of, in ten-thousandths of a cent.
+pub spec fn price_on(basis: Basis, format: Format) -> Int {
+  match basis {
+    :list => format.list_price.units * 10_000
+    :net => format.list_price.units * format.net_percent.units
+  }
 }
 
 // What's paid on the closing day is worth this many parts.
@@ -100,8 +140,8 @@ pub spec fn worth_on(terms: Terms, date: Date) -> Int {
 pub proof fn never_worth_more_than_is_paid(terms: Terms, offer: Offer, copies: Int) {
   require copies >= 0
 
-  spec income = max(offer.advance.units * 100_000_000, earned(terms, offer, copies, 100))
-  spec in_full = (income + unsold_cents(terms, offer) * 100_000_000) * full_worth(terms)
+  spec income = max(offer.advance.units * cent, earned(terms, offer, copies, 100))
+  spec in_full = (income + unsold(terms, offer)) * full_worth(terms)
   claim 0 <= value_at(terms, offer, copies) <= in_full
   claim if terms.discount_percent == 0 { value_at(terms, offer, copies) == in_full }
 

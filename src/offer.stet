@@ -4,7 +4,7 @@ import json { Json }
 import time { Date }
 import ./amounts { Amount }
 import ./royalty { Scale }
-import ./terms { Name, Terms, are_distinct, days_after }
+import ./terms { Format, Name, Terms, are_distinct, days_after }
 
 pub data Installment { date: Date, amount: Amount }
 
@@ -13,14 +13,30 @@ pub type Installments = List<Installment> where it.size <= 24, "must be at most 
 pub type TerritoryNames = List<Name>
   where 1 <= it.size <= 100 and are_distinct(it), "must be 1 to 100 different names"
 
+// Rates are percentages of the list price, or of the part of it that the publisher receives.
+pub type Basis = list | net
+
+pub data TakenFormat { name: Text, basis: Basis, royalties: Scale }
+
+pub type TakenFormats = List<TakenFormat>
+  where not it.is_empty() and are_distinct(it.map(format => format.name)),
+    "must be one or more, with different names"
+
 pub data Offer is Json {
   advance: Amount,
   installments: Installments,
   territories: TerritoryNames,
-  royalties: Scale,
+  royalties: Scale? = none,
+  formats: TakenFormats? = none,
 }
-  where installments.sum(installment => installment.amount) == advance,
+  where (royalties is none) != (formats is none), "must have either royalties or formats",
+    installments.sum(installment => installment.amount) == advance,
     "installments must add up to the advance"
+
+// Returns none if the offer leaves this format out.
+pub fn Offer.taken(self, format: Format) -> TakenFormat? {
+  (try @formats).first_where(taken => taken.name == format.name)
+}
 
 // Fails with 400 unless this offer can be valued under these terms.
 pub fn Offer.check_fits(self, terms: Terms) {
@@ -37,8 +53,17 @@ pub fn Offer.check_fits(self, terms: Terms) {
   )
 
   error.check(
-    terms.formats is none,
+    terms.formats is none or @formats is not none,
     "This auction has formats, so an offer needs `formats` in place of `royalties`.",
     code: "formats_required",
   )
+
+  if @formats is some(formats) {
+    error.check(
+      terms.formats is some(known)
+        and formats.all(taken => known.any(format => format.name == taken.name)),
+      "Each format has to be one of the auction's.",
+      code: "unknown_format",
+    )
+  }
 }

@@ -4,56 +4,53 @@ part proofs/projection
 
 import big { Integer }
 import time { Date }
-import ./amounts { Amount, Copies, Money, Parts, Price, Share, parts_per_copy }
+import ./amounts { Amount, Copies, Money, Share, parts_per_copy }
 import ./discount { Discounts }
+import ./earner { Earner, Sold, earners_of }
 import ./formula
 import ./offer { Offer }
-import ./royalty { Scale }
 import ./terms { Statements, Terms, days_after }
 import ./worths { Worths }
 
-// A part of a copy, at a hundredth of a percent, earns one grain for each cent of the price.
-pub const grains_per_cent = parts_per_copy * 10_000
+// A part of a copy, at a hundredth of a percent, earns one grain for each ten-thousandth of a cent
+// of the price.
+pub const grains_per_cent = parts_per_copy * 10_000 * 10_000
 
 // An offer laid against the terms, with all that doesn't depend on sales worked out.
 pub type Projection {
   pub readonly advance: Amount,
   pub readonly market_percent: Share,  // of the book's sales, in the territories that it takes
-  pub readonly unsold_value: Money,    // of the other territories
+  pub readonly unsold_grains: i128,    // for the other territories, and formats that are left out
   // Money as of closing is counted in this many parts of a grain.
   pub readonly full_worth: Integer,
-  fixed_value: Integer,  // of the installments and the unsold territories, as of closing
-  list_price: Price,
-  royalties: Scale,
+  fixed_value: Integer,  // of the installments and what's unsold, as of closing
+  earners: List<Earner>,
   statements: Statements,
   worths: Worths,  // one for each statement
   pub readonly terms: ProofOnly<Terms>,
   pub readonly offer: ProofOnly<Offer>,
 }
-  claim @advance == @offer.advance and @royalties == @offer.royalties
-  claim @list_price == @terms.list_price and @statements == @terms.statements
+  claim @advance == @offer.advance and @statements == @terms.statements
   claim @market_percent == formula.market_percent(@terms, @offer)
-  claim @unsold_value.units == formula.unsold_cents(@terms, @offer)
+  claim @unsold_grains == formula.unsold(@terms, @offer)
   claim @full_worth.value() == formula.full_worth(@terms)
   claim @fixed_value.value()
-    == formula.installments(@terms, @offer)
-      + @unsold_value.units * grains_per_cent * @full_worth.value()
+    == formula.installments(@terms, @offer) + @unsold_grains * @full_worth.value()
   claim @worths.exact.size == @statements.size and every at, worth in @worths.exact {
     worth.value() == formula.worth_on(@terms, @statements[at].date)
   }
 
 // The offer has to fit the terms.
 pub fn Projection.new(terms: Terms, offer: Offer) -> Projection {
-  claim result.advance == offer.advance and result.royalties == offer.royalties
-  claim result.list_price == terms.list_price and result.statements == terms.statements
+  claim result.advance == offer.advance and result.statements == terms.statements
   claim result.terms == terms and result.offer == offer
 
   sold = terms.territories.filter(territory => offer.territories.has(territory.name))
-  unsold = terms.territories.filter(territory => not offer.territories.has(territory.name))
-  unsold_value = unsold.sum(territory => territory.unsold_value)
+  market_percent = sold.sum(territory => territory.sales_percent)
+  unsold_grains = unsold_grains_of(terms, offer, market_percent)
   discounts = Discounts(terms.discounting, terms.discount_percent)
 
-  var fixed_value = discounts.full_worth.mul(Integer.from_i128(grains(unsold_value)))
+  var fixed_value = discounts.full_worth.mul(Integer.from_i128(unsold_grains))
   for part in offer.installments {
     worth = worth_on(terms, discounts, part.date)
     fixed_value = fixed_value.add(worth.mul(Integer.from_i128(grains(part.amount))))
@@ -61,12 +58,11 @@ pub fn Projection.new(terms: Terms, offer: Offer) -> Projection {
 
   Projection {
     advance: offer.advance,
-    market_percent: sold.sum(territory => territory.sales_percent),
-    unsold_value,
+    market_percent,
+    unsold_grains,
     full_worth: discounts.full_worth,
     fixed_value,
-    list_price: terms.list_price else panic("offers are checked as they come in"),
-    royalties: offer.royalties,
+    earners: earners_of(terms, offer),
     statements: terms.statements,
     worths: Worths(
       terms.statements.map(statement => worth_on(terms, discounts, statement.date)),
@@ -75,6 +71,20 @@ pub fn Projection.new(terms: Terms, offer: Offer) -> Projection {
     terms: proof_only(terms),
     offer: proof_only(offer),
   }
+}
+
+fn unsold_grains_of(terms: Terms, offer: Offer, market_percent: Share) -> i128 {
+  proved require market_percent == formula.market_percent(terms, offer)
+  claim result == formula.unsold(terms, offer)
+
+  unsold = terms.territories.filter(territory => not offer.territories.has(territory.name))
+  var total = grains(unsold.sum(territory => territory.unsold_value))
+  if terms.formats is some(formats) {
+    left_out = formats.filter(format => offer.taken(format) is none)
+    total += grains(left_out.sum(format => format.unsold_value)) / 100 * market_percent
+  }
+
+  total
 }
 
 fn worth_on(terms: Terms, discounts: Discounts, date: Date) -> Integer {
@@ -88,17 +98,18 @@ fn worth_on(terms: Terms, discounts: Discounts, date: Date) -> Integer {
 
 fn grains(amount: Money) -> i128 { i128(amount.units) * grains_per_cent }
 
-// The grains of royalty that are earned once this share of the book's sales has been made. The
-// publisher's copies count toward one scale, across its territories and over the years.
-pub fn Projection.earned(self, copies: Copies, sales_percent: Share) -> i128 {
-  claim result == @earned_by(copies, sales_percent)
-
-  sold = Parts(copies * @market_percent * sales_percent)
-  i128(royalty.rates_earned(@royalties, sold)) * @list_price.units
+// The publisher's sales once this share of the book's has been made. They count together, across
+// its territories and over the years.
+pub fn Projection.sold(self, copies: Copies, sales_percent: Share) -> Sold {
+  copies * @market_percent * sales_percent
 }
 
-pub spec fn Projection.earned_by(self, copies: Int, sales_percent: Int) -> Int {
-  royalty.earned_by_tier(@royalties, copies * @market_percent * sales_percent) * @list_price.units
+// The grains of royalty that all of the formats have earned by then.
+pub fn Projection.earned(self, copies: Copies, sales_percent: Share) -> i128 {
+  claim result == formula.earned(@terms, @offer, copies, sales_percent)
+
+  sold = @sold(copies, sales_percent)
+  @earners.sum(earner => earner.earned(sold))
 }
 
 // The grains that each statement pays the author, on top of the advance.
@@ -115,8 +126,6 @@ pub fn Projection.payments(self, copies: Copies) -> List<i128> {
 
   claim @value_with(result) == formula.value_at(@terms, @offer, copies)
 
-  // Nothing is due before the first statement, since nothing has been sold.
-  proof royalty.each_copy_earns_one_rate(@royalties, 0, 0)
   var payments = List<i128>(), paid: i128 = 0, sales_percent = 0
   for at, statement in @statements {
     invariant payments.size == at and every payment in payments { payment >= 0 }
@@ -126,11 +135,6 @@ pub fn Projection.payments(self, copies: Copies) -> List<i128> {
       payments[..done].sum() == @earned_beyond_advance(copies, done)
     }
 
-    proof royalty.more_sales_never_earn_less(
-      @royalties,
-      copies * @market_percent * sales_percent,
-      copies * @market_percent * (sales_percent + statement.sales_percent),
-    )
     sales_percent += statement.sales_percent
     due = max(@earned(copies, sales_percent) - grains(@advance), 0)
     payments.push(due - paid)
@@ -145,7 +149,7 @@ pub spec fn Projection.earned_beyond_advance(self, copies: Int, statements_done:
   require 0 <= statements_done <= @statements.size
 
   sales_percent = @statements[..statements_done].sum(statement => statement.sales_percent)
-  max(@earned_by(copies, sales_percent) - @advance.units * grains_per_cent, 0)
+  max(formula.earned(@terms, @offer, copies, sales_percent) - @advance.units * grains_per_cent, 0)
 }
 
 pub proof fn Projection.owes_what_is_due(self, copies: Int, done: Int) {
@@ -153,7 +157,7 @@ pub proof fn Projection.owes_what_is_due(self, copies: Int, done: Int) {
   claim @earned_beyond_advance(copies, done) == formula.due(@terms, @offer, copies, done)
 }
 
-// The author's income and the unsold territories together, as of closing.
+// The author's income and what's unsold together, as of closing.
 pub fn Projection.discounted_value(self, copies: Copies) -> Integer {
   claim result.value() == formula.value_at(@terms, @offer, copies)
   claim result.value() >= 0

@@ -4,7 +4,7 @@ part proofs/royalty
 import json { Json }
 import ./amounts { Copies, Parts, Percent, parts_per_copy }
 
-// The copies after the first `above` earn this percentage of the list price, until the next tier.
+// The copies after the first `above` earn this percentage of the price, until the next tier.
 pub data Tier is Json { above: Copies, percent: Percent }
 
 pub type Scale = List<Tier>

@@ -4,8 +4,8 @@ import json
 import time { Date }
 import ./amounts { Amount, Money, Percent, Price, Share }
 import ./auction { Auction, Party, Setup, ToppingRight }
-import ./offer { Installment, Offer }
-import ./royalty { Tier }
+import ./offer { Installment, Offer, TakenFormat, TakenFormats }
+import ./royalty { Scale, Tier }
 import ./terms { Format, Scenario, Statement, Terms, Territory }
 
 // The first statement is 365 days after closing, and is worth 80%. The second is worth 64%.
@@ -107,6 +107,37 @@ pub fn format(
   unsold_value: Amount,
 ) -> Format {
   Format { name, list_price, net_percent, sales_percent, unsold_value }
+}
+
+// An advance on the closing day, for the world and all four formats.
+pub fn usual_offer(advance: Money = 50_000) -> Offer {
+  hardcover: Scale = [
+    Tier { above: 0, percent: 10 },
+    Tier { above: 5000, percent: 12.5 },
+    Tier { above: 10_000, percent: 15 },
+  ]
+  Offer {
+    advance,
+    installments: [Installment { date: day(0), amount: advance }],
+    territories: ["US", "UK"],
+    formats: [
+      TakenFormat { name: "hardcover", basis: :list, royalties: hardcover },
+      TakenFormat { name: "paperback", basis: :list, royalties: [Tier { above: 0, percent: 7.5 }] },
+      TakenFormat { name: "ebook", basis: :net, royalties: [Tier { above: 0, percent: 25 }] },
+      TakenFormat { name: "audio", basis: :net, royalties: [Tier { above: 0, percent: 25 }] },
+    ],
+  }
+}
+
+pub fn formats_of(offer: Offer) -> TakenFormats { offer.formats else panic("it has formats") }
+
+pub fn without_audio(offer: Offer) -> Offer {
+  Offer { ..offer, formats: formats_of(offer).filter(taken => taken.name != "audio") }
+}
+
+// The usual offer, for the US alone and without audio.
+pub fn narrow_offer(advance: Money = 40_000) -> Offer {
+  Offer { ..without_audio(usual_offer(advance)), territories: ["US"] }
 }
 
 pub fn day(days_after_closing: Int) -> Date {

@@ -76,4 +76,4 @@ pub fn days_after(closes_at: Moment, date: Date) -> Days? {
   Days.of(time.days_between(time.date(closes_at), date))
 }
 
-pub fn are_distinct(names: [Name]) -> Bool { Set.of(names).size == names.size }
+pub fn are_distinct(names: [Text]) -> Bool { Set.of(names).size == names.size }

@@ -63,7 +63,7 @@ pub data Outcome {
   first_royalty_on: Date?,  // none if the advance is never earned out
   income: Money,            // the advance, and the royalties beyond it
   income_at_closing: Money,
-  value: Money,  // that, and the unsold territories
+  value: Money,  // that, and what's unsold
 }
 
 pub Outcome is Json { writes_null = true }
@@ -72,7 +72,7 @@ pub data Appraisal is Json { value: Money, unsold_value: Money, scenarios: List<
 
 pub fn appraise(terms: Terms, offer: Offer) -> Appraisal {
   claim result.value.units == formula.value(terms, offer)
-  claim result.unsold_value.units == formula.unsold_cents(terms, offer)
+  claim result.unsold_value.units == formula.unsold(terms, offer) / formula.cent
   claim result.scenarios.size == terms.scenarios.size and every at, outcome in result.scenarios {
     is_outcome(outcome, terms, offer, terms.scenarios[at])
   }
@@ -80,19 +80,22 @@ pub fn appraise(terms: Terms, offer: Offer) -> Appraisal {
   projection = Projection(terms, offer)
   Appraisal {
     value: average_value(terms, projection),
-    unsold_value: projection.unsold_value,
+    unsold_value: grains_to_cents(projection.unsold_grains),
     scenarios: terms.scenarios.map(scenario => outcome_in(terms, projection, scenario)),
   }
 }
 
 spec fn is_outcome(outcome: Outcome, terms: Terms, offer: Offer, scenario: Scenario) -> Bool {
-  earned = formula.earned(terms, offer, scenario.copies, 100) / 100_000_000
+  earned = formula.earned(terms, offer, scenario.copies, 100) / formula.cent
   outcome.scenario == scenario.name
     and outcome.royalties_earned.units == earned
     and outcome.income.units == max(offer.advance.units, earned)
     and outcome.value.units
-      == formula.value_at(terms, offer, scenario.copies) / (100_000_000 * formula.full_worth(terms))
-    and outcome.income_at_closing.units == outcome.value.units - formula.unsold_cents(terms, offer)
+      == formula.value_at(terms, offer, scenario.copies)
+        / (formula.cent * formula.full_worth(terms))
+    and outcome.income_at_closing.units
+      == formula.income_at(terms, offer, scenario.copies)
+        / (formula.cent * formula.full_worth(terms))
     and formula.earns_out_on(terms, offer, scenario.copies, outcome.first_royalty_on)
 }
 
@@ -104,21 +107,20 @@ fn outcome_in(terms: Terms, projection: Projection, scenario: Scenario) -> Outco
   proof projection.owes_what_is_due(scenario.copies, payments.size)
   prove payments.sum() == max(
     formula.earned(terms, projection.offer, scenario.copies, 100)
-      - projection.offer.advance.units * 100_000_000,
+      - projection.offer.advance.units * formula.cent,
     0,
   )
 
-  value = whole_cents(
-    projection.discounted_value(scenario.copies),
-    per_cent: projection.full_worth.mul_int(grains_per_cent),
-  )
+  per_cent = projection.full_worth.mul_int(grains_per_cent)
+  value = projection.discounted_value(scenario.copies)
+  unsold = projection.full_worth.mul(Integer.from_i128(projection.unsold_grains))
   Outcome {
     scenario: scenario.name,
     royalties_earned: grains_to_cents(projection.earned(scenario.copies, 100)),
     first_royalty_on: first_royalty_on(terms, projection, scenario.copies),
     income: projection.advance + grains_to_cents(payments.sum()),
-    income_at_closing: value - projection.unsold_value,
-    value,
+    income_at_closing: whole_cents(value.sub(unsold), per_cent),
+    value: whole_cents(value, per_cent),
   }
 }
 

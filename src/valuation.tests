@@ -3,9 +3,10 @@ import random
 import ./amounts { Amount, Percent, Price }
 import ./drawn { draw_number, draw_offer, draw_terms }
 import ./offer { Installment }
-import ./royalty { Tier }
+import ./royalty { Scale, Tier }
 import ./samples {
-  cautious_json, day, hopeful_json, plain_offer, plain_terms, read_offer, sample_terms,
+  cautious_json, day, format, format_terms, formats_of, hopeful_json, narrow_offer, plain_offer,
+  plain_terms, read_offer, sample_terms, usual_offer,
 }
 import ./terms { Statement, Territory }
 
@@ -116,6 +117,68 @@ test "putting off a payment, with its interest, leaves its value just as it was"
   expect value_of(terms, plain_offer([(later, years * 365 + days)])) == now
 }
 
+// ## Formats
+
+test "each format earns on its own scale and basis" {
+  appraisal = appraise(format_terms(), usual_offer())
+  expect appraisal is Appraisal { value: 114_500, unsold_value: 0, .. }
+  expect appraisal.scenarios[0]
+    is Outcome { royalties_earned: 21_950, income: 50_000, first_royalty_on: none, .. }
+  expect appraisal.scenarios[1].income == 265_000
+    and appraisal.scenarios[1].first_royalty_on == day(365)
+
+  var formats = formats_of(usual_offer())
+  expect appraise(format_terms(), Offer { ..usual_offer(), formats: formats.reversed() })
+    == appraisal
+  formats[2].basis = :list
+  expect value_of(format_terms(), Offer { ..usual_offer(), formats }) == 119_900
+  expect value_of(Terms { ..format_terms(), discount_percent: 5 }, usual_offer()) == 109_929.25
+}
+
+test "formats pay off the advance together, though none would alone" {
+  appraisal = appraise(format_terms(), usual_offer(advance: 200_000))
+  expect appraisal.scenarios[1].income == 265_000
+    and appraisal.scenarios[1].first_royalty_on == day(730)
+  expect appraisal.value == 219_500
+}
+
+test "a format that's left out is valued as unsold, in the offer's territories alone" {
+  appraisal = appraise(format_terms(), narrow_offer())
+  expect appraisal is Appraisal { value: 98_212.50, unsold_value: 17_000, .. }
+  expect appraisal.scenarios.map(outcome => outcome.value) == [57_000, 194_375]
+}
+
+test "each figure is rounded down by itself, so the parts may come to less than the total" {
+  terms = Terms {
+    ..format_terms(),
+    formats: [
+      format("hardcover", 27.99, net_percent: 50, sales_percent: 40, unsold_value: 10_000),
+      format("paperback", 18, net_percent: 50, sales_percent: 30, unsold_value: 5000),
+      format("ebook", 12.99, net_percent: 52.5, sales_percent: 20, unsold_value: 4000),
+      format("audio", 25, net_percent: 40, sales_percent: 10, unsold_value: 100.01),
+    ],
+    scenarios: [Scenario { name: "one", copies: 1, chance_percent: 100 }],
+  }
+
+  appraisal = appraise(terms, narrow_offer(advance: 0))
+  expect appraisal is Appraisal { value: 8076.40, unsold_value: 8075, .. }
+  expect appraisal.scenarios[0]
+    is Outcome { royalties_earned: 1.39, income: 1.39, income_at_closing: 1.39, value: 8076.40, .. }
+}
+
+test "one format with all of the sales is worth what one list price is" {
+  hardcover = formats_of(usual_offer())[0]
+  one_price = Terms { ..format_terms(), list_price: 28, formats: none }
+  one_scale = Offer { ..usual_offer(), royalties: hardcover.royalties, formats: none }
+  expect value_of(one_price, one_scale) == 157_850
+
+  only = format("hardcover", 28, net_percent: 50, sales_percent: 100, unsold_value: 10_000)
+  expect value_of(
+    Terms { ..format_terms(), formats: [only] },
+    Offer { ..usual_offer(), formats: [hardcover] },
+  ) == 157_850
+}
+
 // ## An exact model, which keeps the publisher's account in parts of a cent, and never rounds
 
 fn nat(number: Int) -> Nat { Nat.from_u64(u64(number)) }
@@ -133,6 +196,7 @@ fn share(amount: Nat, numerator: Int, denominator: Int) -> Nat {
 
 fn excess(amount: Nat, over: Nat) -> Nat { amount.checked_sub(over) else Nat.zero() }
 
+fn scale_of(offer: Offer) -> Scale { offer.royalties else panic("it has no formats") }
 fn price_of(terms: Terms) -> Price { terms.list_price else panic("they have no formats") }
 
 fn days_until(terms: Terms, date: Date) -> Int {
@@ -179,8 +243,8 @@ fn exact_value_at(terms: Terms, offer: Offer, copies: Int, one: Nat) -> Nat {
 
   for statement in terms.statements {
     var unpriced = share(market, statement.sales_percent, 100), royalty = Nat.zero()
-    for at, tier in offer.royalties {
-      room = offer.royalties.get(at + 1).map(next => excess(times(one, next.above), sold))
+    for at, tier in scale_of(offer) {
+      room = scale_of(offer).get(at + 1).map(next => excess(times(one, next.above), sold))
       left = if room is some(limit) { excess(unpriced, limit) } else { Nat.zero() }
       in_tier = excess(unpriced, left)
       royalty = royalty.add(share(in_tier, price_of(terms).units * tier.percent.units, 10_000))
@@ -239,7 +303,7 @@ fn model_value(terms: Terms, offer: Offer, copies: Int) -> F64 {
     worth = model_worth(terms, statement.date)
     for _ in 0..market * statement.sales_percent / 100 {
       sold += 1
-      tier = offer.royalties.last_where(tier => tier.above < sold) else panic("one starts at 0")
+      tier = scale_of(offer).last_where(tier => tier.above < sold) else panic("one starts at 0")
       royalty = F64(price_of(terms)) * F64(tier.percent) / 100.0
       recouped = min(royalty, unearned)
       unearned -= recouped

@@ -2,7 +2,7 @@
 part of formula
 
 proof fn installments_are_within_advance(terms: Terms, offer: Offer) {
-  spec in_full = offer.advance.units * 100_000_000 * full_worth(terms)
+  spec in_full = offer.advance.units * cent * full_worth(terms)
   claim 0 <= installments(terms, offer) <= in_full
   claim if terms.discount_percent == 0 { installments(terms, offer) == in_full }
 
@@ -14,9 +14,9 @@ proof fn installments_are_within_advance(terms: Terms, offer: Offer) {
 
   sum_scaled(
     offer.installments,
-    100_000_000 * full_worth(terms),
+    cent * full_worth(terms),
     part => part.amount.units,
-    part => part.amount.units * 100_000_000 * full_worth(terms),
+    part => part.amount.units * cent * full_worth(terms),
   )
 }
 
@@ -32,11 +32,6 @@ proof fn is_undiscounted(terms: Terms, date: Date) {
 proof fn due_rises_with_time(terms: Terms, offer: Offer, copies: Int, done: Int) {
   require copies >= 0, 0 < done <= terms.statements.size
   claim due(terms, offer, copies, done - 1) <= due(terms, offer, copies, done)
-
-  spec market = copies * market_percent(terms, offer)
-  spec sooner = terms.statements[..done - 1].sum(statement => statement.sales_percent)
-  spec later = terms.statements[..done].sum(statement => statement.sales_percent)
-  royalty.more_sales_never_earn_less(offer.royalties, market * sooner, market * later)
 }
 
 proof fn royalties_are_within_due(terms: Terms, offer: Offer, copies: Int, done: Int) {
@@ -46,9 +41,7 @@ proof fn royalties_are_within_due(terms: Terms, offer: Offer, copies: Int, done:
   claim 0 <= royalties(terms, offer, copies, done) <= in_full
   claim if terms.discount_percent == 0 { royalties(terms, offer, copies, done) == in_full }
 
-  if done == 0 {
-    royalty.each_copy_earns_one_rate(offer.royalties, 0, 0)
-  } else {
+  if done > 0 {
     royalties_are_within_due(terms, offer, copies, done - 1)
     due_rises_with_time(terms, offer, copies, done)
     is_undiscounted(terms, terms.statements[done - 1].date)
@@ -67,10 +60,6 @@ spec fn due_bend(terms: Terms, offer: Offer, copies: Int, done: Int) -> Int {
 proof fn due_bends_up(terms: Terms, offer: Offer, copies: Int, done: Int) {
   require copies >= 0, 0 <= done <= terms.statements.size
   claim due_bend(terms, offer, copies, done) >= 0
-
-  spec percent = terms.statements[..done].sum(statement => statement.sales_percent)
-  spec step = market_percent(terms, offer) * percent
-  royalty.later_sales_never_earn_less(offer.royalties, copies * step, (copies + 1) * step, step)
 }
 
 proof fn later_statement_is_worth_no_more(terms: Terms, at: Int) {

@@ -1,0 +1,45 @@
+// The copies that climb one royalty scale. Those are a format's, or all of them in an auction that
+// has no formats.
+import ./amounts { Parts, Share, max_copies }
+import ./offer { Offer }
+import ./royalty { Scale }
+import ./terms { Format, Terms }
+
+// What a rate is a percentage of, in ten-thousandths of a cent.
+type Base = Int where 0 <= it <= 1_000_000_000_000
+
+// The publisher's sales in all formats, in ten-thousandths of a copy.
+pub type Sold = Int where 0 <= it <= max_copies * 10_000
+
+pub data Earner { sales_percent: Share, base: Base, royalties: Scale }
+
+// The offer has to fit the terms.
+pub fn earners_of(terms: Terms, offer: Offer) -> List<Earner> {
+  if terms.formats is some(formats) {
+    return formats.filter_map(format => for_format(format, offer))
+  }
+
+  list_price = terms.list_price else panic("terms have a list price or formats")
+  royalties = offer.royalties else panic("offers are checked as they come in")
+  [Earner { sales_percent: 100, base: list_price.units * 10_000, royalties }]
+}
+
+// Returns none if the offer leaves this format out.
+pub fn for_format(format: Format, offer: Offer) -> Earner? {
+  taken = try offer.taken(format)
+  hundredths = match taken.basis {
+    :list => 10_000
+    :net => format.net_percent.units
+  }
+
+  Earner {
+    sales_percent: format.sales_percent,
+    base: format.list_price.units * hundredths,
+    royalties: taken.royalties,
+  }
+}
+
+// In grains.
+pub fn Earner.earned(self, sold: Sold) -> i128 {
+  i128(royalty.rates_earned(@royalties, Parts(sold * @sales_percent))) * @base
+}
