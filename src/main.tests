@@ -1,9 +1,10 @@
 // Tests of the whole server, which find each route by themselves.
+import json
 import time
 import server/access_test { Customer }
 import server/request_search
 import server/scenarios { checkpoint, wait }
-import ./samples { hopeful_json }
+import ./samples { format_terms, hopeful_json, terms_json, usual_offer }
 import ./scenes { draft_json, log_in, marked, sign_up_cast, with_server }
 
 // A customer is an agent, together with the publishers that they deal with.
@@ -13,6 +14,14 @@ fn set_up_customer(name: Str) -> Customer {
   open = cast.open(draft_json(name))
   _ = cast.ash.put("{open}/offer", marked(hopeful_json, name))
   _ = cast.ash.post("{open}/appraisal", marked(hopeful_json, name))
+
+  format_draft =
+    draft_json(name).replace(marked(terms_json, name), marked(json.encode(format_terms()), name))
+  format_offer = marked(json.encode(usual_offer()), name)
+  _ = cast.agent.put(cast.draft(format_draft), format_draft.replace("hit", "smash"))
+  with_formats = cast.open(format_draft)
+  _ = cast.ash.put("{with_formats}/offer", format_offer)
+  _ = cast.ash.post("{with_formats}/appraisal", format_offer)
 
   // These close within the set-up, which answers two of their topping rounds.
   closes_at = time.format(Moment.from_ms(checkpoint().at) + 5s)

@@ -17,12 +17,13 @@ pub fn log_in(name: Str) -> TestClient {
     .with_login(anonymous().post("/login", "name={name}&password={name}+password", :form))
 }
 
-// Puts `prefix` before the title and a territory's and a scenario's names, so that a leak is
-// noticed.
+// Puts `prefix` before the title and a territory's, a format's and a scenario's names, so that a
+// leak is noticed.
 pub fn marked(body: Str, prefix: Str) -> Text {
   body
     .replace("Tides", "{prefix}Tides")
     .replace("UK", "{prefix}UK")
+    .replace("audio", "{prefix}audio")
     .replace("quiet", "{prefix}quiet")
 }
 

@@ -4,10 +4,11 @@ import json { Json }
 import time { Date }
 import ./amounts { Copies, Money }
 import ./discount
+import ./earner { Sold }
 import ./formula
 import ./offer { Offer }
 import ./projection { Projection, grains_per_cent }
-import ./terms { Scenario, Terms }
+import ./terms { Format, Scenario, Terms }
 
 pub fn value_of(terms: Terms, offer: Offer) -> Money {
   claim result.units == formula.value(terms, offer)
@@ -56,6 +57,8 @@ pub fn find_leader(terms: Terms, offers: [Offer]) -> Size? {
   offers.find_max_by(offer => value_of(terms, offer))
 }
 
+pub data FormatOutcome { format: Text, royalties_earned: Money }
+
 // How an offer does in one scenario.
 pub data Outcome {
   scenario: Text,
@@ -63,7 +66,8 @@ pub data Outcome {
   first_royalty_on: Date?,  // none if the advance is never earned out
   income: Money,            // the advance, and the royalties beyond it
   income_at_closing: Money,
-  value: Money,  // that, and what's unsold
+  value: Money,                           // that, and what's unsold
+  formats: List<FormatOutcome>?? = none,  // left out of a reply if the auction has none
 }
 
 pub Outcome is Json { writes_null = true }
@@ -81,12 +85,13 @@ pub fn appraise(terms: Terms, offer: Offer) -> Appraisal {
   Appraisal {
     value: average_value(terms, projection),
     unsold_value: grains_to_cents(projection.unsold_grains),
-    scenarios: terms.scenarios.map(scenario => outcome_in(terms, projection, scenario)),
+    scenarios: terms.scenarios.map(scenario => outcome_in(terms, offer, projection, scenario)),
   }
 }
 
 spec fn is_outcome(outcome: Outcome, terms: Terms, offer: Offer, scenario: Scenario) -> Bool {
   earned = formula.earned(terms, offer, scenario.copies, 100) / formula.cent
+  sold = scenario.copies * formula.market_percent(terms, offer) * 100
   outcome.scenario == scenario.name
     and outcome.royalties_earned.units == earned
     and outcome.income.units == max(offer.advance.units, earned)
@@ -97,11 +102,32 @@ spec fn is_outcome(outcome: Outcome, terms: Terms, offer: Offer, scenario: Scena
       == formula.income_at(terms, offer, scenario.copies)
         / (formula.cent * formula.full_worth(terms))
     and formula.earns_out_on(terms, offer, scenario.copies, outcome.first_royalty_on)
+    and if terms.formats is some(formats) {
+      outcome.formats is some(some(outcomes))
+        and are_format_outcomes(outcomes, formats, offer, sold)
+    } else {
+      outcome.formats is none
+    }
 }
 
-fn outcome_in(terms: Terms, projection: Projection, scenario: Scenario) -> Outcome {
-  proved require projection.terms == terms
-  claim is_outcome(result, terms, projection.offer, scenario)
+// Whether these are the formats that the offer takes, in the order of the terms.
+spec fn are_format_outcomes(
+  outcomes: [FormatOutcome],
+  formats: [Format],
+  offer: Offer,
+  sold: Int,
+) -> Bool {
+  taken = formats.filter(format => formula.taken(offer, format) is not none)
+  outcomes.size == taken.size and every at, outcome in outcomes {
+    outcome.format == taken[at].name
+      and outcome.royalties_earned.units
+        == formula.format_earned(taken[at], offer, sold) / formula.cent
+  }
+}
+
+fn outcome_in(terms: Terms, offer: Offer, projection: Projection, scenario: Scenario) -> Outcome {
+  proved require projection.terms == terms and projection.offer == offer
+  claim is_outcome(result, terms, offer, scenario)
 
   payments = projection.payments(scenario.copies)
   proof projection.owes_what_is_due(scenario.copies, payments.size)
@@ -121,7 +147,21 @@ fn outcome_in(terms: Terms, projection: Projection, scenario: Scenario) -> Outco
     income: projection.advance + grains_to_cents(payments.sum()),
     income_at_closing: whole_cents(value.sub(unsold), per_cent),
     value: whole_cents(value, per_cent),
+    formats: if terms.formats is some(formats) {
+      some(some(format_outcomes(formats, offer, projection.sold(scenario.copies, 100))))
+    } else {
+      none
+    },
   }
+}
+
+fn format_outcomes(formats: [Format], offer: Offer, sold: Sold) -> List<FormatOutcome> {
+  claim are_format_outcomes(result, formats, offer, sold)
+
+  formats.filter_map(format => {
+    earned = (try earner.for_format(format, offer)).earned(sold)
+    FormatOutcome { format: format.name, royalties_earned: grains_to_cents(earned) }
+  })
 }
 
 fn first_royalty_on(terms: Terms, projection: Projection, copies: Copies) -> Date? {

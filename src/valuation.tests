@@ -119,9 +119,16 @@ test "putting off a payment, with its interest, leaves its value just as it was"
 
 // ## Formats
 
+fn by_format(outcome: Outcome) -> List<Money> {
+  some(some(formats)) = outcome.formats else panic("the auction has formats")
+  formats.map(each => each.royalties_earned)
+}
+
 test "each format earns on its own scale and basis" {
   appraisal = appraise(format_terms(), usual_offer())
   expect appraisal is Appraisal { value: 114_500, unsold_value: 0, .. }
+  expect by_format(appraisal.scenarios[0]) == [11_200, 4050, 4200, 2500]
+  expect by_format(appraisal.scenarios[1]) == [157_500, 40_500, 42_000, 25_000]
   expect appraisal.scenarios[0]
     is Outcome { royalties_earned: 21_950, income: 50_000, first_royalty_on: none, .. }
   expect appraisal.scenarios[1].income == 265_000
@@ -146,6 +153,7 @@ test "a format that's left out is valued as unsold, in the offer's territories a
   appraisal = appraise(format_terms(), narrow_offer())
   expect appraisal is Appraisal { value: 98_212.50, unsold_value: 17_000, .. }
   expect appraisal.scenarios.map(outcome => outcome.value) == [57_000, 194_375]
+  expect by_format(appraisal.scenarios[1]) == [115_500, 30_375, 31_500]
 }
 
 test "each figure is rounded down by itself, so the parts may come to less than the total" {
@@ -162,6 +170,7 @@ test "each figure is rounded down by itself, so the parts may come to less than 
 
   appraisal = appraise(terms, narrow_offer(advance: 0))
   expect appraisal is Appraisal { value: 8076.40, unsold_value: 8075, .. }
+  expect by_format(appraisal.scenarios[0]) == [0.83, 0.30, 0.25]
   expect appraisal.scenarios[0]
     is Outcome { royalties_earned: 1.39, income: 1.39, income_at_closing: 1.39, value: 8076.40, .. }
 }

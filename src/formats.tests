@@ -1,0 +1,148 @@
+// Auctions with formats, through the server.
+import json
+import server/scenarios { kill, start }
+import ./amounts { Money }
+import ./offer { Offer }
+import ./royalty { Tier }
+import ./samples {
+  cautious_json, format_terms, formats_of, narrow_offer, usual_offer, without_audio,
+}
+import ./scenes { Cast, draft_json, go_to_closing, sign_up, sign_up_cast, with_server, with_terms }
+import ./terms { Terms }
+
+with scenarios
+
+fn cedar_offer() -> Offer {
+  var formats = formats_of(usual_offer())
+  formats[2].royalties = [Tier { above: 0, percent: 25 }, Tier { above: 10_000, percent: 50 }]
+  Offer { ..usual_offer(advance: 45_000), formats }
+}
+
+// Ash, Birch and Cedar seal their offers, in that order.
+fn open_with_three_offers(cast: Cast) -> Text {
+  cedar = sign_up("cedar")
+  path = cast.open(with_terms(format_terms()).replace(`"birch"`, `"birch", "cedar"`))
+  for (client, offer) in [
+    (cast.ash, usual_offer()),
+    (cast.birch, narrow_offer()),
+    (cedar, cedar_offer()),
+  ] {
+    expect client.put("{path}/offer", json.encode(offer)).status() == 200
+  }
+
+  path
+}
+
+fn restart() {
+  kill()
+  start([])
+}
+
+test "offers with formats are ranked, and the lead is shown, whenever the server restarts" {
+  (restarts_before, restarts_after) = (each(false, true), each(false, true))
+  with_server(() => {
+    cast = sign_up_cast()
+    path = open_with_three_offers(cast)
+    if restarts_before { restart() }
+    go_to_closing()
+    if restarts_after { restart() }
+
+    comparison = cast.agent.get("{path}/comparison")
+    for at, name in ["cedar", "ash", "birch"] {
+      expect comparison.text_at("offers.{at}.publisher") == name
+    }
+
+    expect comparison.json_at("offers.0.appraisal.value") == "117300.00"
+    expect comparison.text_at("lead_by_scenario.0.publisher") == "birch"
+    expect comparison.text_at("lead_by_scenario.1.publisher") == "cedar"
+    expect comparison.json_at("lead_by_sales")
+      == `[{"from_copies":0,"through_copies":24444,"publisher":"birch"},`
+        + `{"from_copies":24445,"through_copies":50000,"publisher":"ash"},`
+        + `{"from_copies":50001,"through_copies":100000,"publisher":"cedar"}]`
+  })
+}
+
+test "a top may take other formats than the leader's, and has to meet the margin" {
+  (advance, value, answer) =
+    each((Money(64_328.58), "129030.00", "succeeded"), (Money(64_328.57), "129029.99", "failed"))
+  with_server(() => {
+    cast = sign_up_cast()
+    path = "{open_with_three_offers(cast)}/topping"
+    go_to_closing()
+    waiting = cast.prior.get(path)
+    expect waiting.json_at("leading.offer") == json.encode(cedar_offer())
+    expect waiting.json_at("value_needed") == "129030.00" and not waiting.contains("cedar")
+
+    refusal = cast.prior.post(path, cautious_json)
+    expect (refusal.status(), refusal.text_at("error")) == (400, "formats_required")
+    _ = cast.prior.post(path, json.encode(without_audio(usual_offer(advance))))
+    restart()
+    round = cast.prior.get(path)
+    expect (round.json_at("topping.appraisal.value"), round.text_at("answer")) == (value, answer)
+  })
+}
+
+test "an appraisal shows what each format that's taken earns, in the order of the terms" {
+  with_server(() => {
+    cast = sign_up_cast()
+    path = "{cast.open(with_terms(format_terms()))}/appraisal"
+    offer = Offer { ..narrow_offer(), formats: formats_of(narrow_offer()).reversed() }
+    expect cast.ash.post(path, json.encode(offer)).json_at("scenarios.1.formats")
+      == `[{"format":"hardcover","royalties_earned":115500.00},`
+        + `{"format":"paperback","royalties_earned":30375.00},`
+        + `{"format":"ebook","royalties_earned":31500.00}]`
+    expect cast.ash.post(path, cautious_json).text_at("error") == "formats_required"
+  })
+}
+
+test "an offer with bad formats is refused, and leaves the sealed one as it was" {
+  with_server(() => {
+    cast = sign_up_cast()
+    path = "{cast.open(with_terms(format_terms()))}/offer"
+    usual = json.encode(usual_offer())
+    sealed = cast.ash.put(path, usual)
+    formats = usual.cut_text(`"formats":`).1 else panic("it has them")
+    for bad in [
+      usual.replace(formats, "[]}"),
+      usual.replace(`,"formats":` + formats, "}"),
+      usual.replace("audio", "ebook"),
+      usual.replace(`"net"`, `"gross"`),
+      usual.replace("15.00", "11"),
+      usual.replace(`"formats"`, `"royalties":[{"above":0,"percent":10}],"formats"`),
+    ] {
+      expect cast.ash.put(path, bad).status() == 400
+    }
+
+    unknown = cast.ash.put(path, usual.replace("audio", "vinyl"))
+    expect (unknown.status(), unknown.text_at("error")) == (400, "unknown_format")
+    expect sealed.status() == 200 and cast.ash.get(path).body == sealed.body
+  })
+}
+
+test "an auction without formats refuses them, and no reply of it has that field" {
+  with_server(() => {
+    cast = sign_up_cast()
+    path = cast.open(with_terms(Terms { ..format_terms(), list_price: 28, formats: none }))
+    usual = json.encode(usual_offer())
+    one_scale = json.encode(Offer {
+      ..usual_offer(),
+      royalties: formats_of(usual_offer())[0].royalties,
+      formats: none,
+    })
+
+    expect cast.ash.put("{path}/offer", usual).text_at("error") == "unknown_format"
+    expect cast.ash.put("{path}/offer", one_scale).json_at("appraisal.value") == "157850.00"
+
+    go_to_closing()
+    expect cast.prior.post("{path}/topping", usual).text_at("error") == "unknown_format"
+    for reply in [
+      cast.ash.get(path),
+      cast.ash.get("{path}/offer"),
+      cast.ash.post("{path}/appraisal", one_scale),
+      cast.agent.get("{path}/comparison"),
+      cast.prior.post("{path}/topping", one_scale),
+    ] {
+      expect reply.status() == 200 and not reply.contains("formats")
+    }
+  })
+}
