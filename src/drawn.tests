@@ -2,10 +2,10 @@
 // have percentages that add up, or a list at its full size.
 import random { Rng }
 import ./amounts { Money, Percent, max_copies }
-import ./offer { Installment, Offer }
-import ./royalty { Tier }
+import ./offer { Installment, Offer, TakenFormat }
+import ./royalty { Scale, Tier }
 import ./samples { day, sample_terms }
-import ./terms { Scenario, Statement, Terms, Territory }
+import ./terms { Format, Scenario, Statement, Terms, Territory }
 
 const max_cents = 1_000_000_000_000
 
@@ -32,7 +32,20 @@ fn rising(edit rng: Rng, count: Int, low: Int, high: Int) -> List<Int> {
   List.filled_by(count, i => numbers[i] + i)
 }
 
-pub fn draw_terms(edit rng: Rng) -> Terms {
+fn draw_price(edit rng: Rng) -> Money { Money.units(draw_number(edit rng, 1, 100_000_000)) }
+
+fn draw_formats(edit rng: Rng, most_unsold: Int) -> List<Format> {
+  shares = split(edit rng, 100, draw_number(edit rng, 1, 8))
+  List.filled_by(shares.size, i => Format {
+    name: "format {i}",
+    list_price: draw_price(edit rng),
+    net_percent: Percent.units(draw_number(edit rng, 0, 10_000)),
+    sales_percent: shares[i],
+    unsold_value: Money.units(draw_number(edit rng, 0, most_unsold)),
+  })
+}
+
+pub fn draw_terms(edit rng: Rng, has_formats: Bool) -> Terms {
   markets = split(edit rng, 100, draw_number(edit rng, 1, 100))
   sales = split(edit rng, 100, draw_number(edit rng, 1, 40))
   days = rising(edit rng, sales.size, 0, 36_525)
@@ -40,7 +53,8 @@ pub fn draw_terms(edit rng: Rng) -> Terms {
   most_unsold = draw_number(edit rng, 0, max_cents)
   Terms {
     ..sample_terms(),
-    list_price: Money.units(draw_number(edit rng, 1, 100_000_000)),
+    list_price: if has_formats { none } else { draw_price(edit rng) },
+    formats: if has_formats { draw_formats(edit rng, most_unsold) } else { none },
     discount_percent: Percent.units(draw_number(edit rng, 0, 10_000)),
     territories: List.filled_by(markets.size, i => Territory {
       name: "land {i}",
@@ -64,8 +78,6 @@ pub fn draw_offer(edit rng: Rng, terms: Terms) -> Offer {
   advance = draw_number(edit rng, 0, max_cents)
   parts = split(edit rng, advance, draw_number(edit rng, 1, 24))
   names = terms.territories.map(territory => territory.name)
-  rates = rising(edit rng, draw_number(edit rng, 1, 10), 0, 10_000)
-  starts = [0] + rising(edit rng, rates.size - 1, 1, max_copies - 1)
   Offer {
     advance: Money.units(advance),
     installments: parts.map(part => Installment {
@@ -73,9 +85,21 @@ pub fn draw_offer(edit rng: Rng, terms: Terms) -> Offer {
       amount: Money.units(part),
     }),
     territories: rng.sample(names, draw_number(edit rng, 1, names.size)),
-    royalties: List.filled_by(rates.size, i => Tier {
-      above: starts[i],
-      percent: Percent.units(rates[i]),
-    }),
+    royalties: if terms.formats is none { draw_scale(edit rng) } else { none },
+    formats: terms.formats.map(formats => draw_taken(edit rng, formats)),
   }
+}
+
+fn draw_taken(edit rng: Rng, formats: [Format]) -> List<TakenFormat> {
+  rng.sample(formats, draw_number(edit rng, 1, formats.size)).map(format => TakenFormat {
+    name: format.name,
+    basis: if rng.below(2) == 0 { :list } else { :net },
+    royalties: draw_scale(edit rng),
+  })
+}
+
+fn draw_scale(edit rng: Rng) -> Scale {
+  rates = rising(edit rng, draw_number(edit rng, 1, 10), 0, 10_000)
+  starts = [0] + rising(edit rng, rates.size - 1, 1, max_copies - 1)
+  List.filled_by(rates.size, i => Tier { above: starts[i], percent: Percent.units(rates[i]) })
 }

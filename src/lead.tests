@@ -2,9 +2,10 @@ import random
 import ./amounts { Money, Percent }
 import ./discount { Discounting }
 import ./drawn { draw_number, draw_offer, draw_terms }
-import ./offer { Installment, Offer }
-import ./royalty { Tier }
-import ./samples { cautious_json, hopeful_json, read_offer, sample_terms }
+import ./offer { Installment, Offer, TakenFormat }
+import ./royalty { Scale, Tier }
+import ./samples { cautious_json, format, hopeful_json, read_offer, sample_terms }
+import ./terms { Terms }
 
 fn project(offer_json: Str) -> Projection { Projection(sample_terms(), read_offer(offer_json)) }
 
@@ -41,11 +42,15 @@ fn Sketch.offer(self) -> Offer {
     advance,
     installments: [Installment { date: sample_terms().statements[0].date, amount: advance }],
     territories: if @takes_uk { ["US", "UK"] } else { ["US"] },
-    royalties: [
-      Tier { above: 0, percent: Percent(@rate * 3) },
-      Tier { above: 1 + @tier_start * 37, percent: Percent(@rate * 3 + 1 + @rise * 4) },
-    ],
+    royalties: @scale(),
   }
+}
+
+fn Sketch.scale(self) -> Scale {
+  [
+    Tier { above: 0, percent: Percent(@rate * 3) },
+    Tier { above: 1 + @tier_start * 37, percent: Percent(@rate * 3 + 1 + @rise * 4) },
+  ]
 }
 
 test "the stretches agree with trying every number of copies" (
@@ -62,9 +67,51 @@ test "the stretches agree with trying every number of copies" (
   terms.discounting = discounting
   var offers = [first, second].map(sketch => Projection(terms, sketch.offer()))
   for sketch in others.first_items(4) { offers.push(Projection(terms, sketch.offer())) }
+  expect stretches(offers, 400) == tried_in_turn(offers, 400)
+}
 
+// Each sketch has the scale for print, and perhaps another for ebooks.
+test "with formats, the stretches agree with trying every number of copies" (
+  first: (Sketch, Sketch?),
+  second: (Sketch, Sketch?),
+  others: List<(Sketch, Sketch?)>,
+  ebook_value: Few,
+  discount: Percent,
+) {
+  var terms = Terms {
+    ..sample_terms(),
+    list_price: none,
+    formats: [
+      format("print", 20, net_percent: 50, sales_percent: 63, unsold_value: 0),
+      format(
+        "ebook",
+        19.99,
+        net_percent: 70,
+        sales_percent: 37,
+        unsold_value: Money(ebook_value * 24),
+      ),
+    ],
+    discount_percent: discount,
+  }
+
+  terms.territories[1].unsold_value = 24
+  offers = ([first, second] + others.first_items(4)).map(((print, ebook)) => {
+    var formats: List<TakenFormat> = [
+      TakenFormat { name: "print", basis: :list, royalties: print.scale() },
+    ]
+    if ebook is some(sketch) {
+      formats.push(TakenFormat { name: "ebook", basis: :net, royalties: sketch.scale() })
+    }
+
+    Projection(terms, Offer { ..print.offer(), royalties: none, formats })
+  })
+
+  expect stretches(offers, 400) == tried_in_turn(offers, 400)
+}
+
+fn tried_in_turn(offers: [Projection], most: Copies) -> List<Stretch> {
   var expected = List<Stretch>()
-  for copies in 0..=400 {
+  for copies in 0..=most {
     leader = best_at(offers, copies)
     var from = copies
     if expected.last() is some(last) and last.leader == leader {
@@ -75,12 +122,12 @@ test "the stretches agree with trying every number of copies" (
     expected.push(Stretch { from, through: copies, leader })
   }
 
-  expect stretches(offers, 400) == expected
+  expected
 }
 
 test "the right offer leads at both ends of each stretch and inside it, at every size" (seed: u64) {
   var rng = random.new(seed)
-  terms = draw_terms(edit rng)
+  terms = draw_terms(edit rng, has_formats: each(false, true))
   offers =
     List.filled_by(draw_number(edit rng, 2, 8), _ => Projection(terms, draw_offer(edit rng, terms)))
 

@@ -2,7 +2,7 @@ import big { Nat }
 import random
 import ./amounts { Amount, Percent, Price }
 import ./drawn { draw_number, draw_offer, draw_terms }
-import ./offer { Installment }
+import ./offer { Installment, TakenFormat }
 import ./royalty { Scale, Tier }
 import ./samples {
   cautious_json, day, format, format_terms, formats_of, hopeful_json, narrow_offer, plain_offer,
@@ -53,6 +53,13 @@ test "the largest amounts don't overflow" {
 
   offer = Offer { ..read_offer(hopeful_json), royalties: [Tier { above: 0, percent: 100 }] }
   expect appraise(terms, offer).value == 100_000_000_000_000
+
+  only = format("only", 1_000_000, net_percent: 100, sales_percent: 100, unsold_value: 0)
+  taken = TakenFormat { name: "only", basis: :net, royalties: [Tier { above: 0, percent: 100 }] }
+  expect value_of(
+    Terms { ..terms, list_price: none, formats: [only] },
+    Offer { ..offer, royalties: none, formats: [taken] },
+  ) == 100_000_000_000_000
 }
 
 test "a value is rounded down once, and not for each scenario, statement or copy" {
@@ -205,9 +212,6 @@ fn share(amount: Nat, numerator: Int, denominator: Int) -> Nat {
 
 fn excess(amount: Nat, over: Nat) -> Nat { amount.checked_sub(over) else Nat.zero() }
 
-fn scale_of(offer: Offer) -> Scale { offer.royalties else panic("it has no formats") }
-fn price_of(terms: Terms) -> Price { terms.list_price else panic("they have no formats") }
-
 fn days_until(terms: Terms, date: Date) -> Int {
   time.days_between(time.date(terms.closes_at), date)
 }
@@ -235,37 +239,87 @@ fn at_closing(terms: Terms, amount: Nat, date: Date) -> Nat {
   share(compounded, 3_650_000, 3_650_000 + rate * (days % 365))
 }
 
-fn exact_value_at(terms: Terms, offer: Offer, copies: Int, one: Nat) -> Nat {
-  var value = Nat.zero(), market = Nat.zero(), sold = Nat.zero()
-  var unearned = times(one, offer.advance.units)
+// One format's part of the account. Without formats, there's one for all of the copies.
+data Ledger {
+  sales_percent: Int,
+  price_cents: Int,
+  basis_percent: Percent,
+  tiers: Scale,
+  sold: Nat = Nat.zero(),
+  earned: Nat = Nat.zero(),
+}
+
+// Returns what these further copies earn. A copy has `one` parts, as a cent does.
+fn Ledger.sell(edit self, copies: Nat, one: Nat) -> Nat {
+  var unpriced = copies, royalty = Nat.zero()
+  for at, tier in @tiers {
+    room = @tiers.get(at + 1).map(next => excess(times(one, next.above), @sold))
+    left = if room is some(limit) { excess(unpriced, limit) } else { Nat.zero() }
+    in_tier = excess(unpriced, left)
+    royalty = royalty.add(
+      share(share(in_tier, @price_cents * tier.percent.units, 10_000), @basis_percent.units, 10_000)
+    )
+    @sold = @sold.add(in_tier)
+    unpriced = left
+  }
+
+  @earned = @earned.add(royalty)
+  royalty
+}
+
+fn deal_for(offer: Offer, name: Str) -> TakenFormat? {
+  formats_of(offer).last_where(taken => taken.name == name)
+}
+
+fn open_ledgers(terms: Terms, offer: Offer) -> List<Ledger> {
+  if terms.list_price is some(price) and offer.royalties is some(tiers) {
+    return [Ledger { sales_percent: 100, price_cents: price.units, basis_percent: 100, tiers }]
+  }
+
+  formats = terms.formats else panic("the offer fits the terms")
+  formats.filter_map(format => deal_for(offer, format.name).map(deal => Ledger {
+    sales_percent: format.sales_percent,
+    price_cents: format.list_price.units,
+    basis_percent: if deal.basis is :net { format.net_percent } else { 100 },
+    tiers: deal.royalties,
+  }))
+}
+
+data Account { income: Nat, unsold: Nat, ledgers: List<Ledger> }
+
+fn exact_account(terms: Terms, offer: Offer, copies: Int, one: Nat) -> Account {
+  var income = Nat.zero(), unsold = Nat.zero(), market = Nat.zero()
+  var unearned = times(one, offer.advance.units), ledgers = open_ledgers(terms, offer)
   for part in offer.installments {
-    value = value.add(at_closing(terms, times(one, part.amount.units), part.date))
+    income = income.add(at_closing(terms, times(one, part.amount.units), part.date))
   }
 
   for territory in terms.territories {
-    if offer.territories.has(territory.name) {
-      market = market.add(share(times(one, copies), territory.sales_percent, 100))
-    } else {
-      value = value.add(times(one, territory.unsold_value.units))
+    if not offer.territories.has(territory.name) {
+      unsold = unsold.add(times(one, territory.unsold_value.units))
+      continue
+    }
+
+    market = market.add(share(times(one, copies), territory.sales_percent, 100))
+    formats = terms.formats else continue
+    for format in formats.filter(format => deal_for(offer, format.name) is none) {
+      unsold =
+        unsold.add(share(times(one, format.unsold_value.units), territory.sales_percent, 100))
     }
   }
 
   for statement in terms.statements {
-    var unpriced = share(market, statement.sales_percent, 100), royalty = Nat.zero()
-    for at, tier in scale_of(offer) {
-      room = scale_of(offer).get(at + 1).map(next => excess(times(one, next.above), sold))
-      left = if room is some(limit) { excess(unpriced, limit) } else { Nat.zero() }
-      in_tier = excess(unpriced, left)
-      royalty = royalty.add(share(in_tier, price_of(terms).units * tier.percent.units, 10_000))
-      sold = sold.add(in_tier)
-      unpriced = left
+    var royalty = Nat.zero()
+    sales = share(market, statement.sales_percent, 100)
+    for edit ledger in ledgers {
+      royalty = royalty.add(ledger.sell(share(sales, ledger.sales_percent, 100), one))
     }
 
-    value = value.add(at_closing(terms, excess(royalty, unearned), statement.date))
+    income = income.add(at_closing(terms, excess(royalty, unearned), statement.date))
     unearned = excess(unearned, royalty)
   }
 
-  value
+  Account { income, unsold, ledgers }
 }
 
 fn cents_down(amount: Nat, one: Nat) -> Money {
@@ -274,14 +328,22 @@ fn cents_down(amount: Nat, one: Nat) -> Money {
 
 test "a value is the exact one, rounded down to a cent, at every size" (seed: u64) {
   var rng = random.new(seed)
-  terms = draw_terms(edit rng)
+  terms = draw_terms(edit rng, has_formats: each(false, true))
   offer = draw_offer(edit rng, terms)
   (appraisal, one) = (appraise(terms, offer), one_cent(terms, offer))
 
   var average = Nat.zero()
   for at, scenario in terms.scenarios {
-    exact = exact_value_at(terms, offer, scenario.copies, one)
-    expect appraisal.scenarios[at].value == cents_down(exact, one)
+    (outcome, account) =
+      (appraisal.scenarios[at], exact_account(terms, offer, scenario.copies, one))
+    exact = account.income.add(account.unsold)
+    expect outcome.value == cents_down(exact, one)
+    expect outcome.income_at_closing == cents_down(account.income, one)
+    expect appraisal.unsold_value == cents_down(account.unsold, one)
+    if terms.formats is not none {
+      expect by_format(outcome) == account.ledgers.map(ledger => cents_down(ledger.earned, one))
+    }
+
     average = average.add(share(exact, scenario.chance_percent, 100))
   }
 
@@ -296,27 +358,38 @@ fn model_worth(terms: Terms, date: Date) -> F64 {
   1.0 / (1.0 + rate).powi(days / 365) / (1.0 + rate * F64(days % 365) / 365.0)
 }
 
-// The scenario has to come to a whole number of copies on each statement.
+// The scenario has to come to a whole number of copies of each format on each statement.
 fn model_value(terms: Terms, offer: Offer, copies: Int) -> F64 {
-  var value = 0.0, market = 0, sold = 0, unearned = F64(offer.advance)
+  ledgers = open_ledgers(terms, offer)
+  var value = 0.0, market_percent = 0, sold = ledgers.map(_ => 0), unearned = F64(offer.advance)
   for part in offer.installments { value += F64(part.amount) * model_worth(terms, part.date) }
   for territory in terms.territories {
     if offer.territories.has(territory.name) {
-      market += copies * territory.sales_percent / 100
+      market_percent += territory.sales_percent
     } else {
       value += F64(territory.unsold_value)
     }
   }
 
+  if terms.formats is some(formats) {
+    for format in formats.filter(format => deal_for(offer, format.name) is none) {
+      value += F64(format.unsold_value) * F64(market_percent) / 100.0
+    }
+  }
+
   for statement in terms.statements {
     worth = model_worth(terms, statement.date)
-    for _ in 0..market * statement.sales_percent / 100 {
-      sold += 1
-      tier = scale_of(offer).last_where(tier => tier.above < sold) else panic("one starts at 0")
-      royalty = F64(price_of(terms)) * F64(tier.percent) / 100.0
-      recouped = min(royalty, unearned)
-      unearned -= recouped
-      value += (royalty - recouped) * worth
+    for at, ledger in ledgers {
+      price = F64(ledger.price_cents) / 100.0 * F64(ledger.basis_percent) / 100.0
+      for _ in 0
+          ..copies * market_percent * statement.sales_percent * ledger.sales_percent / 1_000_000 {
+        sold[at] += 1
+        tier = ledger.tiers.last_where(tier => tier.above < sold[at]) else panic("one starts at 0")
+        royalty = price * F64(tier.percent) / 100.0
+        recouped = min(royalty, unearned)
+        unearned -= recouped
+        value += (royalty - recouped) * worth
+      }
     }
   }
 
@@ -338,10 +411,12 @@ data Deal {
   price_cents: Small,
   discount: Percent,
   takes_uk: Bool,
+  takes_ebook: Bool,
+  ebook_net: Percent,
 }
 
 test "a value agrees with selling one copy at a time" (deal: Deal) {
-  terms = Terms {
+  var terms = Terms {
     ..sample_terms(),
     list_price: Money.units(deal.price_cents),
     discount_percent: deal.discount,
@@ -371,7 +446,7 @@ test "a value agrees with selling one copy at a time" (deal: Deal) {
   }
 
   (first, second) = (Money(deal.installments.0), Money(deal.installments.1))
-  offer = Offer {
+  var offer = Offer {
     advance: first + second,
     installments: [
       Installment { date: day(deal.days.2), amount: first },
@@ -388,6 +463,35 @@ test "a value agrees with selling one copy at a time" (deal: Deal) {
     ],
   }
 
+  expect_near_model(terms, offer)
+
+  // Two formats each sell that many copies, and climb that scale separately.
+  price = Money.units(deal.price_cents)
+  terms = Terms {
+    ..terms,
+    list_price: none,
+    formats: [
+      format("print", price, net_percent: 50, sales_percent: 50, unsold_value: 40),
+      format("ebook", 9.99, net_percent: deal.ebook_net, sales_percent: 50, unsold_value: 33.33),
+    ],
+    scenarios: terms.scenarios.map(each => Scenario { ..each, copies: each.copies * 2 }),
+  }
+
+  royalties = offer.royalties else panic("it has one scale")
+  formats = [
+    TakenFormat { name: "print", basis: :list, royalties },
+    TakenFormat { name: "ebook", basis: :net, royalties },
+  ]
+  offer = Offer {
+    ..offer,
+    royalties: none,
+    formats: formats.first_items(if deal.takes_ebook { 2 } else { 1 }),
+  }
+
+  expect_near_model(terms, offer)
+}
+
+fn expect_near_model(terms: Terms, offer: Offer) {
   var expected = 0.0
   for scenario in terms.scenarios {
     expected += model_value(terms, offer, scenario.copies) * F64(scenario.chance_percent) / 100.0
