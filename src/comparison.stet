@@ -34,12 +34,19 @@ fn show(caller: SignedIn<Text>, request: Request, id: Str) -> Comparison {
 
 // The bids are in the order that they came in.
 fn compare(terms: Terms, bids: [Bid]) -> Comparison {
-  lead_by_sales = leads_by_sales(terms, bids)
+  projections = bids.map(bid => Projection(terms, bid.offer))
+  lead_by_sales = leads_by_sales(terms, bids, projections)
   lead_by_scenario = leads_by_scenario(terms, bids, lead_by_sales)
-  Comparison { offers: rank(terms, bids), lead_by_scenario, lead_by_sales }
+  Comparison { offers: rank(terms, bids, projections), lead_by_scenario, lead_by_sales }
 }
 
-fn Ranked.new(terms: Terms, bid: Bid) -> Ranked {
+spec fn are_projected(terms: Terms, bids: [Bid], projections: [Projection]) -> Bool {
+  projections.size == bids.size
+    and every at, each in projections { each.terms == terms and each.offer == bids[at].offer }
+}
+
+fn Ranked.new(terms: Terms, bid: Bid, projection: Projection) -> Ranked {
+  proved require projection.terms == terms and projection.offer == bid.offer
   claim result.publisher == bid.publisher.name and result.offer == bid.offer
   claim result.appraisal.value.units == formula.value(terms, bid.offer)
   claim result.appraisal.value >= 0
@@ -48,20 +55,21 @@ fn Ranked.new(terms: Terms, bid: Bid) -> Ranked {
   Ranked {
     publisher: bid.publisher.name,
     offer: bid.offer,
-    appraisal: valuation.appraise(terms, bid.offer),
+    appraisal: valuation.appraise_projected(terms, bid.offer, projection),
   }
 }
 
 // The best comes first, and a tie keeps the order of the bids.
-fn rank(terms: Terms, bids: [Bid]) -> List<Ranked> {
+fn rank(terms: Terms, bids: [Bid], projections: [Projection]) -> List<Ranked> {
+  proved require are_projected(terms, bids, projections)
   claim every i in 1..result.size { result[i - 1].appraisal.value >= result[i].appraisal.value }
   claim keeps_ties(
     result,
-    bids.map(bid => Ranked(terms, bid)),
+    List.filled_by(bids.size, at => Ranked(terms, bids[at], projections[at])),
     (a, b) => a.appraisal.value > b.appraisal.value,
   )
 
-  var offers = bids.map(bid => Ranked(terms, bid))
+  var offers = List.filled_by(bids.size, at => Ranked(terms, bids[at], projections[at]))
   offers.sort_by_int(ranked => -ranked.appraisal.value.units)
   offers
 }
@@ -91,14 +99,13 @@ spec fn are_leads(terms: Terms, bids: [Bid], leads: [SalesLead]) -> Bool {
     }
 }
 
-fn leads_by_sales(terms: Terms, bids: [Bid]) -> List<SalesLead> {
+fn leads_by_sales(terms: Terms, bids: [Bid], projections: [Projection]) -> List<SalesLead> {
+  proved require are_projected(terms, bids, projections)
   claim are_leads(terms, bids, result)
 
   most =
     terms.scenarios.map(scenario => scenario.copies).max() else panic("their chances add up to 100")
-  offers = bids.map(bid => Projection(terms, bid.offer))
-  prove every at, each in offers { each.terms == terms and each.offer == bids[at].offer }
-  stretches = lead.stretches(offers, most)
+  stretches = lead.stretches(projections, most)
   prove every stretch in stretches {
     every copies in stretch.from..=stretch.through {
       leads_at(terms, bids, bids[stretch.leader].publisher.name, copies)

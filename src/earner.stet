@@ -1,6 +1,6 @@
 // The copies that climb one royalty scale. Those are a format's, or all of them in an auction that
 // has no formats.
-import ./amounts { Parts, Share, max_copies }
+import ./amounts { Copies, Parts, Share, max_copies, parts_per_copy }
 import ./offer { Offer }
 import ./royalty { Scale }
 import ./terms { Format, Terms }
@@ -42,4 +42,13 @@ pub fn for_format(format: Format, offer: Offer) -> Earner? {
 // In grains.
 pub fn Earner.earned(self, sold: Sold) -> i128 {
   i128(royalty.rates_earned(@royalties, Parts(sold * @sales_percent))) * @base
+}
+
+// How far the book's sales can grow from `copies` before this reaches a new tier, if the publisher
+// makes `per_copy` ten-thousandths of each. Returns none if it never does.
+pub fn Earner.tier_ends(self, copies: Copies, per_copy: Int) -> Int? {
+  parts = per_copy * @sales_percent
+  if parts == 0 { return none }
+  next = try @royalties.first_where(tier => tier.above * parts_per_copy > copies * parts)
+  next.above * parts_per_copy / parts
 }

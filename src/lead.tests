@@ -4,7 +4,9 @@ import ./discount { Discounting }
 import ./drawn { draw_number, draw_offer, draw_terms }
 import ./offer { Installment, Offer, TakenFormat }
 import ./royalty { Scale, Tier }
-import ./samples { cautious_json, format, hopeful_json, read_offer, sample_terms }
+import ./samples {
+  cautious_json, format, hopeful_json, plain_offer, plain_terms, read_offer, sample_terms,
+}
 import ./terms { Terms }
 
 fn project(offer_json: Str) -> Projection { Projection(sample_terms(), read_offer(offer_json)) }
@@ -24,6 +26,31 @@ test "the earlier of two equal offers leads throughout, and nobody leads without
   most = each(0, 1, amounts.max_copies)
   expect stretches([hopeful, hopeful], most) == [Stretch { from: 0, through: most, leader: 0 }]
   expect stretches([], most) == []
+}
+
+test "the smallest gap decides the lead, and none leaves it with the earlier offer" {
+  // A cent in a hundred years, at 100%, is worth about 2^-100 of one.
+  terms = Terms { ..plain_terms(), discount_percent: 100 }
+  (cents, leader) = each((Money(0), 0), (Money(0.01), 0), (Money(0.02), 1))
+  offers = [Money(0.01), cents].map(
+    late => Projection(terms, plain_offer([(9_000_000_000, 0), (late, 36_525)], percent: 0))
+  )
+  expect stretches(offers, 1000) == [Stretch { from: 0, through: 1000, leader }]
+}
+
+// Each scale touches the same curve at a point of its own, where it leads.
+test "any number of offers can each take the lead in turn" {
+  count = each(1, 2, 3, 7, 50)
+  offers = List.filled_by(count, i => {
+    turn = i * 11 % count + 1
+    Projection(plain_terms(), Offer {
+      ..plain_offer([]),
+      royalties: [Tier { above: 0, percent: 0 }, Tier { above: 2 * turn, percent: Percent(turn) }],
+    })
+  })
+
+  found = stretches(offers, 300)
+  expect found == tried_in_turn(offers, 300) and found.size == count
 }
 
 // The first of the offers that are worth the most.

@@ -4,13 +4,13 @@ part proofs/projection
 
 import big { Integer }
 import time { Date }
-import ./amounts { Amount, Copies, Money, Share, parts_per_copy }
+import ./amounts { Amount, Copies, Money, Share, max_copies, parts_per_copy }
 import ./discount { Discounts }
 import ./earner { Earner, Sold, earners_of }
 import ./formula
 import ./offer { Offer }
 import ./terms { Statements, Terms, days_after }
-import ./worths { Worths }
+import ./worths
 
 // A part of a copy, at a hundredth of a percent, earns one grain for each ten-thousandth of a cent
 // of the price.
@@ -23,10 +23,10 @@ pub type Projection {
   pub readonly unsold_grains: i128,    // for the other territories, and formats that are left out
   // Money as of closing is counted in this many parts of a grain.
   pub readonly full_worth: Integer,
-  fixed_value: Integer,  // of the installments and what's unsold, as of closing
+  pub readonly fixed_value: Integer,  // of the installments and what's unsold, as of closing
   earners: List<Earner>,
-  statements: Statements,
-  worths: Worths,  // one for each statement
+  pub readonly statements: Statements,
+  pub readonly worths: List<Integer>,  // one for each statement
   pub readonly terms: ProofOnly<Terms>,
   pub readonly offer: ProofOnly<Offer>,
 }
@@ -36,7 +36,7 @@ pub type Projection {
   claim @full_worth.value() == formula.full_worth(@terms)
   claim @fixed_value.value()
     == formula.installments(@terms, @offer) + @unsold_grains * @full_worth.value()
-  claim @worths.exact.size == @statements.size and every at, worth in @worths.exact {
+  claim @worths.size == @statements.size and every at, worth in @worths {
     worth.value() == formula.worth_on(@terms, @statements[at].date)
   }
 
@@ -64,10 +64,7 @@ pub fn Projection.new(terms: Terms, offer: Offer) -> Projection {
     fixed_value,
     earners: earners_of(terms, offer),
     statements: terms.statements,
-    worths: Worths(
-      terms.statements.map(statement => worth_on(terms, discounts, statement.date)),
-      discounts.full_worth,
-    ),
+    worths: terms.statements.map(statement => worth_on(terms, discounts, statement.date)),
     terms: proof_only(terms),
     offer: proof_only(offer),
   }
@@ -112,6 +109,24 @@ pub fn Projection.earned(self, copies: Copies, sales_percent: Share) -> i128 {
   @earners.sum(earner => earner.earned(sold))
 }
 
+// The grains that have been earned beyond the whole advance by then.
+pub fn Projection.due(self, copies: Copies, sales_percent: Share) -> i128 {
+  max(@earned(copies, sales_percent) - grains(@advance), 0)
+}
+
+// The most that the book can sell before this share of its sales reaches a tier that `copies`
+// doesn't.
+pub fn Projection.tiers_end(self, copies: Copies, sales_percent: Share) -> Copies {
+  var end = max_copies
+  for earner in @earners {
+    if earner.tier_ends(copies, @market_percent * sales_percent) is some(last) {
+      end = min(end, last)
+    }
+  }
+
+  end
+}
+
 // The grains that each statement pays the author, on top of the advance.
 pub fn Projection.payments(self, copies: Copies) -> List<i128> {
   claim result.size == @statements.size
@@ -136,7 +151,7 @@ pub fn Projection.payments(self, copies: Copies) -> List<i128> {
     }
 
     sales_percent += statement.sales_percent
-    due = max(@earned(copies, sales_percent) - grains(@advance), 0)
+    due = @due(copies, sales_percent)
     payments.push(due - paid)
     paid = due
   }
@@ -163,44 +178,12 @@ pub fn Projection.discounted_value(self, copies: Copies) -> Integer {
   claim result.value() >= 0
 
   proof formula.never_worth_more_than_is_paid(@terms, @offer, copies)
-  @worths.total(@fixed_value, @payments(copies))
+  worths.add_weighed(@fixed_value, @worths, @payments(copies))
 }
 
 // What the offer would be worth if its statements paid these.
 pub spec fn Projection.value_with(self, payments: [i128]) -> Int {
   require payments.size == @terms.statements.size
 
-  @fixed_value.value() + worths.weighed(@worths.exact, payments, payments.size)
-}
-
-// If each payment goes on in a straight line, so does the value.
-pub proof fn Projection.value_follows_line(
-  self,
-  start: [i128],
-  next: [i128],
-  steps: Int,
-  line: [i128],
-) {
-  require start.size == @terms.statements.size, next.size == start.size, line.size == start.size
-  require every at, payment in line { payment == start[at] + (next[at] - start[at]) * steps }
-  claim @value_with(line) == @value_with(start) + (@value_with(next) - @value_with(start)) * steps
-
-  line_weighs_in_step(@worths.exact, start, next, steps, line, line.size)
-}
-
-// Returns -1, 0 or 1, as this offer is worth less than its rival, the same or more, when their
-// statements pay these. It's exact, and far quicker than working out the two values.
-pub fn Projection.compare(
-  self,
-  payments: [i128],
-  rival: Projection,
-  rival_payments: [i128],
-) -> Int {
-  proved require rival.terms == @terms
-  proved require payments.size == @terms.statements.size and rival_payments.size == payments.size
-  claim result == (@value_with(payments) - rival.value_with(rival_payments)).sign()
-
-  gaps = List.filled_by(payments.size, at => payments[at] - rival_payments[at])
-  proof @gaps_weigh_the_difference(payments, rival, rival_payments, gaps, gaps.size)
-  @worths.sign_of_total(@fixed_value.sub(rival.fixed_value), gaps)
+  @fixed_value.value() + worths.weighed(@worths, payments, payments.size)
 }

@@ -75,18 +75,29 @@ pub Outcome is Json { writes_null = true }
 pub data Appraisal is Json { value: Money, unsold_value: Money, scenarios: List<Outcome> }
 
 pub fn appraise(terms: Terms, offer: Offer) -> Appraisal {
-  claim result.value.units == formula.value(terms, offer)
-  claim result.unsold_value.units == formula.unsold(terms, offer) / formula.cent
-  claim result.scenarios.size == terms.scenarios.size and every at, outcome in result.scenarios {
-    is_outcome(outcome, terms, offer, terms.scenarios[at])
-  }
+  claim is_appraisal(result, terms, offer)
 
-  projection = Projection(terms, offer)
+  appraise_projected(terms, offer, Projection(terms, offer))
+}
+
+pub fn appraise_projected(terms: Terms, offer: Offer, projection: Projection) -> Appraisal {
+  proved require projection.terms == terms and projection.offer == offer
+  claim is_appraisal(result, terms, offer)
+
   Appraisal {
     value: average_value(terms, projection),
     unsold_value: grains_to_cents(projection.unsold_grains),
     scenarios: terms.scenarios.map(scenario => outcome_in(terms, offer, projection, scenario)),
   }
+}
+
+pub spec fn is_appraisal(appraisal: Appraisal, terms: Terms, offer: Offer) -> Bool {
+  appraisal.value.units == formula.value(terms, offer)
+    and appraisal.unsold_value.units == formula.unsold(terms, offer) / formula.cent
+    and appraisal.scenarios.size == terms.scenarios.size
+    and every at, outcome in appraisal.scenarios {
+      is_outcome(outcome, terms, offer, terms.scenarios[at])
+    }
 }
 
 spec fn is_outcome(outcome: Outcome, terms: Terms, offer: Offer, scenario: Scenario) -> Bool {

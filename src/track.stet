@@ -1,0 +1,66 @@
+// Follows one offer's value as sales grow. It's a straight line until a statement reaches a new
+// tier, or earns out. Only that statement's part of the line then has to be worked out again.
+import big { Integer }
+import ./amounts { Copies, Share, max_copies }
+import ./projection { Projection }
+
+// Over these sales, what's due by a statement is `base + gain * copies` grains.
+data Segment { from: Copies, through: Copies, base: i128, gain: i128 }
+
+fn Segment.covers(self, copies: Copies) -> Bool { @from <= copies <= @through }
+
+const no_segment = Segment { from: 1, through: 0, base: 0, gain: 0 }
+
+// The segment that starts at `from`. What's due only ever bends up, so once it has left a
+// line it stays above it, and halving finds the place.
+fn Segment.new(offer: Projection, sales_percent: Share, from: Copies) -> Segment {
+  due = offer.due(from, sales_percent)
+  if from == max_copies { return Segment { from, through: from, base: due, gain: 0 } }
+  gain = offer.due(from + 1, sales_percent) - due
+  base = due - gain * from
+
+  // It usually lasts until the next tier, so that's tried first. Earning out can end it sooner.
+  var low = from + 1, high = offer.tiers_end(from, sales_percent) + 1, tried = high - 1
+  while high - low > 1 {
+    if offer.due(tried, sales_percent) == base + gain * tried { low = tried } else { high = tried }
+    tried = (low + high) / 2
+  }
+
+  Segment { from, through: low, base, gain }
+}
+
+// One statement's part of the value. A grain that's due by this statement, and not just by the
+// next, adds `weight` to it.
+data Part { sales_percent: Share, weight: Integer, segment: Segment }
+
+// The value is `base + gain * copies`, wherever all of the segments cover the sales.
+pub type Track { pub readonly base: Integer, pub readonly gain: Integer, parts: List<Part> }
+
+pub fn Track.new(offer: Projection) -> Track {
+  var parts = List<Part>(), sales_percent = 0
+  for at, statement in offer.statements {
+    sales_percent += statement.sales_percent
+    worth = offer.worths[at]
+    weight = if offer.worths.get(at + 1) is some(next) { worth.sub(next) } else { worth }
+    parts.push(Part { sales_percent, weight, segment: no_segment })
+  }
+
+  Track { base: offer.fixed_value, gain: Integer.from_int(0), parts }
+}
+
+// Moves to the line that the offer's value is on at these sales, and returns how far that holds.
+pub fn Track.move_to(edit self, offer: Projection, copies: Copies) -> Copies {
+  var through = max_copies
+  for edit part in @parts {
+    if not part.segment.covers(copies) {
+      segment = Segment(offer, part.sales_percent, copies)
+      @base = @base.add(part.weight.mul(Integer.from_i128(segment.base - part.segment.base)))
+      @gain = @gain.add(part.weight.mul(Integer.from_i128(segment.gain - part.segment.gain)))
+      part.segment = segment
+    }
+
+    through = min(through, part.segment.through)
+  }
+
+  through
+}
