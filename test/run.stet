@@ -1,4 +1,4 @@
-// Runs the largest auction that the limits allow through the built server, on real sockets and
+// Runs the largest auctions that the limits allow through the built server, on real sockets and
 // files, with a crash in the middle. PROGRAM is the server's path, and URL is its address.
 import exec
 import json { Json }
@@ -7,9 +7,9 @@ import tasks
 import time
 import web
 import /src/amounts { Money, Percent, max_copies }
-import /src/offer { Installment, Offer }
-import /src/royalty { Tier }
-import /src/terms { Scenario, Statement, Terms, Territory }
+import /src/offer { Installment, Offer, TakenFormat }
+import /src/royalty { Scale, Tier }
+import /src/terms { Format, Scenario, Statement, Terms, Territory }
 
 data Login is Json { name: Text, password: Text }
 data Right { publisher: Text, margin_percent: Int, hours: Int }
@@ -67,9 +67,47 @@ fn varied_offer(closes_at: Moment, number: Int) -> Offer {
 }
 
 // The first has the largest advance, and leads until that's earned out. From there each is just
-// ahead of the one before, since its royalties come sooner. That's the slowest kind to compare.
+// ahead of the one before, since its royalties come sooner. So no rival is ever far behind.
 fn close_offer(closes_at: Moment, number: Int) -> Offer {
   largest_offer(closes_at, Money(4_000_000 - number * 1000), 1_000_003, 1000)
+}
+
+// Each statement brings the sales to another percentage, so that each reaches a tier by itself.
+fn largest_format_terms(closes_at: Moment) -> Terms {
+  Terms {
+    ..largest_terms(closes_at),
+    list_price: none,
+    formats: List.filled_by(8, i => Format {
+      name: long_name(i),
+      list_price: 1_000_000,
+      net_percent: 99.99,
+      sales_percent: 12 + i % 2,
+      unsold_value: 10_000_000_000,
+    }),
+    statements: List.filled_by(40, i => Statement {
+      date: days_on(closes_at, 36_525 - 39 + i),
+      sales_percent: if i == 0 { 61 } else { 1 },
+    }),
+  }
+}
+
+fn with_formats(offer: Offer, scale_for: fn(Int) -> Scale) -> Offer {
+  formats =
+    List.filled_by(8, i => TakenFormat { name: long_name(i), basis: :net, royalties: scale_for(i) })
+  Offer { ..offer, royalties: none, formats }
+}
+
+// These scales all follow one curve, and each touches it at eight points of its own. So every offer
+// leads eight times for each format and statement, which is the slowest kind to compare.
+fn weaving_offer(closes_at: Moment, number: Int) -> Offer {
+  with_formats(largest_offer(closes_at, 0, 1, 0), format => {
+    turn = (number * 37 + format * 7) % 50 + 1
+    points: List<Int> = [0] + List.filled_by(8, i => i * 50 + turn) + [401]
+    List.filled_by(10, i => Tier {
+      above: if i == 0 { 0 } else { 7_000_000 + format * 1500 + points[i - 1] + points[i] },
+      percent: Percent.units(1000 + points[i] * 20),
+    })
+  })
 }
 
 // Starts the server, and waits until it says that it's ready.
@@ -104,13 +142,13 @@ fn join(url: Url, name: Str) -> web.Client {
 }
 
 // Returns how many stretches of sales the comparison has.
-fn compare_in_time(agent: web.Client, id: Str) -> Int {
+fn compare_in_time(agent: web.Client, id: Str, limit: Duration) -> Int {
   asked_at = Clock.monotonic()
   comparison = call(agent, "GET", "/auctions/{id}/comparison")
   (taken, leads) = (Clock.monotonic() - asked_at, comparison.at("lead_by_sales").items().count())
   Log.line("compared the offers in {taken}, and found {leads} leads")
   if comparison.at("offers").items().count() != 50 { panic("an offer is lost") }
-  if taken > 2s { panic("the comparison took over two seconds") }
+  if taken > limit { panic("the comparison took over {limit}") }
   leads
 }
 
@@ -124,13 +162,16 @@ fn main() {
   closes_at = Clock.now() + 15s
   topping = Right { publisher: "prior", margin_percent: 1, hours: 1 }
   draft = json.encode(Draft { terms: largest_terms(closes_at), publishers: names, topping })
-  ids = List.filled_by(2, _ => call(agent, "POST", "/auctions", draft).at("id").text())
-  for id in ids {
-    _ = call(agent, "PUT", "/auctions/{id}", draft)
+  format_draft =
+    json.encode(Draft { terms: largest_format_terms(closes_at), publishers: names, topping })
+  drafts = [draft, draft, format_draft]
+  ids = drafts.map(body => call(agent, "POST", "/auctions", body).at("id").text())
+  for at, id in ids {
+    _ = call(agent, "PUT", "/auctions/{id}", drafts[at])
     _ = call(agent, "POST", "/auctions/{id}/open")
   }
 
-  (varied, close) = (ids[0], ids[1])
+  (varied, close, weaving) = (ids[0], ids[1], ids[2])
   _ = tasks.map_index(50, i => {
     _ = call(
       publishers[i],
@@ -143,6 +184,12 @@ fn main() {
       "PUT",
       "/auctions/{close}/offer",
       json.encode(close_offer(closes_at, i)),
+    )
+    _ = call(
+      publishers[i],
+      "PUT",
+      "/auctions/{weaving}/offer",
+      json.encode(weaving_offer(closes_at, i)),
     )
   })
 
@@ -159,18 +206,18 @@ fn main() {
     _ = tasks.sleep(200ms)
   }
 
-  if compare_in_time(agent, varied) < 2 { panic("the lead should change") }
-  if compare_in_time(agent, close) != 2 { panic("the lead should change once") }
+  if compare_in_time(agent, varied, 2s) < 2 { panic("the lead should change") }
+  if compare_in_time(agent, close, 2s) != 2 { panic("the lead should change once") }
+  if compare_in_time(agent, weaving, 5s) < 100_000 { panic("the lead should keep changing") }
 
-  best = json.encode(Offer {
-    ..varied_offer(closes_at, 0),
-    royalties: [Tier { above: 0, percent: 100 }],
-  })
-
-  _ = call(prior, "POST", "/auctions/{varied}/appraisal", best)
-  _ = call(prior, "POST", "/auctions/{varied}/topping", best)
-  if call(agent, "GET", "/auctions/{varied}").at("winner").text() != "prior" {
-    panic("the top failed")
+  whole: Scale = [Tier { above: 0, percent: 100 }]
+  best = Offer { ..varied_offer(closes_at, 0), royalties: whole }
+  for (id, offer) in [(varied, best), (weaving, with_formats(best, _ => whole))] {
+    _ = call(prior, "POST", "/auctions/{id}/appraisal", json.encode(offer))
+    _ = call(prior, "POST", "/auctions/{id}/topping", json.encode(offer))
+    if call(agent, "GET", "/auctions/{id}").at("winner").text() != "prior" {
+      panic("the top failed")
+    }
   }
 
   if exec.stop(server, :term, 10s) is not :exited(0) { panic("the server didn't stop cleanly") }
