@@ -59,17 +59,29 @@ fn Ranked.new(terms: Terms, bid: Bid, projection: Projection) -> Ranked {
   }
 }
 
+fn in_order_received(terms: Terms, bids: [Bid], projections: [Projection]) -> List<Ranked> {
+  proved require are_projected(terms, bids, projections)
+  claim result.size == bids.size and every at, ranked in result {
+    ranked.publisher == bids[at].publisher.name
+      and ranked.offer == bids[at].offer
+      and ranked.appraisal.value.units == formula.value(terms, ranked.offer)
+      and ranked.appraisal.value >= 0
+  }
+
+  List.filled_by(bids.size, at => Ranked(terms, bids[at], projections[at]))
+}
+
 // The best comes first, and a tie keeps the order of the bids.
 fn rank(terms: Terms, bids: [Bid], projections: [Projection]) -> List<Ranked> {
   proved require are_projected(terms, bids, projections)
   claim every i in 1..result.size { result[i - 1].appraisal.value >= result[i].appraisal.value }
   claim keeps_ties(
     result,
-    List.filled_by(bids.size, at => Ranked(terms, bids[at], projections[at])),
+    in_order_received(terms, bids, projections),
     (a, b) => a.appraisal.value > b.appraisal.value,
   )
 
-  var offers = List.filled_by(bids.size, at => Ranked(terms, bids[at], projections[at]))
+  var offers = in_order_received(terms, bids, projections)
   offers.sort_by_int(ranked => -ranked.appraisal.value.units)
   offers
 }

@@ -1,6 +1,7 @@
 // The copies that climb one royalty scale. Those are a format's, or all of them in an auction that
 // has no formats.
 import ./amounts { Copies, Parts, Share, max_copies, parts_per_copy }
+import ./formula
 import ./offer { Offer }
 import ./royalty { Scale }
 import ./terms { Format, Terms }
@@ -13,10 +14,32 @@ pub type Sold = Int where 0 <= it <= max_copies * 10_000
 
 pub data Earner { sales_percent: Share, base: Base, royalties: Scale }
 
+pub spec fn Earner.earned_on(self, sold: Int) -> Int {
+  royalty.earned_by_tier(@royalties, sold * @sales_percent) * @base
+}
+
+pub spec fn are_earners(earners: [Earner], terms: Terms, offer: Offer) -> Bool {
+  every sold: Int {
+    earners.sum(earner => earner.earned_on(sold)) == formula.earned_on(terms, offer, sold)
+  }
+}
+
 // The offer has to fit the terms.
 pub fn earners_of(terms: Terms, offer: Offer) -> List<Earner> {
+  claim are_earners(result, terms, offer)
+
   if terms.formats is some(formats) {
-    return formats.filter_map(format => for_format(format, offer))
+    var earners = List<Earner>()
+    for at, format in formats {
+      invariant every sold: Int {
+        earners.sum(earner => earner.earned_on(sold))
+          == formats[..at].sum(each => formula.format_earned(each, offer, sold))
+      }
+
+      if for_format(format, offer) is some(earner) { earners.push(earner) }
+    }
+
+    return earners
   }
 
   list_price = terms.list_price else panic("terms have a list price or formats")
@@ -26,6 +49,13 @@ pub fn earners_of(terms: Terms, offer: Offer) -> List<Earner> {
 
 // Returns none if the offer leaves this format out.
 pub fn for_format(format: Format, offer: Offer) -> Earner? {
+  claim (result is none) == (formula.taken(offer, format) is none)
+  claim if result is some(earner) {
+    every sold: Int {
+      earner.earned_on(sold) == formula.format_earned(format, offer, sold)
+    }
+  }
+
   taken = try offer.taken(format)
   hundredths = match taken.basis {
     :list => 10_000
@@ -41,6 +71,8 @@ pub fn for_format(format: Format, offer: Offer) -> Earner? {
 
 // In grains.
 pub fn Earner.earned(self, sold: Sold) -> i128 {
+  claim result == @earned_on(sold)
+
   i128(royalty.rates_earned(@royalties, Parts(sold * @sales_percent))) * @base
 }
 

@@ -75,6 +75,10 @@ pub spec fn due(terms: Terms, offer: Offer, copies: Int, done: Int) -> Int {
   require 0 <= done <= terms.statements.size
 
   sales_percent = terms.statements[..done].sum(statement => statement.sales_percent)
+  beyond_advance(terms, offer, copies, sales_percent)
+}
+
+pub spec fn beyond_advance(terms: Terms, offer: Offer, copies: Int, sales_percent: Int) -> Int {
   max(earned(terms, offer, copies, sales_percent) - offer.advance.units * cent, 0)
 }
 
@@ -149,6 +153,47 @@ pub proof fn never_worth_more_than_is_paid(terms: Terms, offer: Offer, copies: I
   royalties_are_within_due(terms, offer, copies, terms.statements.size)
 }
 
+pub proof fn earnings_rise_with_time(
+  terms: Terms,
+  offer: Offer,
+  copies: Int,
+  sooner: Int,
+  later: Int,
+) {
+  require copies >= 0, 0 <= sooner <= later
+  claim earned(terms, offer, copies, 0) == 0
+  claim earned(terms, offer, copies, sooner) <= earned(terms, offer, copies, later)
+
+  spec market = copies * market_percent(terms, offer)
+  earnings_start_at_nothing(terms, offer)
+  earnings_never_fall(terms, offer, market * sooner, market * later)
+}
+
+// What the next copy adds to what's due, once this share of the sales has been made.
+pub spec fn due_gain(terms: Terms, offer: Offer, copies: Int, sales_percent: Int) -> Int {
+  beyond_advance(terms, offer, copies + 1, sales_percent)
+    - beyond_advance(terms, offer, copies, sales_percent)
+}
+
+pub proof fn due_gain_never_falls(
+  terms: Terms,
+  offer: Offer,
+  sales_percent: Int,
+  sooner: Int,
+  later: Int,
+) {
+  require sales_percent >= 0, 0 <= sooner <= later
+  claim due_gain(terms, offer, sooner, sales_percent)
+    <= due_gain(terms, offer, later, sales_percent)
+  decreases later
+
+  if sooner < later {
+    due_gain_never_falls(terms, offer, sales_percent, sooner, later - 1)
+    spec step = market_percent(terms, offer) * sales_percent
+    earnings_bend_up(terms, offer, (later - 1) * step, later * step, step)
+  }
+}
+
 // What the next copy adds to the value.
 pub spec fn gain_at(terms: Terms, offer: Offer, copies: Int) -> Int {
   value_at(terms, offer, copies + 1) - value_at(terms, offer, copies)
@@ -164,6 +209,14 @@ pub proof fn gain_never_falls(terms: Terms, offer: Offer, sooner: Int, later: In
     gain_never_falls(terms, offer, sooner, later - 1)
     royalties_bend_up(terms, offer, later - 1, terms.statements.size)
   }
+}
+
+pub proof fn income_is_never_negative(terms: Terms, offer: Offer, copies: Int) {
+  require copies >= 0
+  claim income_at(terms, offer, copies) >= 0
+
+  installments_are_within_advance(terms, offer)
+  royalties_are_within_due(terms, offer, copies, terms.statements.size)
 }
 
 pub proof fn value_is_never_negative(terms: Terms, offer: Offer) {

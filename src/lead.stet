@@ -3,6 +3,7 @@
 // The offers play a knockout. Each duel holds until its two offers cross or one's value bends, and
 // only the duels that have run out, or have a new entrant, are played again. So a change of lead
 // costs a few duels, however many offers are close behind.
+part proofs/lead
 
 import big { Integer }
 import ./amounts { Copies, max_copies }
@@ -59,6 +60,7 @@ pub fn stretches(offers: [Projection], most: Copies) -> List<Stretch> {
       from == 0
     }
 
+    invariant is_for(knockout, offers)
     decreases most + 1 - from
 
     (leader, last) = knockout.play(offers, from)
@@ -87,6 +89,9 @@ fn Duel.settles(self, one: Size, other: Size, copies: Copies) -> Bool {
 type Knockout { tracks: List<Track>, duels: List<Duel> }
 
 fn Knockout.new(offers: [Projection]) -> Knockout {
+  require not offers.is_empty()
+  claim is_for(result, offers)
+
   unplayed = Duel { winner: 0, loser: 0, from: 1, through: 0 }
   Knockout {
     tracks: offers.map(offer => Track(offer)),
@@ -96,9 +101,20 @@ fn Knockout.new(offers: [Projection]) -> Knockout {
 
 // Returns the offer that leads at `from`, and sales through which it surely goes on leading.
 fn Knockout.play(edit self, offers: [Projection], from: Copies) -> (Size, Copies) {
+  proved require is_for(self, offers)
+  claim is_for(self, offers)
+  claim from <= result.1 and every copies in from..=result.1 { leads(offers, result.0, copies) }
+
   // Entrants pair off from the front, and each winner joins the back.
   var entrants = List.filled_by(offers.size, at => at), through = max_copies
   for at in 0..@duels.size {
+    invariant is_for(self, offers) and from <= through and entrants.size == offers.size + at
+    invariant every place, entrant in entrants {
+      0 <= entrant < offers.size and (place >= offers.size or entrant == place)
+    }
+
+    invariant every copies in from..=through { are_beaten(offers, entrants, 2 * at, copies) }
+
     (one, other) = (entrants[2 * at], entrants[2 * at + 1])
     if not @duels[at].settles(one, other, from) {
       @duels[at] = duel(edit @tracks, offers, one, other, from)
@@ -108,10 +124,18 @@ fn Knockout.play(edit self, offers: [Projection], from: Copies) -> (Size, Copies
     through = min(through, @duels[at].through)
   }
 
+  prove every copies in from..=through { leads(offers, entrants[entrants.size - 1], copies) } by {
+    last_entrant_leads(offers, entrants, copies)
+  }
+
   (entrants[entrants.size - 1], through)
 }
 
 fn duel(edit tracks: [Track], offers: [Projection], one: Size, other: Size, from: Copies) -> Duel {
+  proved require follow(tracks, offers) and one < offers.size and other < offers.size
+  claim follow(tracks, offers)
+  claim result.settles(one, other, from) and holds(result, offers)
+
   straight = min(tracks[one].move_to(offers[one], from), tracks[other].move_to(offers[other], from))
   (slower, faster) = if tracks[one].gain.compare(tracks[other].gain) <= 0 {
     (one, other)
@@ -136,6 +160,13 @@ fn duel(edit tracks: [Track], offers: [Projection], one: Size, other: Size, from
 // The last sales, up to `most`, at which a head start that loses this much with each copy isn't yet
 // negative. It's -1 if there are none.
 fn last_ahead(head_start: Integer, loss: Integer, most: Copies) -> Int {
+  proved require loss.value() >= 0
+  claim -1 <= result <= most
+  claim every copies in 0..=most {
+    (copies <= result) == (loss.value() * copies <= head_start.value())
+  }
+
+  prove every copies in 0..=most { 0 <= loss.value() * copies <= loss.value() * most }
   if head_start.sign() < 0 { return -1 }
   if head_start.compare(loss.mul_int(most)) >= 0 { return most }
   discount.divide(head_start, loss).to_int() else panic("it's under `most`")

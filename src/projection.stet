@@ -6,10 +6,10 @@ import big { Integer }
 import time { Date }
 import ./amounts { Amount, Copies, Money, Share, max_copies, parts_per_copy }
 import ./discount { Discounts }
-import ./earner { Earner, Sold, earners_of }
+import ./earner { Earner, Sold, are_earners, earners_of }
 import ./formula
 import ./offer { Offer }
-import ./terms { Statements, Terms, days_after }
+import ./terms { Statements, Terms, Territory, days_after }
 import ./worths
 
 // A part of a copy, at a hundredth of a percent, earns one grain for each ten-thousandth of a cent
@@ -31,6 +31,7 @@ pub type Projection {
   pub readonly offer: ProofOnly<Offer>,
 }
   claim @advance == @offer.advance and @statements == @terms.statements
+  claim are_earners(@earners, @terms, @offer)
   claim @market_percent == formula.market_percent(@terms, @offer)
   claim @unsold_grains == formula.unsold(@terms, @offer)
   claim @full_worth.value() == formula.full_worth(@terms)
@@ -74,10 +75,16 @@ fn unsold_grains_of(terms: Terms, offer: Offer, market_percent: Share) -> i128 {
   proved require market_percent == formula.market_percent(terms, offer)
   claim result == formula.unsold(terms, offer)
 
+  proof unsold_adds_up(terms, offer, terms.territories)
   unsold = terms.territories.filter(territory => not offer.territories.has(territory.name))
   var total = grains(unsold.sum(territory => territory.unsold_value))
   if terms.formats is some(formats) {
     left_out = formats.filter(format => offer.taken(format) is none)
+    prove every format in formats {
+      (offer.taken(format) is none) == (formula.taken(offer, format) is none)
+    }
+
+    prove left_out.sum(format => format.unsold_value).units == formula.left_out_cents(terms, offer)
     total += grains(left_out.sum(format => format.unsold_value)) / 100 * market_percent
   }
 
@@ -111,6 +118,8 @@ pub fn Projection.earned(self, copies: Copies, sales_percent: Share) -> i128 {
 
 // The grains that have been earned beyond the whole advance by then.
 pub fn Projection.due(self, copies: Copies, sales_percent: Share) -> i128 {
+  claim result == formula.beyond_advance(@terms, @offer, copies, sales_percent)
+
   max(@earned(copies, sales_percent) - grains(@advance), 0)
 }
 
@@ -141,6 +150,8 @@ pub fn Projection.payments(self, copies: Copies) -> List<i128> {
 
   claim @value_with(result) == formula.value_at(@terms, @offer, copies)
 
+  // Nothing is due before the first statement, since nothing has been sold.
+  proof formula.earnings_rise_with_time(@terms, @offer, copies, 0, 0)
   var payments = List<i128>(), paid: i128 = 0, sales_percent = 0
   for at, statement in @statements {
     invariant payments.size == at and every payment in payments { payment >= 0 }
@@ -150,6 +161,13 @@ pub fn Projection.payments(self, copies: Copies) -> List<i128> {
       payments[..done].sum() == @earned_beyond_advance(copies, done)
     }
 
+    proof formula.earnings_rise_with_time(
+      @terms,
+      @offer,
+      copies,
+      sales_percent,
+      sales_percent + statement.sales_percent,
+    )
     sales_percent += statement.sales_percent
     due = @due(copies, sales_percent)
     payments.push(due - paid)

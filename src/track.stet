@@ -1,7 +1,10 @@
 // Follows one offer's value as sales grow. It's a straight line until a statement reaches a new
 // tier, or earns out. Only that statement's part of the line then has to be worked out again.
+part proofs/track
+
 import big { Integer }
 import ./amounts { Copies, Share, max_copies }
+import ./formula
 import ./projection { Projection }
 
 // Over these sales, what's due by a statement is `base + gain * copies` grains.
@@ -14,6 +17,8 @@ const no_segment = Segment { from: 1, through: 0, base: 0, gain: 0 }
 // The segment that starts at `from`. What's due only ever bends up, so once it has left a
 // line it stays above it, and halving finds the place.
 fn Segment.new(offer: Projection, sales_percent: Share, from: Copies) -> Segment {
+  claim result.covers(from) and fits(result, offer, sales_percent)
+
   due = offer.due(from, sales_percent)
   if from == max_copies { return Segment { from, through: from, base: due, gain: 0 } }
   gain = offer.due(from + 1, sales_percent) - due
@@ -22,10 +27,16 @@ fn Segment.new(offer: Projection, sales_percent: Share, from: Copies) -> Segment
   // It usually lasts until the next tier, so that's tried first. Earning out can end it sooner.
   var low = from + 1, high = offer.tiers_end(from, sales_percent) + 1, tried = high - 1
   while high - low > 1 {
+    invariant from < low <= max_copies
+      and high <= max_copies + 1
+      and (high - low <= 1 or low < tried < high)
+    invariant due_at(offer, low, sales_percent) == base + gain * low
+
     if offer.due(tried, sales_percent) == base + gain * tried { low = tried } else { high = tried }
     tried = (low + high) / 2
   }
 
+  proof is_straight_between(offer, sales_percent, from, low, base, gain)
   Segment { from, through: low, base, gain }
 }
 
@@ -34,24 +45,54 @@ fn Segment.new(offer: Projection, sales_percent: Share, from: Copies) -> Segment
 data Part { sales_percent: Share, weight: Integer, segment: Segment }
 
 // The value is `base + gain * copies`, wherever all of the segments cover the sales.
-pub type Track { pub readonly base: Integer, pub readonly gain: Integer, parts: List<Part> }
+pub type Track {
+  pub readonly base: Integer,
+  pub readonly gain: Integer,
+  parts: List<Part>,
+  pub readonly offer: ProofOnly<Projection>,
+}
+  claim @parts.size == @offer.statements.size
+    and every at, part in @parts { is_part(part, @offer, at) }
+  claim @base.value() == @offer.fixed_value.value() + weighed_bases(@parts)
+  claim @gain.value() == weighed_gains(@parts)
 
 pub fn Track.new(offer: Projection) -> Track {
+  claim result.offer == offer
+
   var parts = List<Part>(), sales_percent = 0
   for at, statement in offer.statements {
+    invariant sales_percent == offer.statements[..at].sum(each => each.sales_percent)
+    invariant parts.size == at and every i, part in parts { is_part(part, offer, i) }
+    invariant weighed_bases(parts) == 0 and weighed_gains(parts) == 0
+
     sales_percent += statement.sales_percent
     worth = offer.worths[at]
     weight = if offer.worths.get(at + 1) is some(next) { worth.sub(next) } else { worth }
     parts.push(Part { sales_percent, weight, segment: no_segment })
   }
 
-  Track { base: offer.fixed_value, gain: Integer.from_int(0), parts }
+  Track { base: offer.fixed_value, gain: Integer.from_int(0), parts, offer: proof_only(offer) }
 }
 
 // Moves to the line that the offer's value is on at these sales, and returns how far that holds.
 pub fn Track.move_to(edit self, offer: Projection, copies: Copies) -> Copies {
+  proved require @offer == offer
+  claim @offer == offer and result >= copies
+  claim every sales in copies..=result {
+    @base.value() + @gain.value() * sales == formula.value_at(offer.terms, offer.offer, sales)
+  }
+
   var through = max_copies
-  for edit part in @parts {
+  for at in 0..@parts.size {
+    invariant @parts.size == offer.statements.size
+      and every i, each in @parts { is_part(each, offer, i) }
+    invariant @base.value() == offer.fixed_value.value() + weighed_bases(@parts)
+    invariant @gain.value() == weighed_gains(@parts)
+    invariant copies <= through and every i in 0..at {
+      @parts[i].segment.from <= copies and through <= @parts[i].segment.through
+    }
+
+    edit part = @parts[at]
     if not part.segment.covers(copies) {
       segment = Segment(offer, part.sales_percent, copies)
       @base = @base.add(part.weight.mul(Integer.from_i128(segment.base - part.segment.base)))
@@ -60,6 +101,12 @@ pub fn Track.move_to(edit self, offer: Projection, copies: Copies) -> Copies {
     }
 
     through = min(through, part.segment.through)
+  }
+
+  prove every sales in copies..=through {
+    @base.value() + @gain.value() * sales == formula.value_at(offer.terms, offer.offer, sales)
+  } by {
+    parts_add_up(@parts, offer, sales, @parts.size)
   }
 
   through

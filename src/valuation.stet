@@ -148,6 +148,7 @@ fn outcome_in(terms: Terms, offer: Offer, projection: Projection, scenario: Scen
     0,
   )
 
+  proof formula.income_is_never_negative(terms, offer, scenario.copies)
   per_cent = projection.full_worth.mul_int(grains_per_cent)
   value = projection.discounted_value(scenario.copies)
   unsold = projection.full_worth.mul(Integer.from_i128(projection.unsold_grains))

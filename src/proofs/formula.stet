@@ -29,9 +29,111 @@ proof fn is_undiscounted(terms: Terms, date: Date) {
   )
 }
 
+proof fn earnings_start_at_nothing(terms: Terms, offer: Offer) {
+  claim earned_on(terms, offer, 0) == 0
+
+  if offer.royalties is some(royalties) { royalty.each_copy_earns_one_rate(royalties, 0, 0) }
+  if terms.formats is some(formats) {
+    prove every format in formats { format_earned(format, offer, 0) == 0 } by {
+      if taken(offer, format) is some(deal) {
+        royalty.each_copy_earns_one_rate(deal.royalties, 0, 0)
+      }
+    }
+  }
+}
+
+proof fn earnings_never_fall(terms: Terms, offer: Offer, fewer: Int, more: Int) {
+  require 0 <= fewer <= more
+  claim earned_on(terms, offer, fewer) <= earned_on(terms, offer, more)
+
+  if terms.formats is some(formats) {
+    prove every format in formats {
+      format_earned(format, offer, fewer) <= format_earned(format, offer, more)
+    } by {
+      format_never_falls(format, offer, fewer, more)
+    }
+
+    sum_le(
+      formats,
+      format => format_earned(format, offer, fewer),
+      format => format_earned(format, offer, more),
+    )
+  } else if offer.royalties is some(royalties) {
+    royalty.more_sales_never_earn_less(royalties, fewer * 100, more * 100)
+  }
+}
+
+proof fn format_never_falls(format: Format, offer: Offer, fewer: Int, more: Int) {
+  require 0 <= fewer <= more
+  claim format_earned(format, offer, fewer) <= format_earned(format, offer, more)
+
+  if taken(offer, format) is some(deal) {
+    royalty.more_sales_never_earn_less(
+      deal.royalties,
+      fewer * format.sales_percent,
+      more * format.sales_percent,
+    )
+  }
+}
+
+proof fn earnings_bend_up(terms: Terms, offer: Offer, sooner: Int, later: Int, more: Int) {
+  require 0 <= sooner <= later, more >= 0
+  claim earned_on(terms, offer, sooner + more) - earned_on(terms, offer, sooner)
+    <= earned_on(terms, offer, later + more) - earned_on(terms, offer, later)
+
+  if terms.formats is some(formats) {
+    formats_bend_up(formats, offer, sooner, later, more)
+  } else if terms.list_price is some(price) and offer.royalties is some(royalties) {
+    scale_bends_up(royalties, 100, price.units * 10_000, sooner, later, more)
+  }
+}
+
+proof fn formats_bend_up(formats: [Format], offer: Offer, sooner: Int, later: Int, more: Int) {
+  require 0 <= sooner <= later, more >= 0
+  claim formats.sum(format => format_earned(format, offer, sooner + more))
+      - formats.sum(format => format_earned(format, offer, sooner))
+    <= formats.sum(format => format_earned(format, offer, later + more))
+      - formats.sum(format => format_earned(format, offer, later))
+
+  if formats.last() is some(last) {
+    formats_bend_up(formats[..formats.size - 1], offer, sooner, later, more)
+    if taken(offer, last) is some(deal) {
+      scale_bends_up(
+        deal.royalties,
+        last.sales_percent,
+        price_on(deal.basis, last),
+        sooner,
+        later,
+        more,
+      )
+    }
+  }
+}
+
+proof fn scale_bends_up(
+  tiers: royalty.Scale,
+  share: Int,
+  price: Int,
+  sooner: Int,
+  later: Int,
+  more: Int,
+) {
+  require share >= 0, price >= 0, 0 <= sooner <= later, more >= 0
+  claim royalty.earned_by_tier(tiers, (sooner + more) * share) * price
+      - royalty.earned_by_tier(tiers, sooner * share) * price
+    <= royalty.earned_by_tier(tiers, (later + more) * share) * price
+      - royalty.earned_by_tier(tiers, later * share) * price
+
+  royalty.later_sales_never_earn_less(tiers, sooner * share, later * share, more * share)
+}
+
 proof fn due_rises_with_time(terms: Terms, offer: Offer, copies: Int, done: Int) {
   require copies >= 0, 0 < done <= terms.statements.size
   claim due(terms, offer, copies, done - 1) <= due(terms, offer, copies, done)
+
+  spec sooner = terms.statements[..done - 1].sum(statement => statement.sales_percent)
+  spec later = terms.statements[..done].sum(statement => statement.sales_percent)
+  earnings_rise_with_time(terms, offer, copies, sooner, later)
 }
 
 proof fn royalties_are_within_due(terms: Terms, offer: Offer, copies: Int, done: Int) {
@@ -41,7 +143,9 @@ proof fn royalties_are_within_due(terms: Terms, offer: Offer, copies: Int, done:
   claim 0 <= royalties(terms, offer, copies, done) <= in_full
   claim if terms.discount_percent == 0 { royalties(terms, offer, copies, done) == in_full }
 
-  if done > 0 {
+  if done == 0 {
+    earnings_start_at_nothing(terms, offer)
+  } else {
     royalties_are_within_due(terms, offer, copies, done - 1)
     due_rises_with_time(terms, offer, copies, done)
     is_undiscounted(terms, terms.statements[done - 1].date)
@@ -60,6 +164,9 @@ spec fn due_bend(terms: Terms, offer: Offer, copies: Int, done: Int) -> Int {
 proof fn due_bends_up(terms: Terms, offer: Offer, copies: Int, done: Int) {
   require copies >= 0, 0 <= done <= terms.statements.size
   claim due_bend(terms, offer, copies, done) >= 0
+
+  spec percent = terms.statements[..done].sum(statement => statement.sales_percent)
+  due_gain_never_falls(terms, offer, percent, copies, copies + 1)
 }
 
 proof fn later_statement_is_worth_no_more(terms: Terms, at: Int) {

@@ -15,3 +15,26 @@ proof fn Projection.payments_are_royalties(self, copies: Int, payments: [i128], 
     @owes_what_is_due(copies, done)
   }
 }
+
+proof fn unsold_adds_up(terms: Terms, offer: Offer, territories: [Territory]) {
+  spec per_percent = formula.left_out_cents(terms, offer) * (formula.cent / 100)
+  claim territories.sum(territory => if offer.territories.has(territory.name) {
+    territory.sales_percent * formula.left_out_cents(terms, offer) * (formula.cent / 100)
+  } else {
+    territory.unsold_value.units * formula.cent
+  })
+    == territories.sum(territory => if offer.territories.has(territory.name) {
+      territory.sales_percent
+    } else {
+      0
+    }) * per_percent
+      + territories.sum(territory => if offer.territories.has(territory.name) {
+        0
+      } else {
+        territory.unsold_value.units
+      }) * formula.cent
+
+  if territories.size > 0 {
+    unsold_adds_up(terms, offer, territories[..territories.size - 1])
+  }
+}
