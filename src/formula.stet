@@ -7,7 +7,7 @@ import time { Date }
 import ./discount
 import ./offer { Basis, Offer, TakenFormat }
 import ./royalty
-import ./terms { Format, Terms }
+import ./terms { Format, Formats, Terms, Territory }
 
 pub const cent = 100_000_000_000_000  // in grains
 
@@ -151,6 +151,87 @@ pub proof fn never_worth_more_than_is_paid(terms: Terms, offer: Offer, copies: I
 
   installments_are_within_advance(terms, offer)
   royalties_are_within_due(terms, offer, copies, terms.statements.size)
+}
+
+// No format is counted twice or lost, in any territory. Say that each copy is worth `price` cents
+// to the author, whether it earns royalties or is valued as unsold. Then the whole comes to just
+// that for each copy, whichever formats and territories the offer takes.
+pub proof fn each_sale_counts_once(
+  terms: Terms,
+  offer: Offer,
+  formats: Formats,
+  copies: Int,
+  price: Int,
+) {
+  require terms.formats == formats, copies >= 0
+  require every format in formats { is_worth_price(format, offer, copies, price) }
+  require every territory in terms.territories {
+    territory.unsold_value.units * 100 == copies * price * territory.sales_percent
+  }
+
+  claim earned(terms, offer, copies, 100) + unsold(terms, offer) == copies * price * cent
+
+  formats_count_once(formats, offer, copies, price, market_percent(terms, offer))
+  territories_count_once(terms.territories, offer, copies * price, left_out_cents(terms, offer))
+}
+
+pub spec fn is_worth_price(format: Format, offer: Offer, copies: Int, price: Int) -> Bool {
+  deal = taken(offer, format)
+    else return format.unsold_value.units * 100 == copies * price * format.sales_percent
+  format.list_price.units == price
+    and deal.basis is :list
+    and deal.royalties.size == 1
+    and deal.royalties[0].percent == 100
+}
+
+// Once a format has sold `before` whole copies, its next earns the rate that its own scale has
+// there. What the other formats sell, and on what terms, doesn't come into it.
+pub proof fn format_climbs_alone(
+  format: Format,
+  offer: Offer,
+  deal: TakenFormat,
+  before: Int,
+  fewer: Int,
+  more: Int,
+) {
+  require taken(offer, format) == deal, before >= 0
+  require before * 1_000_000
+    <= fewer * format.sales_percent
+    <= more * format.sales_percent
+    <= (before + 1) * 1_000_000
+  claim format_earned(format, offer, more) - format_earned(format, offer, fewer)
+    == (more - fewer) * format.sales_percent * royalty.rate_after(deal.royalties, before)
+      * price_on(deal.basis, format)
+
+  royalty.each_copy_earns_one_rate(
+    deal.royalties,
+    before,
+    fewer * format.sales_percent - before * 1_000_000,
+  )
+  royalty.each_copy_earns_one_rate(
+    deal.royalties,
+    before,
+    more * format.sales_percent - before * 1_000_000,
+  )
+}
+
+// The statements pay nothing until all of the formats together have earned more than the advance.
+pub proof fn formats_earn_out_together(
+  terms: Terms,
+  offer: Offer,
+  formats: Formats,
+  copies: Int,
+  done: Int,
+) {
+  require terms.formats == formats, copies >= 0, 0 <= done <= terms.statements.size
+
+  spec sales_percent = terms.statements[..done].sum(statement => statement.sales_percent)
+  spec sold = copies * market_percent(terms, offer) * sales_percent
+  claim if formats.sum(format => format_earned(format, offer, sold)) <= offer.advance.units * cent {
+    royalties(terms, offer, copies, done) == 0
+  }
+
+  royalties_are_within_due(terms, offer, copies, done)
 }
 
 pub proof fn earnings_rise_with_time(

@@ -29,6 +29,55 @@ proof fn is_undiscounted(terms: Terms, date: Date) {
   )
 }
 
+proof fn formats_count_once(formats: [Format], offer: Offer, copies: Int, price: Int, market: Int) {
+  require copies >= 0,
+    market >= 0,
+    every format in formats { is_worth_price(format, offer, copies, price) }
+
+  spec left_out =
+    formats.sum(format => if taken(offer, format) is none { format.unsold_value.units } else { 0 })
+  claim formats.sum(format => format_earned(format, offer, copies * market * 100))
+      + market * left_out * (cent / 100)
+    == copies * price * market * formats.sum(format => format.sales_percent) * (cent / 10_000)
+
+  if formats.last() is some(last) {
+    formats_count_once(formats[..formats.size - 1], offer, copies, price, market)
+    if taken(offer, last) is some(deal) {
+      whole_price_is_earned(deal.royalties, copies * market * 100 * last.sales_percent)
+    }
+  }
+}
+
+proof fn whole_price_is_earned(tiers: royalty.Scale, sold: Int) {
+  require sold >= 0, tiers.size == 1, tiers[0].percent == 100
+  claim royalty.earned_by_tier(tiers, sold) == sold * 10_000
+}
+
+proof fn territories_count_once(territories: [Territory], offer: Offer, whole: Int, left_out: Int) {
+  require every territory in territories {
+    territory.unsold_value.units * 100 == whole * territory.sales_percent
+  }
+
+  spec market = territories.sum(territory => if offer.territories.has(territory.name) {
+    territory.sales_percent
+  } else {
+    0
+  })
+
+  claim territories.sum(territory => if offer.territories.has(territory.name) {
+    territory.sales_percent * left_out * (cent / 100)
+  } else {
+    territory.unsold_value.units * cent
+  })
+    == (
+      market * left_out + whole * (territories.sum(territory => territory.sales_percent) - market)
+    ) * (cent / 100)
+
+  if territories.size > 0 {
+    territories_count_once(territories[..territories.size - 1], offer, whole, left_out)
+  }
+}
+
 proof fn earnings_start_at_nothing(terms: Terms, offer: Offer) {
   claim earned_on(terms, offer, 0) == 0
 
