@@ -9,7 +9,7 @@ An agent drafts the terms and opens the auction, which freezes them. Invited pub
 
 Set `HOST`, `PORT` or `DATA` to change those, and `HOSTS` to the server's public names.
 
-This build upgrades the data of one from before values became exact, which can't read it afterwards. So take a backup first, and set `AGENTS`.
+Take a backup before upgrading, since a build from before formats can't read data that has them. A build from before values became exact can't read the upgraded data at all, and coming from one you also need to set `AGENTS`.
 
 ## Approving agents
 Only an approved account may create, replace or open a draft. `AGENTS` lists them by name, as in `AGENTS="Ann Lee, bo"`. Spaces around a name are ignored, and so is case, as at login. A name with a comma can't be listed, so such an agent needs another account. An empty list approves nobody.
@@ -26,7 +26,7 @@ Approval is needed for nothing else. An agent who's taken off the list can still
 An account that isn't approved can still make the server store:
 - The account itself, and up to 20 sessions. One address may open 600 accounts at once, and 600 more each hour. There's no limit on the total.
 - One sealed offer in each auction that it's invited to, and one answer in each where it may top.
-- For a day, the reply to each of its writes that succeeds and has an `idempotency-key`, up to 100,000 of them. The reply to the largest offer is 30 KB. Once memory is 70% full, an account that has 1,000 keys gets no more.
+- For a day, the reply to each of its writes that succeeds and has an `idempotency-key`, up to 100,000 of them. The reply to the largest offer is 75 KB, and to the largest top 150 KB. Once memory is 70% full, an account that has 1,000 keys gets no more.
 - The drafts and auctions that it made while it was approved, or before approval was needed. Only that account can delete its drafts.
 
 ## A whole auction
@@ -69,12 +69,52 @@ as $prior POST $auction/topping "$(offer 45000 '["US", "UK"]' 15)" | jq .answer
 as $agent GET $auction | jq .winner
 ```
 
+## An auction with formats
+Terms may have 1 to 8 `formats` in place of `list_price`. An offer then lists the `formats` that it takes, in place of `royalties`. This goes on from the example above, and values an offer for the US that leaves audio to the author.
+
+```sh
+auction=/auctions/$(as $agent POST /auctions '{
+  "terms": {
+    "title": "Tides", "closes_at": "'$(date -u -d '+10 seconds' +%FT%TZ)'",
+    "currency": "USD", "discount_percent": 0,
+    "formats": [
+      {"name": "hardcover", "list_price": 28, "net_percent": 50, "sales_percent": 40, "unsold_value": 10000},
+      {"name": "paperback", "list_price": 18, "net_percent": 50, "sales_percent": 30, "unsold_value": 5000},
+      {"name": "ebook", "list_price": 12, "net_percent": 70, "sales_percent": 20, "unsold_value": 4000},
+      {"name": "audio", "list_price": 25, "net_percent": 40, "sales_percent": 10, "unsold_value": 12000}],
+    "territories": [{"name": "US", "sales_percent": 75, "unsold_value": 20000},
+                    {"name": "UK", "sales_percent": 25, "unsold_value": 8000}],
+    "statements": [{"date": "'$(day 365)'", "sales_percent": 60},
+                   {"date": "'$(day 730)'", "sales_percent": 40}],
+    "scenarios": [{"name": "quiet", "copies": 10000, "chance_percent": 70},
+                  {"name": "hit", "copies": 100000, "chance_percent": 30}]
+  },
+  "publishers": ["ash", "birch"]
+}' | jq -r .id)
+as $agent POST $auction/open | jq .stage
+
+as $birch PUT $auction/offer '{
+  "advance": 40000, "installments": [{"date": "'$(day 0)'", "amount": 40000}],
+  "territories": ["US"],
+  "formats": [
+    {"name": "hardcover", "basis": "list", "royalties": [
+      {"above": 0, "percent": 10}, {"above": 5000, "percent": 12.5}, {"above": 10000, "percent": 15}]},
+    {"name": "paperback", "basis": "list", "royalties": [{"above": 0, "percent": 7.5}]},
+    {"name": "ebook", "basis": "net", "royalties": [{"above": 0, "percent": 25}]}]
+}' | jq -c '.appraisal | .value, .unsold_value, .scenarios[1].formats[]'
+```
+
+It's worth 98,212.50. Of that, 17,000 is unsold: 8,000 for the UK, and 75% of 12,000 for audio. In the hit, the three formats earn 115,500, 30,375 and 31,500.
+
+A format that isn't the auction's gets 400 `unknown_format`, and `royalties` in an auction with formats gets 400 `formats_required`.
+
 ## How an offer is valued
 - A scenario's `copies` are the book's sales everywhere. The publisher sells the share of them that's in its territories, spread over the royalty `statements`.
 - Each copy earns its own tier's `percent` of the list price. A tier `above` 20,000 starts with copy 20,001.
-- Royalties first pay off the whole advance. Each statement then pays the author what's new beyond it.
+- With formats, each has its `sales_percent` of those copies, which climb its own scale alone. On the `list` basis a rate is of the format's list price, and on `net` it's of `net_percent` of that price. A format that's left out earns nothing.
+- Royalties, of all the formats together, first pay off the whole advance. Each statement then pays the author what's new beyond it.
 - Installments and royalties are discounted to the closing day, at `discount_percent` a year.
-- The `unsold_value` of each territory that the offer leaves out is added.
+- The `unsold_value` of each territory that the offer leaves out is added. So is that of each format that it leaves out, times the share of sales in its territories.
 - The offer's `value` is the average of that over the scenarios, weighted by `chance_percent`.
 
 ## Routes
@@ -105,11 +145,12 @@ These are proved of every change that the server can save, and are also checked 
 - A result never changes.
 
 These are proved of the valuation, for all terms and offers:
-- An offer's value is exactly what "How an offer is valued" says, with every installment, statement, unsold territory and chance. It's rounded down to a cent once. The same goes for each figure in an appraisal. src/formula.stet is that section as a formula.
+- An offer's value is exactly what "How an offer is valued" says, with every installment, statement, format, unsold territory and chance. It's rounded down to a cent once. The same goes for each figure in an appraisal, which lists just the formats that are taken, in the order of the terms. src/formula.stet is that section as a formula.
 - Discounting loses nothing: what a payment is worth at closing, with its interest, comes back to exactly that payment. The exception is an auction that opened before values became exact, whose discount factors are cut to nine places.
-- Each further copy earns exactly its own tier's rate, and changes nothing that earlier copies earned.
-- By each statement, the author has been paid just what's been earned beyond the whole advance, and no payment is negative.
-- At any sales, an offer is worth no more than its unsold territories plus the greater of its advance and its royalties. At a discount of 0% it's worth just that.
+- Each further copy earns exactly its own tier's rate, and changes nothing that earlier copies earned. A format's tier depends only on its own sales.
+- Each format in each territory counts once, as royalties or as unsold. So if every copy were worth the same either way, an offer's royalties and unsold values would add up to just that for each copy, whatever it took.
+- By each statement, the author has been paid just what all the formats together have earned beyond the whole advance, and no payment is negative.
+- At any sales, an offer is worth no more than its unsold territories and formats plus the greater of its advance and its royalties. At a discount of 0% it's worth just that.
 - A later day's discount never makes money worth more.
 - Each copy adds at least as much value as the one before it.
 
@@ -135,13 +176,14 @@ The proofs stop at those functions, and are about calls that return. They take t
 - That a later offer has a later stamp. It's proved that saving an offer stamps it with a new id from the store, whose order is tested across a restart with the clock set back.
 - That the formula means what the spec does. Values are compared with hand-worked cases, to the cent with an exact model at every size that the limits allow, and to about a cent with one that sells a copy at a time. The exact model works out its own discounts, and a nine-place one is compared with the true fraction.
 - That an auction which opened before values became exact keeps its figures, and that an old draft gets exact ones. The tests start on data that the older build wrote.
+- That what was saved before formats gives the same replies, on data that the build before them wrote.
 - Who is approved, given `AGENTS`, `HOST` and `HOSTS`, and that an agent who loses approval keeps their drafts and auctions.
 - That every new account can be invited by its name.
 - That good requests are accepted, and deadlines are acted on.
-- That what's acknowledged survives crashes and disk faults, and that the largest auction works on the built server, with its comparison in two seconds at most.
+- That what's acknowledged survives crashes and disk faults, and that the largest auction works on the built server, with its comparison in two seconds at most, or five with formats. That one changes its leader over 100,000 times.
 
 ## What's checked at run time
 - An agent's limit of 10,000 auctions, at each change.
-- The other limits in NOTES.md, and that percentages and installments add up, rates rise and an offer fits the terms, as each request comes in. The proofs rely on those checks.
+- The other limits in NOTES.md, and that percentages and installments add up, rates rise and an offer fits the terms and their formats, as each request comes in. The proofs rely on those checks.
 - That a draft is valued exactly.
 - Overflow, which those limits keep amounts well short of.
