@@ -296,7 +296,6 @@ pub proof fn income_is_never_negative(terms: Terms, offer: Offer, copies: Int) {
   require copies >= 0
   claim income_at(terms, offer, copies) >= 0
 
-  installments_are_within_advance(terms, offer)
   royalties_are_within_due(terms, offer, copies, terms.statements.size)
 }
 

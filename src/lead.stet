@@ -60,7 +60,6 @@ pub fn stretches(offers: [Projection], most: Copies) -> List<Stretch> {
       from == 0
     }
 
-    invariant is_for(knockout, offers)
     decreases most + 1 - from
 
     (leader, last) = knockout.play(offers, from)

@@ -157,6 +157,8 @@ pub fn Projection.payments(self, copies: Copies) -> List<i128> {
     invariant payments.size == at and every payment in payments { payment >= 0 }
     invariant sales_percent == @statements[..at].sum(each => each.sales_percent)
     invariant paid == payments.sum() and paid == @earned_beyond_advance(copies, at)
+
+    // Each statement so far has paid just what came due.
     invariant every done in 0..=at {
       payments[..done].sum() == @earned_beyond_advance(copies, done)
     }

@@ -14,8 +14,8 @@ fn Segment.covers(self, copies: Copies) -> Bool { @from <= copies <= @through }
 
 const no_segment = Segment { from: 1, through: 0, base: 0, gain: 0 }
 
-// The segment that starts at `from`. What's due only ever bends up, so once it has left a
-// line it stays above it, and halving finds the place.
+// The segment that starts at `from`. What's due only ever bends up, so once it has left a line
+// it stays above it, and halving finds the place.
 fn Segment.new(offer: Projection, sales_percent: Share, from: Copies) -> Segment {
   claim result.covers(from) and fits(result, offer, sales_percent)
 
@@ -30,6 +30,8 @@ fn Segment.new(offer: Projection, sales_percent: Share, from: Copies) -> Segment
     invariant from < low <= max_copies
       and high <= max_copies + 1
       and (high - low <= 1 or low < tried < high)
+
+    // What's due at `low` is still on the line.
     invariant due_at(offer, low, sales_percent) == base + gain * low
 
     if offer.due(tried, sales_percent) == base + gain * tried { low = tried } else { high = tried }
@@ -63,7 +65,6 @@ pub fn Track.new(offer: Projection) -> Track {
   for at, statement in offer.statements {
     invariant sales_percent == offer.statements[..at].sum(each => each.sales_percent)
     invariant parts.size == at and every i, part in parts { is_part(part, offer, i) }
-    invariant weighed_bases(parts) == 0 and weighed_gains(parts) == 0
 
     sales_percent += statement.sales_percent
     worth = offer.worths[at]

@@ -81,7 +81,6 @@ proof fn territories_count_once(territories: [Territory], offer: Offer, whole: I
 proof fn earnings_start_at_nothing(terms: Terms, offer: Offer) {
   claim earned_on(terms, offer, 0) == 0
 
-  if offer.royalties is some(royalties) { royalty.each_copy_earns_one_rate(royalties, 0, 0) }
   if terms.formats is some(formats) {
     prove every format in formats { format_earned(format, offer, 0) == 0 } by {
       if taken(offer, format) is some(deal) {
@@ -101,12 +100,6 @@ proof fn earnings_never_fall(terms: Terms, offer: Offer, fewer: Int, more: Int) 
     } by {
       format_never_falls(format, offer, fewer, more)
     }
-
-    sum_le(
-      formats,
-      format => format_earned(format, offer, fewer),
-      format => format_earned(format, offer, more),
-    )
   } else if offer.royalties is some(royalties) {
     royalty.more_sales_never_earn_less(royalties, fewer * 100, more * 100)
   }
