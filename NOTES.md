@@ -1,31 +1,35 @@
 # Notes
 
 ## Open questions about the spec
-None.
+- Should an extension move the day that money is discounted to? It doesn't, because of rule 9: moving it would revalue offers that are already sealed, could change which one leads, and could leave their installments before closing. So the dates that an offer may use stay the same too, and an installment or a statement can fall up to 30 days before an extended auction closes. A later offer may use those days, as an earlier one could.
 
 ## Rules that must always hold
 1. Nobody else sees my offer before closing, not even the agent, and nobody can change it after.
-2. The scenarios, and the rest of the terms, never change once offers are open.
+2. The scenarios, and the rest of the terms but the closing time, never change once offers are open.
 3. Each copy earns exactly one rate.
 4. Royalties pay off the advance before the author gets any more, and the author never pays any of it back.
 5. No offer is worth more than the one that's named the leader, and no earlier one is worth as much. So of two that are worth the same, the earlier leads.
 6. A topping offer wins only if it beats the leader by the agreed margin, under the same valuation. One that meets the margin exactly wins, unless it only ties.
 7. Only the previous publisher may top, only once and only in time, and a result is final.
 8. Publishers never see each other's names, or a topping offer that isn't theirs. Only the agent and the winner are told who won.
-9. An auction's valuation never changes once it has opened.
+9. An auction's valuation never changes once it has opened, even if it's extended.
 10. Nobody can start an auction without approval, and losing approval never disturbs one that has opened.
 11. Each format in each territory counts exactly once: it either earns royalties, at one rate for each copy, or is valued as unsold.
 12. One format's sales never change another format's rate.
 13. The author gets nothing beyond the advance until all the formats together have paid it off.
+14. Once an auction has opened, its closing time only ever moves later, and only its agent moves it.
+15. An auction that has reached its closing time never takes offers again.
 
 ## Other rules
 - A publisher can replace or withdraw an offer until `closes_at`. At that instant it's too late, and the same goes for the deadline to top.
+- The agent may extend an open auction until `closes_at`, any number of times, to at most 720 hours after the closing time that it opened with. Sealed offers keep their place in a tie.
+- An extension is refused first for a body that can't be read, then for its caller, then for the stage, and then for the new time.
 - Offers with the same value are ranked by which came in first, and replacing one counts as coming in again.
 - A value, and each figure in an appraisal, is the exact amount, rounded down to a hundredth of the currency once, so the parts may add up to less than their total. Ranking and topping use the rounded value. The lead by scenario and by sales compares the exact amounts, with fractions of a copy and of a cent. So of two offers that are under a cent apart, the earlier can win though the later leads in every scenario.
 - The lead is shown from no sales up to the highest scenario's.
 - A publisher's copies count toward one scale, or one for each format, across its territories and over all the statements. Each tier has a higher rate than the last, and the first starts with the first copy.
 - Installments add up to the advance. Royalties pay off all of it, even an installment that's still to come.
-- Installments and statements fall on the closing day in UTC, or in the 100 years after it. A topping offer is discounted to that same day.
+- The closing day is the day in UTC of the closing time that the auction opened with. Installments and statements fall on it, or in the 100 years after it. Every offer is discounted to that same day, a topping offer included.
 - Discounting compounds every 365 days, and is simple in between. At 0% the dates make no difference.
 - An auction that was opened before values became exact keeps its valuation for good. There the discount factor is cut to nine decimal places for each year begun, so 10,500 in a year at 5% is worth 9,999.99. Every draft, old or new, is valued exactly.
 - The agent sets one list price, or else formats that each have their own, and an offer has to be of the same kind. It takes the same formats, at the same rates, in all of its territories. A topping offer may take other formats than the leader's.
