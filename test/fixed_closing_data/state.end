@@ -1,0 +1,2 @@
+
+4265443385 8985 13 2 4502
