@@ -166,7 +166,8 @@ pub fn State.auction_view(self, user_id: Str, id: Str) -> AuctionView {
     id,
     agent: auction.agent.name,
     stage: views.stage_of(auction),
-    terms: auction.setup.terms,
+    extended_from: if auction.extended_to is none { none } else { auction.setup.terms.closes_at },
+    terms: TermsView(auction),
     publishers: publishers.map(publisher => publisher.name),
     topping: auction.setup.topping.map(right => RightView {
       publisher: if is_agent or right.holder.id == user_id { right.holder.name } else { none },
@@ -189,6 +190,6 @@ pub fn State.list_auctions(self, user_id: Str, cursor: Str, limit: Int) -> store
     agent: auction.agent.name,
     stage: views.stage_of(auction),
     title: auction.setup.terms.title,
-    closes_at: auction.setup.terms.closes_at,
+    closes_at: auction.closes_at(),
   })
 }

@@ -23,7 +23,9 @@ pub data Bid { publisher: Party, offer: Offer }
 // An auction that goes to a topping round stays at that stage, and the round records how it ended.
 pub type Stage = draft | open | unsold | sold(Bid) | topping(Round)
 
-pub data Auction { agent: Party, setup: Setup, stage: Stage = :draft }
+// An extension is kept apart from the terms, since every offer is discounted to their closing day,
+// and sealed ones have to keep their values.
+pub data Auction { agent: Party, setup: Setup, stage: Stage = :draft, extended_to: Moment? = none }
   where stage is not :draft or setup.terms.discounting is :exact
 
 pub Auction is store.Row {
@@ -51,9 +53,9 @@ pub fn Auction.is_right_holder(self, user_id: Str) -> Bool {
   @setup.topping is some(right) and right.holder.id == user_id
 }
 
-pub fn Auction.takes_offers(self, now: Moment) -> Bool {
-  @stage is :open and now < @setup.terms.closes_at
-}
+pub fn Auction.closes_at(self) -> Moment { @extended_to else @setup.terms.closes_at }
+
+pub fn Auction.takes_offers(self, now: Moment) -> Bool { @stage is :open and now < @closes_at() }
 
 pub fn Auction.has_closed(self) -> Bool { @stage is not (:draft | :open) }
 
@@ -89,7 +91,7 @@ pub fn Auction.round(self) -> Round {
 // When the auction moves on by itself.
 pub fn Auction.deadline(self) -> Moment? {
   match @stage {
-    :open => @setup.terms.closes_at
+    :open => @closes_at()
     :topping(round) if round.answer is :waiting => round.until
     :draft | :unsold | :sold(_) | :topping(_) => none
   }

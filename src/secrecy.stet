@@ -65,6 +65,7 @@ pub fn sealed_offer_is_hidden(
 data Known {
   agent: Party,
   terms: Terms,
+  extended_to: Moment?,
   stage: views.StageView,
   own_invitations: List<Party>,
   margin_and_hours: (amounts.Percent, Int)?,
@@ -83,6 +84,7 @@ fn known_to(user_id: Str, auction: Auction) -> Known {
   Known {
     agent: auction.agent,
     terms: auction.setup.terms,
+    extended_to: auction.extended_to,
     stage: views.stage_of(auction),
     own_invitations: auction.setup.publishers.filter(publisher => publisher.id == user_id),
     margin_and_hours: auction.setup.topping.map(right => (right.margin_percent, Int(right.hours))),

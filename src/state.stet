@@ -12,7 +12,7 @@ import ./offer { Offer }
 import ./terms { Terms }
 import ./topping { Round }
 import ./valuation { value_of }
-import ./views { AuctionView, RightView, RoundView, Summary }
+import ./views { AuctionView, RightView, RoundView, Summary, TermsView }
 
 const max_auctions_per_agent = 10_000
 
@@ -26,7 +26,7 @@ pub AuctionIndexes is store.Indexes<Text, Auction> {
   fn add_keys(edit self, _id: Text, auction: Auction) {
     @agent.add(auction.agent.id)
     @deadline.add(auction.deadline())
-    for id in viewer_ids(auction) { @viewer.add((id, auction.setup.terms.closes_at)) }
+    for id in viewer_ids(auction) { @viewer.add((id, auction.closes_at())) }
   }
 }
 
@@ -81,12 +81,41 @@ pub State is saved_state.Stored {
     kept_frozen = tx.keeps_rule("the terms never change once offers are open", is_frozen)
     proved require kept_frozen
 
+    moves_later = auctions.all_changes(before.auctions, (_, was, became) => {
+      later = became else return true
+      if was is some(earlier) and earlier.stage is not :draft {
+        later.extended_to == earlier.extended_to
+          or (earlier.agent.id == tx.user_id
+            and earlier.closes_at() < later.closes_at() <= earlier.setup.terms.closes_at + 720h)
+      } else {
+        later.extended_to is none
+      }
+    })
+
+    kept_later =
+      tx.keeps_rule("only its agent moves a closing time, later, by up to 30 days", moves_later)
+    proved require kept_later
+
+    stays_closed = auctions.all_changes(before.auctions, (_, was, became) => {
+      earlier = was else return true
+      later = became else return true
+      match earlier.stage {
+        :draft => true
+        :open => tx.now < earlier.closes_at() or later.closes_at() == earlier.closes_at()
+        :unsold | :sold(_) | :topping(_) =>
+          later.stage is not :open and later.closes_at() == earlier.closes_at()
+      }
+    })
+
+    kept_closed = tx.keeps_rule("an auction that has reached closing stays closed", stays_closed)
+    proved require kept_closed
+
     only_own_offers = offers.all_changes(before.offers, ((id, publisher_id), _, _) => {
       publisher_id == tx.user_id
         and before.auctions.get(id) is some(auction)
         and auction.setup.publishers.any(publisher => publisher.id == publisher_id)
         and auction.stage is :open
-        and tx.now < auction.setup.terms.closes_at
+        and tx.now < auction.closes_at()
     })
 
     kept_offers = tx.keeps_rule(
@@ -98,8 +127,7 @@ pub State is saved_state.Stored {
     closes_fairly = auctions.all_changes(before.auctions, (id, was, became) => {
       if was?.stage is not some(:open) { return true }
       later = became else return false
-      later.stage is :open
-        or (tx.now >= later.setup.terms.closes_at and after.is_led_by_best(id, later))
+      later.stage is :open or (tx.now >= later.closes_at() and after.is_led_by_best(id, later))
     })
 
     kept_closing = tx.keeps_rule("offers are opened on time, and the best one leads", closes_fairly)

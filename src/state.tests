@@ -89,6 +89,46 @@ test "only its invited publisher can change an offer, and only before closing" {
     == (user == "ash" and owner == "ash" and stage is :open and now < closing)
 }
 
+fn extended(by: Duration, stage: Stage = :open) -> Auction {
+  Auction { ..at_stage(stage), extended_to: closing + by }
+}
+
+test "only its agent moves a closing time, later, by up to 30 days" {
+  (user, now) = (each("agent", "ash", "prior", ""), closing - 1h)
+  (was, was_by) = each((at_stage(:open), 0h), (extended(2h), 2h))
+  by = each(-1ms, 1h, 2h + 1ms, 720h, 720h + 1ms)
+  expect may_become(was, user, now, extended(by)) == (user == "agent" and was_by < by <= 720h)
+  expect not may_become(extended(2h), user, now, at_stage(:open))
+}
+
+test "an auction isn't extended before it has opened" {
+  (id, stage) = (each("a", "b"), each(Stage.draft, Stage.open))
+  expect not is_allowed(draft, "agent", closing - 1h, state => {
+    state.auctions.put(id, extended(1h, stage))
+  })
+}
+
+test "an auction that has reached closing stays closed" {
+  (was, closes_at) = each((at_stage(:open), closing), (extended(2h), closing + 2h))
+  now = closes_at + each(-1ms, 0ms, 1ms)
+  expect may_become(was, "agent", now, extended(5h)) == (now < closes_at)
+
+  // Even if the clock is set back.
+  for stage in [Stage.unsold, Stage.sold(hopeful), led_by(hopeful).stage] {
+    expect not may_become(at_stage(stage), "agent", now, extended(5h, stage))
+    expect not may_become(at_stage(stage), "agent", now, extended(5h))
+  }
+}
+
+test "an extended auction takes offers until its new closing time, and closes no sooner" {
+  (now, closes_at) = (closing + each(0h, 2h - 1ms, 2h), closing + 2h)
+  expect is_allowed(extended(2h), "ash", now, state => state.offers.remove(("a", "ash")))
+    == (now < closes_at)
+
+  round = Round { ..round_led_by(hopeful), until: now + 48h }
+  expect may_become(extended(2h), "", now, extended(2h, :topping(round))) == (now == closes_at)
+}
+
 const until = closing + 48h
 
 fn round_led_by(leader: Bid) -> Round {

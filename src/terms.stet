@@ -53,7 +53,7 @@ pub type Scenarios = List<Scenario>
 
 pub data Terms {
   title: Name,
-  closes_at: Moment,
+  closes_at: Moment,  // before any extension, so take a deadline from `Auction.closes_at`
   currency: Currency,
   list_price: Price? = none,
   formats: Formats? = none,

@@ -1,11 +1,11 @@
 // What replies show. They're apart from the stored types, so that a field that's added to one of
 // those isn't sent by accident.
 import json { Json }
-import ./amounts { Money, Percent }
+import ./amounts { Money, Percent, Price }
 import ./auction { Auction }
 import ./formula
 import ./offer { Offer }
-import ./terms { Terms }
+import ./terms { Format, Scenario, Statement, Terms, Territory }
 import ./topping { Round }
 import ./valuation { Appraisal }
 
@@ -29,13 +29,42 @@ pub fn stage_of(auction: Auction) -> StageView {
 
 pub data Summary is Json { id: Text, agent: Text, stage: StageView, title: Text, closes_at: Moment }
 
+// The terms as the agent wrote them, but with the closing time as it is now.
+pub data TermsView {
+  title: Text,
+  closes_at: Moment,
+  currency: Text,
+  list_price: Price?,
+  formats: List<Format>?,
+  discount_percent: Percent,
+  territories: List<Territory>,
+  statements: List<Statement>,
+  scenarios: List<Scenario>,
+}
+
+pub fn TermsView.new(auction: Auction) -> TermsView {
+  terms = auction.setup.terms
+  TermsView {
+    title: terms.title,
+    closes_at: auction.closes_at(),
+    currency: terms.currency,
+    list_price: terms.list_price,
+    formats: terms.formats,
+    discount_percent: terms.discount_percent,
+    territories: terms.territories,
+    statements: terms.statements,
+    scenarios: terms.scenarios,
+  }
+}
+
 pub data RightView { publisher: Text?, margin_percent: Percent, hours: Int }
 
 pub data AuctionView is Json {
   id: Text,
   agent: Text,
   stage: StageView,
-  terms: Terms,
+  extended_from: Moment?,
+  terms: TermsView,
   publishers: List<Text>,
   topping: RightView?,
   winner: Text?,
