@@ -10,6 +10,8 @@ import ./valuation
 // An account. Its name never changes.
 pub data Party { id: Text, name: Text }
 
+const max_extension = 720h
+
 pub type Hours = Int where 1 <= it <= 8760
 
 // The previous publisher has this many hours after closing to beat the leader by the margin.
@@ -56,6 +58,21 @@ pub fn Auction.is_right_holder(self, user_id: Str) -> Bool {
 pub fn Auction.closes_at(self) -> Moment { @extended_to else @setup.terms.closes_at }
 
 pub fn Auction.takes_offers(self, now: Moment) -> Bool { @stage is :open and now < @closes_at() }
+
+pub fn Auction.extend(edit self, closes_at: Moment, now: Moment) {
+  if @stage is :draft {
+    fail error.conflict("A draft can't be extended.", code: "not_open")
+  }
+
+  if not @takes_offers(now) { fail error.conflict("Offers have closed.", code: "closed") }
+  error.check(
+    @closes_at() < closes_at <= @setup.terms.closes_at + max_extension,
+    "The new closing time has to be later, and at most 30 days after the one that it opened with.",
+    code: "bad_extension",
+  )
+
+  @extended_to = closes_at
+}
 
 pub fn Auction.has_closed(self) -> Bool { @stage is not (:draft | :open) }
 

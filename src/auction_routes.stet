@@ -18,6 +18,7 @@ pub fn add_routes(edit router: http.Router<Text>) {
   router.write("PUT /auctions/:id", replace_draft)
   router.write("DELETE /auctions/:id", remove_draft)
   router.write("POST /auctions/:id/open", open)
+  router.write("POST /auctions/:id/extend", extend)
 }
 
 type PageSize = Int where 1 <= it <= 200
@@ -97,6 +98,15 @@ fn open(caller: SignedIn<Text>, request: Request, id: Str) -> Response {
   database.write(request, caller, (state, tx) => {
     state.check_approved_for(tx.user_id, id)
     state.open(tx, id)
+    http.json_of(200, state.auction_view(tx.user_id, id))
+  })
+}
+
+data Extension is Json { closes_at: Moment }
+
+fn extend(caller: SignedIn<Text>, request: Request, id: Str, extension: Extension) -> Response {
+  database.write(request, caller, (state, tx) => {
+    state.extend(tx, id, extension.closes_at)
     http.json_of(200, state.auction_view(tx.user_id, id))
   })
 }

@@ -33,6 +33,12 @@ pub fn State.open(edit self, tx: Tx, id: Str) {
   @auctions.put(id, Auction { ..draft, stage: :open })
 }
 
+pub fn State.extend(edit self, tx: Tx, id: Str, closes_at: Moment) {
+  var auction = @run_by(tx.user_id, id)
+  auction.extend(closes_at, tx.now)
+  @auctions.put(id, auction)
+}
+
 fn State.taking_offers(self, tx: Tx, id: Str) -> Auction {
   auction = @invited_to(tx.user_id, id)
   if not auction.takes_offers(tx.now) { fail error.conflict("Offers have closed.", code: "closed") }

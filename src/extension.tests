@@ -1,11 +1,15 @@
 // Extending an auction's closing time, through the server.
 import json
-import server/scenarios { TestClient, start, write_file }
+import server/scenarios { Reply, TestClient, kill, start, wait, write_file }
 import ./amounts { Money }
 import ./main
-import ./offer { Offer }
-import ./samples { plain_offer, plain_terms }
-import ./scenes { Cast, go_to_closing, log_in }
+import ./offer { Offer, TakenFormat }
+import ./royalty { Tier }
+import ./samples { format, plain_offer, plain_terms }
+import ./scenes {
+  Cast, closing_plus, extension, go_to_closing, log_in, sign_up, sign_up_cast, with_server,
+  with_terms,
+}
 import ./terms { Scenario, Terms, Territory }
 
 with scenarios
@@ -24,8 +28,218 @@ fn us_offer(advance: Money) -> Offer {
   Offer { ..plain_offer([(advance, 60)]), territories: ["US"] }
 }
 
-fn seal(client: TestClient, path: Str, offer: Offer) -> scenarios.Reply {
+fn seal(client: TestClient, path: Str, offer: Offer) -> Reply {
   client.put("{path}/offer", json.encode(offer))
+}
+
+fn draft_with(terms: Terms) -> Text { with_terms(terms).replace(`"birch"`, `"birch", "cedar"`) }
+
+fn extend(client: TestClient, path: Str, by: Duration) -> Reply {
+  client.post("{path}/extend", extension(by))
+}
+
+fn refusal(reply: Reply) -> Text { "{reply.status()} {reply.text_at("error")}" }
+
+fn with_auction(terms: Terms = us_terms(), scene: fn(Cast, Str)) {
+  with_server(() => {
+    cast = sign_up_cast()
+    _ = sign_up("cedar")
+    scene(cast, cast.open(draft_with(terms)))
+  })
+}
+
+fn restart() {
+  kill()
+  start([])
+}
+
+// Ash has sealed 30,000. The server restarts at one of four points, or never.
+fn extend_and_close(cast: Cast, path: Str, restart_at: Int?, offer_of: fn(Money) -> Offer) {
+  cedar = log_in("cedar")
+  if restart_at == 0 { restart() }
+  extended = extend(cast.agent, path, 3h)
+  if restart_at == 1 { restart() }
+  for reply in [extended, cast.ash.get(path), cedar.get(path), cast.prior.get(path)] {
+    expect reply.status() == 200 and reply.text_at("stage") == "open"
+    expect reply.text_at("terms.closes_at") == "2027-03-02T15:00:00.000Z"
+    expect reply.text_at("extended_from") == "2027-03-02T12:00:00.000Z"
+  }
+
+  go_to_closing(1h)
+  if restart_at == 2 { restart() }
+  expect refusal(cast.agent.get("{path}/comparison")) == "409 sealed"
+  expect seal(cast.birch, path, offer_of(35_000)).status() == 200
+  if restart_at == 3 { restart() }
+
+  go_to_closing(3h - 6s)
+  wait(3s)
+  expect refusal(seal(cedar, path, offer_of(40_000))) == "409 closed"
+  wait(1s)
+  comparison = cast.agent.get("{path}/comparison")
+  expect comparison.int_at("offers.size") == 2
+  for at, (publisher, value) in [("birch", "35000.00"), ("ash", "30000.00")] {
+    expect comparison.text_at("offers.{at}.publisher") == publisher
+    expect comparison.json_at("offers.{at}.appraisal.value") == value
+  }
+
+  round = cast.prior.get("{path}/topping")
+  expect round.json_at("value_needed") == "38500.00"
+
+  // The 48 hours run from when the server closes it, which takes a few milliseconds.
+  expect round.text_at("until").starts_with("2027-03-04T15:00:00.0")
+  expect cast.ash.get(path).text_at("extended_from") == closing_plus(0h)
+}
+
+test "an extended auction takes offers until the new time, and then closes as usual" {
+  restart_at: Int? = each(none, some(0), some(1), some(2), some(3))
+  with_auction((cast, path) => {
+    expect seal(cast.ash, path, us_offer(30_000)).status() == 200
+    extend_and_close(cast, path, restart_at, us_offer)
+  })
+}
+
+fn print_offer(advance: Money) -> Offer {
+  print = TakenFormat { name: "print", basis: :list, royalties: [Tier { above: 0, percent: 10 }] }
+  Offer { ..us_offer(advance), royalties: none, formats: [print] }
+}
+
+test "an auction with formats can be extended" {
+  print = format("print", 20, net_percent: 50, sales_percent: 100, unsold_value: 0)
+  with_auction(Terms { ..us_terms(), list_price: none, formats: [print] }, (cast, path) => {
+    expect seal(cast.ash, path, print_offer(30_000)).status() == 200
+    extend_and_close(cast, path, restart_at: none, print_offer)
+  })
+}
+
+test "a sealed offer keeps its place in a tie, and can be replaced or withdrawn in the extra time" {
+  (step, ranking) = each(("keep", "ash birch"), ("replace", "birch ash"), ("withdraw", "birch"))
+
+  with_auction((cast, path) => {
+    expect seal(cast.ash, path, us_offer(30_000)).status() == 200
+    expect extend(cast.agent, path, 48h).status() == 200
+    go_to_closing(24h)
+    expect seal(cast.birch, path, us_offer(30_000)).status() == 200
+    if step == "replace" {
+      expect seal(cast.ash, path, us_offer(30_000)).status() == 200
+    }
+
+    if step == "withdraw" { expect cast.ash.delete("{path}/offer").status() == 204 }
+
+    go_to_closing(48h)
+    comparison = cast.agent.get("{path}/comparison")
+    count = comparison.int_at("offers.size")
+    expect List.filled_by(count, at => comparison.text_at("offers.{at}.publisher")).join(" ")
+      == ranking
+  })
+}
+
+test "the agent may extend again, to a later time that's within 30 days of the first" {
+  with_auction((cast, path) => {
+    for by in [-1h, 0h] {
+      expect refusal(extend(cast.agent, path, by)) == "400 bad_extension"
+    }
+
+    expect extend(cast.agent, path, 1h).status() == 200
+    go_to_closing(30m)
+    extended = extend(cast.agent, path, 5h)
+    expect extended.text_at("extended_from") == closing_plus(0h)
+
+    for by in [5h, 4h, 720h + 1s] {
+      expect refusal(extend(cast.agent, path, by)) == "400 bad_extension"
+    }
+
+    expect cast.agent.get(path).body == extended.body
+    expect extend(cast.agent, path, 720h).text_at("terms.closes_at") == "2027-04-01T12:00:00.000Z"
+  })
+}
+
+test "an auction can't be extended from its closing time on, or as a draft" {
+  with_auction((cast, path) => {
+    (draft, unsold) = (cast.draft(), cast.open())
+    expect seal(cast.ash, path, us_offer(30_000)).status() == 200
+
+    // The stage is looked at before the new time.
+    for by in [1h, -1h] {
+      expect refusal(extend(cast.agent, draft, by)) == "409 not_open"
+    }
+
+    go_to_closing(-3s)
+    for by in [1h, -1h] { expect refusal(extend(cast.agent, path, by)) == "409 closed" }
+
+    wait(3s)
+    expect refusal(extend(cast.agent, path, 1h)) == "409 closed"
+    expect cast.agent.get(path).text_at("stage") == "topping"
+    expect cast.prior.post("{path}/topping/decline", "").status() == 200
+    for (ended, stage) in [(copy path, "sold"), (unsold, "unsold")] {
+      expect refusal(extend(cast.agent, ended, 1h)) == "409 closed"
+      expect cast.agent.get(ended).text_at("stage") == stage
+    }
+
+    expect refusal(extend(cast.agent, draft, 1h)) == "409 not_open"
+  })
+}
+
+test "an auction can't be extended just after an outage that lasted past its closing time" {
+  with_auction((cast, path) => {
+    kill()
+    go_to_closing(10m)
+    start([])
+    expect refusal(extend(cast.agent, path, 1h)) == "409 closed"
+  })
+}
+
+test "only the agent may extend, with a body that has just the new time" {
+  with_auction((cast, path) => {
+    (stranger, draft, before) = (sign_up("stranger"), cast.draft(), cast.agent.get(path).body)
+    for by in [1h, -1h] {
+      for client in [cast.ash, cast.prior] {
+        expect refusal(extend(client, path, by)) == "403 not_agent"
+        expect extend(client, draft, by).status() == 404
+      }
+
+      expect extend(stranger, path, by).status() == 404
+    }
+
+    // The body is looked at before the caller.
+    with_title = extension(1h).replace("}", `,"title":"Ebb"}`)
+    for client in [cast.agent, cast.ash, stranger] {
+      expect refusal(client.post("{path}/extend", with_title)) == "400 unknown_name"
+      for body in [`{}`, `{"closes_at":null}`, `{"closes_at":"soon"}`] {
+        expect refusal(client.post("{path}/extend", body)) == "400 bad_request"
+      }
+    }
+
+    expect cast.agent.get(path).body == before
+    go_to_closing()
+    expect cast.agent.get(path).text_at("stage") == "unsold"
+    expect refusal(extend(cast.ash, path, 1h)) == "403 not_agent"
+  })
+}
+
+test "an agent who has lost approval can extend" {
+  with_auction((cast, path) => {
+    start(["AGENTS=ash"])
+    expect refusal(cast.agent.post("/auctions", draft_with(us_terms()))) == "403 not_an_agent"
+    expect extend(cast.agent, path, 1h).status() == 200
+  })
+}
+
+test "the list of auctions shows the new time, and is ordered by it" {
+  with_auction((cast, first) => {
+    second = cast.open(draft_with(us_terms()).replace("T12:", "T13:"))
+    expect "/auctions/{cast.agent.get("/auctions").text_at("auctions.0.id")}" == second
+    expect extend(cast.agent, first, 2h).status() == 200
+    if each(false, true) { restart() }
+
+    for client in [cast.agent, cast.ash] {
+      listing = client.get("/auctions")
+      expect listing.int_at("auctions.size") == 2
+      expect "/auctions/{listing.text_at("auctions.0.id")}" == first
+      expect listing.text_at("auctions.0.closes_at") == closing_plus(2h)
+      expect listing.text_at("auctions.1.closes_at") == closing_plus(1h)
+      expect not client.get(second).contains("extended_from")
+    }
+  })
 }
 
 // ## Data from before extensions
@@ -63,4 +277,9 @@ test "an auction from before extensions keeps its replies, byte for byte, and cl
     expect seal(cast.birch, old_path, us_offer(35_000)).text_at("error") == "closed"
     expect cast.prior.get("{old_path}/topping").json_at("value_needed") == "33000.00"
   })
+}
+
+test "an auction that was open before extensions can be extended" {
+  restart_at: Int? = each(none, some(1))
+  with_old_data(cast => extend_and_close(cast, old_path, restart_at, us_offer))
 }

@@ -5,7 +5,7 @@ import server/access_test { Customer }
 import server/request_search
 import server/scenarios { checkpoint, wait }
 import ./samples { format_terms, hopeful_json, terms_json, usual_offer }
-import ./scenes { draft_json, log_in, marked, sign_up_cast, with_server }
+import ./scenes { draft_json, extension, log_in, marked, sign_up_cast, with_server }
 
 // A customer is an agent, together with the publishers that they deal with.
 fn set_up_customer(name: Str) -> Customer {
@@ -14,6 +14,7 @@ fn set_up_customer(name: Str) -> Customer {
   open = cast.open(draft_json(name))
   _ = cast.ash.put("{open}/offer", marked(hopeful_json, name))
   _ = cast.ash.post("{open}/appraisal", marked(hopeful_json, name))
+  _ = cast.agent.post("{open}/extend", extension(1h))
 
   format_draft =
     draft_json(name).replace(marked(terms_json, name), marked(json.encode(format_terms()), name))

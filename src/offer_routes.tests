@@ -2,7 +2,7 @@ import tasks
 import server/scenarios { anonymous, wait }
 import server/two_worlds
 import ./samples { cautious_json, hopeful_json }
-import ./scenes { draft_json, go_to_closing, sign_up, sign_up_cast, with_server }
+import ./scenes { draft_json, extension, go_to_closing, sign_up, sign_up_cast, with_server }
 
 with scenarios
 
@@ -57,6 +57,7 @@ fn keep_offer_secret(closed: Bool) {
     cast = sign_up_cast()
     (early, late) = (cast.open_with_offers(), cast.open(draft_json().replace("T12", "T18")))
     _ = cast.birch.put("{late}/offer", hopeful_json)
+    _ = cast.agent.post("{late}/extend", extension(7h))
     _ = cast.agent.put(cast.draft(), draft_json())
     _ = worlds.secretly(
       owner: cast.ash,

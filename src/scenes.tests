@@ -1,5 +1,6 @@
 // Helpers for the tests that run the real server, on a simulated network, disk and clock.
 import json
+import time
 import server/scenarios { TestClient, anonymous, as_user, checkpoint, move_clock, wait }
 import ./amounts { Money }
 import ./main
@@ -81,6 +82,14 @@ pub fn Cast.open_with_offers(self, body: Str = draft_json()) -> Text {
   path
 }
 
+// The time that's `after` the sample's closing time, as a reply shows it.
+pub fn closing_plus(after: Duration) -> Text { time.format(sample_terms().closes_at + after) }
+
+// The body that extends an auction to that time.
+pub fn extension(after: Duration) -> Text {
+  json.object().put("closes_at", closing_plus(after)).finish()
+}
+
 // Sets the clock to `after` the sample's closing time, and lets the server notice.
 pub fn go_to_closing(after: Duration = 0s) {
   move_clock(sample_terms().closes_at + after - Moment.from_ms(checkpoint().at))
@@ -97,6 +106,7 @@ pub fn pry(clients: [TestClient], path: Str) {
     for tail in ["", "/offer"] { _ = client.delete("{path}{tail}") }
     for tail in ["/appraisal", "/topping"] { _ = client.post("{path}{tail}", cautious_json) }
     for tail in ["/open", "/topping/decline"] { _ = client.post("{path}{tail}", "") }
+    _ = client.post("{path}/extend", extension(1s))
 
     // Nobody may invite themselves.
     _ = client.put(path, draft_json().replace(client.name, "agent"))
