@@ -104,5 +104,11 @@ test "a closing time at the end of the calendar survives a restart" {
     kill()
     start([])
     expect cast.ash.get(path).text_at("stage") == "open"
+
+    // So does an extension that goes past it.
+    extended = cast.agent.post("{path}/extend", `{"closes_at": "9999-12-31T23:59:59-23:30"}`)
+    kill()
+    start([])
+    expect extended.status() == 200 and cast.agent.get(path).body == extended.body
   })
 }

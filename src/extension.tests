@@ -1,16 +1,21 @@
 // Extending an auction's closing time, through the server.
 import json
-import server/scenarios { Reply, TestClient, kill, start, wait, write_file }
+import tasks
+import server/scenarios {
+  Reply, TestClient, becomes_true, kill, move_clock, start, wait, write_file,
+}
 import ./amounts { Money }
 import ./main
 import ./offer { Offer, TakenFormat }
 import ./royalty { Tier }
-import ./samples { format, plain_offer, plain_terms }
+import ./samples {
+  cautious_json, day, format, hopeful_json, plain_offer, plain_terms, sample_terms,
+}
 import ./scenes {
-  Cast, closing_plus, extension, go_to_closing, log_in, sign_up, sign_up_cast, with_server,
+  Cast, closing_plus, extension, go_to_closing, log_in, paying, sign_up, sign_up_cast, with_server,
   with_terms,
 }
-import ./terms { Scenario, Terms, Territory }
+import ./terms { Scenario, Statement, Terms, Territory }
 
 with scenarios
 
@@ -239,6 +244,108 @@ test "the list of auctions shows the new time, and is ordered by it" {
       expect listing.text_at("auctions.1.closes_at") == closing_plus(1h)
       expect not client.get(second).contains("extended_from")
     }
+  })
+}
+
+// ## The valuation stays as it was
+
+test "an extension over several days changes no offer's value, and not which one leads" {
+  with_auction(plain_terms(), (cast, path) => {
+    // At 5%, both are worth 100,000. Discounted to a later day, Birch's would be worth more.
+    expect cast.ash.put("{path}/offer", paying(100_000, on_day: 0)).status() == 200
+    sealed = cast.birch.put("{path}/offer", paying(105_000, on_day: 365))
+    expect extend(cast.agent, path, 720h).status() == 200
+    expect cast.birch.get("{path}/offer").body == sealed.body
+
+    go_to_closing(720h)
+    agent = log_in("agent")  // The first session has run out.
+    expect agent.get("{path}/comparison").text_at("offers.0.publisher") == "ash"
+    round = log_in("prior").post("{path}/topping", paying(115_500, on_day: 365))
+    expect round.json_at("value_needed") == "110000.00"
+    expect round.json_at("topping.appraisal.value") == "110000.00"
+    expect round.text_at("answer") == "succeeded"
+  })
+}
+
+test "an extension past a statement and an installment gives the figures of one that's not made" {
+  var terms = sample_terms()
+  terms.statements[0] = Statement { date: day(1), sales_percent: 60 }
+  with_auction(terms, (cast, extended) => {
+    fixed = cast.open_with_offers(draft_with(terms))
+    expect cast.ash.put("{extended}/offer", cautious_json).status() == 200
+    expect extend(cast.agent, extended, 120h).status() == 200
+    go_to_closing(72h)
+    restart()
+    expect cast.ash.get(extended).json_at("terms")
+      == json.encode(terms).replace(closing_plus(0h), closing_plus(120h))
+
+    // A late offer may use the same days as an early one.
+    expect cast.birch.put("{extended}/offer", hopeful_json).body
+      == cast.birch.get("{fixed}/offer").body
+    for (on_day, status) in [(-1, 400), (0, 200), (36_525, 200), (36_526, 400)] {
+      offer = json.encode(Offer { ..plain_offer([(1000, on_day)]), territories: ["US"] })
+      appraisal = cast.ash.post("{extended}/appraisal", offer)
+      expect appraisal.status() == status
+      if status == 200 {
+        expect appraisal.body == cast.ash.post("{fixed}/appraisal", offer).body
+      }
+    }
+
+    go_to_closing(120h)
+    comparison = cast.agent.get("{extended}/comparison")
+    expect comparison.status() == 200
+      and comparison.body == cast.agent.get("{fixed}/comparison").body
+  })
+}
+
+// ## Races, faults and odd clocks
+
+test "of several extensions at the same time, the latest time stands" {
+  with_auction((cast, path) => {
+    times = [2h, 3h, 3h, 1h]
+    replies = simulate(only: [], () => tasks.map_index(4, i => extend(cast.agent, path, times[i])))
+    expect replies.all(reply => reply.status() == 200 or refusal(reply) == "400 bad_extension")
+    expect [replies[1].status(), replies[2].status()].sorted() == [200, 400]
+    expect cast.ash.get(path).text_at("terms.closes_at") == closing_plus(3h)
+  })
+}
+
+test "an extension that races with closing and an offer either holds or is refused" {
+  with_auction((cast, path) => {
+    go_to_closing(each(-3010ms, -3002ms, -3s))
+    (extended, sealed) = simulate(
+      only: [],
+      () => tasks.all(
+        () => extend(cast.agent, path, 1h).status(),
+        () => seal(cast.ash, path, us_offer(30_000)).status(),
+      ),
+    )
+
+    wait(3s)
+    expect (extended, sealed, cast.agent.get(path).text_at("stage")) is (200, 200, "open")
+      | (409, 200, "topping")
+      | (409, 409, "unsold")
+  })
+}
+
+test "whatever fails, an acknowledged extension is kept, and a retried one gets its answer" {
+  with_auction((cast, path) => {
+    agent = cast.agent.with_header("idempotency-key", "k")
+    reply = simulate(() => extend(agent, path, 1h))
+    if reply.end is :status(200) { expect cast.agent.get(path).body == reply.body }
+    expect becomes_true(2m, () => extend(agent, path, 1h).status() == 200)
+    go_to_closing()
+    expect seal(cast.ash, path, us_offer(30_000)).status() == 200
+  })
+}
+
+test "setting the clock back lets nobody extend an auction that has closed, or offer in it" {
+  with_auction((cast, path) => {
+    expect extend(cast.agent, path, 1h).status() == 200
+    go_to_closing(1h)
+    move_clock(-2h)
+    expect refusal(extend(cast.agent, path, 2h)) == "409 closed"
+    expect refusal(seal(cast.ash, path, us_offer(30_000))) == "409 closed"
   })
 }
 

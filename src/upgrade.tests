@@ -1,7 +1,8 @@
 // Starts the server on data that older builds saved.
-import server/scenarios { move_clock, start, write_file }
+import server/scenarios { checkpoint, move_clock, start, write_file }
 import ./main
-import ./scenes { Cast, go_to_closing, log_in, paying }
+import ./samples { sample_terms }
+import ./scenes { Cast, extension, go_to_closing, log_in, paying }
 
 with scenarios
 
@@ -49,6 +50,17 @@ test "an auction that was already open keeps its valuation, through closing and 
     for list in ["offers", "lead_by_scenario", "lead_by_sales"] {
       expect comparison.text_at("{list}.0.publisher") == "birch"
     }
+  })
+}
+
+test "an auction that was already open keeps its valuation when it's extended" {
+  with_old_data(cast => {
+    is_open = Moment.from_ms(checkpoint().at) < sample_terms().closes_at
+    expect cast.agent.post("{open}/extend", extension(48h)).status()
+      == if is_open { 200 } else { 409 }
+    go_to_closing(48h)
+    expect cast.ash.get("{open}/offer").json_at("appraisal.value") == "99999.99"
+    expect cast.agent.get(open).text_at("winner") == "birch"
   })
 }
 
