@@ -159,6 +159,16 @@ pub fn State.auction_view(self, user_id: Str, id: Str) -> AuctionView {
       }
   }
 
+  // Everyone sees the closing time as it is now, and the first one only if it was extended.
+  claim if succeeds {
+    @auctions.row(id) is some(row)
+      and if row.extended_to is some(later) {
+        result.terms.closes_at == later and result.extended_from == row.setup.terms.closes_at
+      } else {
+        result.terms.closes_at == row.setup.terms.closes_at and result.extended_from is none
+      }
+  }
+
   auction = @visible_to(user_id, id)
   is_agent = auction.agent.id == user_id
   publishers = auction.setup.publishers.filter(publisher => is_agent or publisher.id == user_id)

@@ -28,7 +28,7 @@ pub type Stage = draft | open | unsold | sold(Bid) | topping(Round)
 // An extension is kept apart from the terms, since every offer is discounted to their closing day,
 // and sealed ones have to keep their values.
 pub data Auction { agent: Party, setup: Setup, stage: Stage = :draft, extended_to: Moment? = none }
-  where stage is not :draft or setup.terms.discounting is :exact
+  where stage is not :draft or (setup.terms.discounting is :exact and extended_to is none)
 
 pub Auction is store.Row {
   version = 2

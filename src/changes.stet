@@ -34,6 +34,19 @@ pub fn State.open(edit self, tx: Tx, id: Str) {
 }
 
 pub fn State.extend(edit self, tx: Tx, id: Str, closes_at: Moment) {
+  claim succeeds
+    == (old @auctions.row(id) is some(row)
+      and row.agent.id == tx.user_id
+      and row.stage is :open
+      and tx.now < row.closes_at() < closes_at <= row.setup.terms.closes_at + 720h)
+
+  // It then takes offers until just that time, which is when it's due to close.
+  claim if succeeds {
+    @auctions.row(id) is some(row)
+      and row.deadline() == closes_at
+      and every now: Moment { row.takes_offers(now) == (now < closes_at) }
+  }
+
   var auction = @run_by(tx.user_id, id)
   auction.extend(closes_at, tx.now)
   @auctions.put(id, auction)

@@ -101,11 +101,9 @@ test "only its agent moves a closing time, later, by up to 30 days" {
   expect not may_become(extended(2h), user, now, at_stage(:open))
 }
 
-test "an auction isn't extended before it has opened" {
-  (id, stage) = (each("a", "b"), each(Stage.draft, Stage.open))
-  expect not is_allowed(draft, "agent", closing - 1h, state => {
-    state.auctions.put(id, extended(1h, stage))
-  })
+test "an auction can't open already extended" {
+  id = each("a", "b")
+  expect not is_allowed(draft, "agent", closing - 1h, state => state.auctions.put(id, extended(1h)))
 }
 
 test "an auction that has reached closing stays closed" {
