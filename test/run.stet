@@ -14,6 +14,7 @@ import /src/terms { Format, Scenario, Statement, Terms, Territory }
 data Login is Json { name: Text, password: Text }
 data Right { publisher: Text, margin_percent: Int, hours: Int }
 data Draft is Json { terms: Terms, publishers: List<Text>, topping: Right }
+data Extension is Json { closes_at: Moment }
 
 fn long_name(number: Int) -> Text { "{number}".pad_start(200, 'x') }
 
@@ -193,6 +194,9 @@ fn main() {
     )
   })
 
+  extension = json.encode(Extension { closes_at: closes_at + 2s })
+  extended = ids.map(id => call(agent, "POST", "/auctions/{id}/extend", extension))
+
   // The offers are really on the disk. An empty list approves nobody, and the auctions go on.
   _ = exec.stop(server, :kill, 0s)
   server = start([exec.EnvVar { name: "AGENTS", value: "" }])
@@ -201,11 +205,17 @@ fn main() {
     panic("an empty list approved the agent")
   }
 
+  for at, id in ids {
+    shown = call(prior, "GET", "/auctions/{id}")
+    if shown.at("terms").json() != extended[at].at("terms").json() { panic("an extension is lost") }
+  }
+
   while ids.any(id => call(agent, "GET", "/auctions/{id}").at("stage").text() == "open") {
     if Clock.now() > closes_at + 30s { panic("an auction didn't close") }
     _ = tasks.sleep(200ms)
   }
 
+  if Clock.now() < closes_at + 2s { panic("the auctions closed early") }
   if compare_in_time(agent, varied, 2s) < 2 { panic("the lead should change") }
   if compare_in_time(agent, close, 2s) != 2 { panic("the lead should change once") }
   if compare_in_time(agent, weaving, 5s) < 100_000 { panic("the lead should keep changing") }
