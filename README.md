@@ -2,14 +2,14 @@
 
 An HTTP service that compares publishers' sealed offers for a book across possible sales, and runs the previous publisher's right to top the winner.
 
-An agent drafts the terms and opens the auction, which freezes them. Invited publishers seal their offers. At the closing time the service names the leader, and shows the agent the number of copies at which the lead changes. The previous publisher then has one chance to beat the leader by the margin.
+An agent drafts the terms and opens the auction, which freezes all but the closing time. Invited publishers seal their offers, and the agent can give them longer. At the closing time the service names the leader, and shows the agent the number of copies at which the lead changes. The previous publisher then has one chance to beat the leader by the margin.
 
     stet build
     tmp/main    # serves http://127.0.0.1:8080, and keeps its data in data/
 
 Set `HOST`, `PORT` or `DATA` to change those, and `HOSTS` to the server's public names.
 
-Take a backup before upgrading, since a build from before formats can't read data that has them. A build from before values became exact can't read the upgraded data at all, and coming from one you also need to set `AGENTS`.
+Take a backup before upgrading, since a build from before formats or extensions can't read data that has them. A build from before values became exact can't read the upgraded data at all, and coming from one you also need to set `AGENTS`.
 
 ## Approving agents
 Only an approved account may create, replace or open a draft. `AGENTS` lists them by name, as in `AGENTS="Ann Lee, bo"`. Spaces around a name are ignored, and so is case, as at login. A name with a comma can't be listed, so such an agent needs another account. An empty list approves nobody.
@@ -21,13 +21,13 @@ To approve the first agent, or any other:
 2. Have them join, and confirm with them that the account is theirs. Anyone can take a free name.
 3. Add the name to `AGENTS`, and restart.
 
-Approval is needed for nothing else. An agent who's taken off the list can still read and delete their drafts, and their opened auctions run to the end.
+Approval is needed for nothing else. An agent who's taken off the list can still read and delete their drafts, and their opened auctions run to the end, and can be extended.
 
 An account that isn't approved can still make the server store:
 - The account itself, and up to 20 sessions. One address may open 600 accounts at once, and 600 more each hour. There's no limit on the total.
 - One sealed offer in each auction that it's invited to, and one answer in each where it may top.
 - For a day, the reply to each of its writes that succeeds and has an `idempotency-key`, up to 100,000 of them. The reply to the largest offer is 75 KB, and to the largest top 150 KB. Once memory is 70% full, an account that has 1,000 keys gets no more.
-- The drafts and auctions that it made while it was approved, or before approval was needed. Only that account can delete its drafts.
+- The drafts and auctions that it made while it was approved, or before approval was needed, and a new closing time for each that's open. Only that account can delete its drafts.
 
 ## A whole auction
 With the server running, this takes ten seconds. It needs bash, curl, jq and GNU date.
@@ -108,12 +108,26 @@ It's worth 98,212.50. Of that, 17,000 is unsold: 8,000 for the UK, and 75% of 12
 
 A format that isn't the auction's gets 400 `unknown_format`, and `royalties` in an auction with formats gets 400 `formats_required`.
 
+## Extending the closing time
+Until an auction closes, its agent can move the closing time later. This gives the auction above three more hours, if it's run within its ten seconds.
+
+```sh
+as $agent POST $auction/extend '{"closes_at": "'$(date -u -d '+3 hours' +%FT%TZ)'"}' |
+  jq '.terms.closes_at, .extended_from'
+```
+
+Publishers can seal, replace and withdraw offers until the new time. Those already sealed stay, and keep their place in a tie. Everyone who takes part sees the new time as `closes_at`, in the terms and in their list, and the auction shows the time that it opened with as `extended_from`. The service sends no notices, so tell the publishers yourself.
+
+You can extend again, up to 30 days (720 hours) after `extended_from`. A time that's past that, or no later than the current one, gets 400 `bad_extension`. A draft gets 409 `not_open`, and from the closing time on it's 409 `closed`.
+
+An extension changes no offer's value. Money is still discounted to the day of `extended_from`, and installments may still fall on that day or in the 100 years after it.
+
 ## How an offer is valued
 - A scenario's `copies` are the book's sales everywhere. The publisher sells the share of them that's in its territories, spread over the royalty `statements`.
 - Each copy earns its own tier's `percent` of the list price. A tier `above` 20,000 starts with copy 20,001.
 - With formats, each has its `sales_percent` of those copies, which climb its own scale alone. On the `list` basis a rate is of the format's list price, and on `net` it's of `net_percent` of that price. A format that's left out earns nothing.
 - Royalties, of all the formats together, first pay off the whole advance. Each statement then pays the author what's new beyond it.
-- Installments and royalties are discounted to the closing day, at `discount_percent` a year.
+- Installments and royalties are discounted to the closing day that the auction opened with, at `discount_percent` a year.
 - The `unsold_value` of each territory that the offer leaves out is added. So is that of each format that it leaves out, times the share of sales in its territories.
 - The offer's `value` is the average of that over the scenarios, weighted by `chance_percent`.
 
@@ -127,6 +141,7 @@ A format that isn't the auction's gets 400 `unknown_format`, and `royalties` in 
 | `GET /auctions/:id` | all who take part | Shows the terms, the `winner` and the `stage`: draft, open, topping, sold or unsold |
 | `PUT`, `DELETE /auctions/:id` | the agent, who needs approval to `PUT` | Replaces or removes a draft |
 | `POST /auctions/:id/open` | the agent, if approved | Freezes the terms, and lets the publishers in |
+| `POST /auctions/:id/extend` | the agent | Moves an open auction's `closes_at` later |
 | `POST /auctions/:id/appraisal` | all who take part | Values an offer without making it |
 | `PUT`, `GET`, `DELETE /auctions/:id/offer` | an invited publisher | Seals, shows or withdraws their own offer |
 | `GET /auctions/:id/comparison` | the agent, after closing | Ranks the sealed offers, and shows who leads in each scenario and at each level of sales |
@@ -138,11 +153,16 @@ A format that isn't the auction's gets 400 `unknown_format`, and `royalties` in 
 These are proved of every change that the server can save, and are also checked at each one (src/state.stet):
 - Only an approved account can create, replace or open a draft. Approval is asked for by no other route, and not when a deadline passes.
 - Only its invited publisher can change an offer, and only before closing.
-- The terms, the kind of discounting, the invitations and the right to top never change once offers are open.
+- The terms that offers are valued under, including the day that they're discounted to and the kind of discounting, never change once offers are open. Nor do the invitations and the right to top.
+- Once an auction has opened, only its agent can move its closing time, only later, and to at most 30 days after the one that it opened with.
+- The closing time can't move once the clock has reached it, and an auction that has closed never opens again, even if the clock is set back.
 - An auction never closes early. Its leader is one of the sealed offers. None of them has a higher value, and none with an earlier stamp has the same value.
 - If someone else leads, the previous publisher gets a round, with the agreed margin and hours. Only they can answer, once, and in time. If they lead, there's no round.
 - A topping offer succeeds exactly when its value beats the leader's by the margin, under the same valuation.
 - A result never changes.
+
+This is proved of the function that extends an auction:
+- It succeeds just when the auction's agent asks, while it's open and before its closing time, for a later time within the 30 days. The auction then takes offers until that time, and is due to close at it.
 
 These are proved of the valuation, for all terms and offers:
 - An offer's value is exactly what "How an offer is valued" says, with every installment, statement, format, unsold territory and chance. It's rounded down to a cent once. The same goes for each figure in an appraisal, which lists just the formats that are taken, in the order of the terms. src/formula.stet is that section as a formula.
@@ -162,13 +182,14 @@ These are proved of the functions behind the comparison:
 These are proved of the functions that read an auction, its terms, an offer, the sealed offers and the topping round for a user, refusals included (src/secrecy.stet):
 - An auction makes no difference to them for someone who takes no part in it, or who asks about another. Only its agent takes part in a draft.
 - A sealed offer, and whether there is one, makes no difference to them, except for its publisher and for the agent after closing. At closing the leading offer is copied into the auction, where the next line covers it.
-- For anyone but the agent, they depend only on the user's own offer, the agent, the terms, the stage, the margin and hours, and whether that user is invited, may top or has won. For the previous publisher they also depend on the round, but not on whose offer leads. So they don't give away the other publishers' names, a topping offer or the winner, beyond what the stage shows (see NOTES.md).
+- For anyone but the agent, they depend only on the user's own offer, the agent, the terms, any extension, the stage, the margin and hours, and whether that user is invited, may top or has won. For the previous publisher they also depend on the round, but not on whose offer leads. So they don't give away the other publishers' names, a topping offer or the winner, beyond what the stage shows (see NOTES.md).
 
-These are proved of how those functions show a result:
+These are proved of what those functions show:
+- An auction shows its current closing time. It shows the one that it opened with as `extended_from` if it was extended, and otherwise has none.
 - The agent and the winner are given the winner's name.
 - A round shows the leading offer, the deadline, and whether it's waiting or the top succeeded. Its `value_needed` is the least value that would succeed.
 
-The proofs stop at those functions, and are about calls that return. They take the store's word for what it saves, and say nothing of how long a reply takes. Sealing doesn't hide offers from whoever can read the server's data folder.
+The proofs stop at those functions, and are about calls that return. They take the store's word for what it saves, and say nothing of how long a reply takes. Sealing doesn't hide offers from whoever can read the server's data folder. Until the server has saved an auction as closed, it goes by its clock, so one that's set back before then gives more time.
 
 ## What's only tested
 - That each route passes on the real caller and what they sent, and replies with what those functions return.
@@ -176,7 +197,8 @@ The proofs stop at those functions, and are about calls that return. They take t
 - That a later offer has a later stamp. It's proved that saving an offer stamps it with a new id from the store, whose order is tested across a restart with the clock set back.
 - That the formula means what the spec does. Values are compared with hand-worked cases, to the cent with an exact model at every size that the limits allow, and to about a cent with one that sells a copy at a time. The exact model works out its own discounts, and a nine-place one is compared with the true fraction.
 - That an auction which opened before values became exact keeps its figures, and that an old draft gets exact ones. The tests start on data that the older build wrote.
-- That what was saved before formats gives the same replies, on data that the build before them wrote.
+- That what was saved before formats or extensions gives the same replies, and that an open auction from then can be extended, on data that the older builds wrote.
+- That an extension keeps the sealed offers and their order, that the list shows the new time and is ordered by it, that the rest of the terms are shown as they were written, and which refusal comes first.
 - Who is approved, given `AGENTS`, `HOST` and `HOSTS`, and that an agent who loses approval keeps their drafts and auctions.
 - That every new account can be invited by its name.
 - That good requests are accepted, and deadlines are acted on.
