@@ -155,9 +155,9 @@ These are proved of every change that the server can save, and are also checked 
 - Only its invited publisher can change an offer, and only before closing.
 - The terms that offers are valued under, including the day that they're discounted to and the kind of discounting, never change once offers are open. Nor do the invitations and the right to top.
 - Once an auction has opened, only its agent can move its closing time, only later, and to at most 30 days after the one that it opened with.
-- The closing time can't move once the clock has reached it, and an auction that has closed never opens again, even if the clock is set back.
-- An auction never closes early. Its leader is one of the sealed offers. None of them has a higher value, and none with an earlier stamp has the same value.
-- If someone else leads, the previous publisher gets a round, with the agreed margin and hours. Only they can answer, once, and in time. If they lead, there's no round.
+- An auction can't close before its closing time, or be extended from then on. Once it's saved as closed, it never opens again.
+- The leader is the sealed offer with the highest value. Each offer is stamped as it's saved, and a tie goes to the earlier stamp.
+- A previous publisher who has the right to top gets a round, with the agreed margin and hours, unless their own offer leads or there are no offers. Only they can answer, once, and in time.
 - A topping offer succeeds exactly when its value beats the leader's by the margin, under the same valuation.
 - A result never changes.
 
@@ -168,7 +168,7 @@ These are proved of the valuation, for all terms and offers:
 - An offer's value is exactly what "How an offer is valued" says, with every installment, statement, format, unsold territory and chance. It's rounded down to a cent once. The same goes for each figure in an appraisal, which lists just the formats that are taken, in the order of the terms. src/formula.stet is that section as a formula.
 - Discounting loses nothing: what a payment is worth at closing, with its interest, comes back to exactly that payment. The exception is an auction that opened before values became exact, whose discount factors are cut to nine places.
 - Each further copy earns exactly its own tier's rate, and changes nothing that earlier copies earned. A format's tier depends only on its own sales.
-- Each format in each territory counts once, as royalties or as unsold. So if every copy were worth the same either way, an offer's royalties and unsold values would add up to just that for each copy, whatever it took.
+- Each format in each territory counts once, as royalties or as unsold. So if a copy were worth the same either way, the total would be the same whichever formats and territories an offer took.
 - By each statement, the author has been paid just what all the formats together have earned beyond the whole advance, and no payment is negative.
 - At any sales, an offer is worth no more than its unsold territories and formats plus the greater of its advance and its royalties. At a discount of 0% it's worth just that.
 - A later day's discount never makes money worth more.
@@ -176,24 +176,27 @@ These are proved of the valuation, for all terms and offers:
 
 These are proved of the functions behind the comparison:
 - The agent gets every sealed offer of that auction and no other, in the order of their stamps. Anyone else is refused, and so is the agent before closing.
-- The ranking has each of those once, with the highest value first, and keeps that order in a tie.
-- The publisher that's named for a scenario, or for a stretch of sales, leads at every number of copies in it, and a tie goes to the earlier offer. The stretches run without a gap from no sales to the highest scenario's.
+- The ranking has just those offers, with the highest value first, and the earlier stamp first in a tie.
+- The publisher that's named for a scenario, or for a stretch of sales, leads at every number of copies in it, and a tie goes to the earlier offer. This goes by exact amounts, where the ranking goes by whole cents. The stretches run without a gap from no sales to the highest scenario's.
 
-These are proved of the functions that read an auction, its terms, an offer, the sealed offers and the topping round for a user, refusals included (src/secrecy.stet):
-- An auction makes no difference to them for someone who takes no part in it, or who asks about another. Only its agent takes part in a draft.
-- A sealed offer, and whether there is one, makes no difference to them, except for its publisher and for the agent after closing. At closing the leading offer is copied into the auction, where the next line covers it.
-- For anyone but the agent, they depend only on the user's own offer, the agent, the terms, any extension, the stage, the margin and hours, and whether that user is invited, may top or has won. For the previous publisher they also depend on the round, but not on whose offer leads. So they don't give away the other publishers' names, a topping offer or the winner, beyond what the stage shows (see NOTES.md).
+These are proved of the functions that show a user an auction, its terms, their own offer, the sealed offers or the topping round, and of their refusals too (src/secrecy.stet):
+- Someone who takes no part in an auction can't tell that it exists, and asking about one auction reveals nothing of another. Only its agent takes part in a draft.
+- Before closing, only its publisher can see a sealed offer, or tell that there is one. After closing the agent can too, and the previous publisher sees the leading offer, but not whose it is.
+- A publisher learns only their own offer, the agent, the terms, any extension, the stage, the margin and hours, and whether they themselves are invited, may top or have won. The previous publisher also sees their round. So other publishers' names, topping offers and wins stay hidden, though the stage can hint at who won (see NOTES.md).
 
 These are proved of what those functions show:
 - An auction shows its current closing time. It shows the one that it opened with as `extended_from` if it was extended, and otherwise has none.
 - The agent and the winner are given the winner's name.
 - A round shows the leading offer, the deadline, and whether it's waiting or the top succeeded. Its `value_needed` is the least value that would succeed.
 
-The proofs stop at those functions, and are about calls that return. They take the store's word for what it saves, and say nothing of how long a reply takes. Sealing doesn't hide offers from whoever can read the server's data folder. Until the server has saved an auction as closed, it goes by its clock, so one that's set back before then gives more time.
+The proofs stop at those functions, and are about calls that return. They take the store's word for what it saves, and say nothing of how long a reply takes. Sealing doesn't hide offers from whoever can read the server's data folder.
+
+Every rule about time goes by the server's clock. One that jumps ahead can close an auction early, and for good. One that's set back before the server has saved a closing lets offers and extensions in again, and the same goes for the deadline to top.
 
 ## What's only tested
 - That each route passes on the real caller and what they sent, and replies with what those functions return.
 - That the list of auctions and the replies to writes keep the secrets too. Two worlds that differ in a sealed offer, a topping offer, the other publishers or the winner have to look the same to everyone who mustn't know.
+- That a publisher who's named twice is invited once, and so is ranked once.
 - That a later offer has a later stamp. It's proved that saving an offer stamps it with a new id from the store, whose order is tested across a restart with the clock set back.
 - That the formula means what the spec does. Values are compared with hand-worked cases, to the cent with an exact model at every size that the limits allow, and to about a cent with one that sells a copy at a time. The exact model works out its own discounts, and a nine-place one is compared with the true fraction.
 - That an auction which opened before values became exact keeps its figures, and that an old draft gets exact ones. The tests start on data that the older build wrote.
