@@ -28,13 +28,17 @@ fn with_old_data(scene: fn(Cast)) {
     for (name, bytes) in old_files { write_file("data/{name}", bytes) }
     move_clock(start_after)
     start([])
-    scene(Cast {
-      agent: log_in("agent"),
-      ash: log_in("ash"),
-      birch: log_in("birch"),
-      prior: log_in("prior"),
-    })
+    scene(log_in_cast())
   })
+}
+
+fn log_in_cast() -> Cast {
+  Cast {
+    agent: log_in("agent"),
+    ash: log_in("ash"),
+    birch: log_in("birch"),
+    prior: log_in("prior"),
+  }
 }
 
 test "an auction that was already open keeps its valuation, through closing and restarts" {
@@ -87,18 +91,69 @@ test "an old draft is valued exactly, before and after it's opened" {
 // It has a draft, an open auction with two offers, a round that's waiting and a top that failed.
 const one_price_files = embed "../test/one_price_data/"
 
-// Each line has an account, a path and that build's reply.
 const one_price_replies: [u8] = embed "../test/one_price_replies.txt"
+
+// Each line has an account, a path and an older build's reply.
+fn expect_replies(recorded: [u8], count: Int) {
+  replies = recorded.utf8_lossy()
+  expect replies.lines().size == count
+  for line in replies.lines() {
+    words = line.split(' ').list()
+    expect log_in(words[0]).get(words[1]).body == words[2]
+  }
+}
 
 test "what was saved before formats gives the same replies, byte for byte" {
   scenarios.run(main.main, autostart: false, () => {
     for (name, bytes) in one_price_files { write_file("data/{name}", bytes) }
     start([])
-    replies = one_price_replies.utf8_lossy()
-    expect replies.lines().size == 8
-    for line in replies.lines() {
-      words = line.split(' ').list()
-      expect log_in(words[0]).get(words[1]).body == words[2]
-    }
+    expect_replies(one_price_replies, count: 8)
+  })
+}
+
+// ## From when far-off dates were taken, and a password couldn't be changed
+
+// It has the two auctions below, and one that Prior won with 30,000,000 on day 36,500.
+const far_date_files = embed "../test/far_date_data/"
+const far_date_replies: [u8] = embed "../test/far_date_replies.txt"
+
+// At 5%, with 100,000 copies, Ash has sealed 30,000 on day 0, and Birch 30,000,000 on day 36,500.
+const with_far_offer = "/auctions/abd6199d74cd017905508be472af42e7"
+
+// It opened 372 days before its closing time, which is on day 371 of the sample's.
+const distant = "/auctions/9b933d6872461efdb2850edbd9bc4503"
+
+fn with_far_dates(scene: fn(Cast)) {
+  scenarios.run(main.main, autostart: false, () => {
+    for (name, bytes) in far_date_files { write_file("data/{name}", bytes) }
+    move_clock(1h)
+    start([])
+    scene(log_in_cast())
+  })
+}
+
+test "what was saved with far-off dates gives the same replies, byte for byte" {
+  with_far_dates(_ => expect_replies(far_date_replies, count: 5))
+}
+
+test "a saved offer that's due in a century keeps its value, and leads at closing" {
+  with_far_dates(cast => {
+    expect cast.birch.get("{with_far_offer}/offer").json_at("appraisal.value") == "228134.69"
+    expect cast.ash.get("{with_far_offer}/offer").json_at("appraisal.value") == "191904.76"
+
+    go_to_closing()
+    expect cast.agent.get("{with_far_offer}/comparison").text_at("offers.0.publisher") == "birch"
+    expect cast.prior.get("{with_far_offer}/topping").json_at("value_needed") == "250948.16"
+    expect cast.prior.post("{with_far_offer}/topping", paying(1, on_day: 0)).status() == 200
+    expect cast.agent.get(with_far_offer).text_at("winner") == "birch"
+  })
+}
+
+test "an auction that opened 372 days before its closing time runs on" {
+  with_far_dates(cast => {
+    expect cast.ash.put("{distant}/offer", paying(30_000, on_day: 371 + 60)).status() == 200
+    expect cast.agent.post("{distant}/extend", extension(24h * 372)).status() == 200
+    go_to_closing(24h * 372)
+    expect log_in("prior").get("{distant}/topping").json_at("value_needed") == "33000.00"
   })
 }
