@@ -12,8 +12,8 @@ import ./samples {
   cautious_json, day, format, hopeful_json, plain_offer, plain_terms, sample_terms,
 }
 import ./scenes {
-  Cast, closing_plus, extension, go_to_closing, log_in, paying, sign_up, sign_up_cast, with_server,
-  with_terms,
+  Cast, closing_plus, extension, go_to_closing, log_in, paying, refusal, sign_up, sign_up_cast,
+  with_server, with_terms,
 }
 import ./terms { Scenario, Statement, Terms, Territory }
 
@@ -42,8 +42,6 @@ fn draft_with(terms: Terms) -> Text { with_terms(terms).replace(`"birch"`, `"bir
 fn extend(client: TestClient, path: Str, by: Duration) -> Reply {
   client.post("{path}/extend", extension(by))
 }
-
-fn refusal(reply: Reply) -> Text { "{reply.status()} {reply.text_at("error")}" }
 
 fn with_auction(terms: Terms = us_terms(), scene: fn(Cast, Str)) {
   with_server(() => {

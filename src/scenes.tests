@@ -1,7 +1,7 @@
 // Helpers for the tests that run the real server, on a simulated network, disk and clock.
 import json
 import time
-import server/scenarios { TestClient, anonymous, as_user, checkpoint, move_clock, wait }
+import server/scenarios { Reply, TestClient, anonymous, as_user, checkpoint, move_clock, wait }
 import ./amounts { Money }
 import ./main
 import ./samples { cautious_json, hopeful_json, plain_offer, plain_terms, sample_terms, terms_json }
@@ -13,10 +13,20 @@ pub fn sign_up(name: Str) -> TestClient {
   as_user(name).with_login(anonymous().post("/join", "name={name}&password={name}+password", :form))
 }
 
-pub fn log_in(name: Str) -> TestClient {
-  as_user(name)
-    .with_login(anonymous().post("/login", "name={name}&password={name}+password", :form))
+pub fn try_login(name: Str, password: Str, from: TestClient = anonymous()) -> Reply {
+  from.post("/login", json.object().put("name", name).put("password", password).finish())
 }
+
+pub fn log_in(name: Str) -> TestClient {
+  as_user(name).with_login(try_login(name, "{name} password"))
+}
+
+// The body that changes a password.
+pub fn password_change(from: Str, to: Str) -> Text {
+  json.object().put("old_password", from).put("new_password", to).finish()
+}
+
+pub fn refusal(reply: Reply) -> Text { "{reply.status()} {reply.text_at("error")}" }
 
 // Puts `prefix` before the title and a territory's, a format's and a scenario's names, so that a
 // leak is noticed.
@@ -44,6 +54,9 @@ pub fn without_topping() -> Text {
 }
 
 pub fn with_plain_terms(draft: Str = draft_json()) -> Text { with_terms(plain_terms(), draft) }
+
+// With no discount, an advance of 2,000 or more is worth just itself.
+pub fn undiscounted_draft() -> Text { with_terms(Terms { ..plain_terms(), discount_percent: 0 }) }
 
 pub fn with_terms(terms: Terms, draft: Str = draft_json()) -> Text {
   draft.replace(terms_json, json.encode(terms))

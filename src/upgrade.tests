@@ -1,8 +1,8 @@
 // Starts the server on data that older builds saved.
-import server/scenarios { checkpoint, move_clock, start, write_file }
+import server/scenarios { as_user, checkpoint, move_clock, start, write_file }
 import ./main
 import ./samples { sample_terms }
-import ./scenes { Cast, extension, go_to_closing, log_in, paying }
+import ./scenes { Cast, extension, go_to_closing, log_in, password_change, paying, try_login }
 
 with scenarios
 
@@ -155,5 +155,24 @@ test "an auction that opened 372 days before its closing time runs on" {
     expect cast.agent.post("{distant}/extend", extension(24h * 372)).status() == 200
     go_to_closing(24h * 372)
     expect log_in("prior").get("{distant}/topping").json_at("value_needed") == "33000.00"
+  })
+}
+
+// Ash's sessions in that data.
+const old_tokens = ["s_3cf46ed008dce87a116cb5bee7b2d88d", "s_802de65ee590dab9ae072f05031edde2"]
+
+test "an account that was saved earlier can change its password, which ends its sessions" {
+  with_far_dates(_ => {
+    path = "{with_far_offer}/offer"
+    sessions =
+      old_tokens.map(token => as_user("ash").with_header("authorization", "Bearer {token}"))
+    for session in sessions { expect session.get(path).status() == 200 }
+
+    changed = sessions[0].post("/password", password_change("ash password", "a new password"))
+    expect changed.status() == 200
+    for session in sessions { expect session.get(path).status() == 401 }
+    expect as_user("ash").with_login(changed).get(path).json_at("appraisal.value") == "191904.76"
+    expect try_login("ash", "ash password").status() == 401
+    expect try_login("ash", "a new password").status() == 200
   })
 }
