@@ -19,6 +19,7 @@
 13. The author gets nothing beyond the advance until all the formats together have paid it off.
 14. Once an auction has opened, its closing time only ever moves later, and only its agent moves it.
 15. An auction that has reached its closing time never takes offers again.
+16. Once I've changed my password, neither the old one nor any earlier token gets into my account.
 
 ## Other rules
 - A publisher can replace or withdraw an offer until `closes_at`. At that instant it's too late, and the same goes for the deadline to top.

@@ -29,6 +29,13 @@ An account that isn't approved can still make the server store:
 - For a day, the reply to each of its writes that succeeds and has an `idempotency-key`, up to 100,000 of them. The reply to the largest offer is 75 KB, and to the largest top 150 KB. Once memory is 70% full, an account that has 1,000 keys gets no more.
 - The drafts and auctions that it made while it was approved, or before approval was needed, and a new closing time for each that's open. Only that account can delete its drafts.
 
+## Changing a password
+`POST /password` takes `old_password` and `new_password` from any account that's logged in, and replies as a login does, with a new token. Every earlier token of that account then gets 401, as does a login with the old password. The account keeps its name, approval, auctions and offers. So change it when someone who knew it leaves, and check your offers afterward.
+
+A wrong old password gets 403 `bad_password`, and guessing is slowed, as at login. A new one that joining would refuse gets 400. A refusal changes nothing. If the reply is lost, try logging in with the new password.
+
+A forgotten password can't be reset.
+
 ## A whole auction
 With the server running, this takes ten seconds. It needs bash, curl, jq and GNU date.
 
@@ -132,7 +139,7 @@ An extension changes no offer's value. Money is still discounted to the day of `
 - The offer's `value` is the average of that over the scenarios, weighted by `chance_percent`.
 
 ## Routes
-`POST /join` and `POST /login` take a `name` and a `password`, and return the bearer token that the routes below need. `POST /logout` ends it. A write to an auction that repeats an `idempotency-key` header within a day gets the first reply. An error has a code in `error`, and a `message`.
+`POST /join` and `POST /login` take a `name` and a `password`, and return the bearer token that the routes below need. `POST /logout` ends it, and `POST /password` ends all of the account's. A write to an auction that repeats an `idempotency-key` header within a day gets the first reply. An error has a code in `error`, and a `message`.
 
 | Route | Who | What it does |
 |-|-|-|
@@ -204,6 +211,7 @@ Every rule about time goes by the server's clock. One that jumps ahead can close
 - That an extension keeps the sealed offers and their order, that the list shows the new time and is ordered by it, that the rest of the terms are shown as they were written, and which refusal comes first.
 - Who is approved, given `AGENTS`, `HOST` and `HOSTS`, and that an agent who loses approval keeps their drafts and auctions.
 - That every new account can be invited by its name.
+- That a new password shuts out the old one and every earlier token, also across a crash and on an older build's data. Stet's library keeps the accounts and sessions.
 - That good requests are accepted, and deadlines are acted on.
 - That what's acknowledged survives crashes and disk faults, and that the largest auction works on the built server, with its comparison in two seconds at most, or five with formats. That one changes its leader over 100,000 times.
 

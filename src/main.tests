@@ -3,9 +3,11 @@ import json
 import time
 import server/access_test { Customer }
 import server/request_search
-import server/scenarios { checkpoint, wait }
+import server/scenarios { as_user, checkpoint, wait }
 import ./samples { format_terms, hopeful_json, terms_json, usual_offer }
-import ./scenes { draft_json, extension, log_in, marked, sign_up_cast, with_server }
+import ./scenes {
+  draft_json, extension, log_in, marked, password_change, sign_up_cast, with_server,
+}
 
 // A customer is an agent, together with the publishers that they deal with.
 fn set_up_customer(name: Str) -> Customer {
@@ -33,10 +35,19 @@ fn set_up_customer(name: Str) -> Customer {
   _ = cast.prior.post("{closed[0]}/topping", marked(hopeful_json, name))
   _ = cast.prior.post("{closed[1]}/topping/decline", "")
 
+  // Birch changes its password, and later does so again to shut out an editor.
+  password = "{name}birch password"
+  renewal = password_change(password, password)
+  birch = as_user("{name}birch").with_login(cast.birch.post("/password", renewal))
+  editor = log_in("{name}birch")
+
   spare = log_in("{name}agent")
   Customer {
     people: [cast.agent, cast.ash, cast.prior],
-    leavers: [(spare, spare.new_request("POST", "/logout", ""))],
+    leavers: [
+      (spare, spare.new_request("POST", "/logout", "")),
+      (editor, birch.new_request("POST", "/password", renewal)),
+    ],
   }
 }
 

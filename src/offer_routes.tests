@@ -1,8 +1,10 @@
 import tasks
-import server/scenarios { anonymous, wait }
+import server/scenarios { TestClient, anonymous, wait }
 import server/two_worlds
 import ./samples { cautious_json, hopeful_json }
-import ./scenes { draft_json, extension, go_to_closing, sign_up, sign_up_cast, with_server }
+import ./scenes {
+  draft_json, extension, go_to_closing, guess_password, sign_up, sign_up_cast, with_server,
+}
 
 with scenarios
 
@@ -59,9 +61,11 @@ fn keep_offer_secret(closed: Bool) {
     _ = cast.birch.put("{late}/offer", hopeful_json)
     _ = cast.agent.post("{late}/extend", extension(7h))
     _ = cast.agent.put(cast.draft(), draft_json())
+    outsiders: List<TestClient> = [cast.birch, cast.prior, anonymous()]
+      + if closed { [] } else { [cast.agent] }
     _ = worlds.secretly(
       owner: cast.ash,
-      outsiders: [cast.birch, cast.prior, anonymous()] + if closed { [] } else { [cast.agent] },
+      outsiders,
       () => cast.ash.put(
         "{if closed { early } else { late }}/offer",
         cautious_json.replace("10}", "9}"),
@@ -69,6 +73,7 @@ fn keep_offer_secret(closed: Bool) {
     )
 
     go_to_closing()
+    for client in outsiders { guess_password(client) }
   })
 }
 

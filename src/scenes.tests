@@ -120,9 +120,15 @@ pub fn pry(clients: [TestClient], path: Str) {
     for tail in ["/appraisal", "/topping"] { _ = client.post("{path}{tail}", cautious_json) }
     for tail in ["/open", "/topping/decline"] { _ = client.post("{path}{tail}", "") }
     _ = client.post("{path}/extend", extension(1s))
+    guess_password(client)
 
     // Nobody may invite themselves.
     _ = client.put(path, draft_json().replace(client.name, "agent"))
     _ = client.put("{path}/offer", cautious_json)
   }
+}
+
+// A right guess would end the client's session.
+pub fn guess_password(client: TestClient) {
+  _ = client.post("/password", password_change("a wrong guess", "a new password"))
 }
