@@ -3,11 +3,11 @@ import json
 import tasks
 import server/scenarios {
   Reply, TestClient, anonymous, as_user, checkpoint, count_writes_containing, kill, power_loss,
-  start, wait,
+  served_routes, start, wait,
 }
 import ./scenes {
-  Cast, draft_json, go_to_closing, log_in, password_change, paying, refusal, sign_up_cast,
-  try_login, undiscounted_draft, with_server,
+  Cast, draft_json, extension, go_to_closing, log_in, password_change, paying, refusal,
+  sign_up_cast, try_login, undiscounted_draft, with_server,
 }
 
 with scenarios
@@ -161,6 +161,36 @@ test "repeating an earlier request under its idempotency key doesn't get back in
     expect sealer.put("{path}/offer", paying(31_000, on_day: 60)).status() == 401
     expect change(changer).status() == 401
   })
+}
+
+// The library itself turns such a request away once its body has taken three seconds.
+test "no route lets in a request that began before the change, and held back its body" {
+  with_editor((cast, editor, path) => {
+    routes = served_routes().filter(((_, route)) => route.starts_with("/auctions"))
+    expect routes.size == 15
+    (held, _) = tasks.all(
+      () => tasks.map(routes, ((method, route)) => {
+        body = body_for(method, route)
+        editor.with_slow_body(2s).call(method, route.replace("/auctions/:id", path), body)
+      }),
+      () => {
+        wait(500ms)
+        ash = as_user("ash").with_login(change(cast.ash))
+        expect ash.put("{path}/offer", paying(45_000, on_day: 60)).status() == 200
+      },
+    )
+
+    for reply in held { expect not reply.contains("45000") }
+    for reply in held { expect reply.status() == 401 }
+  })
+}
+
+// A body that the route can read. Those that need none ignore it.
+table body_for(method: Str, route: Str) -> Text {
+  "POST" | "/auctions"            => draft_json()
+  "PUT"  | "/auctions/:id"        => draft_json()
+  "POST" | "/auctions/:id/extend" => extension(1h)
+  _      | _                      => paying(1, on_day: 60)
 }
 
 test "a login that races with the change doesn't outlast it" {
