@@ -8,3 +8,5 @@ limits src/main.stet
   may edit ($DATA or data) including $MORE_DATA
   // The rules in src/state.stet are proved of every change, with no exceptions.
   nobody may use saved_state.Tx.skip_proof
+  // `read_for` there checks that the caller's session hasn't ended.
+  only src/accounts may use saved_state.Database.read, saved_state.Database.state

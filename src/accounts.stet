@@ -4,8 +4,9 @@ import error
 import server/account
 import server/http { Anyone, NoLimit, Request, Response, SignedIn }
 import server/members
+import server/rules
 import server/verbs { Verbs }
-import ./state { database }
+import ./state { State, database }
 
 pub fn add_routes(edit router: http.Router<Text>) {
   router.write("POST /logout", log_out)
@@ -49,4 +50,19 @@ fn change_password(caller: SignedIn<Text>, request: Request) -> Response {
 
 fn log_out(caller: SignedIn<Text>, request: Request) -> Response {
   members.log_out(request, caller, database)
+}
+
+// Routes read the tables through this. The library checks a token as the headers arrive, and again
+// for a write. But a read can hold back its body until its session has ended.
+pub fn read_for<T: Copy + Owned>(
+  caller: SignedIn<Text>,
+  request: Request,
+  f: pure fn(State) -> T fails error.Error,
+) -> T {
+  sessions = database.members().list_sessions(rules.caller(caller))
+  if not sessions.any(session => session.is_current) {
+    fail error.new(401, "the session has ended", code: "bad_key")
+  }
+
+  database.read(request, f)
 }

@@ -5,6 +5,7 @@ import json { Json }
 import server/http { Created, Reply, Request, Response, SignedIn }
 import server/saved_state { Tx }
 import server/verbs { Verbs }
+import ./accounts { read_for }
 import ./amounts { Percent }
 import ./auction { Hours, Party, Setup, ToppingRight }
 import ./state { check_approved, database }
@@ -26,14 +27,14 @@ data Wanted is http.Query { from: Text = "", limit: PageSize = 50 }
 data Listing is Json { auctions: List<Summary>, next: Text? }
 
 fn list(caller: SignedIn<Text>, request: Request, wanted: Wanted) -> Listing {
-  database.read(request, state => {
+  read_for(caller, request, state => {
     page = state.list_auctions(caller.id, wanted.from, wanted.limit)
     Listing { auctions: page.items, next: page.next }
   })
 }
 
 fn show(caller: SignedIn<Text>, request: Request, id: Str) -> AuctionView {
-  database.read(request, state => state.auction_view(caller.id, id))
+  read_for(caller, request, state => state.auction_view(caller.id, id))
 }
 
 // A Setup as the agent writes it, with the names of accounts.

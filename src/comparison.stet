@@ -2,12 +2,12 @@
 import json { Json }
 import server/http { Request, SignedIn }
 import server/verbs { Verbs }
+import ./accounts { read_for }
 import ./auction { Bid }
 import ./formula
 import ./lead
 import ./offer { Offer }
 import ./projection { Projection }
-import ./state { database }
 import ./terms { Terms }
 import ./valuation { Appraisal }
 
@@ -26,7 +26,7 @@ data Comparison is Json {
 }
 
 fn show(caller: SignedIn<Text>, request: Request, id: Str) -> Comparison {
-  database.read(request, state => {
+  read_for(caller, request, state => {
     bids = state.opened_bids(caller.id, id)
     compare(state.terms(caller.id, id), bids)
   })

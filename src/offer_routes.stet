@@ -1,6 +1,7 @@
 // The routes by which a publisher seals an offer.
 import server/http { Request, Response, SignedIn }
 import server/verbs { Verbs }
+import ./accounts { read_for }
 import ./offer { Offer }
 import ./state { State, database }
 import ./valuation { Appraisal }
@@ -15,7 +16,7 @@ pub fn add_routes(edit router: http.Router<Text>) {
 
 // Values an offer without making it.
 fn appraise(caller: SignedIn<Text>, request: Request, id: Str, offer: Offer) -> Appraisal {
-  database.read(request, state => {
+  read_for(caller, request, state => {
     terms = state.terms(caller.id, id)
     offer.check_fits(terms)
     valuation.appraise(terms, offer)
@@ -30,7 +31,7 @@ fn seal(caller: SignedIn<Text>, request: Request, id: Str, offer: Offer) -> Resp
 }
 
 fn show(caller: SignedIn<Text>, request: Request, id: Str) -> OfferView {
-  database.read(request, state => own_view(state, caller.id, id))
+  read_for(caller, request, state => own_view(state, caller.id, id))
 }
 
 fn own_view(state: State, user_id: Str, id: Str) -> OfferView {

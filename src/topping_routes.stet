@@ -1,6 +1,7 @@
 // The routes by which the previous publisher tops the leader, or declines to.
 import server/http { Request, Response, SignedIn }
 import server/verbs { Verbs }
+import ./accounts { read_for }
 import ./offer { Offer }
 import ./state { database }
 import ./views { RoundView }
@@ -12,7 +13,7 @@ pub fn add_routes(edit router: http.Router<Text>) {
 }
 
 fn show(caller: SignedIn<Text>, request: Request, id: Str) -> RoundView {
-  database.read(request, state => state.round_view(caller.id, id))
+  read_for(caller, request, state => state.round_view(caller.id, id))
 }
 
 // An offer that falls short gets 200 too, since it's saved as the publisher's answer.
