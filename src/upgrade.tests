@@ -1,8 +1,11 @@
 // Starts the server on data that older builds saved.
+import json
 import server/scenarios { as_user, checkpoint, move_clock, start, write_file }
 import ./main
-import ./samples { sample_terms }
-import ./scenes { Cast, extension, go_to_closing, log_in, password_change, paying, try_login }
+import ./samples { plain_offer, sample_terms }
+import ./scenes {
+  Cast, extension, go_to_closing, log_in, password_change, paying, refusal, try_login,
+}
 
 with scenarios
 
@@ -146,6 +149,17 @@ test "a saved offer that's due in a century keeps its value, and leads at closin
     expect cast.prior.get("{with_far_offer}/topping").json_at("value_needed") == "250948.16"
     expect cast.prior.post("{with_far_offer}/topping", paying(1, on_day: 0)).status() == 200
     expect cast.agent.get(with_far_offer).text_at("winner") == "birch"
+  })
+}
+
+test "a saved offer that's due in a century can't be sealed again, and stays as it was" {
+  again = json.encode(plain_offer([(30_000_000, 36_500)], percent: 0))
+  with_far_dates(cast => {
+    path = "{with_far_offer}/offer"
+    saved = cast.birch.get(path)
+    expect refusal(cast.birch.put(path, again)) == "400 installment_out_of_range"
+    expect cast.birch.get(path).body == saved.body
+    expect cast.birch.delete(path).status() == 204
   })
 }
 
