@@ -20,6 +20,7 @@
 14. Once an auction has opened, its closing time only ever moves later, and only its agent moves it.
 15. An auction that has reached its closing time never takes offers again.
 16. Once I've changed my password, neither the old one nor any earlier token gets into my account.
+17. No offer is taken with an installment more than 3,650 days after the closing day, and none that's already saved changes its value.
 
 ## Other rules
 - A publisher can replace or withdraw an offer until `closes_at`. At that instant it's too late, and the same goes for the deadline to top.

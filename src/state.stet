@@ -4,6 +4,7 @@ part access, changes, secrecy
 
 import error
 import settings
+import time
 import server/saved_state { Tx }
 import server/store
 import ./agents { Agents }
@@ -124,6 +125,27 @@ pub State is saved_state.Stored {
     )
     proved require kept_offers
 
+    // Only what's being saved is looked at, so an older offer with a later date can still lead.
+    offers_pay_in_time = offers.all_changes(before.offers, ((id, _), _, became) => {
+      sealed = became else return true
+      auctions.get(id) is some(auction) and pays_in_time(auction.setup.terms, sealed.offer)
+    })
+
+    tops_pay_in_time = auctions.all_changes(before.auctions, (_, _, became) => {
+      later = became else return true
+      :topping(round) = later.stage else return true
+      match round.answer {
+        :failed(offer) | :succeeded(offer) => pays_in_time(later.setup.terms, offer)
+        :waiting | :declined | :lapsed => true
+      }
+    })
+
+    kept_dates = tx.keeps_rule(
+      "no offer is taken with an installment over 3,650 days after the closing day",
+      offers_pay_in_time and tops_pay_in_time,
+    )
+    proved require kept_dates
+
     closes_fairly = auctions.all_changes(before.auctions, (id, was, became) => {
       if was?.stage is not some(:open) { return true }
       later = became else return false
@@ -169,6 +191,11 @@ pub State is saved_state.Stored {
       message: "You have too many auctions.",
     )
   }
+}
+
+fn pays_in_time(terms: Terms, offer: Offer) -> Bool {
+  closing_day = time.date(terms.closes_at)
+  offer.installments.all(installment => time.days_between(closing_day, installment.date) <= 3650)
 }
 
 // The leader is an invited publisher's sealed offer. No other is worth more, and none that came in

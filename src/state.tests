@@ -1,8 +1,10 @@
 // These tests break each rule in `State.rules` on purpose. The routes never do, so nothing else
 // would notice if a rule were weakened or removed.
 import ./auction { Stage }
+import ./offer { Installment }
+import ./royalty { Tier }
 import ./topping { Answer }
-import ./samples { cautious_json, hopeful_json, party, read_offer, sample_auction }
+import ./samples { cautious_json, day, hopeful_json, party, read_offer, sample_auction }
 
 const draft = sample_auction()
 const closing = draft.setup.terms.closes_at
@@ -203,6 +205,33 @@ test "a topping offer wins only in time, and by the margin" {
 
   expect may_become(led_by(cautious), user, now, led_by(cautious, answer)) == is_fair
   expect not may_become(led_by(hopeful), user, now, led_by(cautious, answer))
+}
+
+// The cautious offer, with its second installment on this day.
+fn half_paid_on(days: Int) -> Offer {
+  var offer = copy cautious.offer
+  offer.installments = [offer.installments[0], Installment { date: day(days), amount: 25_000 }]
+  offer
+}
+
+test "no offer is taken with an installment over 3,650 days after the closing day" {
+  days = each(3650, 3651, 36_525)
+  sealed = Sealed { offer: half_paid_on(days), sequence: "1" }
+  for open in [at_stage(:open), extended(720h)] {
+    expect is_allowed(open, "ash", closing - 1h, state => state.offers.put(("a", "ash"), sealed))
+      == (days == 3650)
+  }
+
+  rich = Offer {
+    ..sealed.offer,
+    territories: ["US", "UK"],
+    royalties: [Tier { above: 0, percent: 100 }],
+  }
+
+  for answer in [Answer.failed(sealed.offer), Answer.succeeded(rich)] {
+    expect may_become(led_by(cautious), "prior", closing, led_by(cautious, answer))
+      == (days == 3650)
+  }
 }
 
 test "a result is final" {
