@@ -1,7 +1,7 @@
 # Notes
 
 ## Open questions about the spec
-- Should an extension move the day that money is discounted to? It doesn't, because of rule 9: moving it would revalue offers that are already sealed, could change which one leads, and could leave their installments before closing. So the dates that an offer may use stay the same too, and an installment or a statement can fall up to 30 days before an extended auction closes. A later offer may use those days, as an earlier one could.
+None.
 
 ## Rules that must always hold
 1. Nobody else sees my offer before closing, not even the agent, and nobody can change it after.
@@ -31,7 +31,9 @@
 - The lead is shown from no sales up to the highest scenario's.
 - A publisher's copies count toward one scale, or one for each format, across its territories and over all the statements. Each tier has a higher rate than the last, and the first starts with the first copy.
 - Installments add up to the advance. Royalties pay off all of it, even an installment that's still to come.
-- The closing day is the day in UTC of the closing time that the auction opened with. Installments and statements fall on it, or in the 100 years after it. Every offer is discounted to that same day, a topping offer included.
+- The closing day is the day in UTC of the closing time that the auction opened with. Installments fall on it or in the 3,650 days after it, even one of no money, and statements on it or in the 100 years after it. Every offer is discounted to that same day, a topping offer included.
+- An extension moves neither that day nor the dates that an offer may use. So an installment or a statement can fall up to 30 days before an extended auction closes.
+- An offer that was saved with an installment past day 3,650 keeps its dates, its value and its place, and can win. It can be withdrawn, but not sealed again.
 - Discounting compounds every 365 days, and is simple in between. At 0% the dates make no difference.
 - An auction that was opened before values became exact keeps its valuation for good. There the discount factor is cut to nine decimal places for each year begun, so 10,500 in a year at 5% is worth 9,999.99. Every draft, old or new, is valued exactly.
 - The agent sets one list price, or else formats that each have their own, and an offer has to be of the same kind. It takes the same formats, at the same rates, in all of its territories. A topping offer may take other formats than the leader's.

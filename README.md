@@ -127,7 +127,7 @@ Publishers can seal, replace and withdraw offers until the new time. Those alrea
 
 You can extend again, up to 30 days (720 hours) after `extended_from`. A time that's past that, or no later than the current one, gets 400 `bad_extension`. A draft gets 409 `not_open`, and from the closing time on it's 409 `closed`.
 
-An extension changes no offer's value. Money is still discounted to the day of `extended_from`, and installments may still fall on that day or in the 100 years after it.
+An extension changes no offer's value. Money is still discounted to the day of `extended_from`, and installments may still fall on that day or in the 3,650 days after it. **Publishers: in an extended auction, date money that's due on signing the day of `extended_from`.** If it's dated the new closing day, it's discounted for the days between, and can lose to a smaller sum.
 
 ## How an offer is valued
 - A scenario's `copies` are the book's sales everywhere. The publisher sells the share of them that's in its territories, spread over the royalty `statements`.
@@ -137,6 +137,8 @@ An extension changes no offer's value. Money is still discounted to the day of `
 - Installments and royalties are discounted to the closing day that the auction opened with, at `discount_percent` a year.
 - The `unsold_value` of each territory that the offer leaves out is added. So is that of each format that it leaves out, times the share of sales in its territories.
 - The offer's `value` is the average of that over the scenarios, weighted by `chance_percent`.
+
+An installment may fall on that closing day, or up to 3,650 days after it. Any other date gets 400 `installment_out_of_range`, in an appraisal, a sealed offer or a top. Offers that were saved before this limit keep their dates, values and places. A statement may fall up to 100 years after that day.
 
 ## Routes
 `POST /join` and `POST /login` take a `name` and a `password`, and return the bearer token that the routes below need. `POST /logout` ends it, and `POST /password` ends all of the account's. A write to an auction that repeats an `idempotency-key` header within a day gets the first reply. An error has a code in `error`, and a `message`.
@@ -160,6 +162,7 @@ An extension changes no offer's value. Money is still discounted to the day of `
 These are proved of every change that the server can save, and are also checked at each one (src/state.stet):
 - Only an approved account can create, replace or open a draft. Approval is asked for by no other route, and not when a deadline passes.
 - Only its invited publisher can change an offer, and only before closing.
+- No offer is sealed, and no top is taken, with an installment more than 3,650 days after the closing day that the auction opened with.
 - The terms that offers are valued under, including the day that they're discounted to and the kind of discounting, never change once offers are open. Nor do the invitations and the right to top.
 - Once an auction has opened, only its agent can move its closing time, only later, and to at most 30 days after the one that it opened with.
 - An auction can't close before its closing time, or be extended from then on. Once it's saved as closed, it never opens again.
@@ -208,6 +211,7 @@ Every rule about time goes by the server's clock. One that jumps ahead can close
 - That the formula means what the spec does. Values are compared with hand-worked cases, to the cent with an exact model at every size that the limits allow, and to about a cent with one that sells a copy at a time. The exact model works out its own discounts, and a nine-place one is compared with the true fraction.
 - That an auction which opened before values became exact keeps its figures, and that an old draft gets exact ones. The tests start on data that the older build wrote.
 - That what was saved before formats or extensions gives the same replies, and that an open auction from then can be extended, on data that the older builds wrote.
+- That an appraisal is refused for an installment past day 3,650, and that offers and tops which an older build saved with one keep their replies and their places.
 - That an extension keeps the sealed offers and their order, that the list shows the new time and is ordered by it, that the rest of the terms are shown as they were written, and which refusal comes first.
 - Who is approved, given `AGENTS`, `HOST` and `HOSTS`, and that an agent who loses approval keeps their drafts and auctions.
 - That every new account can be invited by its name.

@@ -280,7 +280,7 @@ test "an extension past a statement and an installment gives the figures of one 
     // A late offer may use the same days as an early one.
     expect cast.birch.put("{extended}/offer", hopeful_json).body
       == cast.birch.get("{fixed}/offer").body
-    for (on_day, status) in [(-1, 400), (0, 200), (36_525, 200), (36_526, 400)] {
+    for (on_day, status) in [(-1, 400), (0, 200), (3650, 200), (3651, 400), (36_526, 400)] {
       offer = json.encode(Offer { ..plain_offer([(1000, on_day)]), territories: ["US"] })
       appraisal = cast.ash.post("{extended}/appraisal", offer)
       expect appraisal.status() == status

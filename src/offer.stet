@@ -6,6 +6,10 @@ import ./amounts { Amount }
 import ./royalty { Scale }
 import ./terms { Format, Name, Terms, are_distinct, days_after }
 
+// After the closing day. An offer that was saved before this limit may go up to a hundred years, so
+// the valuation still does.
+const last_installment_day = 3650
+
 pub data Installment { date: Date, amount: Amount }
 
 pub type Installments = List<Installment> where it.size <= 24, "must be at most 24"
@@ -38,8 +42,14 @@ pub fn Offer.taken(self, format: Format) -> TakenFormat? {
   (try @formats).first_where(taken => taken.name == format.name)
 }
 
-// Fails with 400 unless this offer can be valued under these terms.
+// Fails with 400 unless this offer can be made under these terms.
 pub fn Offer.check_fits(self, terms: Terms) {
+  claim if succeeds {
+    every installment in @installments {
+      0 <= time.days_between(time.date(terms.closes_at), installment.date) <= 3650
+    }
+  }
+
   error.check(
     @territories.all(name => terms.territories.any(territory => territory.name == name)),
     "Each territory has to be one of the auction's.",
@@ -47,8 +57,10 @@ pub fn Offer.check_fits(self, terms: Terms) {
   )
 
   error.check(
-    @installments.all(installment => days_after(terms.closes_at, installment.date) is not none),
-    "Installments have to fall on the closing day, or in the 100 years after it.",
+    @installments.all(installment => {
+      days_after(terms.closes_at, installment.date) is some(days) and days <= last_installment_day
+    }),
+    "Installments have to fall on the closing day, or in the 3,650 days after it.",
     code: "installment_out_of_range",
   )
 

@@ -21,8 +21,10 @@ test "an offer has to fit the terms" {
   expect misfit_with("US", "UK") is none
   expect misfit_with("US", "us") == "unknown_territory"
   expect misfit_with("2027-03-02", "2027-03-01") == "installment_out_of_range"
-  expect misfit_with("2028-03-01", "2127-03-03") is none
-  expect misfit_with("2028-03-01", "2127-03-04") == "installment_out_of_range"
+  expect misfit_with("2028-03-01", "2037-02-27") is none
+  for date in ["2037-02-28", "2127-03-03", "2127-03-04"] {
+    expect misfit_with("2028-03-01", date) == "installment_out_of_range"
+  }
 }
 
 test "an offer has formats just if the terms do, and only theirs" {

@@ -22,7 +22,7 @@ fn days_on(closes_at: Moment, days: Int) -> time.Date {
   time.date(closes_at).plus_days(days) else panic("that's within a century")
 }
 
-fn largest_terms(closes_at: Moment) -> Terms {
+fn largest_terms(closes_at: Moment, last_day: Int = 36_525) -> Terms {
   Terms {
     title: long_name(0),
     closes_at,
@@ -35,7 +35,7 @@ fn largest_terms(closes_at: Moment) -> Terms {
       unsold_value: 10_000_000_000,
     }),
     statements: List.filled_by(40, i => Statement {
-      date: days_on(closes_at, 36_525 - 39 + i),
+      date: days_on(closes_at, last_day - 39 + i),
       sales_percent: 2 + i % 2,
     }),
     scenarios: List.filled_by(20, i => Scenario {
@@ -50,7 +50,7 @@ fn largest_offer(closes_at: Moment, part: Money, tier_size: Int, lowest_rate: In
   Offer {
     advance: part * 24,
     installments: List.filled_by(24, i => Installment {
-      date: days_on(closes_at, 36_525 - i),
+      date: days_on(closes_at, 3650 - i),
       amount: part,
     }),
     territories: List.filled_by(100, i => long_name(i)),
@@ -68,7 +68,8 @@ fn varied_offer(closes_at: Moment, number: Int) -> Offer {
 }
 
 // The first has the largest advance, and leads until that's earned out. From there each is just
-// ahead of the one before, since its royalties come sooner. So no rival is ever far behind.
+// ahead of the one before, since its royalties come sooner than the installments do. So no rival is
+// ever far behind.
 fn close_offer(closes_at: Moment, number: Int) -> Offer {
   largest_offer(closes_at, Money(4_000_000 - number * 1000), 1_000_003, 1000)
 }
@@ -165,7 +166,9 @@ fn main() {
   draft = json.encode(Draft { terms: largest_terms(closes_at), publishers: names, topping })
   format_draft =
     json.encode(Draft { terms: largest_format_terms(closes_at), publishers: names, topping })
-  drafts = [draft, draft, format_draft]
+  close_terms = largest_terms(closes_at, last_day: 3650)
+  close_draft = json.encode(Draft { terms: close_terms, publishers: names, topping })
+  drafts = [draft, close_draft, format_draft]
   ids = drafts.map(body => call(agent, "POST", "/auctions", body).at("id").text())
   for at, id in ids {
     _ = call(agent, "PUT", "/auctions/{id}", drafts[at])
