@@ -1,6 +1,7 @@
 // The limits on far-off dates, through the server. upgrade.tests has those that were saved earlier.
 import json
-import server/scenarios
+import time
+import server/scenarios { checkpoint, start, wait }
 import ./samples { day, plain_offer, plain_terms }
 import ./scenes {
   extension, go_to_closing, log_in, paying, refusal, sign_up_cast, undiscounted_draft,
@@ -58,5 +59,53 @@ test "a statement can still be 100 years off" {
     path = cast.open(with_terms(Terms { ..plain_terms(), discount_percent: 0, statements }))
     expect cast.ash.put("{path}/offer", paying(1000, on_day: 0)).json_at("appraisal.value")
       == "2000.00"
+  })
+}
+
+fn from_now(span: Duration) -> Moment { Moment.from_ms(checkpoint().at) + span }
+
+fn draft_closing(closes_at: Moment) -> Text {
+  date = time.date(closes_at + 24h * 365)
+  with_terms(Terms {
+    ..plain_terms(),
+    closes_at,
+    statements: [Statement { date, sales_percent: 100 }],
+  })
+}
+
+test "a draft with a mistyped year is saved but doesn't open, and can be corrected" {
+  with_server(() => {
+    cast = sign_up_cast()
+    path = cast.draft(draft_closing(from_now(24h * 372)))
+    expect refusal(cast.agent.post("{path}/open", "")) == "409 too_early"
+    expect cast.agent.get(path).text_at("stage") == "draft" and cast.ash.get(path).status() == 404
+
+    expect cast.agent.put(path, draft_closing(from_now(24h * 7))).status() == 200
+    expect cast.agent.post("{path}/open", "").text_at("stage") == "open"
+  })
+}
+
+test "a draft opens from 4,320 hours before its closing time, and can then be extended as usual" {
+  with_server(() => {
+    cast = sign_up_cast()
+    closes_at = from_now(4320h + 1s)
+    path = cast.draft(draft_closing(closes_at))
+    expect refusal(cast.agent.post("{path}/open", "")) == "409 too_early"
+
+    wait(1s)
+    expect cast.agent.post("{path}/open", "").status() == 200
+    later = json.object().put("closes_at", time.format(closes_at + 720h)).finish()
+    expect cast.agent.post("{path}/extend", later).status() == 200
+    expect refusal(cast.agent.post("{path}/open", "")) == "409 frozen"
+  })
+}
+
+test "the other refusals to open come before too_early" {
+  with_server(() => {
+    cast = sign_up_cast()
+    path = cast.draft(draft_closing(from_now(24h * 372)))
+    expect cast.ash.post("{path}/open", "").status() == 404
+    start(["AGENTS=ash"])
+    expect refusal(cast.agent.post("{path}/open", "")) == "403 not_an_agent"
   })
 }

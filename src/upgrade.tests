@@ -166,6 +166,8 @@ test "a saved offer that's due in a century can't be sealed again, and stays as 
 test "an auction that opened 372 days before its closing time runs on" {
   with_far_dates(cast => {
     expect cast.ash.put("{distant}/offer", paying(30_000, on_day: 371 + 60)).status() == 200
+    expect refusal(cast.agent.post("{distant}/open", "")) == "409 frozen"
+    expect refusal(cast.ash.post("{distant}/open", "")) == "403 not_agent"
     expect cast.agent.post("{distant}/extend", extension(24h * 372)).status() == 200
     go_to_closing(24h * 372)
     expect log_in("prior").get("{distant}/topping").json_at("value_needed") == "33000.00"
