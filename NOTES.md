@@ -21,6 +21,7 @@ None.
 15. An auction that has reached its closing time never takes offers again.
 16. Once I've changed my password, neither the old one nor any earlier token gets into my account.
 17. No offer is taken with an installment more than 3,650 days after the closing day, and none that's already saved changes its value.
+18. No auction opens more than 180 days before its closing time.
 
 ## Other rules
 - A publisher can replace or withdraw an offer until `closes_at`. At that instant it's too late, and the same goes for the deadline to top.

@@ -70,6 +70,17 @@ pub State is saved_state.Stored {
       tx.keeps_rule("only an approved agent can write or open a draft", only_approved_start)
     proved require kept_approval
 
+    opens_near_closing = auctions.all_changes(before.auctions, (_, was, became) => {
+      later = became else return true
+      later.stage is :draft
+        or (was is some(earlier) and earlier.stage is not :draft)
+        or later.closes_at() - tx.now <= 24h * 180
+    })
+
+    kept_opening =
+      tx.keeps_rule("no auction opens over 180 days before its closing time", opens_near_closing)
+    proved require kept_opening
+
     is_frozen = auctions.all_changes(before.auctions, (_, was, became) => {
       earlier = was else return true
       earlier.stage is :draft

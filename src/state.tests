@@ -65,6 +65,15 @@ test "only an approved agent can write or open a draft, but any agent can remove
   expect keeps_rules(before, "agent", now, approved, state => state.auctions.remove("a"))
 }
 
+test "no auction opens over 180 days before its closing time" {
+  (id, early_by) = (each("a", "b"), each(4320h, 4320h + 1ms, 24h * 372))
+  now = closing - early_by
+  expect is_allowed(draft, "agent", now, state => state.auctions.put(id, at_stage(:open)))
+    == (early_by == 4320h)
+  expect is_allowed(draft, "agent", now, state => state.auctions.put("b", draft))
+  expect may_become(at_stage(:open), "agent", now, extended(720h))
+}
+
 test "the terms never change once offers are open" {
   (open, now) = (at_stage(:open), closing - 1h)
   var changed = copy open
