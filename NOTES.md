@@ -24,6 +24,8 @@ None.
 18. No auction opens more than 180 days before its closing time.
 
 ## Other rules
+- Every rule about time, above and below, goes by the server's clock. One that jumps ahead can close an auction early, and one that's set back before a closing is saved lets offers in again.
+- `too_early` is the last of the refusals to open. A draft may have any closing time, and an extension may take one past 180 days from the opening. An auction that opened before that limit runs on.
 - A publisher can replace or withdraw an offer until `closes_at`. At that instant it's too late, and the same goes for the deadline to top.
 - The agent may extend an open auction until `closes_at`, any number of times, to at most 720 hours after the closing time that it opened with. Sealed offers keep their place in a tie.
 - An extension is refused first for a body that can't be read, then for its caller, then for the stage, and then for the new time.

@@ -149,7 +149,7 @@ An installment may fall on that closing day, or up to 3,650 days after it. Any o
 | `GET /auctions?limit=&from=` | anyone | Lists their auctions. Pass a page's `next` as `from` |
 | `GET /auctions/:id` | all who take part | Shows the terms, the `winner` and the `stage`: draft, open, topping, sold or unsold |
 | `PUT`, `DELETE /auctions/:id` | the agent, who needs approval to `PUT` | Replaces or removes a draft |
-| `POST /auctions/:id/open` | the agent, if approved | Freezes the terms, and lets the publishers in |
+| `POST /auctions/:id/open` | the agent, if approved | Freezes the terms, and lets the publishers in. Gets 409 `too_early` if the closing time is more than 180 days (4,320 hours) away, and the draft stays |
 | `POST /auctions/:id/extend` | the agent | Moves an open auction's `closes_at` later |
 | `POST /auctions/:id/appraisal` | all who take part | Values an offer without making it |
 | `PUT`, `GET`, `DELETE /auctions/:id/offer` | an invited publisher | Seals, shows or withdraws their own offer |
@@ -161,6 +161,7 @@ An installment may fall on that closing day, or up to 3,650 days after it. Any o
 ## What's proved
 These are proved of every change that the server can save, and are also checked at each one (src/state.stet):
 - Only an approved account can create, replace or open a draft. Approval is asked for by no other route, and not when a deadline passes.
+- No auction opens more than 180 days before its closing time.
 - Only its invited publisher can change an offer, and only before closing.
 - No offer is sealed, and no top is taken, with an installment more than 3,650 days after the closing day that the auction opened with.
 - The terms that offers are valued under, including the day that they're discounted to and the kind of discounting, never change once offers are open. Nor do the invitations and the right to top.
@@ -171,8 +172,9 @@ These are proved of every change that the server can save, and are also checked 
 - A topping offer succeeds exactly when its value beats the leader's by the margin, under the same valuation.
 - A result never changes.
 
-This is proved of the function that extends an auction:
-- It succeeds just when the auction's agent asks, while it's open and before its closing time, for a later time within the 30 days. The auction then takes offers until that time, and is due to close at it.
+These are proved of the functions that open and extend an auction:
+- Once approval has been checked, opening succeeds just when a draft's agent asks, in the 180 days before its closing time.
+- Extending succeeds just when the auction's agent asks, while it's open and before its closing time, for a later time within the 30 days. The auction then takes offers until that time, and is due to close at it.
 
 These are proved of the valuation, for all terms and offers:
 - An offer's value is exactly what "How an offer is valued" says, with every installment, statement, format, unsold territory and chance. It's rounded down to a cent once. The same goes for each figure in an appraisal, which lists just the formats that are taken, in the order of the terms. src/formula.stet is that section as a formula.
@@ -212,6 +214,7 @@ Every rule about time goes by the server's clock. One that jumps ahead can close
 - That an auction which opened before values became exact keeps its figures, and that an old draft gets exact ones. The tests start on data that the older build wrote.
 - That what was saved before formats or extensions gives the same replies, and that an open auction from then can be extended, on data that the older builds wrote.
 - That an appraisal is refused for an installment past day 3,650, and that offers and tops which an older build saved with one keep their replies and their places.
+- That an auction which an older build opened more than 180 days before closing runs on.
 - That an extension keeps the sealed offers and their order, that the list shows the new time and is ordered by it, that the rest of the terms are shown as they were written, and which refusal comes first.
 - Who is approved, given `AGENTS`, `HOST` and `HOSTS`, and that an agent who loses approval keeps their drafts and auctions.
 - That every new account can be invited by its name.

@@ -91,7 +91,8 @@ test "an auction closes promptly at a time that isn't a whole millisecond" {
   })
 }
 
-test "a closing time at the end of the calendar survives a restart" {
+// upgrade.tests has such auctions that are open.
+test "a draft's closing time at the end of the calendar survives a restart" {
   closes_at = each("9999-12-31T23:59:59Z", "9999-12-31T23:59:59-23:00")
   with_server(() => {
     cast = sign_up_cast()
@@ -100,15 +101,11 @@ test "a closing time at the end of the calendar survives a restart" {
       .replace("2028-03-01", "9999-12-31")
       .replace(`"sales_percent": 60},`, `"sales_percent": 100}`)
       .replace(`{"date": "2029-03-01", "sales_percent": 40}`, "")
-    path = cast.open(body)
+    path = cast.draft(body)
+    saved = cast.agent.get(path)
     kill()
     start([])
-    expect cast.ash.get(path).text_at("stage") == "open"
-
-    // So does an extension that goes past it.
-    extended = cast.agent.post("{path}/extend", `{"closes_at": "9999-12-31T23:59:59-23:30"}`)
-    kill()
-    start([])
-    expect extended.status() == 200 and cast.agent.get(path).body == extended.body
+    expect saved.status() == 200 and cast.agent.get(path).body == saved.body
+    expect cast.agent.post("{path}/open", "").text_at("error") == "too_early"
   })
 }

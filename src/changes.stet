@@ -24,10 +24,23 @@ pub fn State.remove_draft(edit self, tx: Tx, id: Str) {
   @auctions.remove(id)
 }
 
+// An open auction can't be moved earlier or removed, so a mistyped year has to be caught here.
+const max_time_to_closing = 4320h
+
 pub fn State.open(edit self, tx: Tx, id: Str) {
+  claim succeeds
+    == (old @auctions.row(id) is some(row)
+      and row.agent.id == tx.user_id
+      and row.stage is :draft
+      and tx.now < row.closes_at() <= tx.now + 24h * 180)
+
   draft = @own_draft(tx, id)
   if tx.now >= draft.setup.terms.closes_at {
     fail error.conflict("Its closing time has already passed.", code: "too_late")
+  }
+
+  if draft.setup.terms.closes_at - tx.now > max_time_to_closing {
+    fail error.conflict("Its closing time is more than 180 days away.", code: "too_early")
   }
 
   @auctions.put(id, Auction { ..draft, stage: :open })

@@ -1,6 +1,6 @@
 // Starts the server on data that older builds saved.
 import json
-import server/scenarios { as_user, checkpoint, move_clock, start, write_file }
+import server/scenarios { as_user, checkpoint, kill, move_clock, start, write_file }
 import ./main
 import ./samples { plain_offer, sample_terms }
 import ./scenes {
@@ -116,7 +116,7 @@ test "what was saved before formats gives the same replies, byte for byte" {
 
 // ## From when far-off dates were taken, and a password couldn't be changed
 
-// It has the two auctions below, and one that Prior won with 30,000,000 on day 36,500.
+// It has the auctions below, and one that Prior won with 30,000,000 on day 36,500.
 const far_date_files = embed "../test/far_date_data/"
 const far_date_replies: [u8] = embed "../test/far_date_replies.txt"
 
@@ -125,6 +125,12 @@ const with_far_offer = "/auctions/abd6199d74cd017905508be472af42e7"
 
 // It opened 372 days before its closing time, which is on day 371 of the sample's.
 const distant = "/auctions/9b933d6872461efdb2850edbd9bc4503"
+
+// These close at 9999-12-31T23:59:59, in UTC and at -23:00.
+const at_calendar_end = [
+  "/auctions/d05b3c0376a8fa0a7fd6d1ccf6be8124",
+  "/auctions/04bd5dbdbf30b06ab0b634debfabf38f",
+]
 
 fn with_far_dates(scene: fn(Cast)) {
   scenarios.run(main.main, autostart: false, () => {
@@ -171,6 +177,21 @@ test "an auction that opened 372 days before its closing time runs on" {
     expect cast.agent.post("{distant}/extend", extension(24h * 372)).status() == 200
     go_to_closing(24h * 372)
     expect log_in("prior").get("{distant}/topping").json_at("value_needed") == "33000.00"
+  })
+}
+
+test "an open auction's closing time at the end of the calendar survives a restart" {
+  path = at_calendar_end[each(0, 1)]
+  with_far_dates(cast => {
+    kill()
+    start([])
+    expect cast.ash.get(path).text_at("stage") == "open"
+
+    // So does an extension that goes past it.
+    extended = cast.agent.post("{path}/extend", `{"closes_at": "9999-12-31T23:59:59-23:30"}`)
+    kill()
+    start([])
+    expect extended.status() == 200 and cast.agent.get(path).body == extended.body
   })
 }
 

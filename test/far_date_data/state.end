@@ -1,2 +1,2 @@
 
-3522375819 12431 22 2 4557
+3461995031 14031 26 2 4557
