@@ -11,6 +11,9 @@ Set `HOST`, `PORT` or `DATA` to change those, and `HOSTS` to the server's public
 
 Take a backup before upgrading, since a build from before formats or extensions can't read data that has them. A build from before values became exact can't read the upgraded data at all, and coming from one you also need to set `AGENTS`.
 
+## Behind a proxy
+    HOSTS=books.example AGENTS=agent tmp/main
+
 ## Approving agents
 Only an approved account may create, replace or open a draft. `AGENTS` lists them by name, as in `AGENTS="Ann Lee, bo"`. Spaces around a name are ignored, and so is case, as at login. A name with a comma can't be listed, so such an agent needs another account. An empty list approves nobody.
 
