@@ -7,12 +7,27 @@ An agent drafts the terms and opens the auction, which freezes all but the closi
     stet build
     tmp/main    # serves http://127.0.0.1:8080, and keeps its data in data/
 
-Set `HOST`, `PORT` or `DATA` to change those, and `HOSTS` to the server's public names.
+Set `HOST`, `PORT` or `DATA` to change those. A server that others can reach also needs the settings in "Behind a proxy".
 
 Take a backup before upgrading, since a build from before formats or extensions can't read data that has them. A build from before values became exact can't read the upgraded data at all, and coming from one you also need to set `AGENTS`.
 
 ## Behind a proxy
-    HOSTS=books.example AGENTS=agent tmp/main
+The server speaks plain HTTP, so put it behind a proxy that handles TLS, and start it like this:
+
+    STET_BEHIND_PROXY=https HOSTS=books.example AGENTS=agent tmp/main
+
+- `STET_BEHIND_PROXY=https` has the server take each caller's address from the proxy. Without it, everyone counts as the proxy, and a stranger's wrong passwords get a publisher's logins refused with 429. Write `http` if callers reach the proxy without TLS.
+- `HOSTS` is the public name. Any other name with a dot gets 421.
+- `AGENTS` is as in "Approving agents", so leave it out until those accounts exist.
+
+The proxy has to:
+- Put the caller's address at the end of `X-Forwarded-For`, on every request. The server goes by the last entry, so a proxy that only passes on the caller's own header lets them pose as any address. If the header is missing, everyone counts as the proxy again, and the log says so once.
+- Pass on `Host`, `Authorization` and `Idempotency-Key` unchanged.
+- Take bodies of up to 256 KiB, and wait 60 seconds for a reply.
+
+Keep the server's own port out of callers' reach. By default it listens on loopback. For a proxy on another machine, set `HOST` to a private address. The header is only believed from loopback or a private address, so for a proxy at a public one, write `https,1,public`, and let nothing else through the firewall. For two proxies that each add to the header, write `https,2`.
+
+Guesses from about twenty addresses at once can still get a name's logins refused, though tokens go on working.
 
 ## Approving agents
 Only an approved account may create, replace or open a draft. `AGENTS` lists them by name, as in `AGENTS="Ann Lee, bo"`. Spaces around a name are ignored, and so is case, as at login. A name with a comma can't be listed, so such an agent needs another account. An empty list approves nobody.
@@ -220,6 +235,7 @@ Every rule about time goes by the server's clock. One that jumps ahead can close
 - That an auction which an older build opened more than 180 days before closing runs on.
 - That an extension keeps the sealed offers and their order, that the list shows the new time and is ordered by it, that the rest of the terms are shown as they were written, and which refusal comes first.
 - Who is approved, given `AGENTS`, `HOST` and `HOSTS`, and that an agent who loses approval keeps their drafts and auctions.
+- That with the settings in "Behind a proxy", one address's wrong passwords don't stop another's logins. The test sends the headers itself, with no real proxy.
 - That every new account can be invited by its name.
 - That a new password shuts out the old one and every earlier token, also across a crash and on an older build's data. Stet's library keeps the accounts and sessions.
 - That good requests are accepted, and deadlines are acted on.

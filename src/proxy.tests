@@ -1,7 +1,7 @@
 // The server behind a proxy, with the settings that README.md gives for that.
 import tasks
 import server/scenarios { TestClient, anonymous, start, wait }
-import ./scenes { sign_up_cast, try_login, with_server }
+import ./scenes { Cast, sign_up_cast, try_login, with_server }
 
 with scenarios
 
@@ -16,17 +16,17 @@ fn readme_settings() -> List<Text> {
   command.words().filter(word => word.contains("=")).map(word => copy word)
 }
 
-// A client whose requests are as the proxy passes them on.
-fn forwarded_for(addresses: Str) -> TestClient {
-  anonymous().with_host("books.example").with_header("x-forwarded-for", addresses)
+// This client's requests, as the proxy passes them on.
+fn proxied(client: TestClient, forwarded_for: Str = "198.51.100.9") -> TestClient {
+  client.with_host("books.example").with_header("x-forwarded-for", forwarded_for)
 }
 
 test "a stranger's wrong passwords don't keep a publisher from logging in" {
   set_time_limit(2m)
-  publisher = forwarded_for("198.51.100.9")
+  publisher = proxied(anonymous())
 
   // The second has written the publisher's address in the header, and the proxy has added theirs.
-  stranger = forwarded_for(each("203.0.113.7", "198.51.100.9, 203.0.113.7"))
+  stranger = proxied(anonymous(), each("203.0.113.7", "198.51.100.9, 203.0.113.7"))
   with_server(() => {
     _ = sign_up_cast()
     start(readme_settings())
@@ -43,6 +43,16 @@ test "a stranger's wrong passwords don't keep a publisher from logging in" {
 
     expect logins == List.filled(11, 200)
     expect guesses.sum(statuses => statuses.count(status => status == 429)) > 1700
+  })
+}
+
+test "an auction can be run at the public name, and at no other" {
+  with_server(() => {
+    cast = sign_up_cast()
+    start(readme_settings())
+    path = Cast { ..cast, agent: proxied(cast.agent), ash: proxied(cast.ash) }.open_with_offers()
+    expect proxied(cast.ash).get("{path}/offer").status() == 200
+    expect proxied(cast.ash).with_host("other.example").get("{path}/offer").status() == 421
   })
 }
 
