@@ -1,65 +1,17 @@
 // Runs the largest auctions that the limits allow through the built server, on real sockets and
-// files, with a crash in the middle. PROGRAM is the server's path, and URL is its address.
+// files, with a crash in the middle. URL is its address.
 import exec
 import json { Json }
 import settings
 import tasks
-import time
 import web
-import /src/amounts { Money, Percent, max_copies }
-import /src/offer { Installment, Offer, TakenFormat }
+import /src/amounts { Money, Percent }
+import /src/offer { Offer }
 import /src/royalty { Scale, Tier }
-import /src/terms { Format, Scenario, Statement, Terms, Territory }
+import ./built { call, join, start }
+import ./largest { Draft, Right, largest_format_terms, largest_offer, largest_terms, with_formats }
 
-data Login is Json { name: Text, password: Text }
-data Right { publisher: Text, margin_percent: Int, hours: Int }
-data Draft is Json { terms: Terms, publishers: List<Text>, topping: Right }
 data Extension is Json { closes_at: Moment }
-
-fn long_name(number: Int) -> Text { "{number}".pad_start(200, 'x') }
-
-fn days_on(closes_at: Moment, days: Int) -> time.Date {
-  time.date(closes_at).plus_days(days) else panic("that's within a century")
-}
-
-fn largest_terms(closes_at: Moment, last_day: Int = 36_525) -> Terms {
-  Terms {
-    title: long_name(0),
-    closes_at,
-    currency: "USD",
-    list_price: 1_000_000,
-    discount_percent: 0.01,
-    territories: List.filled_by(100, i => Territory {
-      name: long_name(i),
-      sales_percent: 1,
-      unsold_value: 10_000_000_000,
-    }),
-    statements: List.filled_by(40, i => Statement {
-      date: days_on(closes_at, last_day - 39 + i),
-      sales_percent: 2 + i % 2,
-    }),
-    scenarios: List.filled_by(20, i => Scenario {
-      name: long_name(i),
-      copies: max_copies - i,
-      chance_percent: 5,
-    }),
-  }
-}
-
-fn largest_offer(closes_at: Moment, part: Money, tier_size: Int, lowest_rate: Int) -> Offer {
-  Offer {
-    advance: part * 24,
-    installments: List.filled_by(24, i => Installment {
-      date: days_on(closes_at, 3650 - i),
-      amount: part,
-    }),
-    territories: List.filled_by(100, i => long_name(i)),
-    royalties: List.filled_by(10, i => Tier {
-      above: i * tier_size,
-      percent: Percent.units(lowest_rate + i * 500),
-    }),
-  }
-}
 
 // Each has a smaller advance and higher rates than the one before, so the lead often changes.
 fn varied_offer(closes_at: Moment, number: Int) -> Offer {
@@ -74,31 +26,6 @@ fn close_offer(closes_at: Moment, number: Int) -> Offer {
   largest_offer(closes_at, Money(4_000_000 - number * 1000), 1_000_003, 1000)
 }
 
-// Each statement brings the sales to another percentage, so that each reaches a tier by itself.
-fn largest_format_terms(closes_at: Moment) -> Terms {
-  Terms {
-    ..largest_terms(closes_at),
-    list_price: none,
-    formats: List.filled_by(8, i => Format {
-      name: long_name(i),
-      list_price: 1_000_000,
-      net_percent: 99.99,
-      sales_percent: 12 + i % 2,
-      unsold_value: 10_000_000_000,
-    }),
-    statements: List.filled_by(40, i => Statement {
-      date: days_on(closes_at, 36_525 - 39 + i),
-      sales_percent: if i == 0 { 61 } else { 1 },
-    }),
-  }
-}
-
-fn with_formats(offer: Offer, scale_for: fn(Int) -> Scale) -> Offer {
-  formats =
-    List.filled_by(8, i => TakenFormat { name: long_name(i), basis: :net, royalties: scale_for(i) })
-  Offer { ..offer, royalties: none, formats }
-}
-
 // These scales all follow one curve, and each touches it at eight points of its own. So every offer
 // leads eight times for each format and statement, which is the slowest kind to compare.
 fn weaving_offer(closes_at: Moment, number: Int) -> Offer {
@@ -110,37 +37,6 @@ fn weaving_offer(closes_at: Moment, number: Int) -> Offer {
       percent: Percent.units(1000 + points[i] * 20),
     })
   })
-}
-
-// Starts the server, and waits until it says that it's ready.
-fn start(variables: [exec.EnvVar] = []) -> exec.Child {
-  program = settings.program("PROGRAM") else panic("PROGRAM isn't set")
-  options = exec.Start {
-    output: :pipe,
-    error: :inherit,
-    settings: variables,
-    overrides: exec.any_environment(),
-  }
-
-  :started(server) = exec.start(program, options) else panic("the server didn't start")
-  if Exec.stream(server, :output)?.next() is none { panic("the server didn't start") }
-  server
-}
-
-fn call(client: web.Client, method: Literal, path: Url, body: Str = "") -> json.Doc {
-  request = if body.is_empty() {
-    web.Request { method }
-  } else {
-    web.Request { method, body: :json(body) }
-  }
-
-  json.parse(client.request(path, request).body)
-}
-
-fn join(url: Url, name: Str) -> web.Client {
-  guest = web.Client { site: web.site(url) }
-  joined = call(guest, "POST", "/join", json.encode(Login { name, password: "a long password" }))
-  web.Client { ..guest, auth: web.bearer_from_secret(joined.at("token").text(), url) }
 }
 
 // Returns how many stretches of sales the comparison has.
