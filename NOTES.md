@@ -57,5 +57,6 @@ None.
 - An account's name may have 64 bytes. It can't be an email address, or have an @ after its first character, since the service can't tell whose address it is. An older account with such a name can log in and be approved as an agent, but can't be invited.
 - The service sends no notices, so people look at the auction to see how it stands.
 - An open auction can't be canceled, and an account can't be deleted or renamed.
+- A new password may be the same as the old one, and the earlier tokens still end. After ten wrong old passwords, from any of its sessions, an account gets one try every 30 seconds, and 429 in between. So someone who holds a token can put off a change.
 - An agent may have 10,000 auctions. Each may have 50 invited publishers, 100 territories, 8 formats, 40 statements and 20 scenarios, and up to 8,760 hours to top. An offer may have 24 installments, and 10 tiers in each scale.
 - A title, or a territory's, a format's or a scenario's name, may have 200 bytes. A scenario may have 100,000,000 copies, a list price may be 1,000,000 and any other amount 10,000,000,000.

@@ -29,6 +29,27 @@ Keep the server's own port out of callers' reach. By default it listens on loopb
 
 Guesses from about twenty addresses at once can still get a name's logins refused, though tokens go on working.
 
+## Memory
+The server keeps all of its data in memory. `STET_MEMORY` sets its limit, which is otherwise the container's or the machine's. This is enough for one agent's whole quota:
+
+    STET_MEMORY=1G tmp/main
+
+The data may fill three quarters of the limit. These are measured, with drafts that have every list and name at its largest:
+
+| One agent's 10,000 largest drafts | The server uses | A limit that holds them |
+|-|-|-|
+| Saved without an `idempotency-key` | 460 MB, of which 440 is drafts | `640M`, with little to spare. `608M` is too little, and `256M` holds about 3,900 |
+| Each saved with one, whose reply is kept for a day | 890 MB, or 1,270 if the names are ones that JSON escapes | `2G` |
+
+So add about 600M to the limit for each further agent who might fill their quota. Offers, accounts and other kept replies come on top. The log warns when half of the memory is used, and again when it's nearly full.
+
+When it's full, for everyone:
+- A write that adds data gets 507. That stops new drafts and new sealed offers, and can stop a top, or the replacing of an offer or a draft. Deadlines don't wait, so a publisher can lose their chance.
+- Joining gets 503, and a request that needs much memory, such as a very large comparison, is refused.
+- Auctions still close on time. Ordinary reads and appraisals, opening, extending, withdrawing, declining and deleting a draft still work. So do logging in and changing a password, unless it fills a little further, to 77%.
+
+To make room, restart with a higher limit, or have the agent delete drafts. An auction that has opened can't be deleted.
+
 ## Approving agents
 Only an approved account may create, replace or open a draft. `AGENTS` lists them by name, as in `AGENTS="Ann Lee, bo"`. Spaces around a name are ignored, and so is case, as at login. A name with a comma can't be listed, so such an agent needs another account. An empty list approves nobody.
 
@@ -240,6 +261,7 @@ Every rule about time goes by the server's clock. One that jumps ahead can close
 - That a new password shuts out the old one and every earlier token, also across a crash and on an older build's data. Stet's library keeps the accounts and sessions.
 - That good requests are accepted, and deadlines are acted on.
 - That what's acknowledged survives crashes and disk faults, and that the largest auction works on the built server, with its comparison in two seconds at most, or five with formats. That one changes its leader over 100,000 times.
+- That `1G` holds one agent's 10,000 largest drafts, and an offer after them. The rest of "Memory" was measured by hand, but for the 77% and the refusal of large requests, which are the library's stated limits.
 
 ## What's checked at run time
 - An agent's limit of 10,000 auctions, at each change.
