@@ -1,7 +1,7 @@
 # Notes
 
 ## Open questions about the spec
-None.
+- Should whoever runs the server be able to reset a password? Nobody can, as the owner asked. But anyone who knows an account's password can change it first, as an editor who has left might, and the publisher is then shut out of its auctions for good.
 
 ## Rules that must always hold
 1. Nobody else sees my offer before closing, not even the agent, and nobody can change it after.

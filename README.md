@@ -69,7 +69,7 @@ An account that isn't approved can still make the server store:
 - The drafts and auctions that it made while it was approved, or before approval was needed, and a new closing time for each that's open. Only that account can delete its drafts.
 
 ## Changing a password
-`POST /password` takes `old_password` and `new_password` from any account that's logged in, and replies as a login does, with a new token. Every earlier token of that account then gets 401, as does a login with the old password. The account keeps its name, approval, auctions and offers. So change it when someone who knew it leaves, and check your offers afterward.
+`POST /password` takes `old_password` and `new_password` from any account that's logged in, and replies as a login does, with a new token. Every earlier token of that account then gets 401, as does a login with the old password. The account keeps its name, approval, auctions and offers. Change it as soon as someone who knew it leaves, since until then they can change it too. Check your offers afterward.
 
 A wrong old password gets 403 `bad_password`, and guessing is slowed, as at login. A new one that joining would refuse gets 400. A refusal changes nothing. If the reply is lost, try logging in with the new password.
 
