@@ -2,7 +2,7 @@
 
 An HTTP service that compares publishers' sealed offers for a book across possible sales, and runs the previous publisher's right to top the winner.
 
-An agent drafts the terms and opens the auction, which freezes all but the closing time. Invited publishers seal their offers, and the agent can give them longer. At the closing time the service names the leader, and shows the agent the number of copies at which the lead changes. The previous publisher then has one chance to beat the leader by the margin.
+An agent drafts the terms and opens the auction, which freezes all but the closing time. Invited publishers seal their offers, and the agent can give them longer. At the closing time the service names the leader, and shows the agent the number of copies at which the lead changes. The previous publisher then has one chance to beat the leader by the margin, and otherwise the leader wins. With no offers, the book is unsold. Publishers need an account before they're invited. Anyone can take any free name, so the agent should confirm each name with its publisher.
 
     stet build
     tmp/main    # serves http://127.0.0.1:8080, and keeps its data in data/
@@ -73,7 +73,7 @@ An account that isn't approved can still make the server store:
 
 A wrong old password gets 403 `bad_password`, and guessing is slowed, as at login. A new one that joining would refuse gets 400. A refusal changes nothing. If the reply is lost, try logging in with the new password.
 
-A forgotten password can't be reset.
+Nobody can reset a password, not even whoever runs the server. So an account is lost for good if its password is forgotten, or someone else changes it first.
 
 ## A whole auction
 With the server running, this takes ten seconds. It needs bash, curl, jq and GNU date.
@@ -173,7 +173,7 @@ An extension changes no offer's value. Money is still discounted to the day of `
 - Each copy earns its own tier's `percent` of the list price. A tier `above` 20,000 starts with copy 20,001.
 - With formats, each has its `sales_percent` of those copies, which climb its own scale alone. On the `list` basis a rate is of the format's list price, and on `net` it's of `net_percent` of that price. A format that's left out earns nothing.
 - Royalties, of all the formats together, first pay off the whole advance. Each statement then pays the author what's new beyond it.
-- Installments and royalties are discounted to the closing day that the auction opened with, at `discount_percent` a year.
+- The installments add up to the advance. They and the royalties are discounted to the closing day in UTC that the auction opened with, at `discount_percent` a year.
 - The `unsold_value` of each territory that the offer leaves out is added. So is that of each format that it leaves out, times the share of sales in its territories.
 - The offer's `value` is the average of that over the scenarios, weighted by `chance_percent`.
 
