@@ -1,7 +1,7 @@
 import json
 import server/scenarios { Reply, anonymous, as_user }
-import ./samples { cautious_json }
-import ./scenes { draft_json, sign_up_cast, with_server }
+import ./samples { cautious_offer }
+import ./scenes { draft_json, seal_as, sign_up_cast, with_server }
 
 with scenarios
 
@@ -47,7 +47,7 @@ test "whoever gets an account can be invited, and given the right to top, by its
       path = cast.open(
         draft_json().replace(`"ash"`, json.quote(name)).replace(`"prior"`, json.quote(name))
       )
-      expect publisher.put("{path}/offer", cautious_json).status() == 200
+      expect seal_as(publisher, path, cautious_offer()).status() == 200
       expect publisher.get(path).text_at("topping.publisher") == name
     }
   })

@@ -1,7 +1,10 @@
 import json
 import server/scenarios { anonymous, run_command, send_sigterm, start }
-import ./samples { cautious_json, hopeful_json }
-import ./scenes { draft_json, go_to_closing, log_in, sign_up, sign_up_cast, with_server }
+import ./samples { cautious_offer, hopeful_offer }
+import ./scenes {
+  decline_as, draft_json, go_to_closing, log_in, seal_as, sign_up, sign_up_cast, top_as,
+  with_server,
+}
 
 with scenarios
 
@@ -39,8 +42,7 @@ test "anyone may join, be invited, offer and top" {
     expect is_refused(cast.ash.put(path, draft_json()))
       and is_refused(cast.ash.post("{path}/open", ""))
     go_to_closing()
-    expect mallory.post("{path}/topping", hopeful_json.replace("30000", "50000")).text_at("answer")
-      == "succeeded"
+    expect top_as(mallory, path, hopeful_offer(advance: 50_000)).text_at("answer") == "succeeded"
   })
 }
 
@@ -57,11 +59,11 @@ test "an agent who's taken off the list keeps their drafts, and their auctions r
     expect cast.agent.get(draft).text_at("terms.scenarios.1.name") == "hit"
     expect cast.agent.delete(draft).status() == 204
 
-    expect cast.ash.put("{open}/offer", cautious_json).status() == 200
-    expect cast.birch.put("{open}/offer", hopeful_json).status() == 200
+    expect seal_as(cast.ash, open, cautious_offer()).status() == 200
+    expect seal_as(cast.birch, open, hopeful_offer()).status() == 200
     go_to_closing()
     expect cast.agent.get("{open}/comparison").text_at("offers.0.publisher") == "birch"
-    expect cast.prior.post("{open}/topping/decline", "").status() == 200
+    expect decline_as(cast.prior, open).status() == 200
     expect cast.agent.get("{open}/topping").text_at("answer") == "declined"
     expect cast.agent.get(open).text_at("winner") == "birch"
   })

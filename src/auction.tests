@@ -1,8 +1,8 @@
 // An auction's course, from closing to its result, on the running server.
 import tasks
 import server/scenarios { checkpoint, kill, move_clock, start, wait }
-import ./samples { cautious_json, hopeful_json }
-import ./scenes { draft_json, go_to_closing, sign_up_cast, with_server, without_topping }
+import ./samples { cautious_offer, hopeful_offer }
+import ./scenes { draft_json, go_to_closing, seal_as, sign_up_cast, with_server, without_topping }
 
 with scenarios
 
@@ -33,7 +33,7 @@ test "a tie goes to the offer that has stood longest" {
   with_server(() => {
     cast = sign_up_cast()
     path = cast.open(without_topping())
-    for client in [cast.ash, cast.birch, cast.ash] { _ = client.put("{path}/offer", hopeful_json) }
+    for client in [cast.ash, cast.birch, cast.ash] { _ = seal_as(client, path, hopeful_offer()) }
     go_to_closing()
     expect cast.agent.get(path).text_at("winner") == "birch"
   })
@@ -45,11 +45,11 @@ test "a tie goes to the earlier offer, even if the server restarts with its cloc
     cast = sign_up_cast()
     path = cast.open(without_topping())
     (first, second) = if ash_is_first { (cast.ash, cast.birch) } else { (cast.birch, cast.ash) }
-    expect first.put("{path}/offer", hopeful_json).status() == 200
+    expect seal_as(first, path, hopeful_offer()).status() == 200
     kill()
     move_clock(-1h)
     start([])
-    expect second.put("{path}/offer", hopeful_json).status() == 200
+    expect seal_as(second, path, hopeful_offer()).status() == 200
     go_to_closing()
     expect cast.agent.get(path).text_at("winner") == first.name
     expect cast.agent.get("{path}/comparison").text_at("offers.0.publisher") == first.name
@@ -65,7 +65,7 @@ test "a server that was down at closing catches up, and setting its clock back r
     start([])
     wait(3s)
     move_clock(-20h)
-    expect cast.ash.put("{path}/offer", hopeful_json).text_at("error") == "closed"
+    expect seal_as(cast.ash, path, hopeful_offer()).text_at("error") == "closed"
     expect cast.agent.get(path).text_at("winner") == "birch"
   })
 }
@@ -74,9 +74,9 @@ test "an offer that races with closing either counts or is refused" {
   with_server(() => {
     cast = sign_up_cast()
     path = cast.open(without_topping())
-    _ = cast.ash.put("{path}/offer", cautious_json)
+    _ = seal_as(cast.ash, path, cautious_offer())
     go_to_closing(each(-3010ms, -3002ms, -3s))
-    status = simulate(only: [], () => cast.birch.put("{path}/offer", hopeful_json).status())
+    status = simulate(only: [], () => seal_as(cast.birch, path, hopeful_offer()).status())
     wait(3s)
     expect (status, cast.agent.get(path).text_at("winner")) is (200, "birch") | (409, "ash")
   })

@@ -1,7 +1,7 @@
 import json
 import server/scenarios { kill, start, wait }
-import ./samples { cautious_json, format_terms }
-import ./scenes { Cast, draft_json, sign_up, sign_up_cast, with_server, with_terms }
+import ./samples { cautious_offer, format_terms }
+import ./scenes { draft_json, seal_as, sign_up, sign_up_cast, with_server, with_terms }
 
 with scenarios
 
@@ -98,7 +98,7 @@ test "a draft can be replaced by one of either kind, and its formats are frozen 
     start([])
     expect cast.agent.put(path, with_formats.replace("audio", "vinyl")).text_at("error") == "frozen"
     expect cast.ash.get(path).json_at("terms") == json.encode(format_terms())
-    expect cast.ash.put("{path}/offer", cautious_json).text_at("error") == "formats_required"
+    expect seal_as(cast.ash, path, cautious_offer()).text_at("error") == "formats_required"
   })
 }
 

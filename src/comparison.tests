@@ -1,7 +1,7 @@
 import server/scenarios
-import ./samples { hopeful_json }
+import ./samples { hopeful_offer, paying }
 import ./scenes {
-  go_to_closing, paying, sign_up, sign_up_cast, with_plain_terms, with_server, without_topping,
+  go_to_closing, seal_as, sign_up, sign_up_cast, with_plain_terms, with_server, without_topping,
 }
 
 with scenarios
@@ -43,7 +43,7 @@ test "a tie is shown for the earlier offer, and an auction without offers has no
   with_server(() => {
     cast = sign_up_cast()
     (tied, empty) = (cast.open(), cast.open())
-    for client in [cast.birch, cast.ash] { _ = client.put("{tied}/offer", hopeful_json) }
+    for client in [cast.birch, cast.ash] { _ = seal_as(client, tied, hopeful_offer()) }
     go_to_closing()
     comparison = cast.agent.get("{tied}/comparison")
     for list in ["offers", "lead_by_scenario", "lead_by_sales"] {
@@ -61,7 +61,7 @@ test "of two offers that are worth the same on different days, the earlier leads
     var bids = [(cast.ash, paying(105_000, on_day: 365)), (cast.birch, paying(100_000, on_day: 0))]
     if not ash_is_first { bids.reverse() }
     for (client, offer) in bids {
-      expect client.put("{path}/offer", offer).json_at("appraisal.value") == "100000.00"
+      expect seal_as(client, path, offer).json_at("appraisal.value") == "100000.00"
     }
 
     go_to_closing()

@@ -8,33 +8,22 @@ import ./amounts { Money }
 import ./main
 import ./offer { Offer, TakenFormat }
 import ./royalty { Tier }
-import ./samples {
-  cautious_json, day, format, hopeful_json, plain_offer, plain_terms, sample_terms,
-}
+import ./samples { cautious_offer, day, format, hopeful_offer, paying, plain_terms, sample_terms }
 import ./scenes {
-  Cast, closing_plus, extension, go_to_closing, log_in, paying, refusal, sign_up, sign_up_cast,
-  with_server, with_terms,
+  Cast, appraise_as, closing_plus, decline_as, extension, go_to_closing, log_in, refusal, seal_as,
+  sign_up, sign_up_cast, top_as, with_server, with_terms,
 }
-import ./terms { Scenario, Statement, Terms, Territory }
+import ./terms { Scenario, Statement, Terms }
 
 with scenarios
 
 // Royalties come to 20,000, so an offer with a larger advance is worth just that advance.
-fn us_terms() -> Terms {
+fn undiscounted_terms() -> Terms {
   Terms {
     ..plain_terms(),
     discount_percent: 0,
-    territories: [Territory { name: "US", sales_percent: 100, unsold_value: 0 }],
     scenarios: [Scenario { name: "only", copies: 10_000, chance_percent: 100 }],
   }
-}
-
-fn us_offer(advance: Money) -> Offer {
-  Offer { ..plain_offer([(advance, 60)]), territories: ["US"] }
-}
-
-fn seal(client: TestClient, path: Str, offer: Offer) -> Reply {
-  client.put("{path}/offer", json.encode(offer))
 }
 
 fn draft_with(terms: Terms) -> Text { with_terms(terms).replace(`"birch"`, `"birch", "cedar"`) }
@@ -43,7 +32,7 @@ fn extend(client: TestClient, path: Str, by: Duration) -> Reply {
   client.post("{path}/extend", extension(by))
 }
 
-fn with_auction(terms: Terms = us_terms(), scene: fn(Cast, Str)) {
+fn with_auction(terms: Terms = undiscounted_terms(), scene: fn(Cast, Str)) {
   with_server(() => {
     cast = sign_up_cast()
     _ = sign_up("cedar")
@@ -71,12 +60,12 @@ fn extend_and_close(cast: Cast, path: Str, restart_at: Int?, offer_of: fn(Money)
   go_to_closing(1h)
   if restart_at == 2 { restart() }
   expect refusal(cast.agent.get("{path}/comparison")) == "409 sealed"
-  expect seal(cast.birch, path, offer_of(35_000)).status() == 200
+  expect seal_as(cast.birch, path, offer_of(35_000)).status() == 200
   if restart_at == 3 { restart() }
 
   go_to_closing(3h - 6s)
   wait(3s)
-  expect refusal(seal(cedar, path, offer_of(40_000))) == "409 closed"
+  expect refusal(seal_as(cedar, path, offer_of(40_000))) == "409 closed"
   wait(1s)
   comparison = cast.agent.get("{path}/comparison")
   expect comparison.int_at("offers.size") == 2
@@ -96,34 +85,37 @@ fn extend_and_close(cast: Cast, path: Str, restart_at: Int?, offer_of: fn(Money)
 test "an extended auction takes offers until the new time, and then closes as usual" {
   restart_at: Int? = each(none, some(0), some(1), some(2), some(3))
   with_auction((cast, path) => {
-    expect seal(cast.ash, path, us_offer(30_000)).status() == 200
-    extend_and_close(cast, path, restart_at, us_offer)
+    expect seal_as(cast.ash, path, paying(30_000, on_day: 60)).status() == 200
+    extend_and_close(cast, path, restart_at, advance => paying(advance, on_day: 60))
   })
 }
 
 fn print_offer(advance: Money) -> Offer {
   print = TakenFormat { name: "print", basis: :list, royalties: [Tier { above: 0, percent: 10 }] }
-  Offer { ..us_offer(advance), royalties: none, formats: [print] }
+  Offer { ..paying(advance, on_day: 60), royalties: none, formats: [print] }
 }
 
 test "an auction with formats can be extended" {
   print = format("print", 20, net_percent: 50, sales_percent: 100, unsold_value: 0)
-  with_auction(Terms { ..us_terms(), list_price: none, formats: [print] }, (cast, path) => {
-    expect seal(cast.ash, path, print_offer(30_000)).status() == 200
-    extend_and_close(cast, path, restart_at: none, print_offer)
-  })
+  with_auction(
+    Terms { ..undiscounted_terms(), list_price: none, formats: [print] },
+    (cast, path) => {
+      expect seal_as(cast.ash, path, print_offer(30_000)).status() == 200
+      extend_and_close(cast, path, restart_at: none, print_offer)
+    },
+  )
 }
 
 test "a sealed offer keeps its place in a tie, and can be replaced or withdrawn in the extra time" {
   (step, ranking) = each(("keep", "ash birch"), ("replace", "birch ash"), ("withdraw", "birch"))
 
   with_auction((cast, path) => {
-    expect seal(cast.ash, path, us_offer(30_000)).status() == 200
+    expect seal_as(cast.ash, path, paying(30_000, on_day: 60)).status() == 200
     expect extend(cast.agent, path, 48h).status() == 200
     go_to_closing(24h)
-    expect seal(cast.birch, path, us_offer(30_000)).status() == 200
+    expect seal_as(cast.birch, path, paying(30_000, on_day: 60)).status() == 200
     if step == "replace" {
-      expect seal(cast.ash, path, us_offer(30_000)).status() == 200
+      expect seal_as(cast.ash, path, paying(30_000, on_day: 60)).status() == 200
     }
 
     if step == "withdraw" { expect cast.ash.delete("{path}/offer").status() == 204 }
@@ -159,7 +151,7 @@ test "the agent may extend again, to a later time that's within 30 days of the f
 test "an auction can't be extended from its closing time on, or as a draft" {
   with_auction((cast, path) => {
     (draft, unsold) = (cast.draft(), cast.open())
-    expect seal(cast.ash, path, us_offer(30_000)).status() == 200
+    expect seal_as(cast.ash, path, paying(30_000, on_day: 60)).status() == 200
 
     // The stage is looked at before the new time.
     for by in [1h, -1h] {
@@ -172,7 +164,7 @@ test "an auction can't be extended from its closing time on, or as a draft" {
     wait(3s)
     expect refusal(extend(cast.agent, path, 1h)) == "409 closed"
     expect cast.agent.get(path).text_at("stage") == "topping"
-    expect cast.prior.post("{path}/topping/decline", "").status() == 200
+    expect decline_as(cast.prior, path).status() == 200
     for (ended, stage) in [(copy path, "sold"), (unsold, "unsold")] {
       expect refusal(extend(cast.agent, ended, 1h)) == "409 closed"
       expect cast.agent.get(ended).text_at("stage") == stage
@@ -222,14 +214,15 @@ test "only the agent may extend, with a body that has just the new time" {
 test "an agent who has lost approval can extend" {
   with_auction((cast, path) => {
     start(["AGENTS=ash"])
-    expect refusal(cast.agent.post("/auctions", draft_with(us_terms()))) == "403 not_an_agent"
+    expect refusal(cast.agent.post("/auctions", draft_with(undiscounted_terms())))
+      == "403 not_an_agent"
     expect extend(cast.agent, path, 1h).status() == 200
   })
 }
 
 test "the list of auctions shows the new time, and is ordered by it" {
   with_auction((cast, first) => {
-    second = cast.open(draft_with(us_terms()).replace("T12:", "T13:"))
+    second = cast.open(draft_with(undiscounted_terms()).replace("T12:", "T13:"))
     expect "/auctions/{cast.agent.get("/auctions").text_at("auctions.0.id")}" == second
     expect extend(cast.agent, first, 2h).status() == 200
     if each(false, true) { restart() }
@@ -250,15 +243,15 @@ test "the list of auctions shows the new time, and is ordered by it" {
 test "an extension over several days changes no offer's value, and not which one leads" {
   with_auction(plain_terms(), (cast, path) => {
     // At 5%, both are worth 100,000. Discounted to a later day, Birch's would be worth more.
-    expect cast.ash.put("{path}/offer", paying(100_000, on_day: 0)).status() == 200
-    sealed = cast.birch.put("{path}/offer", paying(105_000, on_day: 365))
+    expect seal_as(cast.ash, path, paying(100_000, on_day: 0)).status() == 200
+    sealed = seal_as(cast.birch, path, paying(105_000, on_day: 365))
     expect extend(cast.agent, path, 720h).status() == 200
     expect cast.birch.get("{path}/offer").body == sealed.body
 
     go_to_closing(720h)
     agent = log_in("agent")  // The first session has run out.
     expect agent.get("{path}/comparison").text_at("offers.0.publisher") == "ash"
-    round = log_in("prior").post("{path}/topping", paying(115_500, on_day: 365))
+    round = top_as(log_in("prior"), path, paying(115_500, on_day: 365))
     expect round.json_at("value_needed") == "110000.00"
     expect round.json_at("topping.appraisal.value") == "110000.00"
     expect round.text_at("answer") == "succeeded"
@@ -270,7 +263,7 @@ test "an extension past a statement and an installment gives the figures of one 
   terms.statements[0] = Statement { date: day(1), sales_percent: 60 }
   with_auction(terms, (cast, extended) => {
     fixed = cast.open_with_offers(draft_with(terms))
-    expect cast.ash.put("{extended}/offer", cautious_json).status() == 200
+    expect seal_as(cast.ash, extended, cautious_offer()).status() == 200
     expect extend(cast.agent, extended, 120h).status() == 200
     go_to_closing(72h)
     restart()
@@ -278,14 +271,14 @@ test "an extension past a statement and an installment gives the figures of one 
       == json.encode(terms).replace(closing_plus(0h), closing_plus(120h))
 
     // A late offer may use the same days as an early one.
-    expect cast.birch.put("{extended}/offer", hopeful_json).body
+    expect seal_as(cast.birch, extended, hopeful_offer()).body
       == cast.birch.get("{fixed}/offer").body
     for (on_day, status) in [(-1, 400), (0, 200), (3650, 200), (3651, 400), (36_526, 400)] {
-      offer = json.encode(Offer { ..plain_offer([(1000, on_day)]), territories: ["US"] })
-      appraisal = cast.ash.post("{extended}/appraisal", offer)
+      offer = paying(1000, on_day)
+      appraisal = appraise_as(cast.ash, extended, offer)
       expect appraisal.status() == status
       if status == 200 {
-        expect appraisal.body == cast.ash.post("{fixed}/appraisal", offer).body
+        expect appraisal.body == appraise_as(cast.ash, fixed, offer).body
       }
     }
 
@@ -315,7 +308,7 @@ test "an extension that races with closing and an offer either holds or is refus
       only: [],
       () => tasks.all(
         () => extend(cast.agent, path, 1h).status(),
-        () => seal(cast.ash, path, us_offer(30_000)).status(),
+        () => seal_as(cast.ash, path, paying(30_000, on_day: 60)).status(),
       ),
     )
 
@@ -333,7 +326,7 @@ test "whatever fails, an acknowledged extension is kept, and a retried one gets 
     if reply.end is :status(200) { expect cast.agent.get(path).body == reply.body }
     expect becomes_true(2m, () => extend(agent, path, 1h).status() == 200)
     go_to_closing()
-    expect seal(cast.ash, path, us_offer(30_000)).status() == 200
+    expect seal_as(cast.ash, path, paying(30_000, on_day: 60)).status() == 200
   })
 }
 
@@ -343,7 +336,7 @@ test "setting the clock back lets nobody extend an auction that has closed, or o
     go_to_closing(1h)
     move_clock(-2h)
     expect refusal(extend(cast.agent, path, 2h)) == "409 closed"
-    expect refusal(seal(cast.ash, path, us_offer(30_000))) == "409 closed"
+    expect refusal(seal_as(cast.ash, path, paying(30_000, on_day: 60))) == "409 closed"
   })
 }
 
@@ -379,12 +372,14 @@ test "an auction from before extensions keeps its replies, byte for byte, and cl
     }
 
     go_to_closing()
-    expect seal(cast.birch, old_path, us_offer(35_000)).text_at("error") == "closed"
+    expect seal_as(cast.birch, old_path, paying(35_000, on_day: 60)).text_at("error") == "closed"
     expect cast.prior.get("{old_path}/topping").json_at("value_needed") == "33000.00"
   })
 }
 
 test "an auction that was open before extensions can be extended" {
   restart_at: Int? = each(none, some(1))
-  with_old_data(cast => extend_and_close(cast, old_path, restart_at, us_offer))
+  with_old_data(
+    cast => extend_and_close(cast, old_path, restart_at, advance => paying(advance, on_day: 60))
+  )
 }

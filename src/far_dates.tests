@@ -2,10 +2,10 @@
 import json
 import time
 import server/scenarios { checkpoint, start, wait }
-import ./samples { day, plain_offer, plain_terms }
+import ./samples { day, paying, plain_offer, plain_terms }
 import ./scenes {
-  extension, go_to_closing, log_in, paying, refusal, sign_up_cast, undiscounted_draft,
-  with_plain_terms, with_server, with_terms,
+  appraise_as, extension, go_to_closing, log_in, refusal, seal_as, sign_up_cast, top_as,
+  undiscounted_draft, with_plain_terms, with_server, with_terms,
 }
 import ./terms { Statement, Terms }
 
@@ -17,22 +17,21 @@ test "a top can't be due after day 3,650, and one that's refused leaves the chan
   with_server(() => {
     cast = sign_up_cast()
     path = cast.open(undiscounted_draft())
-    expect cast.ash.put("{path}/offer", paying(30_000, on_day: 60)).status() == 200
+    expect seal_as(cast.ash, path, paying(30_000, on_day: 60)).status() == 200
     go_to_closing()
     for on_day in [36_500, 3651] {
-      expect refusal(cast.prior.post("{path}/topping", paying(33_000, on_day))) == too_far
+      expect refusal(top_as(cast.prior, path, paying(33_000, on_day))) == too_far
       expect cast.prior.get("{path}/topping").text_at("answer") == "waiting"
     }
 
-    expect cast.prior.post("{path}/topping", paying(33_000, on_day: 3650)).text_at("answer")
-      == "succeeded"
+    expect top_as(cast.prior, path, paying(33_000, on_day: 3650)).text_at("answer") == "succeeded"
   })
 }
 
 test "not a cent of an offer can be due after day 3,650, and an extension doesn't move that day" {
   is_extended = each(false, true)
   latest = paying(100_000, on_day: 3650)
-  cent_later = json.encode(plain_offer([(99_999.99, 0), (0.01, 3651)]))
+  cent_later = plain_offer([(99_999.99, 0), (0.01, 3651)])
   with_server(() => {
     cast = sign_up_cast()
     path = cast.open(with_plain_terms())
@@ -42,12 +41,12 @@ test "not a cent of an offer can be due after day 3,650, and an extension doesn'
     }
 
     ash = log_in("ash")
-    expect ash.post("{path}/appraisal", latest).json_at("value") == "61391.32"
-    sealed = ash.put("{path}/offer", latest)
+    expect appraise_as(ash, path, latest).json_at("value") == "61391.32"
+    sealed = seal_as(ash, path, latest)
     expect sealed.json_at("appraisal.value") == "61391.32"
 
-    expect refusal(ash.post("{path}/appraisal", cent_later)) == too_far
-    expect refusal(ash.put("{path}/offer", cent_later)) == too_far
+    expect refusal(appraise_as(ash, path, cent_later)) == too_far
+    expect refusal(seal_as(ash, path, cent_later)) == too_far
     expect ash.get("{path}/offer").body == sealed.body
   })
 }
@@ -57,8 +56,7 @@ test "a statement can still be 100 years off" {
   with_server(() => {
     cast = sign_up_cast()
     path = cast.open(with_terms(Terms { ..plain_terms(), discount_percent: 0, statements }))
-    expect cast.ash.put("{path}/offer", paying(1000, on_day: 0)).json_at("appraisal.value")
-      == "2000.00"
+    expect seal_as(cast.ash, path, paying(1000, on_day: 0)).json_at("appraisal.value") == "2000.00"
   })
 }
 

@@ -5,9 +5,11 @@ import ./amounts { Money }
 import ./offer { Offer }
 import ./royalty { Tier }
 import ./samples {
-  cautious_json, format_terms, formats_of, narrow_offer, usual_offer, without_audio,
+  cautious_offer, format_terms, formats_of, narrow_offer, usual_offer, without_audio,
 }
-import ./scenes { Cast, draft_json, go_to_closing, sign_up, sign_up_cast, with_server, with_terms }
+import ./scenes {
+  Cast, appraise_as, go_to_closing, seal_as, sign_up, sign_up_cast, top_as, with_server, with_terms,
+}
 import ./terms { Terms }
 
 with scenarios
@@ -27,7 +29,7 @@ fn open_with_three_offers(cast: Cast) -> Text {
     (cast.birch, narrow_offer()),
     (cedar, cedar_offer()),
   ] {
-    expect client.put("{path}/offer", json.encode(offer)).status() == 200
+    expect seal_as(client, path, offer).status() == 200
   }
 
   path
@@ -67,17 +69,17 @@ test "a top may take other formats than the leader's, and has to meet the margin
     each((Money(64_328.58), "129030.00", "succeeded"), (Money(64_328.57), "129029.99", "failed"))
   with_server(() => {
     cast = sign_up_cast()
-    path = "{open_with_three_offers(cast)}/topping"
+    path = open_with_three_offers(cast)
     go_to_closing()
-    waiting = cast.prior.get(path)
+    waiting = cast.prior.get("{path}/topping")
     expect waiting.json_at("leading.offer") == json.encode(cedar_offer())
     expect waiting.json_at("value_needed") == "129030.00" and not waiting.contains("cedar")
 
-    refusal = cast.prior.post(path, cautious_json)
+    refusal = top_as(cast.prior, path, cautious_offer())
     expect (refusal.status(), refusal.text_at("error")) == (400, "formats_required")
-    _ = cast.prior.post(path, json.encode(without_audio(usual_offer(advance))))
+    _ = top_as(cast.prior, path, without_audio(usual_offer(advance)))
     restart()
-    round = cast.prior.get(path)
+    round = cast.prior.get("{path}/topping")
     expect (round.json_at("topping.appraisal.value"), round.text_at("answer")) == (value, answer)
   })
 }
@@ -85,13 +87,13 @@ test "a top may take other formats than the leader's, and has to meet the margin
 test "an appraisal shows what each format that's taken earns, in the order of the terms" {
   with_server(() => {
     cast = sign_up_cast()
-    path = "{cast.open(with_terms(format_terms()))}/appraisal"
+    path = cast.open(with_terms(format_terms()))
     offer = Offer { ..narrow_offer(), formats: formats_of(narrow_offer()).reversed() }
-    expect cast.ash.post(path, json.encode(offer)).json_at("scenarios.1.formats")
+    expect appraise_as(cast.ash, path, offer).json_at("scenarios.1.formats")
       == `[{"format":"hardcover","royalties_earned":115500.00},`
         + `{"format":"paperback","royalties_earned":30375.00},`
         + `{"format":"ebook","royalties_earned":31500.00}]`
-    expect cast.ash.post(path, cautious_json).text_at("error") == "formats_required"
+    expect appraise_as(cast.ash, path, cautious_offer()).text_at("error") == "formats_required"
   })
 }
 
@@ -123,24 +125,24 @@ test "an auction without formats refuses them, and no reply of it has that field
   with_server(() => {
     cast = sign_up_cast()
     path = cast.open(with_terms(Terms { ..format_terms(), list_price: 28, formats: none }))
-    usual = json.encode(usual_offer())
-    one_scale = json.encode(Offer {
+    usual = usual_offer()
+    one_scale = Offer {
       ..usual_offer(),
       royalties: formats_of(usual_offer())[0].royalties,
       formats: none,
-    })
+    }
 
-    expect cast.ash.put("{path}/offer", usual).text_at("error") == "unknown_format"
-    expect cast.ash.put("{path}/offer", one_scale).json_at("appraisal.value") == "157850.00"
+    expect seal_as(cast.ash, path, usual).text_at("error") == "unknown_format"
+    expect seal_as(cast.ash, path, one_scale).json_at("appraisal.value") == "157850.00"
 
     go_to_closing()
-    expect cast.prior.post("{path}/topping", usual).text_at("error") == "unknown_format"
+    expect top_as(cast.prior, path, usual).text_at("error") == "unknown_format"
     for reply in [
       cast.ash.get(path),
       cast.ash.get("{path}/offer"),
-      cast.ash.post("{path}/appraisal", one_scale),
+      appraise_as(cast.ash, path, one_scale),
       cast.agent.get("{path}/comparison"),
-      cast.prior.post("{path}/topping", one_scale),
+      top_as(cast.prior, path, one_scale),
     ] {
       expect reply.status() == 200 and not reply.contains("formats")
     }

@@ -4,25 +4,23 @@ import ./discount { Discounting }
 import ./drawn { draw_number, draw_offer, draw_terms }
 import ./offer { Installment, Offer, TakenFormat }
 import ./royalty { Scale, Tier }
-import ./samples {
-  cautious_json, format, hopeful_json, plain_offer, plain_terms, read_offer, sample_terms,
-}
+import ./samples { cautious_offer, format, hopeful_offer, plain_offer, plain_terms, sample_terms }
 import ./terms { Terms }
 
-fn project(offer_json: Str) -> Projection { Projection(sample_terms(), read_offer(offer_json)) }
+fn project(offer: Offer) -> Projection { Projection(sample_terms(), offer) }
 
 test "the lead changes at the exact copy" {
   // At n copies, the hopeful offer is worth 30,000 + 0.8 (1.2n - 30,000) + 0.64 (1.8n - 20,000),
   // once its first statement pays. Until 25,000 it's 30,000 + 0.64 (3n - 50,000), which is only
   // 46,000 there. The first of those passes the cautious offer's 53,000 at 28,314.4.
-  expect stretches([project(cautious_json), project(hopeful_json)], amounts.max_copies) == [
+  expect stretches([project(cautious_offer()), project(hopeful_offer())], amounts.max_copies) == [
     Stretch { from: 0, through: 28_314, leader: 0 },
     Stretch { from: 28_315, through: amounts.max_copies, leader: 1 },
   ]
 }
 
 test "the earlier of two equal offers leads throughout, and nobody leads without offers" {
-  hopeful = project(hopeful_json)
+  hopeful = project(hopeful_offer())
   most = each(0, 1, amounts.max_copies)
   expect stretches([hopeful, hopeful], most) == [Stretch { from: 0, through: most, leader: 0 }]
   expect stretches([], most) == []

@@ -4,36 +4,37 @@ import time
 import server/access_test { Customer }
 import server/request_search
 import server/scenarios { as_user, checkpoint, wait }
-import ./samples { format_terms, hopeful_json, terms_json, usual_offer }
+import ./samples { format_terms, hopeful_offer, terms_json, usual_offer }
 import ./scenes {
-  draft_json, extension, log_in, marked, password_change, sign_up_cast, with_server,
+  appraise_as, decline_as, draft_json, extension, log_in, marked, marked_offer, password_change,
+  seal_as, sign_up_cast, top_as, with_server,
 }
 
 // A customer is an agent, together with the publishers that they deal with.
 fn set_up_customer(name: Str) -> Customer {
-  cast = sign_up_cast(name)
+  (cast, offer) = (sign_up_cast(name), marked_offer(hopeful_offer(), name))
   _ = cast.agent.put(cast.draft(draft_json(name)), draft_json(name).replace("hit", "smash"))
   open = cast.open(draft_json(name))
-  _ = cast.ash.put("{open}/offer", marked(hopeful_json, name))
-  _ = cast.ash.post("{open}/appraisal", marked(hopeful_json, name))
+  _ = seal_as(cast.ash, open, offer)
+  _ = appraise_as(cast.ash, open, offer)
   _ = cast.agent.post("{open}/extend", extension(1h))
 
   format_draft =
     draft_json(name).replace(marked(terms_json, name), marked(json.encode(format_terms()), name))
-  format_offer = marked(json.encode(usual_offer()), name)
+  format_offer = marked_offer(usual_offer(), name)
   _ = cast.agent.put(cast.draft(format_draft), format_draft.replace("hit", "smash"))
   with_formats = cast.open(format_draft)
-  _ = cast.ash.put("{with_formats}/offer", format_offer)
-  _ = cast.ash.post("{with_formats}/appraisal", format_offer)
+  _ = seal_as(cast.ash, with_formats, format_offer)
+  _ = appraise_as(cast.ash, with_formats, format_offer)
 
   // These close within the set-up, which answers two of their topping rounds.
   closes_at = time.format(Moment.from_ms(checkpoint().at) + 5s)
   closed =
     List.filled_by(3, _ => cast.open(draft_json(name).replace("2027-03-02T12:00:00Z", closes_at)))
-  for path in closed { _ = cast.ash.put("{path}/offer", marked(hopeful_json, name)) }
+  for path in closed { _ = seal_as(cast.ash, path, offer) }
   wait(8s)
-  _ = cast.prior.post("{closed[0]}/topping", marked(hopeful_json, name))
-  _ = cast.prior.post("{closed[1]}/topping/decline", "")
+  _ = top_as(cast.prior, closed[0], offer)
+  _ = decline_as(cast.prior, closed[1])
 
   // Birch changes its password, and later does so again to shut out an editor.
   password = "{name}birch password"

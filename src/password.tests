@@ -5,8 +5,9 @@ import server/scenarios {
   Reply, TestClient, anonymous, as_user, checkpoint, count_writes_containing, kill, power_loss,
   served_routes, start, wait,
 }
+import ./samples { paying }
 import ./scenes {
-  Cast, draft_json, extension, go_to_closing, log_in, password_change, paying, refusal,
+  Cast, draft_json, extension, go_to_closing, log_in, password_change, refusal, seal_as,
   sign_up_cast, try_login, undiscounted_draft, with_server,
 }
 
@@ -26,7 +27,7 @@ fn with_editor(scene: fn(Cast, TestClient, Str)) {
     cast = sign_up_cast()
     (editor, path) = (log_in("ash"), cast.open(undiscounted_draft()))
     for client in [cast.ash, cast.birch] {
-      expect client.put("{path}/offer", paying(30_000, on_day: 60)).status() == 200
+      expect seal_as(client, path, paying(30_000, on_day: 60)).status() == 200
     }
 
     scene(cast, editor, path)
@@ -154,11 +155,11 @@ test "repeating an earlier request under its idempotency key doesn't get back in
     sealer = editor.with_header("idempotency-key", "offer")
     changer = cast.ash.with_header("idempotency-key", "change")
     expect try_login("ash", old_password, from: guest).status() == 200
-    expect sealer.put("{path}/offer", paying(31_000, on_day: 60)).status() == 200
+    expect seal_as(sealer, path, paying(31_000, on_day: 60)).status() == 200
     expect change(changer).status() == 200
 
     expect try_login("ash", old_password, from: guest).status() == 401
-    expect sealer.put("{path}/offer", paying(31_000, on_day: 60)).status() == 401
+    expect seal_as(sealer, path, paying(31_000, on_day: 60)).status() == 401
     expect change(changer).status() == 401
   })
 }
@@ -176,7 +177,7 @@ test "no route lets in a request that began before the change, and held back its
       () => {
         wait(500ms)
         ash = as_user("ash").with_login(change(cast.ash))
-        expect ash.put("{path}/offer", paying(45_000, on_day: 60)).status() == 200
+        expect seal_as(ash, path, paying(45_000, on_day: 60)).status() == 200
       },
     )
 
@@ -190,7 +191,7 @@ table body_for(method: Str, route: Str) -> Text {
   "POST" | "/auctions"            => draft_json()
   "PUT"  | "/auctions/:id"        => draft_json()
   "POST" | "/auctions/:id/extend" => extension(1h)
-  _      | _                      => paying(1, on_day: 60)
+  _      | _                      => json.encode(paying(1, on_day: 60))
 }
 
 test "a login that races with the change doesn't outlast it" {

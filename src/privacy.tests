@@ -2,9 +2,11 @@
 // mustn't know it. offer_routes.tests does this for one sealed offer among others.
 import server/scenarios { Reply, TestClient, anonymous }
 import server/two_worlds
-import ./samples { cautious_json, hopeful_json }
+import ./amounts { Money }
+import ./samples { cautious_offer, hopeful_offer }
 import ./scenes {
-  Cast, draft_json, go_to_closing, pry, sign_up, sign_up_cast, with_server, without_topping,
+  Cast, decline_as, draft_json, go_to_closing, pry, seal_as, sign_up, sign_up_cast, top_as,
+  with_server, without_topping,
 }
 
 with scenarios
@@ -17,8 +19,8 @@ fn new_cast() -> Cast {
 }
 
 // The sample's leader is topped by an advance of 41,084.22.
-fn top(cast: Cast, path: Str, advance: Str) -> Reply {
-  reply = cast.prior.post("{path}/topping", hopeful_json.replace("30000", advance))
+fn top(cast: Cast, path: Str, advance: Money) -> Reply {
+  reply = top_as(cast.prior, path, hopeful_offer(advance))
   expect reply.status() == 200
   reply
 }
@@ -28,18 +30,14 @@ test "before closing, nobody can tell that the first offer has come in" {
   two_worlds.run(with_server, worlds => {
     cast = new_cast()
     (path, outsiders) = (cast.open(), [cast.agent, cast.prior, cast.birch])
-    _ = worlds.secretly(
-      owner: cast.ash,
-      outsiders,
-      () => cast.ash.put("{path}/offer", hopeful_json),
-    )
+    _ = worlds.secretly(owner: cast.ash, outsiders, () => seal_as(cast.ash, path, hopeful_offer()))
     pry(outsiders, path)
   })
 }
 
 test "no other publisher learns what a topping offer was, whether it wins or fails" {
   set_time_limit(5m)
-  (first, second) = each(("50000", "60000"), ("31000", "32000"))
+  (first, second) = each((Money(50_000), Money(60_000)), (Money(31_000), Money(32_000)))
   two_worlds.run(with_server, worlds => {
     cast = new_cast()
     (path, outsiders) = (cast.open_with_offers(), [cast.ash, cast.birch, anonymous()])
@@ -63,8 +61,8 @@ test "no other publisher can tell a topping offer that failed from a refusal to 
     _ = worlds.secretly_either(
       owner: cast.prior,
       outsiders,
-      () => top(cast, path, "31000"),
-      () => cast.prior.post("{path}/topping/decline", ""),
+      () => top(cast, path, 31_000),
+      () => decline_as(cast.prior, path),
     )
 
     pry(outsiders, path)
@@ -80,8 +78,8 @@ test "a publisher who lost can't tell whether the leader was topped" {
     _ = worlds.secretly_either(
       owner: cast.agent,
       outsiders,
-      () => top(cast, path, "50000"),
-      () => top(cast, path, "31000"),
+      () => top(cast, path, 50_000),
+      () => top(cast, path, 31_000),
     )
     pry(outsiders, path)
   })
@@ -96,8 +94,8 @@ test "neither a loser nor the previous publisher can tell whose offer led, or wh
     _ = worlds.secretly_either(
       owner: cast.agent,
       outsiders,
-      () => cast.birch.put("{path}/offer", hopeful_json),
-      () => cedar.put("{path}/offer", hopeful_json),
+      () => seal_as(cast.birch, path, hopeful_offer()),
+      () => seal_as(cedar, path, hopeful_offer()),
     )
 
     pry(outsiders, path)
@@ -124,7 +122,7 @@ test "a publisher can't tell who else is invited, how many are, or who may top" 
     pry(outsiders, path)
     expect cast.agent.post("{path}/open", "").status() == 200
     pry(outsiders, path)
-    expect cast.ash.put("{path}/offer", cautious_json).status() == 200
+    expect seal_as(cast.ash, path, cautious_offer()).status() == 200
     go_to_closing()
     pry(outsiders, path)
   })

@@ -1,6 +1,6 @@
-import ./samples { cautious_json, hopeful_json, read_offer, sample_terms }
+import ./samples { cautious_offer, hopeful_offer, sample_terms }
 
-fn project(offer_json: Str) -> Projection { Projection(sample_terms(), read_offer(offer_json)) }
+fn project(offer: Offer) -> Projection { Projection(sample_terms(), offer) }
 fn dollars(amount: Int) -> i128 { grains(Money(amount)) }
 
 fn is_worth(projection: Projection, copies: Copies, amount: Int) -> Bool {
@@ -9,7 +9,7 @@ fn is_worth(projection: Projection, copies: Copies, amount: Int) -> Bool {
 }
 
 test "an advance that isn't earned out is all that the author gets" {
-  cautious = project(cautious_json)
+  cautious = project(cautious_offer())
   expect cautious.earned(10_000, 100) == dollars(15_000)
   expect cautious.payments(10_000) == [0, 0]
 
@@ -19,19 +19,19 @@ test "an advance that isn't earned out is all that the author gets" {
 }
 
 test "royalties start with the first cent beyond the advance" {
-  hopeful = project(hopeful_json)
+  hopeful = project(hopeful_offer())
   expect hopeful.payments(15_000) == [0, 0]
   expect hopeful.payments(15_001) == [0, dollars(2)]
 }
 
 test "a scale carries on from one statement to the next" {
   // 20,000 copies earn $2 each, and the rest $3. The first statement has 60,000 of them.
-  hopeful = project(hopeful_json)
+  hopeful = project(hopeful_offer())
   expect hopeful.payments(100_000) == [dollars(130_000), dollars(120_000)]
   expect is_worth(hopeful, 100_000, 30_000 + 104_000 + 76_800)
 }
 
 test "royalties also pay off an installment that's still to come" {
-  late = project(cautious_json.replace("2028-03-01", "2030-03-01"))
+  late = project(cautious_offer(second_half_on_day: 1095))
   expect late.payments(50_000) == [0, dollars(25_000)]
 }

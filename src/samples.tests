@@ -4,7 +4,7 @@ import json
 import time { Date }
 import ./amounts { Amount, Money, Percent, Price, Share }
 import ./auction { Auction, Party, Setup, ToppingRight }
-import ./offer { Installment, Offer, TakenFormat, TakenFormats }
+import ./offer { Installment, Offer, TakenFormat, TakenFormats, TerritoryNames }
 import ./royalty { Scale, Tier }
 import ./terms { Format, Scenario, Statement, Terms, Territory }
 
@@ -31,53 +31,49 @@ pub const terms_json = """
   }
   """
 
-// A large advance in two halves, for the US alone, with a flat rate.
-pub const cautious_json = """
-  \{
-    "advance": 50000,
-    "installments": [
-      \{"date": "2027-03-02", "amount": 25000},
-      \{"date": "2028-03-01", "amount": 25000}
-    ],
-    "territories": ["US"],
-    "royalties": [\{"above": 0, "percent": 10}]
-  }
-  """
-
-// A small advance at once, for the world, with a rate that rises.
-pub const hopeful_json = """
-  \{
-    "advance": 30000,
-    "installments": [\{"date": "2027-03-02", "amount": 30000}],
-    "territories": ["US", "UK"],
-    "royalties": [\{"above": 0, "percent": 10}, \{"above": 20000, "percent": 15}]
-  }
-  """
-
 pub fn sample_terms() -> Terms {
   json.try_decode<Terms>(terms_json) else panic("they're valid")
 }
-
-pub fn read_offer(text: Str) -> Offer { json.try_decode<Offer>(text) else panic("it's valid") }
 
 // Few of the discounts at 5% are round numbers. The one statement is 365 days after closing.
 pub fn plain_terms() -> Terms {
   Terms {
     ..sample_terms(),
     discount_percent: 5,
-    territories: [Territory { name: "World", sales_percent: 100, unsold_value: 0 }],
+    territories: [Territory { name: "US", sales_percent: 100, unsold_value: 0 }],
     statements: [Statement { date: day(365), sales_percent: 100 }],
     scenarios: [Scenario { name: "only", copies: 1000, chance_percent: 100 }],
   }
 }
 
-// An offer under the plain terms, at a flat rate. Each installment is an amount and its day.
-pub fn plain_offer(installments: [(Money, Int)], percent: Percent = 10) -> Offer {
+// An offer at a flat rate. Each installment is an amount and its day.
+pub fn plain_offer(
+  installments: [(Money, Int)],
+  percent: Percent = 10,
+  take territories: TerritoryNames = ["US"],
+) -> Offer {
   Offer {
     advance: installments.sum(((amount, _)) => amount),
     installments: installments.map(((amount, days)) => Installment { date: day(days), amount }),
-    territories: ["World"],
+    territories,
     royalties: [Tier { above: 0, percent }],
+  }
+}
+
+// A plain offer whose whole advance is paid on one day.
+pub fn paying(advance: Money, on_day: Int) -> Offer { plain_offer([(advance, on_day)]) }
+
+// A large advance in two halves, for the US alone, with a flat rate.
+pub fn cautious_offer(percent: Percent = 10, second_half_on_day: Int = 365) -> Offer {
+  plain_offer([(25_000, 0), (25_000, second_half_on_day)], percent)
+}
+
+// A small advance at once, for the world, with a rate that rises.
+pub fn hopeful_offer(advance: Money = 30_000, on_day: Int = 0) -> Offer {
+  Offer {
+    ..paying(advance, on_day),
+    territories: ["US", "UK"],
+    royalties: [Tier { above: 0, percent: 10 }, Tier { above: 20_000, percent: 15 }],
   }
 }
 

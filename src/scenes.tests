@@ -2,9 +2,9 @@
 import json
 import time
 import server/scenarios { Reply, TestClient, anonymous, as_user, checkpoint, move_clock, wait }
-import ./amounts { Money }
 import ./main
-import ./samples { cautious_json, hopeful_json, plain_offer, plain_terms, sample_terms, terms_json }
+import ./offer { Offer }
+import ./samples { cautious_offer, hopeful_offer, plain_terms, sample_terms, terms_json }
 import ./terms { Terms }
 
 pub fn with_server(scene: fn()) { scenarios.run(main.main, scene) }
@@ -38,6 +38,10 @@ pub fn marked(body: Str, prefix: Str) -> Text {
     .replace("quiet", "{prefix}quiet")
 }
 
+pub fn marked_offer(offer: Offer, prefix: Str) -> Offer {
+  json.try_decode<Offer>(marked(json.encode(offer), prefix)) else panic("it's still valid")
+}
+
 // Ash and Birch are invited, and Prior may top. Every name begins with `prefix`.
 pub fn draft_json(prefix: Str = "") -> Text {
   """
@@ -62,8 +66,22 @@ pub fn with_terms(terms: Terms, draft: Str = draft_json()) -> Text {
   draft.replace(terms_json, json.encode(terms))
 }
 
-// An offer under the plain terms, whose whole advance is paid on one day.
-pub fn paying(advance: Money, on_day: Int) -> Text { json.encode(plain_offer([(advance, on_day)])) }
+// In these, `path` is the auction's.
+pub fn seal_as(client: TestClient, path: Str, offer: Offer) -> Reply {
+  client.put("{path}/offer", json.encode(offer))
+}
+
+pub fn appraise_as(client: TestClient, path: Str, offer: Offer) -> Reply {
+  client.post("{path}/appraisal", json.encode(offer))
+}
+
+pub fn top_as(client: TestClient, path: Str, offer: Offer) -> Reply {
+  client.post("{path}/topping", json.encode(offer))
+}
+
+pub fn decline_as(client: TestClient, path: Str) -> Reply {
+  client.post("{path}/topping/decline", "")
+}
 
 pub data Cast { agent: TestClient, ash: TestClient, birch: TestClient, prior: TestClient }
 
@@ -90,8 +108,8 @@ pub fn Cast.open(self, body: Str = draft_json()) -> Text {
 // Ash makes the cautious offer, and Birch the hopeful one, which leads.
 pub fn Cast.open_with_offers(self, body: Str = draft_json()) -> Text {
   path = @open(body)
-  expect @ash.put("{path}/offer", cautious_json).status() == 200
-  expect @birch.put("{path}/offer", hopeful_json).status() == 200
+  expect seal_as(@ash, path, cautious_offer()).status() == 200
+  expect seal_as(@birch, path, hopeful_offer()).status() == 200
   path
 }
 
@@ -117,14 +135,15 @@ pub fn pry(clients: [TestClient], path: Str) {
     _ = client.get("/auctions")
     for tail in ["", "/offer", "/comparison", "/topping"] { _ = client.get("{path}{tail}") }
     for tail in ["", "/offer"] { _ = client.delete("{path}{tail}") }
-    for tail in ["/appraisal", "/topping"] { _ = client.post("{path}{tail}", cautious_json) }
+    _ = appraise_as(client, path, cautious_offer())
+    _ = top_as(client, path, cautious_offer())
     for tail in ["/open", "/topping/decline"] { _ = client.post("{path}{tail}", "") }
     _ = client.post("{path}/extend", extension(1s))
     guess_password(client)
 
     // Nobody may invite themselves.
     _ = client.put(path, draft_json().replace(client.name, "agent"))
-    _ = client.put("{path}/offer", cautious_json)
+    _ = seal_as(client, path, cautious_offer())
   }
 }
 

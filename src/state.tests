@@ -1,18 +1,17 @@
 // These tests break each rule in `State.rules` on purpose. The routes never do, so nothing else
 // would notice if a rule were weakened or removed.
 import ./auction { Stage }
-import ./offer { Installment }
 import ./royalty { Tier }
 import ./topping { Answer }
-import ./samples { cautious_json, day, hopeful_json, party, read_offer, sample_auction }
+import ./samples { cautious_offer, hopeful_offer, party, sample_auction }
 
 const draft = sample_auction()
 const closing = draft.setup.terms.closes_at
 
 fn at_stage(stage: Stage) -> Auction { Auction { ..draft, stage } }
 
-const cautious = Bid { publisher: party("ash"), offer: read_offer(cautious_json) }
-const hopeful = Bid { publisher: party("birch"), offer: read_offer(hopeful_json) }
+const cautious = Bid { publisher: party("ash"), offer: cautious_offer() }
+const hopeful = Bid { publisher: party("birch"), offer: hopeful_offer() }
 
 // Starts from a State in which `auction` has the id "a", and those two offers.
 fn is_allowed(auction: Auction, user_id: Str, now: Moment, make_edit: fn(edit State)) -> Bool {
@@ -93,7 +92,7 @@ test "an auction's discounting never changes once it has opened" {
 }
 
 test "only its invited publisher can change an offer, and only before closing" {
-  sealed = Sealed { offer: read_offer(cautious_json), sequence: "1" }
+  sealed = Sealed { offer: cautious_offer(), sequence: "1" }
   (user, owner) = (each("ash", "birch", "agent", "prior"), each("ash", "prior"))
   (stage, now) = (each(Stage.draft, Stage.open), each(closing - 1ms, closing))
   expect is_allowed(at_stage(stage), user, now, state => state.offers.put(("a", owner), sealed))
@@ -200,7 +199,7 @@ test "a previous publisher who leads has nothing to top" {
 
 test "a topping offer wins only in time, and by the margin" {
   // These are worth 13.7% more than the cautious offer, and 3.5% more.
-  (enough, too_little) = (hopeful.offer, read_offer(cautious_json.replace("10}", "10.8}")))
+  (enough, too_little) = (hopeful.offer, cautious_offer(percent: 10.8))
   (user, now) = (each("prior", "ash", "agent", ""), each(until - 1ms, until))
   may_answer = user == "prior" and now < until
   (answer, is_fair) = each(
@@ -216,16 +215,9 @@ test "a topping offer wins only in time, and by the margin" {
   expect not may_become(led_by(hopeful), user, now, led_by(cautious, answer))
 }
 
-// The cautious offer, with its second installment on this day.
-fn half_paid_on(days: Int) -> Offer {
-  var offer = copy cautious.offer
-  offer.installments = [offer.installments[0], Installment { date: day(days), amount: 25_000 }]
-  offer
-}
-
 test "no offer is taken with an installment over 3,650 days after the closing day" {
   days = each(3650, 3651, 36_525)
-  sealed = Sealed { offer: half_paid_on(days), sequence: "1" }
+  sealed = Sealed { offer: cautious_offer(second_half_on_day: days), sequence: "1" }
   for open in [at_stage(:open), extended(720h)] {
     expect is_allowed(open, "ash", closing - 1h, state => state.offers.put(("a", "ash"), sealed))
       == (days == 3650)

@@ -1,7 +1,4 @@
-import time
-import ./offer { Installment }
-import ./samples { cautious_json, hopeful_json, party, read_offer, sample_terms }
-import ./royalty
+import ./samples { cautious_offer, hopeful_offer, party, plain_offer, sample_terms }
 
 expect value_needed(100_000, 10) == 110_000
 expect value_needed(100.01, 10) == 110.02  // 110.01 is a tenth of a cent short.
@@ -15,20 +12,14 @@ const until = sample_terms().closes_at + 48h
 fn new_round() -> Round {
   Round {
     right: ToppingRight { holder: party("prior"), margin_percent: 10, hours: 48 },
-    leader: Bid { publisher: party("birch"), offer: read_offer(hopeful_json) },
+    leader: Bid { publisher: party("birch"), offer: hopeful_offer() },
     until,
   }
 }
 
-// An offer for the world, with no royalties, which is worth its advance if that's paid at once.
-fn outright(advance: amounts.Amount, years_later: Int = 0) -> Offer {
-  date = time.date(sample_terms().closes_at).plus_days(365 * years_later) else panic("it's soon")
-  Offer {
-    advance,
-    installments: [Installment { date, amount: advance }],
-    territories: ["US", "UK"],
-    royalties: [royalty.Tier { above: 0, percent: 0 }],
-  }
+// With no royalties and nothing unsold, an advance that's paid at once is worth just itself.
+fn outright(advance: Money, on_day: Int = 0) -> Offer {
+  plain_offer([(advance, on_day)], percent: 0, territories: ["US", "UK"])
 }
 
 fn winner_after(offer: Offer) -> Text? {
@@ -43,8 +34,8 @@ test "a topping offer wins at the margin, and not a cent below it" {
 }
 
 test "a topping offer is discounted like any other" {
-  expect winner_after(outright(115_830, years_later: 1)) == "prior"
-  expect winner_after(outright(115_829.99, years_later: 1)) == "birch"
+  expect winner_after(outright(115_830, on_day: 365)) == "prior"
+  expect winner_after(outright(115_829.99, on_day: 365)) == "birch"
 }
 
 test "there's one chance, and it ends on time" {
@@ -52,7 +43,7 @@ test "there's one chance, and it ends on time" {
   expect round.top(sample_terms(), outright(99_000), until) fails _
   expect round.top(
     sample_terms(),
-    read_offer(cautious_json.replace("US", "Mars")),
+    Offer { ..cautious_offer(), territories: ["Mars"] },
     until - 1h,
   ) fails _
   expect round.winner() is none

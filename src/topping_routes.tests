@@ -1,22 +1,25 @@
 import tasks
 import server/scenarios { becomes_true, kill, move_clock, start, wait }
 import ./amounts { Money }
-import ./samples { cautious_json, hopeful_json }
-import ./scenes { draft_json, go_to_closing, paying, sign_up_cast, with_plain_terms, with_server }
+import ./samples { hopeful_offer, paying }
+import ./scenes {
+  decline_as, draft_json, go_to_closing, seal_as, sign_up_cast, top_as, with_plain_terms,
+  with_server,
+}
 
 with scenarios
 
 // The leader is worth 84,240, and this is worth 92,664, which is just 10% more. Each extra dollar
 // of advance adds 70 cents in the quiet scenario, and 6 in the hit, where it's earned back.
-fn enough() -> Text { hopeful_json.replace("30000", "41084.22") }
-fn too_little() -> Text { hopeful_json.replace("30000", "41084.21") }
+fn enough() -> Offer { hopeful_offer(advance: 41_084.22) }
+fn too_little() -> Offer { hopeful_offer(advance: 41_084.21) }
 
 test "the previous publisher sees what to beat, and wins by meeting the margin" {
   with_server(() => {
     cast = sign_up_cast()
     path = cast.open_with_offers()
     expect cast.prior.get("{path}/topping").text_at("error") == "nothing_to_top"
-    expect cast.prior.post("{path}/topping", enough()).text_at("error") == "nothing_to_top"
+    expect top_as(cast.prior, path, enough()).text_at("error") == "nothing_to_top"
 
     go_to_closing()
     round = cast.prior.get("{path}/topping")
@@ -25,7 +28,7 @@ test "the previous publisher sees what to beat, and wins by meeting the margin" 
     expect cast.agent.get(path).text_at("stage") == "topping"
     expect not cast.agent.get(path).contains("winner")
 
-    expect cast.prior.post("{path}/topping", enough()).text_at("answer") == "succeeded"
+    expect top_as(cast.prior, path, enough()).text_at("answer") == "succeeded"
     expect cast.agent.get("{path}/topping").json_at("topping.appraisal.value") == "92664.00"
     for client in [cast.agent, cast.prior] { expect client.get(path).text_at("winner") == "prior" }
     expect cast.birch.get(path).text_at("stage") == "sold"
@@ -40,10 +43,10 @@ test "a top that's paid later succeeds if it meets the margin exactly, and not a
   with_server(() => {
     cast = sign_up_cast()
     path = cast.open(with_plain_terms())
-    expect cast.ash.put("{path}/offer", paying(100_000, on_day: 0)).status() == 200
+    expect seal_as(cast.ash, path, paying(100_000, on_day: 0)).status() == 200
     go_to_closing()
     expect cast.prior.get("{path}/topping").json_at("value_needed") == "110000.00"
-    round = cast.prior.post("{path}/topping", paying(advance, on_day: 365))
+    round = top_as(cast.prior, path, paying(advance, on_day: 365))
     expect (round.json_at("topping.appraisal.value"), round.text_at("answer")) == (value, answer)
   })
 }
@@ -55,8 +58,8 @@ test "the leader wins if the top falls short, is declined or never comes, and th
     path = cast.open_with_offers()
     go_to_closing()
     match ending {
-      "failed" => _ = cast.prior.post("{path}/topping", too_little())
-      "declined" => _ = cast.prior.post("{path}/topping/decline", "")
+      "failed" => _ = top_as(cast.prior, path, too_little())
+      "declined" => _ = decline_as(cast.prior, path)
       else => go_to_closing(48h + 3s)
     }
 
@@ -64,7 +67,7 @@ test "the leader wins if the top falls short, is declined or never comes, and th
     kill()
     start([])
     go_to_closing(1h)
-    expect cast.prior.post("{path}/topping", enough()).status() == 409
+    expect top_as(cast.prior, path, enough()).status() == 409
     expect cast.birch.get(path).text_at("winner") == "birch"
   })
 }
@@ -72,16 +75,17 @@ test "the leader wins if the top falls short, is declined or never comes, and th
 test "nobody else can top or decline, and an offer that can't be valued doesn't use the chance" {
   with_server(() => {
     cast = sign_up_cast()
-    path = "{cast.open_with_offers()}/topping"
+    path = cast.open_with_offers()
     go_to_closing(47h)
     for client in [cast.agent, cast.ash, cast.birch] {
-      expect client.post(path, enough()).status() == 403
-      expect client.post("{path}/decline", "").status() == 403
+      expect top_as(client, path, enough()).status() == 403
+      expect decline_as(client, path).status() == 403
     }
 
-    expect cast.ash.get(path).status() == 403 and cast.birch.get(path).status() == 403
-    expect cast.prior.post(path, enough().replace("UK", "Mars")).status() == 400
-    expect cast.prior.post(path, enough()).text_at("answer") == "succeeded"
+    for client in [cast.ash, cast.birch] { expect client.get("{path}/topping").status() == 403 }
+    for_mars = Offer { ..enough(), territories: ["US", "Mars"] }
+    expect top_as(cast.prior, path, for_mars).status() == 400
+    expect top_as(cast.prior, path, enough()).text_at("answer") == "succeeded"
   })
 }
 
@@ -93,20 +97,27 @@ test "a previous publisher who already leads wins at once, and one who doesn't m
     go_to_closing()
     expect cast.birch.get(led).text_at("winner") == "birch"
     expect cast.birch.get("{led}/topping").text_at("error") == "nothing_to_top"
-    expect cast.ash.post("{trailed}/topping", enough()).text_at("answer") == "succeeded"
+    expect top_as(cast.ash, trailed, enough()).text_at("answer") == "succeeded"
   })
 }
 
 test "of several answers at the same time, only one counts" {
   with_server(() => {
     cast = sign_up_cast()
-    path = "{cast.open_with_offers()}/topping"
+    path = cast.open_with_offers()
     go_to_closing()
-    calls = [(path, enough()), (path, too_little()), ("{path}/decline", "")]
-    replies =
-      simulate(only: [], () => tasks.map_index(3, i => cast.prior.post(calls[i].0, calls[i].1)))
+    (won, lost, declined) = simulate(
+      only: [],
+      () => tasks.all(
+        () => top_as(cast.prior, path, enough()),
+        () => top_as(cast.prior, path, too_little()),
+        () => decline_as(cast.prior, path),
+      ),
+    )
+
+    replies = [won, lost, declined]
     expect replies.map(reply => reply.status()).sorted() == [200, 409, 409]
-    expect replies.any(reply => reply.body == cast.agent.get(path).body)
+    expect replies.any(reply => reply.body == cast.agent.get("{path}/topping").body)
   })
 }
 
@@ -118,11 +129,11 @@ test "whatever fails, an auction closes, and a retried top gets its answer" {
     go_to_closing(-4s)
     simulate(() => {
       wait(2s)
-      _ = prior.post("{path}/topping", enough())
+      _ = top_as(prior, path, enough())
     })
 
     expect becomes_true(2m, () => cast.agent.get(path).text_at("stage") != "open")
-    expect prior.post("{path}/topping", enough()).text_at("answer") == "succeeded"
+    expect top_as(prior, path, enough()).text_at("answer") == "succeeded"
     expect cast.agent.get(path).text_at("winner") == "prior"
   })
 }

@@ -1,11 +1,11 @@
 import random
 import ./drawn { draw_number, draw_offer, draw_terms }
-import ./samples { hopeful_json, read_offer, sample_terms }
+import ./samples { hopeful_offer, sample_terms }
 
 test "a line lasts until a statement reaches a tier or earns out" {
   // The advance is earned out at 15,000 copies, and the rate rises at 20,000. The first statement
   // has 60% of the sales.
-  offer = Projection(sample_terms(), read_offer(hopeful_json))
+  offer = Projection(sample_terms(), hopeful_offer())
   var track = Track(offer), from = 0
   for through in [15_000, 20_000, 25_000, 33_333, max_copies] {
     expect track.move_to(offer, from) == through

@@ -1,13 +1,20 @@
 // Starts the server on data that older builds saved.
-import json
 import server/scenarios { as_user, checkpoint, kill, move_clock, start, write_file }
+import ./amounts { Money, Percent }
 import ./main
+import ./offer { Offer }
 import ./samples { plain_offer, sample_terms }
 import ./scenes {
-  Cast, extension, go_to_closing, log_in, password_change, paying, refusal, try_login,
+  Cast, appraise_as, extension, go_to_closing, log_in, password_change, refusal, seal_as, top_as,
+  try_login,
 }
 
 with scenarios
+
+// In the auctions that get offers here, the one territory is the world.
+fn for_world(advance: Money, on_day: Int, percent: Percent = 10) -> Offer {
+  plain_offer([(advance, on_day)], percent, territories: ["World"])
+}
 
 // ## From when every discount was cut to nine places
 
@@ -49,7 +56,7 @@ test "an auction that was already open keeps its valuation, through closing and 
     expect cast.ash.get("{open}/offer").json_at("appraisal.value") == "99999.99"
     go_to_closing(1h)
     start([])
-    expect cast.ash.post("{open}/appraisal", paying(105_000, on_day: 365)).json_at("value")
+    expect appraise_as(cast.ash, open, for_world(105_000, on_day: 365)).json_at("value")
       == "99999.99"
     expect cast.agent.get(open).text_at("winner") == "birch"
     comparison = cast.agent.get("{open}/comparison")
@@ -73,7 +80,7 @@ test "an auction that was already open keeps its valuation when it's extended" {
 
 test "a topping round that was under way keeps its valuation" {
   with_old_data(cast => {
-    round = cast.prior.post("{topping}/topping", paying(115_500, on_day: 365))
+    round = top_as(cast.prior, topping, for_world(115_500, on_day: 365))
     expect round.json_at("topping.appraisal.value") == "109999.99"
     expect round.text_at("answer") == "failed"
   })
@@ -81,11 +88,11 @@ test "a topping round that was under way keeps its valuation" {
 
 test "an old draft is valued exactly, before and after it's opened" {
   with_old_data(cast => {
-    offer = paying(105_000, on_day: 365)
-    expect cast.agent.post("{draft}/appraisal", offer).json_at("value") == "100000.00"
+    offer = for_world(105_000, on_day: 365)
+    expect appraise_as(cast.agent, draft, offer).json_at("value") == "100000.00"
     expect cast.agent.post("{draft}/open", "").status() == 200
     start([])
-    expect cast.ash.post("{draft}/appraisal", offer).json_at("value") == "100000.00"
+    expect appraise_as(cast.ash, draft, offer).json_at("value") == "100000.00"
   })
 }
 
@@ -153,17 +160,17 @@ test "a saved offer that's due in a century keeps its value, and leads at closin
     go_to_closing()
     expect cast.agent.get("{with_far_offer}/comparison").text_at("offers.0.publisher") == "birch"
     expect cast.prior.get("{with_far_offer}/topping").json_at("value_needed") == "250948.16"
-    expect cast.prior.post("{with_far_offer}/topping", paying(1, on_day: 0)).status() == 200
+    expect top_as(cast.prior, with_far_offer, for_world(1, on_day: 0)).status() == 200
     expect cast.agent.get(with_far_offer).text_at("winner") == "birch"
   })
 }
 
 test "a saved offer that's due in a century can't be sealed again, and stays as it was" {
-  again = json.encode(plain_offer([(30_000_000, 36_500)], percent: 0))
+  again = for_world(30_000_000, on_day: 36_500, percent: 0)
   with_far_dates(cast => {
     path = "{with_far_offer}/offer"
     saved = cast.birch.get(path)
-    expect refusal(cast.birch.put(path, again)) == "400 installment_out_of_range"
+    expect refusal(seal_as(cast.birch, with_far_offer, again)) == "400 installment_out_of_range"
     expect cast.birch.get(path).body == saved.body
     expect cast.birch.delete(path).status() == 204
   })
@@ -171,7 +178,7 @@ test "a saved offer that's due in a century can't be sealed again, and stays as 
 
 test "an auction that opened 372 days before its closing time runs on" {
   with_far_dates(cast => {
-    expect cast.ash.put("{distant}/offer", paying(30_000, on_day: 371 + 60)).status() == 200
+    expect seal_as(cast.ash, distant, for_world(30_000, on_day: 371 + 60)).status() == 200
     expect refusal(cast.agent.post("{distant}/open", "")) == "409 frozen"
     expect refusal(cast.ash.post("{distant}/open", "")) == "403 not_agent"
     expect cast.agent.post("{distant}/extend", extension(24h * 372)).status() == 200

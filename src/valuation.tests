@@ -5,13 +5,13 @@ import ./drawn { draw_number, draw_offer, draw_terms }
 import ./offer { Installment, TakenFormat }
 import ./royalty { Scale, Tier }
 import ./samples {
-  cautious_json, day, format, format_terms, formats_of, hopeful_json, narrow_offer, plain_offer,
-  plain_terms, read_offer, sample_terms, usual_offer,
+  cautious_offer, day, format, format_terms, formats_of, hopeful_offer, narrow_offer, plain_offer,
+  plain_terms, sample_terms, usual_offer,
 }
 import ./terms { Statement, Territory }
 
 test "an appraisal shows the income in each scenario" {
-  expect appraise(sample_terms(), read_offer(cautious_json)) == Appraisal {
+  expect appraise(sample_terms(), cautious_offer()) == Appraisal {
     value: 74_120,  // 70% of 53,000, and 30% of 123,400
     unsold_value: 8000,
     scenarios: [
@@ -37,7 +37,7 @@ test "an appraisal shows the income in each scenario" {
 }
 
 test "the best value leads, and not the largest advance" {
-  (cautious, hopeful) = (read_offer(cautious_json), read_offer(hopeful_json))
+  (cautious, hopeful) = (cautious_offer(), hopeful_offer())
   expect value_of(sample_terms(), hopeful) == 84_240
   expect find_leader(sample_terms(), [cautious, hopeful, hopeful]) == 1
   expect find_leader(sample_terms(), []) is none
@@ -51,7 +51,7 @@ test "the largest amounts don't overflow" {
     scenarios: [Scenario { name: "all", copies: amounts.max_copies, chance_percent: 100 }],
   }
 
-  offer = Offer { ..read_offer(hopeful_json), royalties: [Tier { above: 0, percent: 100 }] }
+  offer = Offer { ..hopeful_offer(), royalties: [Tier { above: 0, percent: 100 }] }
   expect appraise(terms, offer).value == 100_000_000_000_000
 
   only = format("only", 1_000_000, net_percent: 100, sales_percent: 100, unsold_value: 0)
@@ -65,7 +65,7 @@ test "the largest amounts don't overflow" {
 test "a value is rounded down once, and not for each scenario, statement or copy" {
   // The publisher sells three quarters of each copy, so it earns 0.675 of a cent.
   var terms = Terms { ..sample_terms(), list_price: 0.09, discount_percent: 0 }
-  offer = Offer { ..read_offer(cautious_json), advance: 0, installments: [] }
+  offer = Offer { ..cautious_offer(), advance: 0, installments: [] }
   terms.scenarios[0].copies = 1
 
   // 70% of 0.675, and 30% of 1.35 or of 2.025, come to 0.8775 or to 1.08.
@@ -102,9 +102,7 @@ test "in an older auction, a discount's ninth place can still cost a cent" {
     discounting: :nine_places,
   }
 
-  installments = [Installment { date: day(365), amount: 10_500 }]
-  offer = Offer { ..read_offer(hopeful_json), advance: 10_500, installments }
-  expect value_of(terms, offer) == 9999.99
+  expect value_of(terms, hopeful_offer(advance: 10_500, on_day: 365)) == 9999.99
 }
 
 // A value that's a whole number of cents is where the smallest error shows, and drawn offers seldom
