@@ -1,7 +1,7 @@
 import json
 import server/scenarios { Reply, anonymous, as_user }
 import ./samples { cautious_offer }
-import ./scenes { draft_json, seal_as, sign_up_cast, with_server }
+import ./scenes { DraftBody, Right, seal_as, sign_up_cast, with_server }
 
 with scenarios
 
@@ -44,9 +44,8 @@ test "whoever gets an account can be invited, and given the right to top, by its
       }
 
       publisher = as_user("publisher").with_login(joined)
-      path = cast.open(
-        draft_json().replace(`"ash"`, json.quote(name)).replace(`"prior"`, json.quote(name))
-      )
+      path =
+        cast.open(DraftBody { publishers: [name, "birch"], topping: Right { publisher: name } })
       expect seal_as(publisher, path, cautious_offer()).status() == 200
       expect publisher.get(path).text_at("topping.publisher") == name
     }

@@ -2,8 +2,8 @@ import json
 import server/scenarios { anonymous, run_command, send_sigterm, start }
 import ./samples { cautious_offer, hopeful_offer }
 import ./scenes {
-  decline_as, draft_json, go_to_closing, log_in, seal_as, sign_up, sign_up_cast, top_as,
-  with_server,
+  DraftBody, Right, create_as, decline_as, go_to_closing, log_in, path_of, replace_as, seal_as,
+  sign_up, sign_up_cast, top_as, with_server,
 }
 
 with scenarios
@@ -17,15 +17,15 @@ test "only the listed accounts can start an auction" {
     (cast, mallory) = (sign_up_cast(), sign_up("mallory"))
     start(["AGENTS= Agent , ash"])
     _ = cast.open()
-    path =
-      "/auctions/{cast.ash.post("/auctions", draft_json().replace("ash", "agent")).text_at("id")}"
+    path = path_of(create_as(cast.ash, DraftBody { publishers: ["agent", "birch"] }))
     expect cast.ash.post("{path}/open", "").status() == 200
 
     // Whom the draft names makes no difference.
     draft = cast.draft()
     for name in ["ash", "mallory", "nobody"] {
-      expect is_refused(mallory.post("/auctions", draft_json().replace("ash", name)))
-      expect mallory.put(draft, draft_json().replace("ash", name)).status() == 404
+      body = DraftBody { publishers: [name, "birch"] }
+      expect is_refused(create_as(mallory, body))
+      expect replace_as(mallory, draft, body).status() == 404
     }
 
     expect mallory.post("{draft}/open", "").status() == 404
@@ -38,9 +38,8 @@ test "anyone may join, be invited, offer and top" {
     cast = sign_up_cast()
     start(["AGENTS=agent"])
     mallory = sign_up("mallory")
-    path = cast.open_with_offers(draft_json().replace("prior", "mallory"))
-    expect is_refused(cast.ash.put(path, draft_json()))
-      and is_refused(cast.ash.post("{path}/open", ""))
+    path = cast.open_with_offers(DraftBody { topping: Right { publisher: "mallory" } })
+    expect is_refused(replace_as(cast.ash, path)) and is_refused(cast.ash.post("{path}/open", ""))
     go_to_closing()
     expect top_as(mallory, path, hopeful_offer(advance: 50_000)).text_at("answer") == "succeeded"
   })
@@ -51,8 +50,8 @@ test "an agent who's taken off the list keeps their drafts, and their auctions r
     cast = sign_up_cast()
     (draft, open) = (cast.draft(), cast.open())
     start(["AGENTS=ash"])
-    expect is_refused(cast.agent.post("/auctions", draft_json()))
-    expect is_refused(cast.agent.put(draft, draft_json().replace("hit", "smash")))
+    expect is_refused(create_as(cast.agent))
+    expect is_refused(replace_as(cast.agent, draft, DraftBody {}.with_hit_named("smash")))
     expect is_refused(cast.agent.post("{draft}/open", ""))
     expect cast.agent.get("/auctions").int_at("auctions.size") == 2
     expect cast.agent.get(draft).text_at("stage") == "draft"
@@ -79,7 +78,7 @@ test "the server doesn't start if a listed name has no account, and loses nothin
 
     start(["AGENTS=agent"])
     expect cast.ash.get("{path}/offer").json_at("offer.advance") == "50000.00"
-    expect cast.agent.post("/auctions", draft_json()).status() == 201
+    expect create_as(cast.agent).status() == 201
   })
 }
 
@@ -96,7 +95,7 @@ test "without a list, everyone is approved only on loopback with no HOSTS" {
   with_server(() => {
     _ = sign_up_cast()
     start([setting])
-    reply = log_in("agent").post("/auctions", draft_json())
+    reply = create_as(log_in("agent"))
     expect if is_approved { reply.status() == 201 } else { is_refused(reply) }
   })
 }
@@ -105,7 +104,7 @@ test "without a list, nobody is approved on an address that other machines can r
   with_server(() => {
     _ = sign_up_cast()
     start(["HOST=0.0.0.0"])
-    expect is_refused(log_in("agent").post("/auctions", draft_json()))
+    expect is_refused(create_as(log_in("agent")))
   })
 }
 

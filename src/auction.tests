@@ -1,15 +1,17 @@
 // An auction's course, from closing to its result, on the running server.
 import tasks
+import time
 import server/scenarios { checkpoint, kill, move_clock, start, wait }
-import ./samples { cautious_offer, hopeful_offer }
-import ./scenes { draft_json, go_to_closing, seal_as, sign_up_cast, with_server, without_topping }
+import ./samples { cautious_offer, hopeful_offer, sample_terms }
+import ./scenes { DraftBody, go_to_closing, path_of, seal_as, sign_up_cast, with_server }
+import ./terms { Statement, Terms }
 
 with scenarios
 
 test "the best offer wins at closing, and only its publisher and the agent are told whose it is" {
   with_server(() => {
     cast = sign_up_cast()
-    path = cast.open_with_offers(without_topping())
+    path = cast.open_with_offers(DraftBody { topping: none })
     go_to_closing(-10s)
     expect cast.agent.get(path).text_at("stage") == "open"
 
@@ -32,7 +34,7 @@ test "a book with no offers is unsold" {
 test "a tie goes to the offer that has stood longest" {
   with_server(() => {
     cast = sign_up_cast()
-    path = cast.open(without_topping())
+    path = cast.open(DraftBody { topping: none })
     for client in [cast.ash, cast.birch, cast.ash] { _ = seal_as(client, path, hopeful_offer()) }
     go_to_closing()
     expect cast.agent.get(path).text_at("winner") == "birch"
@@ -43,7 +45,7 @@ test "a tie goes to the earlier offer, even if the server restarts with its cloc
   ash_is_first = each(true, false)
   with_server(() => {
     cast = sign_up_cast()
-    path = cast.open(without_topping())
+    path = cast.open(DraftBody { topping: none })
     (first, second) = if ash_is_first { (cast.ash, cast.birch) } else { (cast.birch, cast.ash) }
     expect seal_as(first, path, hopeful_offer()).status() == 200
     kill()
@@ -59,7 +61,7 @@ test "a tie goes to the earlier offer, even if the server restarts with its cloc
 test "a server that was down at closing catches up, and setting its clock back reopens nothing" {
   with_server(() => {
     cast = sign_up_cast()
-    path = cast.open_with_offers(without_topping())
+    path = cast.open_with_offers(DraftBody { topping: none })
     kill()
     wait(30h)
     start([])
@@ -73,7 +75,7 @@ test "a server that was down at closing catches up, and setting its clock back r
 test "an offer that races with closing either counts or is refused" {
   with_server(() => {
     cast = sign_up_cast()
-    path = cast.open(without_topping())
+    path = cast.open(DraftBody { topping: none })
     _ = seal_as(cast.ash, path, cautious_offer())
     go_to_closing(each(-3010ms, -3002ms, -3s))
     status = simulate(only: [], () => seal_as(cast.birch, path, hopeful_offer()).status())
@@ -85,7 +87,9 @@ test "an offer that races with closing either counts or is refused" {
 test "an auction closes promptly at a time that isn't a whole millisecond" {
   with_server(() => {
     cast = sign_up_cast()
-    path = cast.open(draft_json().replace("12:00:00Z", "12:00:00.0005Z"))
+    body = DraftBody {}.json_closing_at("2027-03-02T12:00:00.0005Z")
+    path = path_of(cast.agent.post("/auctions", body))
+    expect cast.agent.post("{path}/open", "").status() == 200
     go_to_closing(-2900ms)
     expect cast.agent.get(path).text_at("stage") == "unsold"
   })
@@ -94,14 +98,12 @@ test "an auction closes promptly at a time that isn't a whole millisecond" {
 // upgrade.tests has such auctions that are open.
 test "a draft's closing time at the end of the calendar survives a restart" {
   closes_at = each("9999-12-31T23:59:59Z", "9999-12-31T23:59:59-23:00")
+  last = time.parse("9999-12-31T23:59:59Z") else panic("it's valid")
+  statements = [Statement { date: time.date(last), sales_percent: 100 }]
+  terms = Terms { ..sample_terms(), closes_at: last, statements }
   with_server(() => {
     cast = sign_up_cast()
-    body = draft_json()
-      .replace("2027-03-02T12:00:00Z", closes_at)
-      .replace("2028-03-01", "9999-12-31")
-      .replace(`"sales_percent": 60},`, `"sales_percent": 100}`)
-      .replace(`{"date": "2029-03-01", "sales_percent": 40}`, "")
-    path = cast.draft(body)
+    path = path_of(cast.agent.post("/auctions", DraftBody { terms }.json_closing_at(closes_at)))
     saved = cast.agent.get(path)
     kill()
     start([])

@@ -1,14 +1,14 @@
 import json
 import server/scenarios { kill, start, wait }
-import ./samples { cautious_offer, format_terms }
-import ./scenes { draft_json, seal_as, sign_up, sign_up_cast, with_server, with_terms }
+import ./samples { cautious_offer, closing_time, format_terms, sample_terms }
+import ./scenes { DraftBody, create_as, replace_as, seal_as, sign_up, sign_up_cast, with_server }
 
 with scenarios
 
 test "a draft is saved once for each idempotency key, and survives a crash" {
   with_server(() => {
     agent = sign_up_cast().agent.with_header("idempotency-key", "k")
-    for _ in 0..2 { expect agent.post("/auctions", draft_json()).status() == 201 }
+    for _ in 0..2 { expect create_as(agent).status() == 201 }
 
     kill()
     start([])
@@ -26,7 +26,8 @@ test "only its agent can see or change a draft" {
     cast = sign_up_cast()
     path = cast.draft()
     for client in [cast.ash, cast.prior, sign_up("stranger")] {
-      expect client.put(path, draft_json().replace(client.name, "birch")).status() == 404
+      expect replace_as(client, path, DraftBody {}.replacing(client.name, by: "birch")).status()
+        == 404
       expect client.delete(path).status() == 404 and client.post("{path}/open", "").status() == 404
       expect client.get(path).status() == 404
       expect client.get("/auctions").int_at("auctions.size") == 0
@@ -38,12 +39,12 @@ test "a draft names other people's accounts, and each counts once" {
   with_server(() => {
     agent = sign_up_cast().agent
     for name in ["birch", "prior"] {
-      expect agent.post("/auctions", draft_json().replace(name, "nobody")).status() == 400
-      expect agent.post("/auctions", draft_json().replace(name, "agent")).text_at("error")
+      expect create_as(agent, DraftBody {}.replacing(name, by: "nobody")).status() == 400
+      expect create_as(agent, DraftBody {}.replacing(name, by: "agent")).text_at("error")
         == "own_auction"
     }
 
-    expect agent.post("/auctions", draft_json().replace("birch", "ASH")).json_at("publishers")
+    expect create_as(agent, DraftBody { publishers: ["ash", "ASH"] }).json_at("publishers")
       == `["ash"]`
   })
 }
@@ -51,7 +52,7 @@ test "a draft names other people's accounts, and each counts once" {
 test "an agent can't choose the discounting, and it isn't shown" {
   with_server(() => {
     cast = sign_up_cast()
-    chosen = draft_json().replace(`"title"`, `"discounting": "nine_places", "title"`)
+    chosen = json.encode(DraftBody {}).replace(`"title"`, `"discounting": "nine_places", "title"`)
     expect cast.agent.post("/auctions", chosen).status() == 400
     expect not cast.agent.get(cast.open()).contains("discounting")
   })
@@ -60,7 +61,10 @@ test "an agent can't choose the discounting, and it isn't shown" {
 test "auctions are listed in pages, with the latest closing first" {
   with_server(() => {
     cast = sign_up_cast()
-    for day in ["03", "05", "04"] { _ = cast.draft(draft_json().replace("03-02T", "03-{day}T")) }
+    for days_later in [1, 3, 2] {
+      _ = cast.draft(DraftBody { terms: sample_terms(closes_at: closing_time + 24h * days_later) })
+    }
+
     first = cast.agent.get("/auctions?limit=2")
     second = cast.agent.get("/auctions?limit=2&from={first.text_at("next")}")
     expect first.text_at("auctions.0.closes_at").starts_with("2027-03-05")
@@ -74,10 +78,10 @@ test "a draft can be replaced or removed until it opens, and is then frozen" {
     cast = sign_up_cast()
     (path, spare) = (cast.draft(), cast.draft())
     expect cast.agent.delete(spare).status() == 204 and cast.agent.get(spare).status() == 404
-    expect cast.agent.put(path, draft_json().replace("hit", "smash")).status() == 200
+    expect replace_as(cast.agent, path, DraftBody {}.with_hit_named("smash")).status() == 200
     expect cast.agent.post("{path}/open", "").text_at("stage") == "open"
 
-    expect cast.agent.put(path, draft_json()).text_at("error") == "frozen"
+    expect replace_as(cast.agent, path).text_at("error") == "frozen"
     expect cast.agent.delete(path).text_at("error") == "frozen"
     expect cast.agent.post("{path}/open", "").text_at("error") == "frozen"
     expect cast.ash.delete(path).status() == 403
@@ -88,15 +92,18 @@ test "a draft can be replaced or removed until it opens, and is then frozen" {
 test "a draft can be replaced by one of either kind, and its formats are frozen and shown" {
   with_server(() => {
     cast = sign_up_cast()
-    (path, with_formats) = (cast.draft(), with_terms(format_terms()))
-    expect not cast.agent.put(path, with_formats).contains(`"USD","list_price"`)
-    expect cast.agent.put(path, draft_json()).json_at("terms.list_price") == "20.00"
+    (path, with_formats) = (cast.draft(), DraftBody { terms: format_terms() })
+    expect not replace_as(cast.agent, path, with_formats).contains(`"USD","list_price"`)
+    expect replace_as(cast.agent, path).json_at("terms.list_price") == "20.00"
     expect not cast.agent.get(path).contains("formats")
-    expect cast.agent.put(path, with_formats).status() == 200
+    expect replace_as(cast.agent, path, with_formats).status() == 200
     expect cast.agent.post("{path}/open", "").status() == 200
 
     start([])
-    expect cast.agent.put(path, with_formats.replace("audio", "vinyl")).text_at("error") == "frozen"
+    var formats = format_terms().formats else panic("they have formats")
+    formats[3].name = "vinyl"
+    with_vinyl = DraftBody { terms: Terms { ..format_terms(), formats } }
+    expect replace_as(cast.agent, path, with_vinyl).text_at("error") == "frozen"
     expect cast.ash.get(path).json_at("terms") == json.encode(format_terms())
     expect seal_as(cast.ash, path, cautious_offer()).text_at("error") == "formats_required"
   })

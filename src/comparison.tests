@@ -1,8 +1,6 @@
 import server/scenarios
-import ./samples { hopeful_offer, paying }
-import ./scenes {
-  go_to_closing, seal_as, sign_up, sign_up_cast, with_plain_terms, with_server, without_topping,
-}
+import ./samples { hopeful_offer, paying, plain_terms }
+import ./scenes { DraftBody, go_to_closing, seal_as, sign_up, sign_up_cast, with_server }
 
 with scenarios
 
@@ -57,7 +55,7 @@ test "of two offers that are worth the same on different days, the earlier leads
   ash_is_first = each(true, false)
   with_server(() => {
     cast = sign_up_cast()
-    path = cast.open(with_plain_terms(without_topping()))
+    path = cast.open(DraftBody { terms: plain_terms(), topping: none })
     var bids = [(cast.ash, paying(105_000, on_day: 365)), (cast.birch, paying(100_000, on_day: 0))]
     if not ash_is_first { bids.reverse() }
     for (client, offer) in bids {

@@ -8,25 +8,17 @@ import ./amounts { Money }
 import ./main
 import ./offer { Offer, TakenFormat }
 import ./royalty { Tier }
-import ./samples { cautious_offer, day, format, hopeful_offer, paying, plain_terms, sample_terms }
-import ./scenes {
-  Cast, appraise_as, closing_plus, decline_as, extension, go_to_closing, log_in, refusal, seal_as,
-  sign_up, sign_up_cast, top_as, with_server, with_terms,
+import ./samples {
+  cautious_offer, closing_time, day, format, hopeful_offer, paying, plain_terms, sample_terms,
+  undiscounted_terms,
 }
-import ./terms { Scenario, Statement, Terms }
+import ./scenes {
+  Cast, DraftBody, appraise_as, closing_plus, create_as, decline_as, extension, go_to_closing,
+  log_in, refusal, seal_as, sign_up, sign_up_cast, top_as, with_server,
+}
+import ./terms { Statement, Terms }
 
 with scenarios
-
-// Royalties come to 20,000, so an offer with a larger advance is worth just that advance.
-fn undiscounted_terms() -> Terms {
-  Terms {
-    ..plain_terms(),
-    discount_percent: 0,
-    scenarios: [Scenario { name: "only", copies: 10_000, chance_percent: 100 }],
-  }
-}
-
-fn draft_with(terms: Terms) -> Text { with_terms(terms).replace(`"birch"`, `"birch", "cedar"`) }
 
 fn extend(client: TestClient, path: Str, by: Duration) -> Reply {
   client.post("{path}/extend", extension(by))
@@ -36,7 +28,7 @@ fn with_auction(terms: Terms = undiscounted_terms(), scene: fn(Cast, Str)) {
   with_server(() => {
     cast = sign_up_cast()
     _ = sign_up("cedar")
-    scene(cast, cast.open(draft_with(terms)))
+    scene(cast, cast.open(DraftBody { terms, publishers: ["ash", "birch", "cedar"] }))
   })
 }
 
@@ -214,15 +206,14 @@ test "only the agent may extend, with a body that has just the new time" {
 test "an agent who has lost approval can extend" {
   with_auction((cast, path) => {
     start(["AGENTS=ash"])
-    expect refusal(cast.agent.post("/auctions", draft_with(undiscounted_terms())))
-      == "403 not_an_agent"
+    expect refusal(create_as(cast.agent)) == "403 not_an_agent"
     expect extend(cast.agent, path, 1h).status() == 200
   })
 }
 
 test "the list of auctions shows the new time, and is ordered by it" {
   with_auction((cast, first) => {
-    second = cast.open(draft_with(undiscounted_terms()).replace("T12:", "T13:"))
+    second = cast.open(DraftBody { terms: sample_terms(closes_at: closing_time + 1h) })
     expect "/auctions/{cast.agent.get("/auctions").text_at("auctions.0.id")}" == second
     expect extend(cast.agent, first, 2h).status() == 200
     if each(false, true) { restart() }
@@ -262,11 +253,13 @@ test "an extension past a statement and an installment gives the figures of one 
   var terms = sample_terms()
   terms.statements[0] = Statement { date: day(1), sales_percent: 60 }
   with_auction(terms, (cast, extended) => {
-    fixed = cast.open_with_offers(draft_with(terms))
+    fixed = cast.open_with_offers(DraftBody { terms })
     expect seal_as(cast.ash, extended, cautious_offer()).status() == 200
     expect extend(cast.agent, extended, 120h).status() == 200
     go_to_closing(72h)
     restart()
+
+    // `Terms` can't hold a statement that's before its closing time.
     expect cast.ash.get(extended).json_at("terms")
       == json.encode(terms).replace(closing_plus(0h), closing_plus(120h))
 

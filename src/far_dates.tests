@@ -2,10 +2,10 @@
 import json
 import time
 import server/scenarios { checkpoint, start, wait }
-import ./samples { day, paying, plain_offer, plain_terms }
+import ./samples { day, paying, plain_offer, plain_terms, undiscounted_terms }
 import ./scenes {
-  appraise_as, extension, go_to_closing, log_in, refusal, seal_as, sign_up_cast, top_as,
-  undiscounted_draft, with_plain_terms, with_server, with_terms,
+  DraftBody, appraise_as, extension, go_to_closing, log_in, refusal, replace_as, seal_as,
+  sign_up_cast, top_as, with_server,
 }
 import ./terms { Statement, Terms }
 
@@ -16,7 +16,7 @@ const too_far = "400 installment_out_of_range"
 test "a top can't be due after day 3,650, and one that's refused leaves the chance" {
   with_server(() => {
     cast = sign_up_cast()
-    path = cast.open(undiscounted_draft())
+    path = cast.open(DraftBody { terms: undiscounted_terms() })
     expect seal_as(cast.ash, path, paying(30_000, on_day: 60)).status() == 200
     go_to_closing()
     for on_day in [36_500, 3651] {
@@ -34,7 +34,7 @@ test "not a cent of an offer can be due after day 3,650, and an extension doesn'
   cent_later = plain_offer([(99_999.99, 0), (0.01, 3651)])
   with_server(() => {
     cast = sign_up_cast()
-    path = cast.open(with_plain_terms())
+    path = cast.open(DraftBody { terms: plain_terms() })
     if is_extended {
       expect cast.agent.post("{path}/extend", extension(720h)).status() == 200
       go_to_closing(719h)
@@ -55,20 +55,16 @@ test "a statement can still be 100 years off" {
   statements = [Statement { date: day(36_525), sales_percent: 100 }]
   with_server(() => {
     cast = sign_up_cast()
-    path = cast.open(with_terms(Terms { ..plain_terms(), discount_percent: 0, statements }))
+    path = cast.open(DraftBody { terms: Terms { ..undiscounted_terms(), statements } })
     expect seal_as(cast.ash, path, paying(1000, on_day: 0)).json_at("appraisal.value") == "2000.00"
   })
 }
 
 fn from_now(span: Duration) -> Moment { Moment.from_ms(checkpoint().at) + span }
 
-fn draft_closing(closes_at: Moment) -> Text {
-  date = time.date(closes_at + 24h * 365)
-  with_terms(Terms {
-    ..plain_terms(),
-    closes_at,
-    statements: [Statement { date, sales_percent: 100 }],
-  })
+fn draft_closing(closes_at: Moment) -> DraftBody {
+  statements = [Statement { date: time.date(closes_at + 24h * 365), sales_percent: 100 }]
+  DraftBody { terms: Terms { ..plain_terms(), closes_at, statements } }
 }
 
 test "a draft with a mistyped year is saved but doesn't open, and can be corrected" {
@@ -78,7 +74,7 @@ test "a draft with a mistyped year is saved but doesn't open, and can be correct
     expect refusal(cast.agent.post("{path}/open", "")) == "409 too_early"
     expect cast.agent.get(path).text_at("stage") == "draft" and cast.ash.get(path).status() == 404
 
-    expect cast.agent.put(path, draft_closing(from_now(24h * 7))).status() == 200
+    expect replace_as(cast.agent, path, draft_closing(from_now(24h * 7))).status() == 200
     expect cast.agent.post("{path}/open", "").text_at("stage") == "open"
   })
 }

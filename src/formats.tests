@@ -8,7 +8,7 @@ import ./samples {
   cautious_offer, format_terms, formats_of, narrow_offer, usual_offer, without_audio,
 }
 import ./scenes {
-  Cast, appraise_as, go_to_closing, seal_as, sign_up, sign_up_cast, top_as, with_server, with_terms,
+  Cast, DraftBody, appraise_as, go_to_closing, seal_as, sign_up, sign_up_cast, top_as, with_server,
 }
 import ./terms { Terms }
 
@@ -23,7 +23,7 @@ fn cedar_offer() -> Offer {
 // Ash, Birch and Cedar seal their offers, in that order.
 fn open_with_three_offers(cast: Cast) -> Text {
   cedar = sign_up("cedar")
-  path = cast.open(with_terms(format_terms()).replace(`"birch"`, `"birch", "cedar"`))
+  path = cast.open(DraftBody { terms: format_terms(), publishers: ["ash", "birch", "cedar"] })
   for (client, offer) in [
     (cast.ash, usual_offer()),
     (cast.birch, narrow_offer()),
@@ -87,7 +87,7 @@ test "a top may take other formats than the leader's, and has to meet the margin
 test "an appraisal shows what each format that's taken earns, in the order of the terms" {
   with_server(() => {
     cast = sign_up_cast()
-    path = cast.open(with_terms(format_terms()))
+    path = cast.open(DraftBody { terms: format_terms() })
     offer = Offer { ..narrow_offer(), formats: formats_of(narrow_offer()).reversed() }
     expect appraise_as(cast.ash, path, offer).json_at("scenarios.1.formats")
       == `[{"format":"hardcover","royalties_earned":115500.00},`
@@ -100,7 +100,7 @@ test "an appraisal shows what each format that's taken earns, in the order of th
 test "an offer with bad formats is refused, and leaves the sealed one as it was" {
   with_server(() => {
     cast = sign_up_cast()
-    path = "{cast.open(with_terms(format_terms()))}/offer"
+    path = "{cast.open(DraftBody { terms: format_terms() })}/offer"
     usual = json.encode(usual_offer())
     sealed = cast.ash.put(path, usual)
     formats = usual.cut_text(`"formats":`).1 else panic("it has them")
@@ -124,7 +124,7 @@ test "an offer with bad formats is refused, and leaves the sealed one as it was"
 test "an auction without formats refuses them, and no reply of it has that field" {
   with_server(() => {
     cast = sign_up_cast()
-    path = cast.open(with_terms(Terms { ..format_terms(), list_price: 28, formats: none }))
+    path = cast.open(DraftBody { terms: Terms { ..format_terms(), list_price: 28, formats: none } })
     usual = usual_offer()
     one_scale = Offer {
       ..usual_offer(),

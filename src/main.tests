@@ -1,36 +1,62 @@
 // Tests of the whole server, which find each route by themselves.
-import json
-import time
 import server/access_test { Customer }
 import server/request_search
 import server/scenarios { as_user, checkpoint, wait }
-import ./samples { format_terms, hopeful_offer, terms_json, usual_offer }
+import ./offer { Offer, TakenFormat }
+import ./samples { format_terms, hopeful_offer, sample_terms, usual_offer }
 import ./scenes {
-  appraise_as, decline_as, draft_json, extension, log_in, marked, marked_offer, password_change,
+  DraftBody, Right, appraise_as, decline_as, extension, log_in, password_change, replace_as,
   seal_as, sign_up_cast, top_as, with_server,
+}
+import ./terms { Format, Scenario, Terms, Territory }
+
+// Every name in a customer's drafts and offers begins with the customer's, so that a leak is
+// noticed.
+fn marked_draft(terms: Terms, mark: Str) -> DraftBody {
+  DraftBody {
+    terms: Terms {
+      ..terms,
+      title: mark + terms.title,
+      formats: terms.formats.map(all => all.map(each => Format { ..each, name: mark + each.name })),
+      territories: terms.territories.map(each => Territory { ..each, name: mark + each.name }),
+      scenarios: terms.scenarios.map(each => Scenario { ..each, name: mark + each.name }),
+    },
+    publishers: ["{mark}ash", "{mark}birch"],
+    topping: Right { publisher: "{mark}prior" },
+  }
+}
+
+fn marked_offer(offer: Offer, mark: Str) -> Offer {
+  Offer {
+    ..offer,
+    territories: offer.territories.map(name => mark + name),
+    formats: offer.formats.map(all => all.map(each => TakenFormat {
+      ..each,
+      name: mark + each.name,
+    })),
+  }
 }
 
 // A customer is an agent, together with the publishers that they deal with.
 fn set_up_customer(name: Str) -> Customer {
-  (cast, offer) = (sign_up_cast(name), marked_offer(hopeful_offer(), name))
-  _ = cast.agent.put(cast.draft(draft_json(name)), draft_json(name).replace("hit", "smash"))
-  open = cast.open(draft_json(name))
+  cast = sign_up_cast(name)
+  (draft, offer) = (marked_draft(sample_terms(), name), marked_offer(hopeful_offer(), name))
+  _ = replace_as(cast.agent, cast.draft(draft), draft.with_hit_named("smash"))
+  open = cast.open(draft)
   _ = seal_as(cast.ash, open, offer)
   _ = appraise_as(cast.ash, open, offer)
   _ = cast.agent.post("{open}/extend", extension(1h))
 
-  format_draft =
-    draft_json(name).replace(marked(terms_json, name), marked(json.encode(format_terms()), name))
+  format_draft = marked_draft(format_terms(), name)
   format_offer = marked_offer(usual_offer(), name)
-  _ = cast.agent.put(cast.draft(format_draft), format_draft.replace("hit", "smash"))
+  _ = replace_as(cast.agent, cast.draft(format_draft), format_draft.with_hit_named("smash"))
   with_formats = cast.open(format_draft)
   _ = seal_as(cast.ash, with_formats, format_offer)
   _ = appraise_as(cast.ash, with_formats, format_offer)
 
   // These close within the set-up, which answers two of their topping rounds.
-  closes_at = time.format(Moment.from_ms(checkpoint().at) + 5s)
-  closed =
-    List.filled_by(3, _ => cast.open(draft_json(name).replace("2027-03-02T12:00:00Z", closes_at)))
+  closing_soon = marked_draft(sample_terms(closes_at: Moment.from_ms(checkpoint().at) + 5s), name)
+  closed = List.filled_by(3, _ => cast.open(closing_soon))
   for path in closed { _ = seal_as(cast.ash, path, offer) }
   wait(8s)
   _ = top_as(cast.prior, closed[0], offer)

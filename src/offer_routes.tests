@@ -2,10 +2,10 @@ import json
 import tasks
 import server/scenarios { TestClient, anonymous, wait }
 import server/two_worlds
-import ./samples { cautious_offer, hopeful_offer }
+import ./samples { cautious_offer, closing_time, hopeful_offer, sample_terms }
 import ./scenes {
-  appraise_as, draft_json, extension, go_to_closing, guess_password, seal_as, sign_up, sign_up_cast,
-  with_server,
+  DraftBody, appraise_as, extension, go_to_closing, guess_password, replace_as, seal_as, sign_up,
+  sign_up_cast, with_server,
 }
 
 with scenarios
@@ -65,10 +65,11 @@ test "an appraisal values an offer without making it" {
 fn keep_offer_secret(closed: Bool) {
   two_worlds.run(with_server, worlds => {
     cast = sign_up_cast()
-    (early, late) = (cast.open_with_offers(), cast.open(draft_json().replace("T12", "T18")))
+    early = cast.open_with_offers()
+    late = cast.open(DraftBody { terms: sample_terms(closes_at: closing_time + 6h) })
     _ = seal_as(cast.birch, late, hopeful_offer())
     _ = cast.agent.post("{late}/extend", extension(7h))
-    _ = cast.agent.put(cast.draft(), draft_json())
+    _ = replace_as(cast.agent, cast.draft())
     outsiders: List<TestClient> = [cast.birch, cast.prior, anonymous()]
       + if closed { [] } else { [cast.agent] }
     _ = worlds.secretly(

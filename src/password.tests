@@ -5,10 +5,10 @@ import server/scenarios {
   Reply, TestClient, anonymous, as_user, checkpoint, count_writes_containing, kill, power_loss,
   served_routes, start, wait,
 }
-import ./samples { paying }
+import ./samples { paying, undiscounted_terms }
 import ./scenes {
-  Cast, draft_json, extension, go_to_closing, log_in, password_change, refusal, seal_as,
-  sign_up_cast, try_login, undiscounted_draft, with_server,
+  Cast, DraftBody, create_as, extension, go_to_closing, log_in, password_change, refusal, seal_as,
+  sign_up_cast, try_login, with_server,
 }
 
 with scenarios
@@ -25,7 +25,7 @@ fn change(client: TestClient, from: Str = old_password, to: Str = new_password) 
 fn with_editor(scene: fn(Cast, TestClient, Str)) {
   with_server(() => {
     cast = sign_up_cast()
-    (editor, path) = (log_in("ash"), cast.open(undiscounted_draft()))
+    (editor, path) = (log_in("ash"), cast.open(DraftBody { terms: undiscounted_terms() }))
     for client in [cast.ash, cast.birch] {
       expect seal_as(client, path, paying(30_000, on_day: 60)).status() == 200
     }
@@ -88,11 +88,11 @@ test "a listed agent who changes their password keeps their approval and their a
     changed = change(cast.agent, from: "agent password")
     expect changed.status() == 200
     agent = as_user("agent").with_login(changed)
-    expect agent.post("/auctions", draft_json()).status() == 201
+    expect create_as(agent).status() == 201
     expect agent.get(path).text_at("agent") == "agent"
 
     start(["AGENTS=agent"])
-    expect agent.post("/auctions", draft_json()).status() == 201
+    expect create_as(agent).status() == 201
   })
 }
 
@@ -188,8 +188,8 @@ test "no route lets in a request that began before the change, and held back its
 
 // A body that the route can read. Those that need none ignore it.
 table body_for(method: Str, route: Str) -> Text {
-  "POST" | "/auctions"            => draft_json()
-  "PUT"  | "/auctions/:id"        => draft_json()
+  "POST" | "/auctions"            => json.encode(DraftBody {})
+  "PUT"  | "/auctions/:id"        => json.encode(DraftBody {})
   "POST" | "/auctions/:id/extend" => extension(1h)
   _      | _                      => json.encode(paying(1, on_day: 60))
 }

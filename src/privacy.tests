@@ -5,8 +5,8 @@ import server/two_worlds
 import ./amounts { Money }
 import ./samples { cautious_offer, hopeful_offer }
 import ./scenes {
-  Cast, decline_as, draft_json, go_to_closing, pry, seal_as, sign_up, sign_up_cast, top_as,
-  with_server, without_topping,
+  Cast, DraftBody, Right, decline_as, go_to_closing, pry, replace_as, seal_as, sign_up,
+  sign_up_cast, top_as, with_server,
 }
 
 with scenarios
@@ -14,7 +14,7 @@ with scenarios
 // The draft shows `two_worlds` how one is replaced, so that the outsiders can try it.
 fn new_cast() -> Cast {
   cast = sign_up_cast()
-  _ = cast.agent.put(cast.draft(), draft_json())
+  _ = replace_as(cast.agent, cast.draft())
   cast
 }
 
@@ -87,7 +87,8 @@ test "a publisher who lost can't tell whether the leader was topped" {
 
 test "neither a loser nor the previous publisher can tell whose offer led, or who won" {
   set_time_limit(5m)
-  body = each(draft_json(), without_topping()).replace(`"birch"`, `"birch", "cedar"`)
+  topping = each(DraftBody {}.topping, none)
+  body = DraftBody { publishers: ["ash", "birch", "cedar"], topping }
   two_worlds.run(with_server, worlds => {
     (cast, cedar) = (new_cast(), sign_up("cedar"))
     (path, outsiders) = (cast.open(body), [cast.ash, cast.prior])
@@ -106,8 +107,12 @@ test "neither a loser nor the previous publisher can tell whose offer led, or wh
 
 test "a publisher can't tell who else is invited, how many are, or who may top" {
   set_time_limit(5m)
-  others = draft_json().replace(`"ash", "birch"`, `"cedar", "elm", "ash"`)
-  (is_prior, other_draft) = each((true, others), (false, others.replace("prior", "birch")))
+  (is_prior, holder) = each((true, "prior"), (false, "birch"))
+  other_draft = DraftBody {
+    publishers: ["cedar", "elm", "ash"],
+    topping: Right { publisher: holder },
+  }
+
   two_worlds.run(with_server, worlds => {
     cast = new_cast()
     for name in ["cedar", "elm"] { _ = sign_up(name) }
@@ -115,8 +120,8 @@ test "a publisher can't tell who else is invited, how many are, or who may top" 
     _ = worlds.secretly_either(
       owner: cast.agent,
       outsiders,
-      () => cast.agent.put(path, draft_json()),
-      () => cast.agent.put(path, other_draft),
+      () => replace_as(cast.agent, path),
+      () => replace_as(cast.agent, path, other_draft),
     )
 
     pry(outsiders, path)

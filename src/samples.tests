@@ -1,6 +1,5 @@
 // Terms and offers that several modules' tests share. The numbers are round, so that the expected
 // values can be worked out by hand.
-import json
 import time { Date }
 import ./amounts { Amount, Money, Percent, Price, Share }
 import ./auction { Auction, Party, Setup, ToppingRight }
@@ -8,31 +7,33 @@ import ./offer { Installment, Offer, TakenFormat, TakenFormats, TerritoryNames }
 import ./royalty { Scale, Tier }
 import ./terms { Format, Scenario, Statement, Terms, Territory }
 
-// The first statement is 365 days after closing, and is worth 80%. The second is worth 64%.
-pub const terms_json = """
-  \{
-    "title": "Tides",
-    "closes_at": "2027-03-02T12:00:00Z",
-    "currency": "USD",
-    "list_price": 20,
-    "discount_percent": 25,
-    "territories": [
-      \{"name": "US", "sales_percent": 75, "unsold_value": 0},
-      \{"name": "UK", "sales_percent": 25, "unsold_value": 8000}
-    ],
-    "statements": [
-      \{"date": "2028-03-01", "sales_percent": 60},
-      \{"date": "2029-03-01", "sales_percent": 40}
-    ],
-    "scenarios": [
-      \{"name": "quiet", "copies": 10000, "chance_percent": 70},
-      \{"name": "hit", "copies": 100000, "chance_percent": 30}
-    ]
-  }
-  """
+pub const closing_time = time.parse("2027-03-02T12:00:00Z") else panic("it's valid")
 
-pub fn sample_terms() -> Terms {
-  json.try_decode<Terms>(terms_json) else panic("they're valid")
+pub fn day(days_after_closing: Int) -> Date {
+  time.date(closing_time).plus_days(days_after_closing) else panic("it's soon")
+}
+
+// At 25%, the first statement is worth 80%, and the second 64%.
+pub fn sample_terms(closes_at: Moment = closing_time) -> Terms {
+  Terms {
+    title: "Tides",
+    closes_at,
+    currency: "USD",
+    list_price: 20,
+    discount_percent: 25,
+    territories: [
+      Territory { name: "US", sales_percent: 75, unsold_value: 0 },
+      Territory { name: "UK", sales_percent: 25, unsold_value: 8000 },
+    ],
+    statements: [
+      Statement { date: day(365), sales_percent: 60 },
+      Statement { date: day(730), sales_percent: 40 },
+    ],
+    scenarios: [
+      Scenario { name: "quiet", copies: 10_000, chance_percent: 70 },
+      Scenario { name: "hit", copies: 100_000, chance_percent: 30 },
+    ],
+  }
 }
 
 // Few of the discounts at 5% are round numbers. The one statement is 365 days after closing.
@@ -45,6 +46,9 @@ pub fn plain_terms() -> Terms {
     scenarios: [Scenario { name: "only", copies: 1000, chance_percent: 100 }],
   }
 }
+
+// Royalties come to 2,000 at 10%, so an offer with a larger advance is worth just that advance.
+pub fn undiscounted_terms() -> Terms { Terms { ..plain_terms(), discount_percent: 0 } }
 
 // An offer at a flat rate. Each installment is an amount and its day.
 pub fn plain_offer(
@@ -134,10 +138,6 @@ pub fn without_audio(offer: Offer) -> Offer {
 // The usual offer, for the US alone and without audio.
 pub fn narrow_offer(advance: Money = 40_000) -> Offer {
   Offer { ..without_audio(usual_offer(advance)), territories: ["US"] }
-}
-
-pub fn day(days_after_closing: Int) -> Date {
-  time.date(sample_terms().closes_at).plus_days(days_after_closing) else panic("it's soon")
 }
 
 pub fn party(name: Str) -> Party { Party { id: name, name } }

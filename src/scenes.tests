@@ -1,10 +1,10 @@
 // Helpers for the tests that run the real server, on a simulated network, disk and clock.
-import json
+import json { Json }
 import time
 import server/scenarios { Reply, TestClient, anonymous, as_user, checkpoint, move_clock, wait }
 import ./main
 import ./offer { Offer }
-import ./samples { cautious_offer, hopeful_offer, plain_terms, sample_terms, terms_json }
+import ./samples { cautious_offer, closing_time, hopeful_offer, sample_terms }
 import ./terms { Terms }
 
 pub fn with_server(scene: fn()) { scenarios.run(main.main, scene) }
@@ -28,45 +28,53 @@ pub fn password_change(from: Str, to: Str) -> Text {
 
 pub fn refusal(reply: Reply) -> Text { "{reply.status()} {reply.text_at("error")}" }
 
-// Puts `prefix` before the title and a territory's, a format's and a scenario's names, so that a
-// leak is noticed.
-pub fn marked(body: Str, prefix: Str) -> Text {
-  body
-    .replace("Tides", "{prefix}Tides")
-    .replace("UK", "{prefix}UK")
-    .replace("audio", "{prefix}audio")
-    .replace("quiet", "{prefix}quiet")
+// A draft as an agent sends it. Unless a test says otherwise, Ash and Birch are invited, and Prior
+// may top.
+pub data DraftBody is Json {
+  terms: Terms = sample_terms(),
+  publishers: List<Text> = ["ash", "birch"],
+  topping: Right? = Right { publisher: "prior" },
 }
 
-pub fn marked_offer(offer: Offer, prefix: Str) -> Offer {
-  json.try_decode<Offer>(marked(json.encode(offer), prefix)) else panic("it's still valid")
+pub data Right { publisher: Text, margin_percent: Int = 10, hours: Int = 48 }
+
+// The same draft, with its second scenario renamed.
+pub fn DraftBody.with_hit_named(self, name: Str) -> DraftBody {
+  var draft = copy self
+  draft.terms.scenarios[1].name = name
+  draft
 }
 
-// Ash and Birch are invited, and Prior may top. Every name begins with `prefix`.
-pub fn draft_json(prefix: Str = "") -> Text {
-  """
-    \{
-      "terms": {marked(terms_json, prefix)},
-      "publishers": ["{prefix}ash", "{prefix}birch"],
-      "topping": \{"publisher": "{prefix}prior", "margin_percent": 10, "hours": 48}
-    }
-    """
+// The same draft, with another account wherever it names `name`.
+pub fn DraftBody.replacing(self, name: Str, by: Str) -> DraftBody {
+  DraftBody {
+    ..self,
+    publishers: @publishers.map(each => if each == name { copy by } else { copy each }),
+    topping: @topping.map(right => Right {
+      ..right,
+      publisher: if right.publisher == name { by } else { right.publisher },
+    }),
+  }
 }
 
-pub fn without_topping() -> Text {
-  draft_json().replace(`{"publisher": "prior", "margin_percent": 10, "hours": 48}`, "null")
+// Its JSON, for a closing time that's written in a way that `json.encode` wouldn't write it.
+pub fn DraftBody.json_closing_at(self, written: Str) -> Text {
+  (text, usual) = (json.encode(self), json.encode(@terms.closes_at))
+  expect text.contains(usual)
+  text.replace(usual, json.quote(written))
 }
 
-pub fn with_plain_terms(draft: Str = draft_json()) -> Text { with_terms(plain_terms(), draft) }
-
-// With no discount, an advance of 2,000 or more is worth just itself.
-pub fn undiscounted_draft() -> Text { with_terms(Terms { ..plain_terms(), discount_percent: 0 }) }
-
-pub fn with_terms(terms: Terms, draft: Str = draft_json()) -> Text {
-  draft.replace(terms_json, json.encode(terms))
+pub fn create_as(client: TestClient, draft: DraftBody = DraftBody {}) -> Reply {
+  client.post("/auctions", json.encode(draft))
 }
+
+pub fn path_of(auction: Reply) -> Text { "/auctions/{auction.text_at("id")}" }
 
 // In these, `path` is the auction's.
+pub fn replace_as(client: TestClient, path: Str, draft: DraftBody = DraftBody {}) -> Reply {
+  client.put(path, json.encode(draft))
+}
+
 pub fn seal_as(client: TestClient, path: Str, offer: Offer) -> Reply {
   client.put("{path}/offer", json.encode(offer))
 }
@@ -95,18 +103,16 @@ pub fn sign_up_cast(prefix: Str = "") -> Cast {
 }
 
 // Returns the new auction's path.
-pub fn Cast.draft(self, body: Str = draft_json()) -> Text {
-  "/auctions/{@agent.post("/auctions", body).text_at("id")}"
-}
+pub fn Cast.draft(self, body: DraftBody = DraftBody {}) -> Text { path_of(create_as(@agent, body)) }
 
-pub fn Cast.open(self, body: Str = draft_json()) -> Text {
+pub fn Cast.open(self, body: DraftBody = DraftBody {}) -> Text {
   path = @draft(body)
   expect @agent.post("{path}/open", "").status() == 200
   path
 }
 
 // Ash makes the cautious offer, and Birch the hopeful one, which leads.
-pub fn Cast.open_with_offers(self, body: Str = draft_json()) -> Text {
+pub fn Cast.open_with_offers(self, body: DraftBody = DraftBody {}) -> Text {
   path = @open(body)
   expect seal_as(@ash, path, cautious_offer()).status() == 200
   expect seal_as(@birch, path, hopeful_offer()).status() == 200
@@ -114,7 +120,7 @@ pub fn Cast.open_with_offers(self, body: Str = draft_json()) -> Text {
 }
 
 // The time that's `after` the sample's closing time, as a reply shows it.
-pub fn closing_plus(after: Duration) -> Text { time.format(sample_terms().closes_at + after) }
+pub fn closing_plus(after: Duration) -> Text { time.format(closing_time + after) }
 
 // The body that extends an auction to that time.
 pub fn extension(after: Duration) -> Text {
@@ -123,7 +129,7 @@ pub fn extension(after: Duration) -> Text {
 
 // Sets the clock to `after` the sample's closing time, and lets the server notice.
 pub fn go_to_closing(after: Duration = 0s) {
-  move_clock(sample_terms().closes_at + after - Moment.from_ms(checkpoint().at))
+  move_clock(closing_time + after - Moment.from_ms(checkpoint().at))
   wait(3s)
 }
 
@@ -142,7 +148,7 @@ pub fn pry(clients: [TestClient], path: Str) {
     guess_password(client)
 
     // Nobody may invite themselves.
-    _ = client.put(path, draft_json().replace(client.name, "agent"))
+    _ = replace_as(client, path, DraftBody {}.replacing(client.name, by: "agent"))
     _ = seal_as(client, path, cautious_offer())
   }
 }

@@ -1,4 +1,26 @@
-import ./samples { format_terms, sample_terms, terms_json }
+import ./samples { format_terms, sample_terms }
+
+const terms_json = """
+  \{
+    "title": "Tides",
+    "closes_at": "2027-03-02T12:00:00Z",
+    "currency": "USD",
+    "list_price": 20,
+    "discount_percent": 25,
+    "territories": [
+      \{"name": "US", "sales_percent": 75, "unsold_value": 0},
+      \{"name": "UK", "sales_percent": 25, "unsold_value": 8000}
+    ],
+    "statements": [
+      \{"date": "2028-03-01", "sales_percent": 60},
+      \{"date": "2029-03-01", "sales_percent": 40}
+    ],
+    "scenarios": [
+      \{"name": "quiet", "copies": 10000, "chance_percent": 70},
+      \{"name": "hit", "copies": 100000, "chance_percent": 30}
+    ]
+  }
+  """
 
 test "terms that don't add up, repeat a name or are out of order are refused" {
   (good, bad) = each(
@@ -16,7 +38,7 @@ test "terms that don't add up, repeat a name or are out of order are refused" {
     ("Tides", " "),
   )
 
-  expect sample_terms().title == "Tides"
+  expect json.try_decode<Terms>(terms_json) == sample_terms()
   expect json.try_decode<Terms>(terms_json.replace(good, bad)) is none
 }
 

@@ -1,4 +1,4 @@
-import ./samples { cautious_offer, hopeful_offer, party, plain_offer, sample_terms }
+import ./samples { cautious_offer, closing_time, hopeful_offer, party, plain_offer, sample_terms }
 
 expect value_needed(100_000, 10) == 110_000
 expect value_needed(100.01, 10) == 110.02  // 110.01 is a tenth of a cent short.
@@ -6,7 +6,7 @@ expect value_needed(100, 0) == 100.01
 expect value_needed(0, 10) == 0.01
 expect value_needed(100_000_000_000_000, 100) == 200_000_000_000_000
 
-const until = sample_terms().closes_at + 48h
+const until = closing_time + 48h
 
 // The leader is worth 84,240, so it takes 92,664 to top it.
 fn new_round() -> Round {

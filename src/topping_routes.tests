@@ -1,10 +1,9 @@
 import tasks
 import server/scenarios { becomes_true, kill, move_clock, start, wait }
 import ./amounts { Money }
-import ./samples { hopeful_offer, paying }
+import ./samples { hopeful_offer, paying, plain_terms }
 import ./scenes {
-  decline_as, draft_json, go_to_closing, seal_as, sign_up_cast, top_as, with_plain_terms,
-  with_server,
+  DraftBody, Right, decline_as, go_to_closing, seal_as, sign_up_cast, top_as, with_server,
 }
 
 with scenarios
@@ -42,7 +41,7 @@ test "a top that's paid later succeeds if it meets the margin exactly, and not a
 
   with_server(() => {
     cast = sign_up_cast()
-    path = cast.open(with_plain_terms())
+    path = cast.open(DraftBody { terms: plain_terms() })
     expect seal_as(cast.ash, path, paying(100_000, on_day: 0)).status() == 200
     go_to_closing()
     expect cast.prior.get("{path}/topping").json_at("value_needed") == "110000.00"
@@ -92,8 +91,8 @@ test "nobody else can top or decline, and an offer that can't be valued doesn't 
 test "a previous publisher who already leads wins at once, and one who doesn't may still top" {
   with_server(() => {
     cast = sign_up_cast()
-    led = cast.open_with_offers(draft_json().replace("prior", "birch"))
-    trailed = cast.open_with_offers(draft_json().replace("prior", "ash"))
+    led = cast.open_with_offers(DraftBody { topping: Right { publisher: "birch" } })
+    trailed = cast.open_with_offers(DraftBody { topping: Right { publisher: "ash" } })
     go_to_closing()
     expect cast.birch.get(led).text_at("winner") == "birch"
     expect cast.birch.get("{led}/topping").text_at("error") == "nothing_to_top"

@@ -3,7 +3,7 @@ import server/scenarios { as_user, checkpoint, kill, move_clock, start, write_fi
 import ./amounts { Money, Percent }
 import ./main
 import ./offer { Offer }
-import ./samples { plain_offer, sample_terms }
+import ./samples { closing_time, plain_offer }
 import ./scenes {
   Cast, appraise_as, extension, go_to_closing, log_in, password_change, refusal, seal_as, top_as,
   try_login,
@@ -69,7 +69,7 @@ test "an auction that was already open keeps its valuation, through closing and 
 
 test "an auction that was already open keeps its valuation when it's extended" {
   with_old_data(cast => {
-    is_open = Moment.from_ms(checkpoint().at) < sample_terms().closes_at
+    is_open = Moment.from_ms(checkpoint().at) < closing_time
     expect cast.agent.post("{open}/extend", extension(48h)).status()
       == if is_open { 200 } else { 409 }
     go_to_closing(48h)
