@@ -1,19 +1,15 @@
-import json
-import server/scenarios { Reply, anonymous, as_user }
+import server/scenarios { as_user }
 import ./samples { cautious_offer }
-import ./scenes { DraftBody, Right, seal_as, sign_up_cast, with_server }
+import ./scenes { DraftBody, Right, seal_as, sign_up_cast, try_join, try_login, with_server }
 
 with scenarios
 
-fn post_login(path: Str, name: Str) -> Reply {
-  anonymous()
-    .post(path, json.object().put("name", name).put("password", "a long password").finish())
-}
+const password = "a long password"
 
 test "an email address is refused as a name, since no agent could invite it" {
   with_server(() => {
-    expect post_login("/join", "rights@ash.example").text_at("error") == "bad_name"
-    expect post_login("/login", "rights@ash.example").status() == 401
+    expect try_join("rights@ash.example", password).text_at("error") == "bad_name"
+    expect try_login("rights@ash.example", password).status() == 401
   })
 }
 
@@ -37,7 +33,7 @@ test "whoever gets an account can be invited, and given the right to top, by its
   with_server(() => {
     cast = sign_up_cast()
     for name in usual + odd_names() {
-      joined = post_login("/join", name)
+      joined = try_join(name, password)
       if joined.status() != 200 {
         expect joined.text_at("error") == "bad_name" and not usual.has(name)
         continue

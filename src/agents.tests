@@ -1,16 +1,13 @@
-import json
-import server/scenarios { anonymous, run_command, send_sigterm, start }
+import server/scenarios { run_command, send_sigterm, start }
 import ./samples { cautious_offer, hopeful_offer }
 import ./scenes {
-  DraftBody, Right, create_as, decline_as, go_to_closing, log_in, path_of, replace_as, seal_as,
-  sign_up, sign_up_cast, top_as, with_server,
+  DraftBody, Right, create_as, decline_as, go_to_closing, log_in, path_of, refusal, replace_as,
+  seal_as, sign_up, sign_up_cast, top_as, try_join, try_login, with_server,
 }
 
 with scenarios
 
-fn is_refused(reply: scenarios.Reply) -> Bool {
-  reply.status() == 403 and reply.text_at("error") == "not_an_agent"
-}
+const not_approved = "403 not_an_agent"
 
 test "only the listed accounts can start an auction" {
   with_server(() => {
@@ -24,7 +21,7 @@ test "only the listed accounts can start an auction" {
     draft = cast.draft()
     for name in ["ash", "mallory", "nobody"] {
       body = DraftBody { publishers: [name, "birch"] }
-      expect is_refused(create_as(mallory, body))
+      expect refusal(create_as(mallory, body)) == not_approved
       expect replace_as(mallory, draft, body).status() == 404
     }
 
@@ -39,7 +36,8 @@ test "anyone may join, be invited, offer and top" {
     start(["AGENTS=agent"])
     mallory = sign_up("mallory")
     path = cast.open_with_offers(DraftBody { topping: Right { publisher: "mallory" } })
-    expect is_refused(replace_as(cast.ash, path)) and is_refused(cast.ash.post("{path}/open", ""))
+    expect refusal(replace_as(cast.ash, path)) == not_approved
+    expect refusal(cast.ash.post("{path}/open", "")) == not_approved
     go_to_closing()
     expect top_as(mallory, path, hopeful_offer(advance: 50_000)).text_at("answer") == "succeeded"
   })
@@ -50,9 +48,10 @@ test "an agent who's taken off the list keeps their drafts, and their auctions r
     cast = sign_up_cast()
     (draft, open) = (cast.draft(), cast.open())
     start(["AGENTS=ash"])
-    expect is_refused(create_as(cast.agent))
-    expect is_refused(replace_as(cast.agent, draft, DraftBody {}.with_hit_named("smash")))
-    expect is_refused(cast.agent.post("{draft}/open", ""))
+    expect refusal(create_as(cast.agent)) == not_approved
+    expect refusal(replace_as(cast.agent, draft, DraftBody {}.with_hit_named("smash")))
+      == not_approved
+    expect refusal(cast.agent.post("{draft}/open", "")) == not_approved
     expect cast.agent.get("/auctions").int_at("auctions.size") == 2
     expect cast.agent.get(draft).text_at("stage") == "draft"
     expect cast.agent.get(draft).text_at("terms.scenarios.1.name") == "hit"
@@ -73,8 +72,8 @@ test "the server doesn't start if a listed name has no account, and loses nothin
     cast = sign_up_cast()
     path = cast.open_with_offers()
     send_sigterm()
-    refusal = run_command("AGENTS=agent,ghost")
-    expect refusal.exit_code == 2 and refusal.stderr.contains("ghost")
+    run = run_command("AGENTS=agent,ghost")
+    expect run.exit_code == 2 and run.stderr.contains("ghost")
 
     start(["AGENTS=agent"])
     expect cast.ash.get("{path}/offer").json_at("offer.advance") == "50000.00"
@@ -96,7 +95,7 @@ test "without a list, everyone is approved only on loopback with no HOSTS" {
     _ = sign_up_cast()
     start([setting])
     reply = create_as(log_in("agent"))
-    expect if is_approved { reply.status() == 201 } else { is_refused(reply) }
+    expect if is_approved { reply.status() == 201 } else { refusal(reply) == not_approved }
   })
 }
 
@@ -104,7 +103,7 @@ test "without a list, nobody is approved on an address that other machines can r
   with_server(() => {
     _ = sign_up_cast()
     start(["HOST=0.0.0.0"])
-    expect is_refused(create_as(log_in("agent")))
+    expect refusal(create_as(log_in("agent"))) == not_approved
   })
 }
 
@@ -119,9 +118,8 @@ test "a listed name finds an account just when logging in under it does" {
     "\u{a0}Éditions Straße",
   )
   with_server(() => {
-    login = json.object().put("name", "Éditions Straße").put("password", "a long password").finish()
-    expect anonymous().post("/join", login).status() == 200
-    logs_in = anonymous().post("/login", login.replace("Éditions Straße", name)).status() == 200
+    expect try_join("Éditions Straße", "a long password").status() == 200
+    logs_in = try_login(name, "a long password").status() == 200
     send_sigterm()
     server = scenarios.start_command("'AGENTS={name}'")
     expect (server.wait_for_exit(5s) is none) == logs_in

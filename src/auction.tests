@@ -1,9 +1,9 @@
 // An auction's course, from closing to its result, on the running server.
 import tasks
 import time
-import server/scenarios { checkpoint, kill, move_clock, start, wait }
+import server/scenarios { kill, move_clock, start, wait }
 import ./samples { cautious_offer, hopeful_offer, sample_terms }
-import ./scenes { DraftBody, go_to_closing, path_of, seal_as, sign_up_cast, with_server }
+import ./scenes { DraftBody, go_to_closing, path_of, restart, seal_as, sign_up_cast, with_server }
 import ./terms { Statement, Terms }
 
 with scenarios
@@ -105,8 +105,7 @@ test "a draft's closing time at the end of the calendar survives a restart" {
     cast = sign_up_cast()
     path = path_of(cast.agent.post("/auctions", DraftBody { terms }.json_closing_at(closes_at)))
     saved = cast.agent.get(path)
-    kill()
-    start([])
+    restart()
     expect saved.status() == 200 and cast.agent.get(path).body == saved.body
     expect cast.agent.post("{path}/open", "").text_at("error") == "too_early"
   })

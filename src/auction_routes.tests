@@ -1,7 +1,9 @@
 import json
-import server/scenarios { kill, start, wait }
+import server/scenarios { start, wait }
 import ./samples { cautious_offer, closing_time, format_terms, sample_terms }
-import ./scenes { DraftBody, create_as, replace_as, seal_as, sign_up, sign_up_cast, with_server }
+import ./scenes {
+  DraftBody, create_as, replace_as, restart, seal_as, sign_up, sign_up_cast, with_server,
+}
 
 with scenarios
 
@@ -10,8 +12,7 @@ test "a draft is saved once for each idempotency key, and survives a crash" {
     agent = sign_up_cast().agent.with_header("idempotency-key", "k")
     for _ in 0..2 { expect create_as(agent).status() == 201 }
 
-    kill()
-    start([])
+    restart()
     listing = agent.get("/auctions")
     expect listing.int_at("auctions.size") == 1
     draft = agent.get("/auctions/{listing.text_at("auctions.0.id")}")

@@ -1,12 +1,10 @@
 // Extending an auction's closing time, through the server.
 import json
 import tasks
-import server/scenarios {
-  Reply, TestClient, becomes_true, kill, move_clock, start, wait, write_file,
-}
+import server/scenarios { Reply, TestClient, becomes_true, kill, move_clock, start, wait }
 import ./amounts { Money }
-import ./main
 import ./offer { Offer, TakenFormat }
+import ./old_data { expect_replies, fixed_closing_data, fixed_closing_replies, with_old_data }
 import ./royalty { Tier }
 import ./samples {
   cautious_offer, closing_time, day, format, hopeful_offer, paying, plain_terms, sample_terms,
@@ -14,7 +12,7 @@ import ./samples {
 }
 import ./scenes {
   Cast, DraftBody, appraise_as, closing_plus, create_as, decline_as, extension, go_to_closing,
-  log_in, refusal, seal_as, sign_up, sign_up_cast, top_as, with_server,
+  log_in, refusal, restart, seal_as, sign_up, sign_up_cast, top_as, with_server,
 }
 import ./terms { Statement, Terms }
 
@@ -30,11 +28,6 @@ fn with_auction(terms: Terms = undiscounted_terms(), scene: fn(Cast, Str)) {
     _ = sign_up("cedar")
     scene(cast, cast.open(DraftBody { terms, publishers: ["ash", "birch", "cedar"] }))
   })
-}
-
-fn restart() {
-  kill()
-  start([])
 }
 
 // Ash has sealed 30,000. The server restarts at one of four points, or never.
@@ -335,35 +328,12 @@ test "setting the clock back lets nobody extend an auction that has closed, or o
 
 // ## Data from before extensions
 
-// That build opened this auction under the US terms, and saved Ash's offer of 30,000.
-const old_files = embed "../test/fixed_closing_data/"
+// That build opened this auction with no discount, and saved Ash's offer of 30,000.
 const old_path = "/auctions/6dcef0fd164d99e37d75c01ed0281f48"
 
-// Each line has an account, a path and that build's reply.
-const old_replies: [u8] = embed "../test/fixed_closing_replies.txt"
-
-fn with_old_data(scene: fn(Cast)) {
-  scenarios.run(main.main, autostart: false, () => {
-    for (name, bytes) in old_files { write_file("data/{name}", bytes) }
-    start([])
-    scene(Cast {
-      agent: log_in("agent"),
-      ash: log_in("ash"),
-      birch: log_in("birch"),
-      prior: log_in("prior"),
-    })
-  })
-}
-
 test "an auction from before extensions keeps its replies, byte for byte, and closes on time" {
-  with_old_data(cast => {
-    replies = old_replies.utf8_lossy()
-    expect replies.lines().size == 6
-    for line in replies.lines() {
-      words = line.split(' ').list()
-      expect log_in(words[0]).get(words[1]).body == words[2]
-    }
-
+  with_old_data(fixed_closing_data, cast => {
+    expect_replies(fixed_closing_replies, count: 6)
     go_to_closing()
     expect seal_as(cast.birch, old_path, paying(35_000, on_day: 60)).text_at("error") == "closed"
     expect cast.prior.get("{old_path}/topping").json_at("value_needed") == "33000.00"
@@ -372,7 +342,7 @@ test "an auction from before extensions keeps its replies, byte for byte, and cl
 
 test "an auction that was open before extensions can be extended" {
   restart_at: Int? = each(none, some(1))
-  with_old_data(
-    cast => extend_and_close(cast, old_path, restart_at, advance => paying(advance, on_day: 60))
-  )
+  with_old_data(fixed_closing_data, cast => {
+    extend_and_close(cast, old_path, restart_at, advance => paying(advance, on_day: 60))
+  })
 }

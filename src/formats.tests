@@ -1,6 +1,6 @@
 // Auctions with formats, through the server.
 import json
-import server/scenarios { kill, start }
+import server/scenarios
 import ./amounts { Money }
 import ./offer { Offer }
 import ./royalty { Tier }
@@ -8,7 +8,8 @@ import ./samples {
   cautious_offer, format_terms, formats_of, narrow_offer, usual_offer, without_audio,
 }
 import ./scenes {
-  Cast, DraftBody, appraise_as, go_to_closing, seal_as, sign_up, sign_up_cast, top_as, with_server,
+  Cast, DraftBody, appraise_as, go_to_closing, refusal, restart, seal_as, sign_up, sign_up_cast,
+  top_as, with_server,
 }
 import ./terms { Terms }
 
@@ -33,11 +34,6 @@ fn open_with_three_offers(cast: Cast) -> Text {
   }
 
   path
-}
-
-fn restart() {
-  kill()
-  start([])
 }
 
 test "offers with formats are ranked, and the lead is shown, whenever the server restarts" {
@@ -75,8 +71,7 @@ test "a top may take other formats than the leader's, and has to meet the margin
     expect waiting.json_at("leading.offer") == json.encode(cedar_offer())
     expect waiting.json_at("value_needed") == "129030.00" and not waiting.contains("cedar")
 
-    refusal = top_as(cast.prior, path, cautious_offer())
-    expect (refusal.status(), refusal.text_at("error")) == (400, "formats_required")
+    expect refusal(top_as(cast.prior, path, cautious_offer())) == "400 formats_required"
     _ = top_as(cast.prior, path, without_audio(usual_offer(advance)))
     restart()
     round = cast.prior.get("{path}/topping")
@@ -115,8 +110,7 @@ test "an offer with bad formats is refused, and leaves the sealed one as it was"
       expect cast.ash.put(path, bad).status() == 400
     }
 
-    unknown = cast.ash.put(path, usual.replace("audio", "vinyl"))
-    expect (unknown.status(), unknown.text_at("error")) == (400, "unknown_format")
+    expect refusal(cast.ash.put(path, usual.replace("audio", "vinyl"))) == "400 unknown_format"
     expect sealed.status() == 200 and cast.ash.get(path).body == sealed.body
   })
 }

@@ -2,13 +2,13 @@
 import json
 import tasks
 import server/scenarios {
-  Reply, TestClient, anonymous, as_user, checkpoint, count_writes_containing, kill, power_loss,
+  Reply, TestClient, anonymous, as_user, checkpoint, count_writes_containing, power_loss,
   served_routes, start, wait,
 }
 import ./samples { paying, undiscounted_terms }
 import ./scenes {
-  Cast, DraftBody, create_as, extension, go_to_closing, log_in, password_change, refusal, seal_as,
-  sign_up_cast, try_login, with_server,
+  Cast, DraftBody, create_as, extension, go_to_closing, log_in, password_change, refusal, restart,
+  seal_as, sign_up_cast, try_join, try_login, with_server,
 }
 
 with scenarios
@@ -39,10 +39,7 @@ test "a new password shuts out the old one and every earlier token, and the acco
   with_editor((cast, editor, path) => {
     changed = change(cast.ash)
     expect changed.status() == 200
-    if is_killed {
-      kill()
-      start([])
-    }
+    if is_killed { restart() }
 
     for earlier in [cast.ash, editor] {
       expect earlier.get("{path}/offer").status() == 401
@@ -110,8 +107,7 @@ test "a new password is refused just when joining would refuse it" {
     "long ".repeat(819) + "ab",
   )
   with_editor((cast, _, _) => {
-    login = json.object().put("name", "cedar").put("password", password).finish()
-    status = anonymous().post("/join", login).status()
+    status = try_join("cedar", password).status()
     expect status is 200 | 400 and change(cast.ash, to: password).status() == status
     expect try_login("ash", if status == 200 { password } else { old_password }).status() == 200
   })

@@ -1,6 +1,6 @@
 // Each test plays two worlds that differ in one secret, which have to look the same to everyone who
 // mustn't know it. offer_routes.tests does this for one sealed offer among others.
-import server/scenarios { Reply, TestClient, anonymous }
+import server/scenarios { Reply, anonymous }
 import server/two_worlds
 import ./amounts { Money }
 import ./samples { cautious_offer, hopeful_offer }

@@ -1,7 +1,9 @@
 // Helpers for the tests that run the real server, on a simulated network, disk and clock.
 import json { Json }
 import time
-import server/scenarios { Reply, TestClient, anonymous, as_user, checkpoint, move_clock, wait }
+import server/scenarios {
+  Reply, TestClient, anonymous, as_user, checkpoint, kill, move_clock, start, wait,
+}
 import ./main
 import ./offer { Offer }
 import ./samples { cautious_offer, closing_time, hopeful_offer, sample_terms }
@@ -9,12 +11,24 @@ import ./terms { Terms }
 
 pub fn with_server(scene: fn()) { scenarios.run(main.main, scene) }
 
+// Crashes the server, and starts it again.
+pub fn restart() {
+  kill()
+  start([])
+}
+
 pub fn sign_up(name: Str) -> TestClient {
   as_user(name).with_login(anonymous().post("/join", "name={name}&password={name}+password", :form))
 }
 
+data Login is Json { name: Text, password: Text }
+
+pub fn try_join(name: Str, password: Str) -> Reply {
+  anonymous().post("/join", json.encode(Login { name, password }))
+}
+
 pub fn try_login(name: Str, password: Str, from: TestClient = anonymous()) -> Reply {
-  from.post("/login", json.object().put("name", name).put("password", password).finish())
+  from.post("/login", json.encode(Login { name, password }))
 }
 
 pub fn log_in(name: Str) -> TestClient {
@@ -99,6 +113,15 @@ pub fn sign_up_cast(prefix: Str = "") -> Cast {
     ash: sign_up("{prefix}ash"),
     birch: sign_up("{prefix}birch"),
     prior: sign_up("{prefix}prior"),
+  }
+}
+
+pub fn log_in_cast() -> Cast {
+  Cast {
+    agent: log_in("agent"),
+    ash: log_in("ash"),
+    birch: log_in("birch"),
+    prior: log_in("prior"),
   }
 }
 

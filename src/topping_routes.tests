@@ -1,9 +1,9 @@
 import tasks
-import server/scenarios { becomes_true, kill, move_clock, start, wait }
+import server/scenarios { becomes_true, wait }
 import ./amounts { Money }
 import ./samples { hopeful_offer, paying, plain_terms }
 import ./scenes {
-  DraftBody, Right, decline_as, go_to_closing, seal_as, sign_up_cast, top_as, with_server,
+  DraftBody, Right, decline_as, go_to_closing, restart, seal_as, sign_up_cast, top_as, with_server,
 }
 
 with scenarios
@@ -63,8 +63,7 @@ test "the leader wins if the top falls short, is declined or never comes, and th
     }
 
     expect cast.agent.get("{path}/topping").text_at("answer") == ending
-    kill()
-    start([])
+    restart()
     go_to_closing(1h)
     expect top_as(cast.prior, path, enough()).status() == 409
     expect cast.birch.get(path).text_at("winner") == "birch"

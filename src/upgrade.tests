@@ -1,12 +1,15 @@
-// Starts the server on data that older builds saved.
-import server/scenarios { as_user, checkpoint, kill, move_clock, start, write_file }
+// The server on data that older builds saved. extension.tests has the data from before extensions.
+import server/scenarios { as_user, checkpoint, start }
 import ./amounts { Money, Percent }
-import ./main
 import ./offer { Offer }
+import ./old_data {
+  expect_replies, far_date_data, far_date_replies, nine_place_data, one_price_data,
+  one_price_replies, with_old_data,
+}
 import ./samples { closing_time, plain_offer }
 import ./scenes {
-  Cast, appraise_as, extension, go_to_closing, log_in, password_change, refusal, seal_as, top_as,
-  try_login,
+  Cast, appraise_as, extension, go_to_closing, log_in, password_change, refusal, restart, seal_as,
+  top_as, try_login,
 }
 
 with scenarios
@@ -18,9 +21,8 @@ fn for_world(advance: Money, on_day: Int, percent: Percent = 10) -> Offer {
 
 // ## From when every discount was cut to nine places
 
-// That build wrote this in a scene, under the plain terms, and stopped five hours before their
-// closing time.
-const old_files = embed "../test/nine_place_data/"
+// That build wrote these three under the plain terms, and stopped five hours before their closing
+// time.
 
 // Ash has sealed 105,000 on day 365, and then Birch 100,000 on day 0. Nobody may top.
 const open = "/auctions/3cf46ed008dce87a116cb5bee7b2d88d"
@@ -32,27 +34,12 @@ const draft = "/auctions/df82a246813d24acf7a982ce08e43328"
 const topping = "/auctions/07223884cc9d947adcaecdf8665c35ac"
 
 // The server starts an hour before the open auction's closing time, and then an hour after it.
-fn with_old_data(scene: fn(Cast)) {
-  start_after = each(26h, 28h)
-  scenarios.run(main.main, autostart: false, () => {
-    for (name, bytes) in old_files { write_file("data/{name}", bytes) }
-    move_clock(start_after)
-    start([])
-    scene(log_in_cast())
-  })
-}
-
-fn log_in_cast() -> Cast {
-  Cast {
-    agent: log_in("agent"),
-    ash: log_in("ash"),
-    birch: log_in("birch"),
-    prior: log_in("prior"),
-  }
+fn with_nine_places(scene: fn(Cast)) {
+  with_old_data(nine_place_data, after: each(26h, 28h), scene)
 }
 
 test "an auction that was already open keeps its valuation, through closing and restarts" {
-  with_old_data(cast => {
+  with_nine_places(cast => {
     expect cast.ash.get("{open}/offer").json_at("appraisal.value") == "99999.99"
     go_to_closing(1h)
     start([])
@@ -68,7 +55,7 @@ test "an auction that was already open keeps its valuation, through closing and 
 }
 
 test "an auction that was already open keeps its valuation when it's extended" {
-  with_old_data(cast => {
+  with_nine_places(cast => {
     is_open = Moment.from_ms(checkpoint().at) < closing_time
     expect cast.agent.post("{open}/extend", extension(48h)).status()
       == if is_open { 200 } else { 409 }
@@ -79,7 +66,7 @@ test "an auction that was already open keeps its valuation when it's extended" {
 }
 
 test "a topping round that was under way keeps its valuation" {
-  with_old_data(cast => {
+  with_nine_places(cast => {
     round = top_as(cast.prior, topping, for_world(115_500, on_day: 365))
     expect round.json_at("topping.appraisal.value") == "109999.99"
     expect round.text_at("answer") == "failed"
@@ -87,7 +74,7 @@ test "a topping round that was under way keeps its valuation" {
 }
 
 test "an old draft is valued exactly, before and after it's opened" {
-  with_old_data(cast => {
+  with_nine_places(cast => {
     offer = for_world(105_000, on_day: 365)
     expect appraise_as(cast.agent, draft, offer).json_at("value") == "100000.00"
     expect cast.agent.post("{draft}/open", "").status() == 200
@@ -98,34 +85,15 @@ test "an old draft is valued exactly, before and after it's opened" {
 
 // ## From before formats
 
-// It has a draft, an open auction with two offers, a round that's waiting and a top that failed.
-const one_price_files = embed "../test/one_price_data/"
-
-const one_price_replies: [u8] = embed "../test/one_price_replies.txt"
-
-// Each line has an account, a path and an older build's reply.
-fn expect_replies(recorded: [u8], count: Int) {
-  replies = recorded.utf8_lossy()
-  expect replies.lines().size == count
-  for line in replies.lines() {
-    words = line.split(' ').list()
-    expect log_in(words[0]).get(words[1]).body == words[2]
-  }
-}
-
+// That data has a draft, an open auction with two offers, a round that's waiting and a top that
+// failed.
 test "what was saved before formats gives the same replies, byte for byte" {
-  scenarios.run(main.main, autostart: false, () => {
-    for (name, bytes) in one_price_files { write_file("data/{name}", bytes) }
-    start([])
-    expect_replies(one_price_replies, count: 8)
-  })
+  with_old_data(one_price_data, _ => expect_replies(one_price_replies, count: 8))
 }
 
 // ## From when far-off dates were taken, and a password couldn't be changed
 
-// It has the auctions below, and one that Prior won with 30,000,000 on day 36,500.
-const far_date_files = embed "../test/far_date_data/"
-const far_date_replies: [u8] = embed "../test/far_date_replies.txt"
+// That data has the auctions below, and one that Prior won with 30,000,000 on day 36,500.
 
 // At 5%, with 100,000 copies, Ash has sealed 30,000 on day 0, and Birch 30,000,000 on day 36,500.
 const with_far_offer = "/auctions/abd6199d74cd017905508be472af42e7"
@@ -139,14 +107,7 @@ const at_calendar_end = [
   "/auctions/04bd5dbdbf30b06ab0b634debfabf38f",
 ]
 
-fn with_far_dates(scene: fn(Cast)) {
-  scenarios.run(main.main, autostart: false, () => {
-    for (name, bytes) in far_date_files { write_file("data/{name}", bytes) }
-    move_clock(1h)
-    start([])
-    scene(log_in_cast())
-  })
-}
+fn with_far_dates(scene: fn(Cast)) { with_old_data(far_date_data, after: 1h, scene) }
 
 test "what was saved with far-off dates gives the same replies, byte for byte" {
   with_far_dates(_ => expect_replies(far_date_replies, count: 5))
@@ -190,14 +151,12 @@ test "an auction that opened 372 days before its closing time runs on" {
 test "an open auction's closing time at the end of the calendar survives a restart" {
   path = at_calendar_end[each(0, 1)]
   with_far_dates(cast => {
-    kill()
-    start([])
+    restart()
     expect cast.ash.get(path).text_at("stage") == "open"
 
     // So does an extension that goes past it.
     extended = cast.agent.post("{path}/extend", `{"closes_at": "9999-12-31T23:59:59-23:30"}`)
-    kill()
-    start([])
+    restart()
     expect extended.status() == 200 and cast.agent.get(path).body == extended.body
   })
 }
