@@ -67,6 +67,19 @@ test "an agent who's taken off the list keeps their drafts, and their auctions r
   })
 }
 
+test "an agent who's taken off the list still gets the first reply to a write that they repeat" {
+  with_server(() => {
+    agent = sign_up_cast().agent
+    first = create_as(agent.with_header("idempotency-key", "k"))
+    expect first.status() == 201
+
+    start(["AGENTS=ash"])
+    repeat = create_as(agent.with_header("idempotency-key", "k"))
+    expect repeat.status() == 201 and repeat.body == first.body
+    expect refusal(create_as(agent.with_header("idempotency-key", "another"))) == not_approved
+  })
+}
+
 test "the server doesn't start if a listed name has no account, and loses nothing" {
   with_server(() => {
     cast = sign_up_cast()

@@ -2,8 +2,11 @@
 import tasks
 import time
 import server/scenarios { kill, move_clock, start, wait }
-import ./samples { cautious_offer, hopeful_offer, sample_terms }
-import ./scenes { DraftBody, go_to_closing, path_of, restart, seal_as, sign_up_cast, with_server }
+import ./samples { cautious_offer, day, hopeful_offer, paying, plain_terms, sample_terms }
+import ./scenes {
+  DraftBody, appraise_as, go_to_closing, path_of, refusal, restart, seal_as, sign_up_cast,
+  with_server,
+}
 import ./terms { Statement, Terms }
 
 with scenarios
@@ -92,6 +95,21 @@ test "an auction closes promptly at a time that isn't a whole millisecond" {
     expect cast.agent.post("{path}/open", "").status() == 200
     go_to_closing(-2900ms)
     expect cast.agent.get(path).text_at("stage") == "unsold"
+  })
+}
+
+test "the closing day is the one in UTC, whatever offset the agent wrote" {
+  // The sample's day 0 is March 2, and its day 366 is that date in 2028.
+  terms = Terms { ..plain_terms(), statements: [Statement { date: day(366), sales_percent: 100 }] }
+  with_server(() => {
+    cast = sign_up_cast()
+    body = DraftBody { terms }.json_closing_at("2027-03-02T20:00:00-05:00")
+    path = path_of(cast.agent.post("/auctions", body))
+    expect cast.agent.post("{path}/open", "").text_at("terms.closes_at")
+      == "2027-03-03T01:00:00.000Z"
+    expect refusal(appraise_as(cast.ash, path, paying(100_000, on_day: 0)))
+      == "400 installment_out_of_range"
+    expect appraise_as(cast.ash, path, paying(100_000, on_day: 1)).json_at("value") == "100000.00"
   })
 }
 

@@ -74,6 +74,22 @@ test "auctions are listed in pages, with the latest closing first" {
   })
 }
 
+test "a page has 50 auctions, unless the caller asks for 1 to 200" {
+  with_server(() => {
+    cast = sign_up_cast()
+    for _ in 0..51 { _ = cast.draft() }
+    first = cast.agent.get("/auctions")
+    last = cast.agent.get("/auctions?from={first.text_at("next")}")
+    expect first.int_at("auctions.size") == 50
+    expect last.int_at("auctions.size") == 1 and not last.body.contains(`"next"`)
+
+    expect cast.agent.get("/auctions?limit=200").int_at("auctions.size") == 51
+    for limit in [0, 201] {
+      expect cast.agent.get("/auctions?limit={limit}").status() == 400
+    }
+  })
+}
+
 test "a draft can be replaced or removed until it opens, and is then frozen" {
   with_server(() => {
     cast = sign_up_cast()

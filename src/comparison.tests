@@ -1,6 +1,8 @@
 import server/scenarios
 import ./samples { hopeful_offer, paying, plain_terms }
-import ./scenes { DraftBody, go_to_closing, seal_as, sign_up, sign_up_cast, with_server }
+import ./scenes {
+  DraftBody, decline_as, go_to_closing, seal_as, sign_up, sign_up_cast, with_server,
+}
 
 with scenarios
 
@@ -69,5 +71,28 @@ test "of two offers that are worth the same on different days, the earlier leads
     expect comparison.text_at("lead_by_scenario.0.publisher") == first
     expect comparison.json_at("lead_by_sales")
       == json.encode([SalesLead { from_copies: 0, through_copies: 1000, publisher: first }])
+  })
+}
+
+test "of two offers that are under a cent apart, the earlier wins though the later leads by sales" {
+  with_server(() => {
+    cast = sign_up_cast()
+    path = cast.open(DraftBody { terms: plain_terms() })
+    for (client, offer) in [
+      (cast.ash, paying(100_000, on_day: 0)),
+      (cast.birch, paying(105_000.01, on_day: 365)),
+    ] {
+      expect seal_as(client, path, offer).json_at("appraisal.value") == "100000.00"
+    }
+
+    go_to_closing()
+    comparison = cast.agent.get("{path}/comparison")
+    expect comparison.text_at("offers.0.publisher") == "ash"
+    expect comparison.text_at("lead_by_scenario.0.publisher") == "birch"
+    expect comparison.json_at("lead_by_sales")
+      == json.encode([SalesLead { from_copies: 0, through_copies: 1000, publisher: "birch" }])
+
+    expect decline_as(cast.prior, path).status() == 200
+    expect cast.agent.get(path).text_at("winner") == "ash"
   })
 }

@@ -5,11 +5,11 @@ import ./amounts { Money }
 import ./offer { Offer }
 import ./royalty { Tier }
 import ./samples {
-  cautious_offer, format_terms, formats_of, narrow_offer, usual_offer, without_audio,
+  cautious_offer, day, format_terms, formats_of, narrow_offer, usual_offer, without_audio,
 }
 import ./scenes {
-  Cast, DraftBody, appraise_as, go_to_closing, refusal, restart, seal_as, sign_up, sign_up_cast,
-  top_as, with_server,
+  Cast, DraftBody, appraise_as, go_to_closing, path_of, refusal, restart, seal_as, sign_up,
+  sign_up_cast, top_as, with_server,
 }
 import ./terms { Terms }
 
@@ -139,6 +139,61 @@ test "an auction without formats refuses them, and no reply of it has that field
       top_as(cast.prior, path, one_scale),
     ] {
       expect reply.status() == 200 and not reply.contains("formats")
+    }
+  })
+}
+
+// ## Fields that are null
+
+const draft_with_null_formats = """
+  \{
+    "terms": \{
+      "title": "Tides",
+      "closes_at": "2027-03-02T12:00:00Z",
+      "currency": "USD",
+      "list_price": 20,
+      "formats": null,
+      "discount_percent": 0,
+      "territories": [\{"name": "US", "sales_percent": 100, "unsold_value": 0}],
+      "statements": [\{"date": "2028-03-01", "sales_percent": 100}],
+      "scenarios": [\{"name": "only", "copies": 1000, "chance_percent": 100}]
+    },
+    "publishers": ["ash", "birch"],
+    "topping": \{"publisher": "prior", "margin_percent": 10, "hours": 48}
+  }
+  """
+
+const flat_rate = `[{"above": 0, "percent": 10}]`
+
+// An offer of 30,000. `royalties` and `formats` are JSON.
+fn offer_json(territory: Str, on_day: Int, royalties: Str, formats: Str) -> Text {
+  """
+    \{
+      "advance": 30000,
+      "installments": [\{"date": "{day(on_day)}", "amount": 30000}],
+      "territories": ["{territory}"],
+      "royalties": {royalties},
+      "formats": {formats}
+    }
+    """
+}
+
+test "a null counts as left out, and an offer's territories and dates are checked before formats" {
+  ebook = `[{"name": "ebook", "basis": "list", "royalties": ` + flat_rate + "}]"
+  with_server(() => {
+    cast = sign_up_cast()
+    path = path_of(cast.agent.post("/auctions", draft_with_null_formats))
+    expect cast.agent.post("{path}/open", "").status() == 200
+
+    plain = offer_json("US", on_day: 0, royalties: flat_rate, formats: "null")
+    expect cast.ash.put("{path}/offer", plain).json_at("appraisal.value") == "30000.00"
+    for (territory, on_day, expected) in [
+      ("Mars", 3651, "400 unknown_territory"),
+      ("US", 3651, "400 installment_out_of_range"),
+      ("US", 0, "400 unknown_format"),
+    ] {
+      offer = offer_json(territory, on_day, royalties: "null", formats: ebook)
+      expect refusal(cast.ash.put("{path}/offer", offer)) == expected
     }
   })
 }

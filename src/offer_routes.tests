@@ -4,8 +4,8 @@ import server/scenarios { TestClient, anonymous, wait }
 import server/two_worlds
 import ./samples { cautious_offer, closing_time, hopeful_offer, sample_terms }
 import ./scenes {
-  DraftBody, appraise_as, extension, go_to_closing, guess_password, replace_as, seal_as, sign_up,
-  sign_up_cast, with_server,
+  DraftBody, appraise_as, extension, go_to_closing, guess_password, refusal, replace_as, seal_as,
+  sign_up, sign_up_cast, with_server,
 }
 
 with scenarios
@@ -37,7 +37,7 @@ test "only an invited publisher can make an offer, and only one that fits" {
     expect seal_as(cast.ash, cast.draft(), cautious_offer()).status() == 404
     expect seal_as(sign_up("stranger"), path, cautious_offer()).status() == 404
     for client in [cast.agent, cast.prior] {
-      expect seal_as(client, path, cautious_offer()).status() == 403
+      expect refusal(seal_as(client, path, cautious_offer())) == "403 not_invited"
     }
 
     for_mars = Offer { ..cautious_offer(), territories: ["Mars"] }

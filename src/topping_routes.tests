@@ -1,9 +1,10 @@
 import tasks
-import server/scenarios { becomes_true, wait }
+import server/scenarios { TestClient, becomes_true, wait }
 import ./amounts { Money }
-import ./samples { hopeful_offer, paying, plain_terms }
+import ./samples { hopeful_offer, paying, plain_terms, undiscounted_terms }
 import ./scenes {
-  DraftBody, Right, decline_as, go_to_closing, restart, seal_as, sign_up_cast, top_as, with_server,
+  DraftBody, Right, decline_as, go_to_closing, refusal, restart, seal_as, sign_up_cast, top_as,
+  with_server,
 }
 
 with scenarios
@@ -70,13 +71,38 @@ test "the leader wins if the top falls short, is declined or never comes, and th
   })
 }
 
+test "a further answer is told whether the chance was used or the time ran out" {
+  with_server(() => {
+    cast = sign_up_cast()
+    paths = List.filled_by(3, _ => cast.open(DraftBody { terms: undiscounted_terms() }))
+    for path in paths {
+      expect seal_as(cast.ash, path, paying(30_000, on_day: 0)).status() == 200
+    }
+
+    (declined, failed, lapsed) = (paths[0], paths[1], paths[2])
+
+    go_to_closing()
+    expect decline_as(cast.prior, declined).text_at("answer") == "declined"
+    expect top_as(cast.prior, failed, paying(32_999.99, on_day: 0)).text_at("answer") == "failed"
+    for path in [declined, failed] { expect_no_chance(cast.prior, path, "409 already_answered") }
+
+    go_to_closing(48h + 3s)
+    expect_no_chance(cast.prior, lapsed, "409 too_late")
+  })
+}
+
+fn expect_no_chance(prior: TestClient, path: Str, expected: Str) {
+  expect refusal(top_as(prior, path, paying(33_000, on_day: 0))) == expected
+  expect refusal(decline_as(prior, path)) == expected
+}
+
 test "nobody else can top or decline, and an offer that can't be valued doesn't use the chance" {
   with_server(() => {
     cast = sign_up_cast()
     path = cast.open_with_offers()
     go_to_closing(47h)
     for client in [cast.agent, cast.ash, cast.birch] {
-      expect top_as(client, path, enough()).status() == 403
+      expect refusal(top_as(client, path, enough())) == "403 no_right"
       expect decline_as(client, path).status() == 403
     }
 
