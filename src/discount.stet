@@ -4,6 +4,7 @@ part proofs/discount
 
 import big { Integer }
 import ./amounts { Percent }
+import ./integers { divide_down }
 
 pub type Days = Int where 0 <= it <= 36_525  // a hundred years
 
@@ -11,8 +12,8 @@ pub type Days = Int where 0 <= it <= 36_525  // a hundred years
 // since their publishers bid on its figures.
 pub type Discounting = exact | nine_places
 
-// One auction's discounts. What's paid on the closing day is worth `full_worth` parts, and later
-// money is worth fewer.
+// One auction's discounts. Money that's paid after some days counts for the fraction
+// `worth_after(days) / full_worth` of itself.
 pub type Discounts {
   pub readonly discounting: Discounting,
   pub readonly rate: Percent,
@@ -41,7 +42,7 @@ pub fn Discounts.worth_after(self, days: Days) -> Integer {
 
   match @discounting {
     :exact => {
-      multiple = divide(@full_worth, growth(@rate, days))
+      multiple = divide_down(@full_worth, growth(@rate, days))
       proof growth_divides_full_worth(@rate.units, days)
       proof multiple_of_growth_loses_nothing(multiple.value(), @rate.units, days)
       multiple.mul(growth(0, days))
@@ -68,15 +69,6 @@ fn growth(rate: Percent, days: Days) -> Integer {
   Integer.from_int(10_000 + rate.units)
     .pow(years)
     .mul_int(3_650_000 + rate.units * (days - years * 365))
-}
-
-// Rounds down.
-pub fn divide(amount: Integer, divisor: Integer) -> Integer {
-  proved require amount.value() >= 0 and divisor.value() > 0
-  claim result.value() == amount.value() / divisor.value()
-
-  division = amount.div_rem_floor(divisor) else panic("the divisor isn't 0")
-  division.quotient
 }
 
 fn billionths_after(rate: Percent, days: Days) -> Int {

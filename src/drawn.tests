@@ -19,7 +19,7 @@ pub fn draw_number(edit rng: Rng, low: Int, high: Int) -> Int {
   }
 }
 
-// Splits `whole` into `count` parts, some of which may be 0.
+// Splits `whole` into `count` numbers, some of which may be 0.
 fn split(edit rng: Rng, whole: Int, count: Int) -> List<Int> {
   cuts = [0] + List.filled_by(count - 1, _ => rng.below(whole + 1)).sorted() + [whole]
   List.filled_by(count, i => cuts[i + 1] - cuts[i])
@@ -76,13 +76,13 @@ pub fn draw_terms(edit rng: Rng, has_formats: Bool) -> Terms {
 
 pub fn draw_offer(edit rng: Rng, terms: Terms) -> Offer {
   advance = draw_number(edit rng, 0, max_cents)
-  parts = split(edit rng, advance, draw_number(edit rng, 1, 24))
+  payments = split(edit rng, advance, draw_number(edit rng, 1, 24))
   names = terms.territories.map(territory => territory.name)
   Offer {
     advance: Money.units(advance),
-    installments: parts.map(part => Installment {
+    installments: payments.map(cents => Installment {
       date: day(draw_number(edit rng, 0, 36_525)),
-      amount: Money.units(part),
+      amount: Money.units(cents),
     }),
     territories: rng.sample(names, draw_number(edit rng, 1, names.size)),
     royalties: if terms.formats is none { draw_scale(edit rng) } else { none },

@@ -1,16 +1,11 @@
 // The copies that climb one royalty scale. Those are a format's, or all of them in an auction that
 // has no formats.
-import ./amounts { Copies, Parts, Share, max_copies, parts_per_copy }
+import ./amounts { Copies, Share }
 import ./formula
 import ./offer { Offer }
 import ./royalty { Scale }
 import ./terms { Format, Terms }
-
-// What a rate is a percentage of, in ten-thousandths of a cent.
-type Base = Int where 0 <= it <= 1_000_000_000_000
-
-// The publisher's sales in all formats, in ten-thousandths of a copy.
-pub type Sold = Int where 0 <= it <= max_copies * 10_000
+import ./units { Base, Millionths, Sold, millionths_per_copy }
 
 pub data Earner { sales_percent: Share, base: Base, royalties: Scale }
 
@@ -73,14 +68,14 @@ pub fn for_format(format: Format, offer: Offer) -> Earner? {
 pub fn Earner.earned(self, sold: Sold) -> i128 {
   claim result == @earned_on(sold)
 
-  i128(royalty.rates_earned(@royalties, Parts(sold * @sales_percent))) * @base
+  i128(royalty.rates_earned(@royalties, Millionths(sold * @sales_percent))) * @base
 }
 
 // How far the book's sales can grow from `copies` before this reaches a new tier, if the publisher
 // makes `per_copy` ten-thousandths of each. Returns none if it never does.
 pub fn Earner.tier_ends(self, copies: Copies, per_copy: Int) -> Int? {
-  parts = per_copy * @sales_percent
-  if parts == 0 { return none }
-  next = try @royalties.first_where(tier => tier.above * parts_per_copy > copies * parts)
-  next.above * parts_per_copy / parts
+  millionths = per_copy * @sales_percent
+  if millionths == 0 { return none }
+  next = try @royalties.first_where(tier => tier.above * millionths_per_copy > copies * millionths)
+  next.above * millionths_per_copy / millionths
 }

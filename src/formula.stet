@@ -1,6 +1,6 @@
 // What an offer is worth, as README.md describes it, in exact arithmetic on the terms and the offer
 // alone. None of this runs. The valuation is proved to agree with it, so it mustn't share that
-// code's helpers or its units.
+// code's helpers or its constants.
 part proofs/formula
 
 import time { Date }
@@ -9,7 +9,8 @@ import ./offer { Basis, Offer, TakenFormat }
 import ./royalty
 import ./terms { Format, Formats, Terms, Territory }
 
-pub const cent = 100_000_000_000_000  // in grains
+// In grains. units.stet says why a grain is that size, and what a worth is.
+pub const cent = 100_000_000_000_000
 
 // The value in cents: the average over the scenarios, by their chances, rounded down just here.
 pub spec fn value(terms: Terms, offer: Offer) -> Int {
@@ -19,7 +20,7 @@ pub spec fn value(terms: Terms, offer: Offer) -> Int {
   weighted / (100 * cent * full_worth(terms))
 }
 
-// The value if the book sells this many copies, in parts of a grain. A grain has `full_worth`.
+// The value if the book sells this many copies, in grains times worth.
 pub spec fn value_at(terms: Terms, offer: Offer, copies: Int) -> Int {
   income_at(terms, offer, copies) + unsold(terms, offer) * full_worth(terms)
 }
@@ -29,7 +30,7 @@ pub spec fn income_at(terms: Terms, offer: Offer, copies: Int) -> Int {
 }
 
 pub spec fn installments(terms: Terms, offer: Offer) -> Int {
-  offer.installments.sum(part => part.amount.units * cent * worth_on(terms, part.date))
+  offer.installments.sum(each => each.amount.units * cent * worth_on(terms, each.date))
 }
 
 // In grains. A territory that's left out has one value for all of its formats. One that's taken has
@@ -123,15 +124,15 @@ pub spec fn price_on(basis: Basis, format: Format) -> Int {
   }
 }
 
-// What's paid on the closing day is worth this many parts.
+// The worth of the closing day, which every other day's is a fraction of.
 pub spec fn full_worth(terms: Terms) -> Int {
   claim result > 0
 
   discount.full_worth(terms.discounting, terms.discount_percent.units)
 }
 
-// The parts that a payment on this date is worth at closing. An earlier date is refused as it comes
-// in.
+// A payment on this date counts for `result / full_worth` of itself at closing. A date before the
+// closing day is refused as it comes in.
 pub spec fn worth_on(terms: Terms, date: Date) -> Int {
   claim 0 <= result <= full_worth(terms)
 

@@ -7,8 +7,8 @@ part proofs/lead
 
 import big { Integer }
 import ./amounts { Copies, max_copies }
-import ./discount
 import ./formula
+import ./integers { divide_down }
 import ./projection { Projection }
 import ./track { Track }
 
@@ -168,5 +168,5 @@ fn last_ahead(head_start: Integer, loss: Integer, most: Copies) -> Int {
   prove every copies in 0..=most { 0 <= loss.value() * copies <= loss.value() * most }
   if head_start.sign() < 0 { return -1 }
   if head_start.compare(loss.mul_int(most)) >= 0 { return most }
-  discount.divide(head_start, loss).to_int() else panic("it's under `most`")
+  divide_down(head_start, loss).to_int() else panic("it's under `most`")
 }

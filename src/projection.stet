@@ -1,29 +1,25 @@
-// The author's income from one offer, at any level of sales. Amounts here are fractions of a cent,
-// so that nothing is rounded.
+// The author's income from one offer, at any level of sales. Amounts here are in grains, or once
+// they're discounted, in grains times worth. units.stet explains both.
 part proofs/projection
 
 import big { Integer }
 import time { Date }
-import ./amounts { Amount, Copies, Money, Share, max_copies, parts_per_copy }
+import ./amounts { Amount, Copies, Share, max_copies }
 import ./discount { Discounts }
-import ./earner { Earner, Sold, are_earners, earners_of }
+import ./earner { Earner, are_earners, earners_of }
 import ./formula
 import ./offer { Offer }
 import ./terms { Statements, Terms, Territory, days_after }
+import ./units { Sold, grains, grains_per_cent }
 import ./worths
-
-// A part of a copy, at a hundredth of a percent, earns one grain for each ten-thousandth of a cent
-// of the price.
-pub const grains_per_cent = parts_per_copy * 10_000 * 10_000
 
 // An offer laid against the terms, with all that doesn't depend on sales worked out.
 pub type Projection {
   pub readonly advance: Amount,
   pub readonly market_percent: Share,  // of the book's sales, in the territories that it takes
   pub readonly unsold_grains: i128,    // for the other territories, and formats that are left out
-  // Money as of closing is counted in this many parts of a grain.
-  pub readonly full_worth: Integer,
-  pub readonly fixed_value: Integer,  // of the installments and what's unsold, as of closing
+  pub readonly full_worth: Integer,    // the worth of the closing day
+  pub readonly fixed_value: Integer,   // of the installments and what's unsold, discounted
   earners: List<Earner>,
   pub readonly statements: Statements,
   pub readonly worths: List<Integer>,  // one for each statement
@@ -52,9 +48,9 @@ pub fn Projection.new(terms: Terms, offer: Offer) -> Projection {
   discounts = Discounts(terms.discounting, terms.discount_percent)
 
   var fixed_value = discounts.full_worth.mul(Integer.from_i128(unsold_grains))
-  for part in offer.installments {
-    worth = worth_on(terms, discounts, part.date)
-    fixed_value = fixed_value.add(worth.mul(Integer.from_i128(grains(part.amount))))
+  for installment in offer.installments {
+    worth = worth_on(terms, discounts, installment.date)
+    fixed_value = fixed_value.add(worth.mul(Integer.from_i128(grains(installment.amount))))
   }
 
   Projection {
@@ -99,8 +95,6 @@ fn worth_on(terms: Terms, discounts: Discounts, date: Date) -> Integer {
   days = days_after(terms.closes_at, date) else panic("dates are checked as they come in")
   discounts.worth_after(days)
 }
-
-fn grains(amount: Money) -> i128 { i128(amount.units) * grains_per_cent }
 
 // The publisher's sales once this share of the book's has been made. They count together, across
 // its territories and over the years.
@@ -192,7 +186,7 @@ pub proof fn Projection.owes_what_is_due(self, copies: Int, done: Int) {
   claim @earned_beyond_advance(copies, done) == formula.due(@terms, @offer, copies, done)
 }
 
-// The author's income and what's unsold together, as of closing.
+// The author's income and what's unsold together, in grains times worth.
 pub fn Projection.discounted_value(self, copies: Copies) -> Integer {
   claim result.value() == formula.value_at(@terms, @offer, copies)
   claim result.value() >= 0

@@ -1,3 +1,4 @@
+import ./amounts { Money }
 import ./samples { cautious_offer, hopeful_offer, sample_terms }
 
 fn project(offer: Offer) -> Projection { Projection(sample_terms(), offer) }

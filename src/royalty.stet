@@ -2,7 +2,8 @@
 part proofs/royalty
 
 import json { Json }
-import ./amounts { Copies, Parts, Percent, parts_per_copy }
+import ./amounts { Copies, Percent }
+import ./units { Millionths, millionths_per_copy }
 
 // The copies after the first `above` earn this percentage of the price, until the next tier.
 pub data Tier is Json { above: Copies, percent: Percent }
@@ -23,8 +24,8 @@ pub spec fn rate_after(tiers: [Tier], sold: Int) -> Int {
   if last.above <= sold { last.percent.units } else { rate_after(tiers[..tiers.size - 1], sold) }
 }
 
-// Adds up the rate of each part of a copy that's sold, in hundredths of a percent.
-pub fn rates_earned(tiers: [Tier], sold: Parts) -> Int {
+// Adds up the rate of each millionth of a copy that's sold, in hundredths of a percent.
+pub fn rates_earned(tiers: [Tier], sold: Millionths) -> Int {
   claim result == earned_by_tier(tiers, sold)
   claim 0 <= result <= sold * 10_000
 
@@ -33,7 +34,7 @@ pub fn rates_earned(tiers: [Tier], sold: Parts) -> Int {
     invariant total + earned_by_tier(tiers[..at], left) == earned_by_tier(tiers, sold)
     invariant left <= sold and 0 <= total <= (sold - left) * 10_000
 
-    start = tier.above * parts_per_copy
+    start = tier.above * millionths_per_copy
     if left > start {
       total += (left - start) * tier.percent.units
       left = start
@@ -45,18 +46,18 @@ pub fn rates_earned(tiers: [Tier], sold: Parts) -> Int {
 
 pub spec fn earned_by_tier(tiers: [Tier], sold: Int) -> Int {
   last = tiers.last() else return 0
-  (start, lower) = (last.above * parts_per_copy, tiers[..tiers.size - 1])
+  (start, lower) = (last.above * millionths_per_copy, tiers[..tiers.size - 1])
   if sold <= start { return earned_by_tier(lower, sold) }
   earned_by_tier(lower, start) + (sold - start) * last.percent.units
 }
 
-// Selling any part of one more copy adds that copy's rate, and changes nothing that the earlier
+// Selling any fraction of one more copy adds that copy's rate, and changes nothing that the earlier
 // copies earned. So a higher rate never reaches back, and no copy is skipped or counted twice.
-pub proof fn each_copy_earns_one_rate(tiers: [Tier], sold: Int, parts: Int) {
-  require 0 <= sold, 0 <= parts <= parts_per_copy
+pub proof fn each_copy_earns_one_rate(tiers: [Tier], sold: Int, millionths: Int) {
+  require 0 <= sold, 0 <= millionths <= millionths_per_copy
   claim earned_by_tier(tiers, 0) == 0
-  claim earned_by_tier(tiers, sold * parts_per_copy + parts)
-    == earned_by_tier(tiers, sold * parts_per_copy) + parts * rate_after(tiers, sold)
+  claim earned_by_tier(tiers, sold * millionths_per_copy + millionths)
+    == earned_by_tier(tiers, sold * millionths_per_copy) + millionths * rate_after(tiers, sold)
 }
 
 pub proof fn more_sales_never_earn_less(tiers: [Tier], fewer: Int, more: Int) {
@@ -73,12 +74,12 @@ pub proof fn later_sales_never_earn_less(tiers: Scale, sooner: Int, later: Int, 
 
   if more > 0 {
     later_sales_never_earn_less(tiers, sooner, later, more - 1)
-    next_part_earns_its_rate(tiers, sooner + more - 1)
-    next_part_earns_its_rate(tiers, later + more - 1)  // The two rates are compared next.
+    next_millionth_earns_its_rate(tiers, sooner + more - 1)
+    next_millionth_earns_its_rate(tiers, later + more - 1)  // The two rates are compared next.
     rate_never_falls(
       tiers,
-      (sooner + more - 1) / parts_per_copy,
-      (later + more - 1) / parts_per_copy,
+      (sooner + more - 1) / millionths_per_copy,
+      (later + more - 1) / millionths_per_copy,
     )
   }
 }

@@ -6,8 +6,8 @@ const hardback: Scale = [
 
 // The rate that one copy earns, counting copies from 1.
 fn rate_of(number: Int) -> Int {
-  before = rates_earned(hardback, (number - 1) * parts_per_copy)
-  (rates_earned(hardback, number * parts_per_copy) - before) / parts_per_copy
+  before = rates_earned(hardback, (number - 1) * millionths_per_copy)
+  (rates_earned(hardback, number * millionths_per_copy) - before) / millionths_per_copy
 }
 
 test "a tier starts with the copy after its threshold" {
@@ -17,8 +17,8 @@ test "a tier starts with the copy after its threshold" {
 }
 
 test "a higher rate doesn't reach back to earlier copies" {
-  expect rates_earned(hardback, 12_000 * parts_per_copy)
-    == (5000 * 1000 + 5000 * 1250 + 2000 * 1500) * parts_per_copy
+  expect rates_earned(hardback, 12_000 * millionths_per_copy)
+    == (5000 * 1000 + 5000 * 1250 + 2000 * 1500) * millionths_per_copy
 }
 
 test "a scale with a gap, an overlap or a falling rate is refused" {

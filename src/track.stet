@@ -1,5 +1,5 @@
 // Follows one offer's value as sales grow. It's a straight line until a statement reaches a new
-// tier, or earns out. Only that statement's part of the line then has to be worked out again.
+// tier, or earns out. Only that statement's contribution then has to be worked out again.
 part proofs/track
 
 import big { Integer }
@@ -42,37 +42,44 @@ fn Segment.new(offer: Projection, sales_percent: Share, from: Copies) -> Segment
   Segment { from, through: low, base, gain }
 }
 
-// One statement's part of the value. A grain that's due by this statement, and not just by the
-// next, adds `weight` to it.
-data Part { sales_percent: Share, weight: Integer, segment: Segment }
+// What one statement contributes to the value. A grain that's due by this statement, and not just
+// by the next, adds `weight` to it.
+data Contribution { sales_percent: Share, weight: Integer, segment: Segment }
 
-// The value is `base + gain * copies`, wherever all of the segments cover the sales.
+// The value is `base + gain * copies`, in grains times worth, wherever all of the segments cover
+// the sales.
 pub type Track {
   pub readonly base: Integer,
   pub readonly gain: Integer,
-  parts: List<Part>,
+  contributions: List<Contribution>,
   pub readonly offer: ProofOnly<Projection>,
 }
-  claim @parts.size == @offer.statements.size
-    and every at, part in @parts { is_part(part, @offer, at) }
-  claim @base.value() == @offer.fixed_value.value() + weighed_bases(@parts)
-  claim @gain.value() == weighed_gains(@parts)
+  claim @contributions.size == @offer.statements.size
+    and every at, contribution in @contributions { is_contribution(contribution, @offer, at) }
+  claim @base.value() == @offer.fixed_value.value() + weighed_bases(@contributions)
+  claim @gain.value() == weighed_gains(@contributions)
 
 pub fn Track.new(offer: Projection) -> Track {
   claim result.offer == offer
 
-  var parts = List<Part>(), sales_percent = 0
+  var contributions = List<Contribution>(), sales_percent = 0
   for at, statement in offer.statements {
     invariant sales_percent == offer.statements[..at].sum(each => each.sales_percent)
-    invariant parts.size == at and every i, part in parts { is_part(part, offer, i) }
+    invariant contributions.size == at
+      and every i, contribution in contributions { is_contribution(contribution, offer, i) }
 
     sales_percent += statement.sales_percent
     worth = offer.worths[at]
     weight = if offer.worths.get(at + 1) is some(next) { worth.sub(next) } else { worth }
-    parts.push(Part { sales_percent, weight, segment: no_segment })
+    contributions.push(Contribution { sales_percent, weight, segment: no_segment })
   }
 
-  Track { base: offer.fixed_value, gain: Integer.from_int(0), parts, offer: proof_only(offer) }
+  Track {
+    base: offer.fixed_value,
+    gain: Integer.from_int(0),
+    contributions,
+    offer: proof_only(offer),
+  }
 }
 
 // Moves to the line that the offer's value is on at these sales, and returns how far that holds.
@@ -84,30 +91,34 @@ pub fn Track.move_to(edit self, offer: Projection, copies: Copies) -> Copies {
   }
 
   var through = max_copies
-  for at in 0..@parts.size {
-    invariant @parts.size == offer.statements.size
-      and every i, each in @parts { is_part(each, offer, i) }
-    invariant @base.value() == offer.fixed_value.value() + weighed_bases(@parts)
-    invariant @gain.value() == weighed_gains(@parts)
+  for at in 0..@contributions.size {
+    invariant @contributions.size == offer.statements.size
+      and every i, each in @contributions { is_contribution(each, offer, i) }
+    invariant @base.value() == offer.fixed_value.value() + weighed_bases(@contributions)
+    invariant @gain.value() == weighed_gains(@contributions)
     invariant copies <= through and every i in 0..at {
-      @parts[i].segment.from <= copies and through <= @parts[i].segment.through
+      @contributions[i].segment.from <= copies and through <= @contributions[i].segment.through
     }
 
-    edit part = @parts[at]
-    if not part.segment.covers(copies) {
-      segment = Segment(offer, part.sales_percent, copies)
-      @base = @base.add(part.weight.mul(Integer.from_i128(segment.base - part.segment.base)))
-      @gain = @gain.add(part.weight.mul(Integer.from_i128(segment.gain - part.segment.gain)))
-      part.segment = segment
+    edit contribution = @contributions[at]
+    if not contribution.segment.covers(copies) {
+      segment = Segment(offer, contribution.sales_percent, copies)
+      @base = @base.add(
+        contribution.weight.mul(Integer.from_i128(segment.base - contribution.segment.base))
+      )
+      @gain = @gain.add(
+        contribution.weight.mul(Integer.from_i128(segment.gain - contribution.segment.gain))
+      )
+      contribution.segment = segment
     }
 
-    through = min(through, part.segment.through)
+    through = min(through, contribution.segment.through)
   }
 
   prove every sales in copies..=through {
     @base.value() + @gain.value() * sales == formula.value_at(offer.terms, offer.offer, sales)
   } by {
-    parts_add_up(@parts, offer, sales, @parts.size)
+    contributions_add_up(@contributions, offer, sales, @contributions.size)
   }
 
   through

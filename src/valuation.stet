@@ -3,12 +3,13 @@ import big { Integer }
 import json { Json }
 import time { Date }
 import ./amounts { Copies, Money }
-import ./discount
-import ./earner { Sold }
+import ./earner
 import ./formula
+import ./integers { divide_down }
 import ./offer { Offer }
-import ./projection { Projection, grains_per_cent }
+import ./projection { Projection }
 import ./terms { Format, Scenario, Terms }
+import ./units { Sold, grains_per_cent, grains_to_cents }
 
 pub fn value_of(terms: Terms, offer: Offer) -> Money {
   claim result.units == formula.value(terms, offer)
@@ -38,10 +39,8 @@ fn whole_cents(amount: Integer, per_cent: Integer) -> Money {
   proved require amount.value() >= 0 and per_cent.value() > 0
   claim result.units == amount.value() / per_cent.value()
 
-  Money.units(discount.divide(amount, per_cent).to_int() else panic("the limits keep it small"))
+  Money.units(divide_down(amount, per_cent).to_int() else panic("the limits keep it small"))
 }
-
-fn grains_to_cents(grains: i128) -> Money { Money.units(Int(grains / grains_per_cent)) }
 
 // The position of the leading offer. The offers are in the order that they came in.
 pub fn find_leader(terms: Terms, offers: [Offer]) -> Size? {

@@ -1,6 +1,7 @@
 import big { Nat }
 import random
 import ./amounts { Amount, Percent, Price }
+import ./discount
 import ./drawn { draw_number, draw_offer, draw_terms }
 import ./offer { Installment, TakenFormat }
 import ./royalty { Scale, Tier }
@@ -288,8 +289,8 @@ data Account { income: Nat, unsold: Nat, ledgers: List<Ledger> }
 fn exact_account(terms: Terms, offer: Offer, copies: Int, one: Nat) -> Account {
   var income = Nat.zero(), unsold = Nat.zero(), market = Nat.zero()
   var unearned = times(one, offer.advance.units), ledgers = open_ledgers(terms, offer)
-  for part in offer.installments {
-    income = income.add(at_closing(terms, times(one, part.amount.units), part.date))
+  for installment in offer.installments {
+    income = income.add(at_closing(terms, times(one, installment.amount.units), installment.date))
   }
 
   for territory in terms.territories {
@@ -360,7 +361,10 @@ fn model_worth(terms: Terms, date: Date) -> F64 {
 fn model_value(terms: Terms, offer: Offer, copies: Int) -> F64 {
   ledgers = open_ledgers(terms, offer)
   var value = 0.0, market_percent = 0, sold = ledgers.map(_ => 0), unearned = F64(offer.advance)
-  for part in offer.installments { value += F64(part.amount) * model_worth(terms, part.date) }
+  for installment in offer.installments {
+    value += F64(installment.amount) * model_worth(terms, installment.date)
+  }
+
   for territory in terms.territories {
     if offer.territories.has(territory.name) {
       market_percent += territory.sales_percent

@@ -58,12 +58,17 @@ pub fn largest_format_terms(closes_at: Moment) -> Terms {
   }
 }
 
-pub fn largest_offer(closes_at: Moment, part: Money, tier_size: Int, lowest_rate: Int) -> Offer {
+pub fn largest_offer(
+  closes_at: Moment,
+  installment: Money,
+  tier_size: Int,
+  lowest_rate: Int,
+) -> Offer {
   Offer {
-    advance: part * 24,
+    advance: installment * 24,
     installments: List.filled_by(24, i => Installment {
       date: days_on(closes_at, 3650 - i),
-      amount: part,
+      amount: installment,
     }),
     territories: List.filled_by(100, i => long_name(i)),
     royalties: List.filled_by(10, i => Tier {

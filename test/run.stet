@@ -15,8 +15,8 @@ data Extension is Json { closes_at: Moment }
 
 // Each has a smaller advance and higher rates than the one before, so the lead often changes.
 fn varied_offer(closes_at: Moment, number: Int) -> Offer {
-  part = Money(400_000_000 - number * 1_000_000)
-  largest_offer(closes_at, part, 1_000_000 + number * number * 800, 1000 + number * 60)
+  installment = Money(400_000_000 - number * 1_000_000)
+  largest_offer(closes_at, installment, 1_000_000 + number * number * 800, 1000 + number * 60)
 }
 
 // The first has the largest advance, and leads until that's earned out. From there each is just

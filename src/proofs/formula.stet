@@ -6,17 +6,17 @@ proof fn installments_are_within_advance(terms: Terms, offer: Offer) {
   claim 0 <= installments(terms, offer) <= in_full
   claim if terms.discount_percent == 0 { installments(terms, offer) == in_full }
 
-  prove every part in offer.installments {
-    if terms.discount_percent == 0 { worth_on(terms, part.date) == full_worth(terms) }
+  prove every installment in offer.installments {
+    if terms.discount_percent == 0 { worth_on(terms, installment.date) == full_worth(terms) }
   } by {
-    is_undiscounted(terms, part.date)
+    is_undiscounted(terms, installment.date)
   }
 
   sum_scaled(
     offer.installments,
     cent * full_worth(terms),
-    part => part.amount.units,
-    part => part.amount.units * cent * full_worth(terms),
+    installment => installment.amount.units,
+    installment => installment.amount.units * cent * full_worth(terms),
   )
 }
 

@@ -1,10 +1,10 @@
 // Steps toward the facts in royalty.stet.
 part of royalty
 
-proof fn next_part_earns_its_rate(tiers: [Tier], sold: Int) {
+proof fn next_millionth_earns_its_rate(tiers: [Tier], sold: Int) {
   require sold >= 0
   claim earned_by_tier(tiers, sold + 1)
-    == earned_by_tier(tiers, sold) + rate_after(tiers, sold / parts_per_copy)
+    == earned_by_tier(tiers, sold) + rate_after(tiers, sold / millionths_per_copy)
 }
 
 proof fn rate_never_falls(tiers: [Tier], sooner: Int, later: Int) {

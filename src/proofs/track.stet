@@ -16,19 +16,20 @@ spec fn worth(offer: Projection, at: Int) -> Int {
   if 0 <= at < offer.worths.size { offer.worths[at].value() } else { 0 }
 }
 
-spec fn is_part(part: Part, offer: Projection, at: Int) -> Bool {
+spec fn is_contribution(contribution: Contribution, offer: Projection, at: Int) -> Bool {
   0 <= at < offer.statements.size
-    and part.sales_percent == offer.statements[..at + 1].sum(statement => statement.sales_percent)
-    and part.weight.value() == worth(offer, at) - worth(offer, at + 1)
-    and fits(part.segment, offer, part.sales_percent)
+    and contribution.sales_percent
+      == offer.statements[..at + 1].sum(statement => statement.sales_percent)
+    and contribution.weight.value() == worth(offer, at) - worth(offer, at + 1)
+    and fits(contribution.segment, offer, contribution.sales_percent)
 }
 
-spec fn weighed_bases(parts: [Part]) -> Int {
-  parts.sum(part => part.weight.value() * part.segment.base)
+spec fn weighed_bases(contributions: [Contribution]) -> Int {
+  contributions.sum(contribution => contribution.weight.value() * contribution.segment.base)
 }
 
-spec fn weighed_gains(parts: [Part]) -> Int {
-  parts.sum(part => part.weight.value() * part.segment.gain)
+spec fn weighed_gains(contributions: [Contribution]) -> Int {
+  contributions.sum(contribution => contribution.weight.value() * contribution.segment.gain)
 }
 
 // From `sooner` to `later`, each copy adds at least what the one at `from` did.
@@ -69,22 +70,28 @@ proof fn is_straight_between(
 }
 
 // Weighing what's due by each statement comes to the same as discounting each payment.
-proof fn parts_add_up(parts: [Part], offer: Projection, copies: Int, done: Int) {
-  require copies >= 0, 0 <= done <= parts.size, parts.size == offer.statements.size
-  require every at, part in parts {
-    is_part(part, offer, at) and part.segment.from <= copies <= part.segment.through
+proof fn contributions_add_up(
+  contributions: [Contribution],
+  offer: Projection,
+  copies: Int,
+  done: Int,
+) {
+  require copies >= 0, 0 <= done <= contributions.size, contributions.size == offer.statements.size
+  require every at, contribution in contributions {
+    is_contribution(contribution, offer, at)
+      and contribution.segment.from <= copies <= contribution.segment.through
   }
 
-  claim weighed_bases(parts[..done]) + weighed_gains(parts[..done]) * copies
+  claim weighed_bases(contributions[..done]) + weighed_gains(contributions[..done]) * copies
     == formula.royalties(offer.terms, offer.offer, copies, done)
       - formula.due(offer.terms, offer.offer, copies, done) * worth(offer, done)
 
   if done == 0 {
     formula.earnings_rise_with_time(offer.terms, offer.offer, copies, 0, 0)
   } else {
-    parts_add_up(parts, offer, copies, done - 1)
-    spec part = parts[done - 1]
+    contributions_add_up(contributions, offer, copies, done - 1)
+    spec contribution = contributions[done - 1]
     prove formula.due(offer.terms, offer.offer, copies, done)
-      == part.segment.base + part.segment.gain * copies
+      == contribution.segment.base + contribution.segment.gain * copies
   }
 }
