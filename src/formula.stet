@@ -12,6 +12,8 @@ import ./terms { Format, Formats, Terms, Territory }
 // In grains. units.stet says why a grain is that size, and what a worth is.
 pub const cent = 100_000_000_000_000
 
+// ## The formula
+
 // The value in cents: the average over the scenarios, by their chances, rounded down just here.
 pub spec fn value(terms: Terms, offer: Offer) -> Int {
   weighted = terms.scenarios.sum(
@@ -140,6 +142,9 @@ pub spec fn worth_on(terms: Terms, date: Date) -> Int {
   discount.discounted(full_worth(terms), terms.discount_percent.units, max(days, 0))
 }
 
+// ## The facts that README.md cites
+// The steps toward them are in proofs/formula.stet.
+
 // No money is counted twice or made up. The author gets the greater of the advance and the
 // royalties, and waiting for it can only lower its worth.
 pub proof fn never_worth_more_than_is_paid(terms: Terms, offer: Offer, copies: Int) {
@@ -235,47 +240,6 @@ pub proof fn formats_earn_out_together(
   royalties_are_within_due(terms, offer, copies, done)
 }
 
-pub proof fn earnings_rise_with_time(
-  terms: Terms,
-  offer: Offer,
-  copies: Int,
-  sooner: Int,
-  later: Int,
-) {
-  require copies >= 0, 0 <= sooner <= later
-  claim earned(terms, offer, copies, 0) == 0
-  claim earned(terms, offer, copies, sooner) <= earned(terms, offer, copies, later)
-
-  spec market = copies * market_percent(terms, offer)
-  earnings_start_at_nothing(terms, offer)
-  earnings_never_fall(terms, offer, market * sooner, market * later)
-}
-
-// What the next copy adds to what's due, once this share of the sales has been made.
-pub spec fn due_gain(terms: Terms, offer: Offer, copies: Int, sales_percent: Int) -> Int {
-  beyond_advance(terms, offer, copies + 1, sales_percent)
-    - beyond_advance(terms, offer, copies, sales_percent)
-}
-
-pub proof fn due_gain_never_falls(
-  terms: Terms,
-  offer: Offer,
-  sales_percent: Int,
-  sooner: Int,
-  later: Int,
-) {
-  require sales_percent >= 0, 0 <= sooner <= later
-  claim due_gain(terms, offer, sooner, sales_percent)
-    <= due_gain(terms, offer, later, sales_percent)
-  decreases later
-
-  if sooner < later {
-    due_gain_never_falls(terms, offer, sales_percent, sooner, later - 1)
-    spec step = market_percent(terms, offer) * sales_percent
-    earnings_bend_up(terms, offer, (later - 1) * step, later * step, step)
-  }
-}
-
 // What the next copy adds to the value.
 pub spec fn gain_at(terms: Terms, offer: Offer, copies: Int) -> Int {
   value_at(terms, offer, copies + 1) - value_at(terms, offer, copies)
@@ -290,22 +254,5 @@ pub proof fn gain_never_falls(terms: Terms, offer: Offer, sooner: Int, later: In
   if sooner < later {
     gain_never_falls(terms, offer, sooner, later - 1)
     royalties_bend_up(terms, offer, later - 1, terms.statements.size)
-  }
-}
-
-pub proof fn income_is_never_negative(terms: Terms, offer: Offer, copies: Int) {
-  require copies >= 0
-  claim income_at(terms, offer, copies) >= 0
-
-  royalties_are_within_due(terms, offer, copies, terms.statements.size)
-}
-
-pub proof fn value_is_never_negative(terms: Terms, offer: Offer) {
-  claim value(terms, offer) >= 0
-
-  prove every scenario in terms.scenarios {
-    value_at(terms, offer, scenario.copies) * scenario.chance_percent >= 0
-  } by {
-    never_worth_more_than_is_paid(terms, offer, scenario.copies)
   }
 }

@@ -1,4 +1,5 @@
-// Steps toward the facts in formula.stet.
+// Steps toward the facts in formula.stet. The `pub` ones are also steps in the proofs that the code
+// agrees with the formula.
 part of formula
 
 proof fn installments_are_within_advance(terms: Terms, offer: Offer) {
@@ -169,6 +170,22 @@ proof fn scale_bends_up(
   royalty.later_sales_never_earn_less(tiers, sooner * share, later * share, more * share)
 }
 
+pub proof fn earnings_rise_with_time(
+  terms: Terms,
+  offer: Offer,
+  copies: Int,
+  sooner: Int,
+  later: Int,
+) {
+  require copies >= 0, 0 <= sooner <= later
+  claim earned(terms, offer, copies, 0) == 0
+  claim earned(terms, offer, copies, sooner) <= earned(terms, offer, copies, later)
+
+  spec market = copies * market_percent(terms, offer)
+  earnings_start_at_nothing(terms, offer)
+  earnings_never_fall(terms, offer, market * sooner, market * later)
+}
+
 proof fn due_rises_with_time(terms: Terms, offer: Offer, copies: Int, done: Int) {
   require copies >= 0, 0 < done <= terms.statements.size
   claim due(terms, offer, copies, done - 1) <= due(terms, offer, copies, done)
@@ -191,6 +208,48 @@ proof fn royalties_are_within_due(terms: Terms, offer: Offer, copies: Int, done:
     royalties_are_within_due(terms, offer, copies, done - 1)
     due_rises_with_time(terms, offer, copies, done)
     is_undiscounted(terms, terms.statements[done - 1].date)
+  }
+}
+
+pub proof fn income_is_never_negative(terms: Terms, offer: Offer, copies: Int) {
+  require copies >= 0
+  claim income_at(terms, offer, copies) >= 0
+
+  royalties_are_within_due(terms, offer, copies, terms.statements.size)
+}
+
+pub proof fn value_is_never_negative(terms: Terms, offer: Offer) {
+  claim value(terms, offer) >= 0
+
+  prove every scenario in terms.scenarios {
+    value_at(terms, offer, scenario.copies) * scenario.chance_percent >= 0
+  } by {
+    never_worth_more_than_is_paid(terms, offer, scenario.copies)
+  }
+}
+
+// What the next copy adds to what's due, once this share of the sales has been made.
+pub spec fn due_gain(terms: Terms, offer: Offer, copies: Int, sales_percent: Int) -> Int {
+  beyond_advance(terms, offer, copies + 1, sales_percent)
+    - beyond_advance(terms, offer, copies, sales_percent)
+}
+
+pub proof fn due_gain_never_falls(
+  terms: Terms,
+  offer: Offer,
+  sales_percent: Int,
+  sooner: Int,
+  later: Int,
+) {
+  require sales_percent >= 0, 0 <= sooner <= later
+  claim due_gain(terms, offer, sooner, sales_percent)
+    <= due_gain(terms, offer, later, sales_percent)
+  decreases later
+
+  if sooner < later {
+    due_gain_never_falls(terms, offer, sales_percent, sooner, later - 1)
+    spec step = market_percent(terms, offer) * sales_percent
+    earnings_bend_up(terms, offer, (later - 1) * step, later * step, step)
   }
 }
 
