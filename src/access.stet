@@ -48,16 +48,18 @@ fn is_approved(user_id: Str) -> Bool {
   }
 }
 
-pub fn check_approved(user_id: Str) {
-  if not is_approved(user_id) {
-    fail error.forbidden("Only an approved agent can do that.", code: "not_an_agent")
-  }
+fn not_approved() -> error.Error {
+  error.forbidden("Only an approved agent can do that.", code: "not_an_agent")
 }
 
-// An auction that's hidden from the user still gets 404.
+pub fn check_approved(user_id: Str) {
+  if not is_approved(user_id) { fail not_approved() }
+}
+
 pub fn State.check_approved_for(self, user_id: Str, id: Str) {
-  if not is_approved(user_id) { _ = @visible_to(user_id, id) }
-  check_approved(user_id)
+  if is_approved(user_id) { return }
+  _ = @visible_to(user_id, id)  // An auction that's hidden from the user still gets 404.
+  fail not_approved()
 }
 
 fn State.invited_to(self, user_id: Str, id: Str) -> Auction {

@@ -4,8 +4,11 @@ part of state
 
 import ./amounts
 
-// What the routes can read about one auction. Add a case for each new `pub` function in
-// access.stet.
+// What the routes can read about one auction. Add a case for each new `pub` function in access.stet
+// that reads one. Three there have none, and privacy.tests and agents.tests cover them instead:
+// - `list_auctions` reads a page of many auctions, and a proof can't tell which rows are on a page.
+// - `check_approved` and `check_approved_for` only refuse a write, and no reply to a write is
+//   proved to keep secrets. They also read the list of agents, which isn't in the State.
 pub type Question = auction | terms | own_offer | opened_bids | round
 
 type Reply =

@@ -65,10 +65,14 @@ pub data Outcome {
   first_royalty_on: Date?,  // none if the advance is never earned out
   income: Money,            // the advance, and the royalties beyond it
   income_at_closing: Money,
-  value: Money,                           // that, and what's unsold
-  formats: List<FormatOutcome>?? = none,  // left out of a reply if the auction has none
+  value: Money,  // that, and what's unsold
+  formats: List<FormatOutcome>?? = none,
 }
 
+// A reply has `first_royalty_on` even if it's null, and this option would do the same to a plain
+// optional `formats`. But an auction without formats has no such field in its replies. So it's
+// optional twice over: none leaves it out, and `some(some(list))` sends the list. The third case,
+// `some(none)`, would send a null, and `is_outcome` rules it out.
 pub Outcome is Json { writes_null = true }
 
 pub data Appraisal is Json { value: Money, unsold_value: Money, scenarios: List<Outcome> }

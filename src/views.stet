@@ -1,5 +1,7 @@
-// What replies show. They're apart from the stored types, so that a field that's added to one of
-// those isn't sent by accident.
+// What replies show. An auction, its terms and its round are copied out field by field, so that a
+// field that's added to one of those isn't sent by accident. But an `Offer`, a `Format`, a
+// `Territory`, a `Statement` and a `Scenario` are sent whole, just as they came in and are stored.
+// So a field that's added to one of these is shown to everyone who can see it.
 import json { Json }
 import ./amounts { Money, Percent, Price }
 import ./auction { Auction }
