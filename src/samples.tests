@@ -6,6 +6,7 @@ import ./auction { Auction, Party, Setup, ToppingRight }
 import ./offer { Installment, Offer, TakenFormat, TakenFormats, TerritoryNames }
 import ./royalty { Scale, Tier }
 import ./terms { Format, Scenario, Statement, Terms, Territory }
+import ./valuation { Outcome }
 
 pub const closing_time = time.parse("2027-03-02T12:00:00Z") else panic("it's valid")
 
@@ -130,6 +131,12 @@ pub fn usual_offer(advance: Money = 50_000) -> Offer {
 }
 
 pub fn formats_of(offer: Offer) -> TakenFormats { offer.formats else panic("it has formats") }
+
+// The royalties that each format earns.
+pub fn by_format(outcome: Outcome) -> List<Money> {
+  some(some(formats)) = outcome.formats else panic("the auction has formats")
+  formats.map(each => each.royalties_earned)
+}
 
 pub fn without_audio(offer: Offer) -> Offer {
   Offer { ..offer, formats: formats_of(offer).filter(taken => taken.name != "audio") }
