@@ -21,8 +21,8 @@ fn for_world(advance: Money, on_day: Int, percent: Percent = 10) -> Offer {
 
 // ## From when every discount was cut to nine places
 
-// That build wrote these three under the plain terms, and stopped five hours before their closing
-// time.
+// That build wrote these three auctions at a discount of 5%, and stopped five hours before the
+// sample's closing time.
 
 // Ash has sealed 105,000 on day 365, and then Birch 100,000 on day 0. Nobody may top.
 const open = "/auctions/3cf46ed008dce87a116cb5bee7b2d88d"
