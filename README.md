@@ -337,8 +337,8 @@ That build cut each discount factor to nine decimal places. An auction that it o
 A change has to pass both of these, which .ci/run runs too. The times are for four cores, with nothing cached.
 
     stet prove --thorough             # every proof, in about 4 minutes
-    stet test --thorough --scripts    # every test, and the scripts in test/, in about 20 minutes
+    stet test --thorough --scripts    # every test, and the scripts in test/, in about 30 minutes
 
-While you work, `stet test src/valuation.tests` runs one file's tests, which for most files takes seconds. `stet test` runs them all, with fewer inputs and faults, in about 6 minutes. Most of that goes on the searches for leaks and broken rules, in src/privacy.tests, src/offer_routes.tests and src/main.tests.
+While you work, `stet test src/valuation.tests` runs one file's tests, which for most files takes seconds. `stet test` runs them all, with fewer inputs and faults, in about 5 minutes. Most of that goes on the searches for leaks and broken rules, in src/privacy.tests, src/offer_routes.tests and src/main.tests.
 
 Use `--scripts` together with `--thorough`, since the scripts' time limits are for an optimized build. One of them writes about 620 MB to disk. AGENTS.md says where things go in the code.
